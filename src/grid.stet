@@ -1,0 +1,81 @@
+// Rounding whole numbers to evenly spaced points. Every format is such a grid between two powers of
+// its radix, so all the rounding in this program comes down to `round_index` and `threshold`.
+import big { Integer }
+
+// Which of its two neighbors a number goes to. "Up" is toward the larger one.
+pub type Rule = half_even | half_up | half_down | up | down | odd
+
+// The multiples of `step`, and the rule for the numbers between them.
+pub data Grid { step: Integer, rule: Rule } where not step.negative and not step.is_zero()
+
+// The index of the point that `x` is rounded to, as the rules are defined.
+pub spec fn rounded_index(x: Int, step: Int, rule: Rule) -> Int {
+  if step <= 0 { return 0 }
+  below = x.floor_div(step)
+  rest = x - below * step
+  goes_up = match rule {
+    :half_even => 2 * rest > step or (2 * rest == step and below.floor_mod(2) == 1)
+    :half_up => 2 * rest >= step
+    :half_down => 2 * rest > step
+    :up => rest > 0
+    :down => false
+    :odd => rest > 0 and below.floor_mod(2) == 0
+  }
+
+  if goes_up { below + 1 } else { below }
+}
+
+pub spec fn Grid.rounded(self, x: Int) -> Int {
+  rounded_index(x, @step.value(), @rule) * @step.value()
+}
+
+// Divides, and rounds the quotient down.
+pub fn divide(x: Integer, divisor: Integer) -> big.Division {
+  require not divisor.negative and not divisor.is_zero()
+  claim result.quotient.value() * divisor.value() + result.remainder.value() == x.value()
+  claim 0 <= result.remainder.value() < divisor.value()
+
+  x.div_rem_floor(divisor) else panic("the divisor is positive")
+}
+
+// Returns the index of the point that `x` is rounded to.
+pub fn Grid.round_index(self, x: Integer) -> Integer {
+  claim result.value() == rounded_index(x.value(), @step.value(), @rule)
+
+  big.Division { quotient: below, remainder: rest } = take divide(x, @step)
+  if rest.compare(@least_rest_to_go_up(below)) >= 0 { below.add_int(1) } else { below }
+}
+
+// Rounds backward: returns the least number that's rounded to `target` or above.
+pub fn Grid.threshold(self, target: Integer) -> Integer {
+  claim @rounded(result.value()) >= target.value()
+  claim @rounded(result.value() - 1) < target.value()
+
+  below = divide(target.sub_int(1), @step).quotient
+  below.mul(@step).add(@least_rest_to_go_up(below))
+}
+
+// How far a number has to be above the point with this index to be rounded to the next one.
+fn Grid.least_rest_to_go_up(self, index: Integer) -> Integer {
+  is_odd = index.magnitude.is_odd()
+  match @rule {
+    :half_even => @step.add_int(if is_odd { 1 } else { 2 }).shr(1)
+    :half_up => @step.add_int(1).shr(1)
+    :half_down => @step.add_int(2).shr(1)
+    :up => Integer.from_int(1)
+    :down => @step
+    :odd => if is_odd { @step } else { Integer.from_int(1) }
+  }
+}
+
+// A larger number is never rounded to less. The whole search rests on this.
+pub proof fn rounding_keeps_order(grid: Grid, x: Int, y: Int) {
+  require x <= y
+  claim grid.rounded(x) <= grid.rounded(y)
+}
+
+// Rounding moves a number by less than a step, and leaves the grid's own points alone.
+pub proof fn rounding_stays_near(grid: Grid, x: Int) {
+  claim x - grid.step.value() < grid.rounded(x) < x + grid.step.value()
+  claim if x.floor_mod(grid.step.value()) == 0 { grid.rounded(x) == x }
+}
