@@ -61,6 +61,8 @@ fn Format.floor(self, x: Number) -> Number {
   unit.times(x.round_index(unit, :down))
 }
 
+pub fn Format.holds(self, x: Number) -> Bool { @floor(x).equals(x) }
+
 // The greatest value below the cut, counted as `floor` counts it.
 pub fn Format.last_before(self, cut: Cut) -> Number? {
   below = @floor(cut.value)
