@@ -1,5 +1,6 @@
 // A chain of roundings, and how it compares with rounding once. Like a Stage, it works on
 // magnitudes.
+import ./cut { Cut }
 import ./format { Format, Stage, Value }
 import ./number { Number }
 
@@ -32,4 +33,41 @@ pub fn Chain.trace(self, input: Number) -> Trace {
   var values = List<Value>()
   for stage in chain.stages { values.push(stage.round(values.last() else magnitude)) }
   Trace { input, values, once: chain.last().round(magnitude) }
+}
+
+// A stretch of numbers that all differ from rounding once, or all agree. With no end, it goes on
+// for ever.
+pub data Run { end: Cut?, differs: Bool }
+
+// Decides the numbers right after `start`, and works backward from a final value to find how far
+// that answer has to hold. Both roundings keep numbers in order, so if they agree, that lasts until
+// either leaves the value. If they differ, that lasts until the lower one reaches the higher.
+pub fn Chain.run_from(self, start: Cut) -> Run {
+  once = @last().round_after(start)
+  var chained = @stages[0].round_after(start)
+  for stage in @stages[1..] { chained = stage.round(chained) }
+
+  order = chained.compare(once)
+  if order < 0 {
+    return Run { end: @pull_back(cut_before(once)), differs: true }
+  }
+
+  if order > 0 {
+    return Run { end: @last().pull_back(cut_before(chained)), differs: true }
+  }
+
+  :finite(value) = once else return Run { end: none, differs: false }
+  above = Cut.after(value)
+  once_end = @last().pull_back(above) else return Run { end: @pull_back(above), differs: false }
+  Run { end: once_end.lower(@pull_back(above)), differs: false }
+}
+
+fn Chain.pull_back(self, cut: Cut?) -> Cut? {
+  var pulled = cut
+  for stage in reverse @stages { pulled = stage.pull_back(pulled) }
+  pulled
+}
+
+fn cut_before(value: Value) -> Cut? {
+  if value is :finite(x) { Cut.before(x) } else { none }
 }

@@ -2,9 +2,10 @@
 // types as data, and calls none of its arithmetic. Numbers are Ints that count 1/`scale`.
 import big { Integer }
 import random { Rng }
-import ./cut { Cut }
+import ./chain { Chain }
+import ./cut { Cut, Span }
 import ./format { Format, Mode, Stage, Value }
-import ./number { Number, Unit }
+import ./number { Number, Radix, Unit }
 
 // Every value and midpoint of a small format is an even count, so an odd one lies between them.
 const scale = 1024 * 125
@@ -97,4 +98,81 @@ pub fn Listed.round(self, x: Int, mode: Mode) -> Int {
   }
 
   x.sign() * if goes_out { outer } else { inner }
+}
+
+// Unrelated formats nearly always differ, so most stages here are an earlier format or a wider one.
+pub fn small_chain(edit rng: Rng) -> Chain {
+  last = small_stage(edit rng)
+  source = match rng.below(5) {
+    0 | 1 => none
+    2 => some(last.format)
+    else => some(small_format(edit rng))
+  }
+
+  var stages = List<Stage>()
+  for _ in 0..rng.between(1, 3) {
+    var stage = small_stage(edit rng)
+    if rng.chance(0.7) {
+      like = if rng.chance(0.5) { source else last.format } else { last.format }
+      stage.format =
+        wider(like, rng.below(4), if rng.chance(0.7) { like.radix } else { stage.format.radix })
+    }
+
+    if rng.chance(0.4) {
+      stage.mode = if rng.chance(0.5) { last.mode } else { :odd }
+    }
+
+    stages.push(stage)
+  }
+
+  Chain { source, stages: stages + [last] }
+}
+
+fn wider(format: Format, extra: Int, radix: Radix) -> Format {
+  if radix is :decimal {
+    return Format { radix, precision: 2 + extra / 2, min_unit: -3, max_unit: 2 }
+  }
+
+  if format.radix is :decimal {
+    return Format { radix, precision: 6 + extra, min_unit: -8, max_unit: 6 }
+  }
+
+  Format {
+    ..format,
+    precision: format.precision + extra,
+    min_unit: max(format.min_unit - extra, -8),
+  }
+}
+
+// A range whose ends may be of either sign, and are seldom values of a format.
+pub fn small_range(edit rng: Rng) -> (Int, Int) {
+  a = range_end(edit rng)
+  b = range_end(edit rng)
+  (min(a, b), max(a, b))
+}
+
+fn range_end(edit rng: Rng) -> Int {
+  size = if rng.chance(0.5) { rng.below(9) * scale / 4 } else { 2 * rng.below(1 << rng.below(32)) }
+  if rng.chance(0.3) { -size } else { size }
+}
+
+pub fn closed(low: Int, high: Int) -> Span { Span.closed(number(low), number(high)) }
+
+// Inputs from `low` to `high` in order, each with whether it differs. They're all of the source's
+// values, or for real inputs, at least one from each run of numbers that every format treats alike.
+pub fn outcomes(chain: Chain, low: Int, high: Int) -> List<(Int, Bool)> {
+  lists = chain.stages.map(stage => Listed.of(stage.format))
+  sizes = if chain.source is some(source) {
+    Listed.of(source).values.map(((value, _)) => value)
+  } else {
+    lists[0].probes() + lists[lists.size - 1].probes() + [low.abs(), high.abs()]
+  }
+
+  var inputs = (sizes + sizes.map(size => -size)).filter(x => low <= x <= high).sorted()
+  inputs.dedup()
+  inputs.map(x => {
+    var chained = x
+    for at, list in lists { chained = list.round(chained, chain.stages[at].mode) }
+    (x, chained != lists[lists.size - 1].round(x, chain.stages[lists.size - 1].mode))
+  })
 }
