@@ -89,8 +89,8 @@ fn Stage.overflowed(self) -> Value {
   if @can_overflow() { :infinity } else { :finite(@format.largest()) }
 }
 
-pub fn Stage.round(self, value: Value) -> Value {
-  :finite(x) = value else return :infinity
+pub fn Stage.round(self, take value: Value) -> Value {
+  :finite(x) = take value else return :infinity
   @round_after(Cut.before(x))
 }
 

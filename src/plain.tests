@@ -5,6 +5,7 @@ import random { Rng }
 import ./chain { Chain }
 import ./cut { Cut, Span }
 import ./format { Format, Mode, Stage, Value }
+import ./ledger { Stretch }
 import ./number { Number, Radix, Unit }
 
 // Every value and midpoint of a small format is an even count, so an odd one lies between them.
@@ -175,4 +176,36 @@ pub fn outcomes(chain: Chain, low: Int, high: Int) -> List<(Int, Bool)> {
     for at, list in lists { chained = list.round(chained, chain.stages[at].mode) }
     (x, chained != lists[lists.size - 1].round(x, chain.stages[lists.size - 1].mode))
   })
+}
+
+// Returns what's untrue in an account of the inputs, if anything is.
+pub fn fault_in(stretches: [Stretch], outcomes: [(Int, Bool)]) -> Text? {
+  var next = 0
+  for at, stretch in stretches {
+    start = cut_count(stretch.span.start)
+    end = cut_count(stretch.span.end)
+    var agree = 0, differ = 0
+    while outcomes.get(next) is some((x, differs)) and x < end {
+      if x < start { return "{x} is in no stretch" }
+      if differs { differ += 1 } else { agree += 1 }
+      next += 1
+    }
+
+    if at > 0 and start < cut_count(stretches[at - 1].span.end) {
+      return "{start} is in two stretches"
+    }
+
+    is_true = match stretch.status {
+      :safe => differ == 0
+      :all_differ => differ > 0 and agree == 0
+      :some_differ => differ > 0
+      :undecided => true
+    }
+
+    if not is_true {
+      return "{start}..{end} is {stretch.status}, but {differ} differ and {agree} agree"
+    }
+  }
+
+  outcomes.get(next).map(((x, _)) => "{x} is in no stretch")
 }

@@ -1,0 +1,54 @@
+// Decides, for every input in a range, whether a chain differs from rounding once.
+import ./chain { Chain }
+import ./cut { Cut, Span }
+import ./ledger { Ledger, Stretch }
+import ./number { Number }
+import ./work { Work }
+
+pub type Verdict = safe | differs | undecided
+
+pub fn verdict(stretches: [Stretch]) -> Verdict {
+  // A chain is called safe only if every stretch is, and a mismatch that was found is never hidden.
+  claim (result == :safe) == every stretch in stretches { stretch.status == :safe }
+  claim (result == :differs)
+    == any stretch in stretches { stretch.status is :all_differ | :some_differ }
+
+  if stretches.any(stretch => stretch.status.differs()) { return :differs }
+  if stretches.any(stretch => stretch.status is :undecided) { :undecided } else { :safe }
+}
+
+// Divides the range's inputs into stretches, in order. There are none if it holds no input.
+pub fn survey(chain: Chain, range: Span, edit work: Work) -> List<Stretch> {
+  var stretches = List<Stretch>()
+  for side in split_at_zero(range) {
+    for stretch in take survey_side(chain, side, edit work) {
+      ledger.append(edit stretches, stretch)
+    }
+  }
+
+  stretches
+}
+
+fn split_at_zero(range: Span) -> List<Span> {
+  zero = Cut.before(Number.of(0))
+  if not (range.start.is_below(zero) and zero.is_below(range.end)) { return [range] }
+  [Span { start: range.start, end: zero }, Span { start: zero, end: range.end }]
+}
+
+// Surveys a span that's all negative, or has nothing negative.
+fn survey_side(chain: Chain, span: Span, edit work: Work) -> List<Stretch> {
+  if not span.start.value.is_negative() { return walk(chain, span, edit work) }
+
+  magnitudes = walk(chain.mirrored(), span.negated(), edit work)
+  magnitudes.reversed().map(stretch => Stretch { ..stretch, span: stretch.span.negated() })
+}
+
+fn walk(chain: Chain, span: Span, edit work: Work) -> List<Stretch> {
+  var book = Ledger(chain.source, span)
+  while not book.is_done() and work.step() {
+    run = chain.run_from(book.at)
+    if run.differs { book.mark(run.end, :all_differ) } else { book.mark_safe(run.end, [:checked]) }
+  }
+
+  book.finish()
+}

@@ -1,0 +1,16 @@
+// The work limit. It counts steps and not time, so a command always gives the same answer.
+
+pub type Work { pub readonly left: Int } where left >= 0
+
+pub fn Work.new(limit: Int) -> Work {
+  require limit >= 0
+
+  Work { left: limit }
+}
+
+// Pays for one step, or returns false if the work has run out.
+pub fn Work.step(edit self) -> Bool {
+  if @left == 0 { return false }
+  @left -= 1
+  true
+}
