@@ -3,11 +3,14 @@ import cli
 import io
 import system
 import ./chain { Chain }
+import ./cut { Span }
 import ./format { Format, Stage }
 import ./notation
 import ./number { Number }
 import ./numeral
 import ./report
+import ./survey { Verdict }
+import ./work { Work }
 
 // Finds the inputs that a chain of formats rounds differently from its last format alone.
 //
@@ -24,19 +27,29 @@ import ./report
 //   even (the default), half-away, half-zero   to the nearest, with that rule for ties
 //   zero, away, up, down                       always in that direction
 //   odd                                        to the neighbor whose last digit is odd
+//
+// Exit codes: 0 safe, 1 differs, 2 bad command line, 3 undecided, 4 output was lost.
+//
 data Options {
   stages: List<Text>,
-  input: Text,  // show what happens to this one number
+  range: Text?,  // the inputs to decide, including both ends
+  input: Text?,  // in place of a range, show what happens to this one number
   from: Text?,  // the format that the inputs start in, if they aren't just any real numbers
+  work: Size = 1_000_000,  // the most steps to take
 } where stages.size >= 2, "a chain needs at least two formats"
 
 Options is cli.Cli {
-  stages as "STAGE", input as "-i --input NUMBER", from as "-f --from FORMAT"
+  stages as "STAGE"
+  range as "-r --range LOW..HIGH"
+  input as "-i --input NUMBER"
+  from as "-f --from FORMAT"
+  work as "-w --work STEPS"
 }
 
-table Outcome | exit_code: u8 {
-  safe        | 0
-  differs     | 1
+table exit_code(verdict: Verdict) -> u8 {
+  :safe      => 0
+  :differs   => 1
+  :undecided => 3
 }
 
 type Refusal { message: Text }
@@ -64,7 +77,21 @@ fn read_number(text: Str) -> Number {
   }
 }
 
-fn trace_input(chain: Chain, text: Str) -> (Outcome, Text) {
+fn read_range(text: Str) -> Span {
+  (low, some(high)) = text.cut_text("..")
+    else fail Refusal { message: "a range is written LOW..HIGH" }
+
+  // "1...5" could end at 5 or at .5.
+  if high.starts_with(".") {
+    fail Refusal { message: "a range has just two dots, as in 0..0.5" }
+  }
+
+  range = Span.closed(read_number(low), read_number(high))
+  if range.is_empty() { fail Refusal { message: "the range starts above its end" } }
+  range
+}
+
+fn trace_input(chain: Chain, text: Str) -> (Verdict, Text) {
   input = read_number(text)
   if not chain.takes(input) {
     fail Refusal { message: "{text} isn't a value of the --from format" }
@@ -78,12 +105,32 @@ fn trace_input(chain: Chain, text: Str) -> (Outcome, Text) {
   }
 }
 
+fn decide_range(chain: Chain, range: Span, options: Options) -> (Verdict, Text) {
+  var work = Work(options.work)
+  stretches = survey.survey(chain, range, edit work)
+  if stretches.is_empty() {
+    fail Refusal { message: "the range holds no value of the --from format" }
+  }
+
+  verdict = survey.verdict(stretches)
+  (verdict, report.heading(chain, range, verdict) + report.stretches(stretches))
+}
+
+fn run(options: Options) -> (Verdict, Text) {
+  chain = read_chain(options)
+  match (options.range, options.input) {
+    (some(range), none) => decide_range(chain, read_range(range), options)
+    (none, some(input)) => trace_input(chain, input)
+    else => fail Refusal { message: "give either --range or --input" }
+  }
+}
+
 fn main() -> u8 {
   options = cli.read<Options>("reround") catch e { return cli.report(e) }
-  (outcome, text) = trace_input(read_chain(options), options.input) catch e {
+  (verdict, text) = run(options) catch e {
     return io.report(2, "reround: {system.unquoted_line(e.message)}")
   }
 
   io.with_stdout(add => add(text)) catch e { return io.report(4, "reround: output was lost: {e}") }
-  outcome.exit_code
+  exit_code(verdict)
 }

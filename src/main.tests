@@ -42,6 +42,53 @@ test "a bad command line is refused, with its reason" with scenarios {
     expect run_command("-i 0.1 -f double float half")
       == refused("0.1 isn't a value of the --from format")
     expect run_command("-i one double float").stderr.starts_with("reround: 'one' isn't a number")
+    expect run_command(each("double float", "-i 1 -r 1..2 double float"))
+      == refused("give either --range or --input")
+    expect run_command("-r 1 double float") == refused("a range is written LOW..HIGH")
+    expect run_command("-r 0...5 double float")
+      == refused("a range has just two dots, as in 0..0.5")
+    expect run_command("-r 2..1 double float") == refused("the range starts above its end")
+    expect run_command("-r 1.1..1.2 -f bits=2 double float")
+      == refused("the range holds no value of the --from format")
     expect run_command("-i 1 float").stderr.contains("a chain needs at least two formats")
+  })
+}
+
+test "a range is mapped, with each tie on its own side" with scenarios {
+  with_tool(() => {
+    result = run_command("--range -0.05..0.16 field=3,2 field=2,1")
+    expect result.exit_code == 1
+    expect result.stdout.starts_with("""
+      DIFFERS: some inputs aren't rounded as they would be in one step.
+        chain   field=3,2 field=2,1
+        inputs  real numbers in [-0.05, 0.16]
+
+      Where:
+        safe        [-0.05, 0.05]  by boundary checks
+        all differ  (0.05, 0.055)
+        safe        [0.055, 0.145]  by boundary checks
+        all differ  (0.145, 0.15)
+        safe        [0.15, 0.16]  by boundary checks
+
+      """)
+  })
+}
+
+test "what the work limit leaves is undecided, and the chain isn't called safe" with scenarios {
+  with_tool(() => {
+    expect run_command("--range 1..4 --from half float e5m2").exit_code == 0
+    expect run_command("--range 1..4 --from half float e5m2 --work 1") == CommandResult {
+      exit_code: 3,
+      stdout: """
+        UNDECIDED: no mismatch was found, but the work limit left some inputs unchecked.
+          chain   binary32 e5m2
+          inputs  binary16 values in [1, 4]
+
+        Where:
+          safe       [1, 1.125]  by boundary checks
+          undecided  [1.1259765625, 4]
+
+        """,
+    }
   })
 }

@@ -1,13 +1,69 @@
 // The text that the command prints.
 import unicode
 import ./chain { Chain, Trace }
+import ./cut { Span }
 import ./format { Value }
+import ./ledger { Reason, Status, Stretch }
 import ./notation
 import ./number { Number }
 import ./numeral
+import ./survey { Verdict }
 
 // Enough to tell any two binary64 values apart.
 const hint_digits = 17
+
+table headline(verdict: Verdict) -> Str {
+  :safe      => "SAFE: every input is rounded as it would be in one step."
+  :differs   => "DIFFERS: some inputs aren't rounded as they would be in one step."
+  :undecided => "UNDECIDED: no mismatch was found, but the work limit left some inputs unchecked."
+}
+
+table label(status: Status) -> Str {
+  :safe        => "safe"
+  :all_differ  => "all differ"
+  :some_differ => "some differ"
+  :undecided   => "undecided"
+}
+
+// The verdict, and the question that it answers.
+pub fn heading(chain: Chain, range: Span, verdict: Verdict) -> Text {
+  inputs = if chain.source is some(source) {
+    "{notation.format_name(source)} values"
+  } else {
+    "real numbers"
+  }
+
+  "{headline(verdict)}\n"
+    + indented_table([["chain", chain_name(chain)], ["inputs", "{inputs} in {interval(range)}"]])
+}
+
+fn chain_name(chain: Chain) -> Text {
+  chain.stages.map(stage => notation.stage_name(stage)).join(" ")
+}
+
+pub fn stretches(stretches: [Stretch]) -> Text {
+  var rows = List<List<Text>>()
+  for stretch in stretches {
+    rows.push([label(stretch.status), interval(stretch.span) + grounds(stretch)])
+  }
+
+  "\nWhere:\n" + indented_table(rows)
+}
+
+fn grounds(stretch: Stretch) -> Text {
+  if stretch.status is not :safe { return "" }
+  words = Reason.all.filter(reason => stretch.reasons.has(reason)).map(reason => reason.words)
+  "  by {words.join(", ")}"
+}
+
+fn interval(span: Span) -> Text {
+  low = numeral.exact(span.start.value)
+  if span.start.value.equals(span.end.value) { return "[{low}]" }
+
+  opening = if span.start.is_after { "(" } else { "[" }
+  closing = if span.end.is_after { "]" } else { ")" }
+  "{opening}{low}, {numeral.exact(span.end.value)}{closing}"
+}
 
 // Shows what each stage makes of an input, and what rounding once makes of it.
 pub fn trace(chain: Chain, trace: Trace) -> Text {
