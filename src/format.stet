@@ -3,7 +3,7 @@
 import big { Integer }
 import ./cut { Cut }
 import ./grid { Grid, Rule }
-import ./number { Number, Radix }
+import ./number { Number, Radix, Unit }
 
 // The numbers n * radix^e, where n has at most `precision` digits and e is from `min_unit` to
 // `max_unit`. That's a float with subnormals, or a fixed-point field if there's only one e.
@@ -77,6 +77,21 @@ pub fn Format.last_before(self, cut: Cut) -> Number? {
 pub fn Format.first_after(self, cut: Cut) -> Number? {
   :finite(value) = Stage { format: self, mode: :up }.round_after(cut) else return none
   value
+}
+
+// A stretch in which a format's values are evenly spaced, `unit` apart.
+pub data Band { unit: Unit, end: Cut }
+
+// The band that the numbers right after the cut are in, or none if they're above the largest value.
+pub fn Format.band_after(self, cut: Cut) -> Band? {
+  exponent = try @last_digit_at(cut.value)
+  end = if exponent == @max_unit {
+    Cut.after(@largest())
+  } else {
+    Cut.before(@radix.power(exponent + @precision).number())
+  }
+
+  if cut.is_below(end) { Band { unit: @radix.power(exponent), end } } else { none }
 }
 
 // One rounding in a chain.

@@ -5,8 +5,10 @@ import big { Integer }
 // Which of its two neighbors a number goes to. "Up" is toward the larger one.
 pub type Rule = half_even | half_up | half_down | up | down | odd
 
+pub type Step = Integer where not it.negative and not it.is_zero()
+
 // The multiples of `step`, and the rule for the numbers between them.
-pub data Grid { step: Integer, rule: Rule } where not step.negative and not step.is_zero()
+pub data Grid { step: Step, rule: Rule }
 
 // The index of the point that `x` is rounded to, as the rules are defined.
 pub spec fn rounded_index(x: Int, step: Int, rule: Rule) -> Int {
@@ -29,9 +31,24 @@ pub spec fn Grid.rounded(self, x: Int) -> Int {
   rounded_index(x, @step.value(), @rule) * @step.value()
 }
 
+// What `x` becomes after each grid in turn.
+pub spec fn through(grids: [Grid], x: Int) -> Int {
+  if grids.size == 0 {
+    x
+  } else {
+    grids[grids.size - 1].rounded(through(grids[..grids.size - 1], x))
+  }
+}
+
+// A chain in whole numbers. Its inputs are the multiples of `input_step`.
+pub data Grids { input_step: Step, stages: List<Grid>, once: Grid }
+
+pub spec fn Grids.differs_at(self, x: Int) -> Bool {
+  x.floor_mod(@input_step.value()) == 0 and through(@stages, x) != @once.rounded(x)
+}
+
 // Divides, and rounds the quotient down.
-pub fn divide(x: Integer, divisor: Integer) -> big.Division {
-  require not divisor.negative and not divisor.is_zero()
+pub fn divide(x: Integer, divisor: Step) -> big.Division {
   claim result.quotient.value() * divisor.value() + result.remainder.value() == x.value()
   claim 0 <= result.remainder.value() < divisor.value()
 
