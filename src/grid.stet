@@ -60,7 +60,7 @@ pub fn Grid.round_index(self, x: Integer) -> Integer {
   claim result.value() == rounded_index(x.value(), @step.value(), @rule)
 
   big.Division { quotient: below, remainder: rest } = take divide(x, @step)
-  if rest.compare(@least_rest_to_go_up(below)) >= 0 { below.add_int(1) } else { below }
+  if rest.compare(@turning_point(below.magnitude.is_odd())) >= 0 { below.add_int(1) } else { below }
 }
 
 // Rounds backward: returns the least number that's rounded to `target` or above.
@@ -69,12 +69,18 @@ pub fn Grid.threshold(self, target: Integer) -> Integer {
   claim @rounded(result.value() - 1) < target.value()
 
   below = divide(target.sub_int(1), @step).quotient
-  below.mul(@step).add(@least_rest_to_go_up(below))
+  below.mul(@step).add(@turning_point(below.magnitude.is_odd()))
 }
 
-// How far a number has to be above the point with this index to be rounded to the next one.
-fn Grid.least_rest_to_go_up(self, index: Integer) -> Integer {
-  is_odd = index.magnitude.is_odd()
+// The lower and the higher of the turning points after an even index and an odd one.
+pub fn Grid.turning_points(self) -> (Integer, Integer) {
+  (even, odd) = (@turning_point(false), @turning_point(true))
+  if even.compare(odd) <= 0 { (even, odd) } else { (odd, even) }
+}
+
+// How far a number has to be above a point to be rounded to the next one. `is_odd` is about the
+// lower point's index.
+fn Grid.turning_point(self, is_odd: Bool) -> Integer {
   match @rule {
     :half_even => @step.add_int(if is_odd { 1 } else { 2 }).shr(1)
     :half_up => @step.add_int(1).shr(1)

@@ -8,6 +8,10 @@ pub fn Status.differs(self) -> Bool { self is :all_differ | :some_differ }
 
 // Why inputs are safe.
 pub table Reason | words: Str {
+  exact          | "exact widening"
+  round_trip     | "round-trip width"
+  round_to_odd   | "spare bits to odd"
+  one_way        | "one-way rounding"
   checked        | "boundary checks"
 }
 

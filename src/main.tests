@@ -85,10 +85,24 @@ test "what the work limit leaves is undecided, and the chain isn't called safe" 
           inputs  binary16 values in [1, 4]
 
         Where:
-          safe       [1, 1.125]  by boundary checks
-          undecided  [1.1259765625, 4]
+          safe       [1, 1.9990234375]  by exact widening, boundary checks
+          undecided  [2, 4]
 
         """,
     }
+  })
+}
+
+test "the known safe widths settle a whole format in a few steps for each power of two"
+    with scenarios {
+  with_tool(() => {
+    (chain, reason) = each(
+      ("double:odd float", "spare bits to odd"),
+      ("double:zero float:zero", "one-way rounding"),
+      ("--from float digits=9 double float", "round-trip width"),
+      ("--from half float bf16", "exact widening"),
+    )
+    result = run_command("--range 0..1e39 --work 1000 {chain}")
+    expect result.exit_code == 0 and result.stdout.contains(reason)
   })
 }

@@ -1,8 +1,10 @@
 // Decides, for every input in a range, whether a chain differs from rounding once.
 import ./chain { Chain }
+import ./conditions
 import ./cut { Cut, Span }
 import ./ledger { Ledger, Stretch }
 import ./number { Number }
+import ./region { Region }
 import ./work { Work }
 
 pub type Verdict = safe | differs | undecided
@@ -45,10 +47,33 @@ fn survey_side(chain: Chain, span: Span, edit work: Work) -> List<Stretch> {
 
 fn walk(chain: Chain, span: Span, edit work: Work) -> List<Stretch> {
   var book = Ledger(chain.source, span)
+
+  // A run comes before each region, since it can pass over many: all those that underflow to zero,
+  // all that overflow, or the slivers beside a power of the radix.
   while not book.is_done() and work.step() {
-    run = chain.run_from(book.at)
-    if run.differs { book.mark(run.end, :all_differ) } else { book.mark_safe(run.end, [:checked]) }
+    _ = check_run(chain, edit book)
+    if not book.is_done() and Region.starting_at(chain, book.at) is some(region) {
+      scan(chain, region, edit book, edit work)
+    }
   }
 
   book.finish()
+}
+
+// Decides the next run of inputs, and returns whether it differs.
+fn check_run(chain: Chain, edit book: Ledger) -> Bool {
+  run = chain.run_from(book.at)
+  if run.differs { book.mark(run.end, :all_differ) } else { book.mark_safe(run.end, [:checked]) }
+  run.differs
+}
+
+fn scan(chain: Chain, take region: Region, edit book: Ledger, edit work: Work) {
+  conditions_used = conditions.simplify(edit region.grids)
+  if conditions.is_single_rounding(region.grids) {
+    book.mark_safe(region.end, conditions_used)
+    return
+  }
+
+  end = book.end.lower(region.end)
+  while book.at.is_below(end) and work.step() { _ = check_run(chain, edit book) }
 }
