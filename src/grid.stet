@@ -55,6 +55,16 @@ pub fn divide(x: Integer, divisor: Step) -> big.Division {
   x.div_rem_floor(divisor) else panic("the divisor is positive")
 }
 
+// Steps are powers of 2 times powers of 5, so with the 2s taken out, one division settles this.
+pub fn gcd(a: Step, b: Step) -> Step {
+  (a_twos, b_twos) = (twos_in(a), twos_in(b))
+  a.magnitude.shr(a_twos).gcd(b.magnitude.shr(b_twos)).shl(min(a_twos, b_twos)).to_integer()
+}
+
+fn twos_in(step: Step) -> Int {
+  step.magnitude.trailing_zeros() else panic("a step isn't zero")
+}
+
 // Returns the index of the point that `x` is rounded to.
 pub fn Grid.round_index(self, x: Integer) -> Integer {
   claim result.value() == rounded_index(x.value(), @step.value(), @rule)
