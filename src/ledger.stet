@@ -12,6 +12,7 @@ pub table Reason | words: Str {
   round_trip     | "round-trip width"
   round_to_odd   | "spare bits to odd"
   one_way        | "one-way rounding"
+  margin         | "error bounds"
   checked        | "boundary checks"
 }
 

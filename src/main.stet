@@ -35,6 +35,7 @@ data Options {
   range: Text?,  // the inputs to decide, including both ends
   input: Text?,  // in place of a range, show what happens to this one number
   from: Text?,  // the format that the inputs start in, if they aren't just any real numbers
+  all: Bool,  // list every run of inputs that differ, however many there are
   work: Size = 1_000_000,  // the most steps to take
 } where stages.size >= 2, "a chain needs at least two formats"
 
@@ -43,6 +44,7 @@ Options is cli.Cli {
   range as "-r --range LOW..HIGH"
   input as "-i --input NUMBER"
   from as "-f --from FORMAT"
+  all as "-a --all"
   work as "-w --work STEPS"
 }
 
@@ -51,6 +53,9 @@ table exit_code(verdict: Verdict) -> u8 {
   :differs   => 1
   :undecided => 3
 }
+
+// A region with no more runs of mismatches than this has them all listed.
+const runs_to_list = 4
 
 type Refusal { message: Text }
 
@@ -107,7 +112,8 @@ fn trace_input(chain: Chain, text: Str) -> (Verdict, Text) {
 
 fn decide_range(chain: Chain, range: Span, options: Options) -> (Verdict, Text) {
   var work = Work(options.work)
-  stretches = survey.survey(chain, range, edit work)
+  detail: survey.Detail = if options.all { :every_run } else { :runs_per_region(runs_to_list) }
+  stretches = survey.survey(chain, range, detail, edit work)
   if stretches.is_empty() {
     fail Refusal { message: "the range holds no value of the --from format" }
   }

@@ -66,9 +66,9 @@ test "a range is mapped, with each tie on its own side" with scenarios {
       Where:
         safe        [-0.05, 0.05]  by boundary checks
         all differ  (0.05, 0.055)
-        safe        [0.055, 0.145]  by boundary checks
+        safe        [0.055, 0.145]  by error bounds
         all differ  (0.145, 0.15)
-        safe        [0.15, 0.16]  by boundary checks
+        safe        [0.15, 0.16]  by error bounds
 
       """)
   })
@@ -104,5 +104,27 @@ test "the known safe widths settle a whole format in a few steps for each power 
     )
     result = run_command("--range 0..1e39 --work 1000 {chain}")
     expect result.exit_code == 0 and result.stdout.contains(reason)
+  })
+}
+
+test "the one 7-digit number near 7e-26 that a double misleads is found among millions"
+    with scenarios {
+  with_tool(() => {
+    result = run_command("--from digits=7 --range 1e-26..1e-25 --work 50 double float")
+    expect result.exit_code == 1
+    expect result.stdout.contains("""
+      Where:
+        safe        [1e-26, 7.03853e-26]  by error bounds, boundary checks
+        all differ  [7.038531e-26]
+        safe        [7.038532e-26, 1e-25]  by error bounds, boundary checks
+
+      """)
+  })
+}
+
+test "only --all lists every run of a crowded region" with scenarios {
+  with_tool(() => {
+    expect run_command("--range 1..2 half bf16").stdout.count("some differ") == 1
+    expect run_command("--range 1..2 half bf16 --all").stdout.count("all differ") == 128
   })
 }

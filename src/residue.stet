@@ -31,14 +31,12 @@ pub fn first_hit(
 
     if down.distance.compare(here.distance) <= 0 {
       // Go down until the window is reached, or another move would pass zero.
-      room = smaller(here.distance, here.distance.sub(width).add(down.distance))
-      here.shorten(down, divide(room, down.distance).quotient)
+      here.shorten(down, moves_to_get_under(width, here.distance, down.distance))
     } else if up.distance.is_zero() {
       return none
     } else if up.distance.compare(down.distance) < 0 {
-      // Shorten the way down until it fits, or another move would turn it around.
-      room = smaller(down.distance, down.distance.sub(here.distance).add(up.distance)).sub_int(1)
-      down.shorten(up, divide(room, up.distance).quotient)
+      // Shorten the way down until it fits, but leave it a distance of at least 1.
+      down.shorten(up, moves_to_get_under(here.distance, down.distance.sub_int(1), up.distance))
     } else {
       up.shorten(down, divide(up.distance, down.distance).quotient)
     }
@@ -47,6 +45,8 @@ pub fn first_hit(
   if here.count.compare(limit) <= 0 { here.count } else { none }
 }
 
-fn smaller(take a: Integer, take b: Integer) -> Integer {
-  if a.compare(b) <= 0 { a } else { b }
+// How many strides take `from` below `goal`, or as near as it gets without going below zero.
+fn moves_to_get_under(goal: Integer, from: Integer, stride: Step) -> Integer {
+  room = if stride.compare(goal) < 0 { from.sub(goal).add(stride) } else { from }
+  divide(room, stride).quotient
 }

@@ -1,10 +1,11 @@
 // Decides, for every input in a range, whether a chain differs from rounding once.
-import ./chain { Chain }
+import ./chain { Chain, Run }
 import ./conditions
 import ./cut { Cut, Span }
 import ./ledger { Ledger, Stretch }
 import ./number { Number }
 import ./region { Region }
+import ./suspects { Suspects }
 import ./work { Work }
 
 pub type Verdict = safe | differs | undecided
@@ -19,11 +20,16 @@ pub fn verdict(stretches: [Stretch]) -> Verdict {
   if stretches.any(stretch => stretch.status is :undecided) { :undecided } else { :safe }
 }
 
+// How much to find out about the inputs that differ.
+pub type Detail =
+  | every_run
+  | runs_per_region(Int)  // If a region has more, the rest of it is marked `some_differ`.
+
 // Divides the range's inputs into stretches, in order. There are none if it holds no input.
-pub fn survey(chain: Chain, range: Span, edit work: Work) -> List<Stretch> {
+pub fn survey(chain: Chain, range: Span, detail: Detail, edit work: Work) -> List<Stretch> {
   var stretches = List<Stretch>()
   for side in split_at_zero(range) {
-    for stretch in take survey_side(chain, side, edit work) {
+    for stretch in take survey_side(chain, side, detail, edit work) {
       ledger.append(edit stretches, stretch)
     }
   }
@@ -38,42 +44,54 @@ fn split_at_zero(range: Span) -> List<Span> {
 }
 
 // Surveys a span that's all negative, or has nothing negative.
-fn survey_side(chain: Chain, span: Span, edit work: Work) -> List<Stretch> {
-  if not span.start.value.is_negative() { return walk(chain, span, edit work) }
+fn survey_side(chain: Chain, span: Span, detail: Detail, edit work: Work) -> List<Stretch> {
+  if not span.start.value.is_negative() { return walk(chain, span, detail, edit work) }
 
-  magnitudes = walk(chain.mirrored(), span.negated(), edit work)
+  magnitudes = walk(chain.mirrored(), span.negated(), detail, edit work)
   magnitudes.reversed().map(stretch => Stretch { ..stretch, span: stretch.span.negated() })
 }
 
-fn walk(chain: Chain, span: Span, edit work: Work) -> List<Stretch> {
+fn walk(chain: Chain, span: Span, detail: Detail, edit work: Work) -> List<Stretch> {
   var book = Ledger(chain.source, span)
 
   // A run comes before each region, since it can pass over many: all those that underflow to zero,
   // all that overflow, or the slivers beside a power of the radix.
   while not book.is_done() and work.step() {
-    _ = check_run(chain, edit book)
+    record(edit book, chain.run_from(book.at))
     if not book.is_done() and Region.starting_at(chain, book.at) is some(region) {
-      scan(chain, region, edit book, edit work)
+      scan(chain, region, detail, edit book, edit work)
     }
   }
 
   book.finish()
 }
 
-// Decides the next run of inputs, and returns whether it differs.
-fn check_run(chain: Chain, edit book: Ledger) -> Bool {
-  run = chain.run_from(book.at)
+fn record(edit book: Ledger, run: Run) {
   if run.differs { book.mark(run.end, :all_differ) } else { book.mark_safe(run.end, [:checked]) }
-  run.differs
 }
 
-fn scan(chain: Chain, take region: Region, edit book: Ledger, edit work: Work) {
+// Decides the region that the ledger has reached, by checking a run at each suspect.
+fn scan(chain: Chain, take region: Region, detail: Detail, edit book: Ledger, edit work: Work) {
+  end = book.end.lower(region.end)
   conditions_used = conditions.simplify(edit region.grids)
   if conditions.is_single_rounding(region.grids) {
-    book.mark_safe(region.end, conditions_used)
+    book.mark_safe(end, conditions_used)
     return
   }
 
-  end = book.end.lower(region.end)
-  while book.at.is_below(end) and work.step() { _ = check_run(chain, edit book) }
+  var suspects = Suspects(region.grids, end.position(region.unit)), runs_found = 0
+  while book.at.is_below(end) and work.step() {
+    suspect = suspects.next(book.at.position(region.unit))
+    book.mark_safe(end.lower(suspect.map(at => Cut.at_position(at, region.unit))), [:margin])
+    if not book.at.is_below(end) { return }
+
+    run = chain.run_from(book.at)
+    if run.differs and detail == :runs_per_region(runs_found) {
+      book.mark(end, :some_differ)
+      return
+    }
+
+    record(edit book, run)
+    runs_found += Int(run.differs)
+  }
 }
