@@ -48,7 +48,8 @@ pub spec fn Grids.differs_at(self, x: Int) -> Bool {
 }
 
 // Divides, and rounds the quotient down.
-pub fn divide(x: Integer, divisor: Step) -> big.Division {
+pub fn divide(x: Integer, divisor: Integer) -> big.Division {
+  require not divisor.negative and not divisor.is_zero()
   claim result.quotient.value() * divisor.value() + result.remainder.value() == x.value()
   claim 0 <= result.remainder.value() < divisor.value()
 
@@ -64,6 +65,18 @@ pub fn gcd(a: Step, b: Step) -> Step {
 fn twos_in(step: Step) -> Int {
   step.magnitude.trailing_zeros() else panic("a step isn't zero")
 }
+
+// A grid repeats after two steps, since some rules treat an even point and an odd one differently.
+pub fn Grid.cycle(self) -> Step { @step.mul_int(2) }
+
+// Two inputs that are this far apart both differ, or both agree.
+pub fn Grids.period(self) -> Step {
+  var period = lcm(@input_step, @once.cycle())
+  for stage in @stages { period = lcm(period, stage.cycle()) }
+  period
+}
+
+fn lcm(a: Step, b: Step) -> Step { divide(a, gcd(a, b)).quotient.mul(b) }
 
 // Returns the index of the point that `x` is rounded to.
 pub fn Grid.round_index(self, x: Integer) -> Integer {

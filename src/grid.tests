@@ -1,3 +1,6 @@
+import random
+import ./plain_grids
+
 fn indexes(rule: Rule, numbers: [Int]) -> List<Int> {
   grid = Grid { step: Integer.from_int(10), rule }
   numbers.map(x => grid.round_index(Integer.from_int(x)).to_int() else panic("it's small"))
@@ -21,4 +24,13 @@ test "a threshold is the least number that reaches its target" {
     expect grid.round_index(least).mul(grid.step).compare(target) >= 0
     expect grid.round_index(least.sub_int(1)).mul(grid.step).compare(target) < 0
   }
+}
+
+test "a chain of grids repeats after its period" (seed: u32, x: u16) {
+  var rng = random.new(seed)
+  grids = plain_grids.small_grids(edit rng)
+  period = plain_grids.small(grids.period())
+  expect period % plain_grids.small(grids.input_step) == 0
+  expect plain_grids.chained(grids, x + period) == plain_grids.chained(grids, x) + period
+  expect plain_grids.rounded(grids.once, x + period) == plain_grids.rounded(grids.once, x) + period
 }

@@ -13,6 +13,7 @@ pub table Reason | words: Str {
   round_to_odd   | "spare bits to odd"
   one_way        | "one-way rounding"
   margin         | "error bounds"
+  period         | "one full period"
   checked        | "boundary checks"
 }
 

@@ -128,3 +128,11 @@ test "only --all lists every run of a crowded region" with scenarios {
     expect run_command("--range 1..2 half bf16 --all").stdout.count("all differ") == 128
   })
 }
+
+test "a region whose suspects are all innocent is settled after one period" with scenarios {
+  with_tool(() => {
+    result =
+      run_command("-r 1e-6..1e-5 --work 20000 --from decimal64 float:odd decimal64:odd half:up")
+    expect result.exit_code == 0 and result.stdout.contains("one full period")
+  })
+}

@@ -18,11 +18,6 @@ pub fn Unit.gcd(self, other: Unit) -> Unit {
   Unit { twos: min(@twos, other.twos), fives: min(@fives, other.fives) }
 }
 
-// The smallest unit that's a multiple of both.
-pub fn Unit.lcm(self, other: Unit) -> Unit {
-  Unit { twos: max(@twos, other.twos), fives: max(@fives, other.fives) }
-}
-
 // This unit times 2^bits.
 pub fn Unit.shifted(self, bits: Int) -> Unit { Unit { ..self, twos: @twos + bits } }
 

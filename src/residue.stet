@@ -46,7 +46,7 @@ pub fn first_hit(
 }
 
 // How many strides take `from` below `goal`, or as near as it gets without going below zero.
-fn moves_to_get_under(goal: Integer, from: Integer, stride: Step) -> Integer {
+fn moves_to_get_under(goal: Integer, from: Integer, stride: Integer) -> Integer {
   room = if stride.compare(goal) < 0 { from.sub(goal).add(stride) } else { from }
   divide(room, stride).quotient
 }

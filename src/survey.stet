@@ -80,8 +80,15 @@ fn scan(chain: Chain, take region: Region, detail: Detail, edit book: Ledger, ed
   }
 
   var suspects = Suspects(region.grids, end.position(region.unit)), runs_found = 0
+  period_end = book.at.position(region.unit).add(region.grids.period())
   while book.at.is_below(end) and work.step() {
-    suspect = suspects.next(book.at.position(region.unit))
+    position = book.at.position(region.unit)
+    if runs_found == 0 and position.compare(period_end) >= 0 {
+      book.mark_safe(end, [:period])
+      return
+    }
+
+    suspect = suspects.next(position)
     book.mark_safe(end.lower(suspect.map(at => Cut.at_position(at, region.unit))), [:margin])
     if not book.at.is_below(end) { return }
 

@@ -8,9 +8,6 @@ import ./residue
 // The `width` numbers from `start`, and those a whole number of cycles away.
 pub data Margin { start: Integer, width: Step }
 
-// Ties and rounding to odd treat an even result and an odd one differently, so a cycle has both.
-pub fn cycle(grid: Grid) -> Step { grid.step.mul_int(2) }
-
 // Every input that differs is in one of these.
 pub fn margins(grids: Grids) -> List<Margin> {
   once = grids.once
@@ -38,7 +35,7 @@ type Bound = lowest | highest
 fn pull_back(grids: Grids, target: Integer, bound: Bound) -> Integer {
   var pulled = target
   for stage in reverse grids.stages {
-    spacing = grid.gcd(cycle(grids.once), cycle(stage))
+    spacing = grid.gcd(grids.once.cycle(), stage.cycle())
     pulled = pulled.add(extreme_shift(stage, pulled, spacing, bound))
   }
 
@@ -75,7 +72,7 @@ data Lead { margin: Margin, next: Integer? }
 // There's no need to look beyond `last`.
 pub fn Suspects.new(grids: Grids, take last: Integer) -> Suspects {
   leads = margins(grids).map(margin => Lead { margin, next: none })
-  Suspects { input_step: grids.input_step, cycle: cycle(grids.once), last, leads }
+  Suspects { input_step: grids.input_step, cycle: grids.once.cycle(), last, leads }
 }
 
 // Returns the first suspect at or after the input `from`, which mustn't be below an earlier call's.
