@@ -136,3 +136,16 @@ test "a region whose suspects are all innocent is settled after one period" with
     expect result.exit_code == 0 and result.stdout.contains("one full period")
   })
 }
+
+test "a hard region doesn't keep the work from those behind it" with scenarios {
+  with_tool(() => {
+    // Every input from 1000 up is a suspect, and hardly any differ, until the first stage
+    // overflows.
+    result =
+      run_command("-r 1000..1e5 -w 2000 -f double digits=16,0,3:up bits=114:down decimal64:down")
+    expect result.exit_code == 1
+    expect result.stdout.contains("undecided   [")
+    expect result.stdout.lines().last_where(line => line.ends_with(", 100000]")) is some(line)
+      and line.contains("all differ")
+  })
+}

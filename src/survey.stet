@@ -25,16 +25,50 @@ pub type Detail =
   | every_run
   | runs_per_region(Int)  // If a region has more, the rest of it is marked `some_differ`.
 
+// Each region gets at most `allowance` steps in a pass.
+data Pass { detail: Detail, allowance: Int }
+
+// Nearly every region takes far fewer steps than this.
+const first_allowance = 64
+
 // Divides the range's inputs into stretches, in order. There are none if it holds no input.
+//
+// A hard region mustn't use up the work before the easy ones behind it are reached. So each pass
+// goes over what's still undecided, and gives a region more steps than the last pass did.
 pub fn survey(chain: Chain, range: Span, detail: Detail, edit work: Work) -> List<Stretch> {
-  var stretches = List<Stretch>()
-  for side in split_at_zero(range) {
-    for stretch in take survey_side(chain, side, detail, edit work) {
-      ledger.append(edit stretches, stretch)
+  var stretches: List<Stretch> = [Stretch { span: range, status: :undecided }]
+  var pass = Pass { detail, allowance: first_allowance }
+  loop {
+    stretches = revisit(chain, stretches, pass, edit work)
+    if work.left == 0 or stretches.all(stretch => stretch.status is not :undecided) {
+      return stretches
+    }
+
+    pass.allowance *= 8
+  }
+}
+
+fn revisit(
+  chain: Chain,
+  take stretches: List<Stretch>,
+  pass: Pass,
+  edit work: Work,
+) -> List<Stretch> {
+  var revised = List<Stretch>()
+  for stretch in take stretches {
+    if stretch.status is not :undecided {
+      ledger.append(edit revised, stretch)
+      continue
+    }
+
+    for side in split_at_zero(stretch.span) {
+      for part in take survey_side(chain, side, pass, edit work) {
+        ledger.append(edit revised, part)
+      }
     }
   }
 
-  stretches
+  revised
 }
 
 fn split_at_zero(range: Span) -> List<Span> {
@@ -44,14 +78,14 @@ fn split_at_zero(range: Span) -> List<Span> {
 }
 
 // Surveys a span that's all negative, or has nothing negative.
-fn survey_side(chain: Chain, span: Span, detail: Detail, edit work: Work) -> List<Stretch> {
-  if not span.start.value.is_negative() { return walk(chain, span, detail, edit work) }
+fn survey_side(chain: Chain, span: Span, pass: Pass, edit work: Work) -> List<Stretch> {
+  if not span.start.value.is_negative() { return walk(chain, span, pass, edit work) }
 
-  magnitudes = walk(chain.mirrored(), span.negated(), detail, edit work)
+  magnitudes = walk(chain.mirrored(), span.negated(), pass, edit work)
   magnitudes.reversed().map(stretch => Stretch { ..stretch, span: stretch.span.negated() })
 }
 
-fn walk(chain: Chain, span: Span, detail: Detail, edit work: Work) -> List<Stretch> {
+fn walk(chain: Chain, span: Span, pass: Pass, edit work: Work) -> List<Stretch> {
   var book = Ledger(chain.source, span)
 
   // A run comes before each region, since it can pass over many: all those that underflow to zero,
@@ -59,7 +93,7 @@ fn walk(chain: Chain, span: Span, detail: Detail, edit work: Work) -> List<Stret
   while not book.is_done() and work.step() {
     record(edit book, chain.run_from(book.at))
     if not book.is_done() and Region.starting_at(chain, book.at) is some(region) {
-      scan(chain, region, detail, edit book, edit work)
+      scan(chain, region, pass, edit book, edit work)
     }
   }
 
@@ -71,7 +105,7 @@ fn record(edit book: Ledger, run: Run) {
 }
 
 // Decides the region that the ledger has reached, by checking a run at each suspect.
-fn scan(chain: Chain, take region: Region, detail: Detail, edit book: Ledger, edit work: Work) {
+fn scan(chain: Chain, take region: Region, pass: Pass, edit book: Ledger, edit work: Work) {
   end = book.end.lower(region.end)
   conditions_used = conditions.simplify(edit region.grids)
   if conditions.is_single_rounding(region.grids) {
@@ -81,7 +115,9 @@ fn scan(chain: Chain, take region: Region, detail: Detail, edit book: Ledger, ed
 
   var suspects = Suspects(region.grids, end.position(region.unit)), runs_found = 0
   period_end = book.at.position(region.unit).add(region.grids.period())
-  while book.at.is_below(end) and work.step() {
+  for _ in 0..pass.allowance {
+    if not book.at.is_below(end) or not work.step() { break }
+
     position = book.at.position(region.unit)
     if runs_found == 0 and position.compare(period_end) >= 0 {
       book.mark_safe(end, [:period])
@@ -93,7 +129,7 @@ fn scan(chain: Chain, take region: Region, detail: Detail, edit book: Ledger, ed
     if not book.at.is_below(end) { return }
 
     run = chain.run_from(book.at)
-    if run.differs and detail == :runs_per_region(runs_found) {
+    if run.differs and pass.detail == :runs_per_region(runs_found) {
       book.mark(end, :some_differ)
       return
     }
@@ -101,4 +137,6 @@ fn scan(chain: Chain, take region: Region, detail: Detail, edit book: Ledger, ed
     record(edit book, run)
     runs_found += Int(run.differs)
   }
+
+  book.mark(end, :undecided)
 }
