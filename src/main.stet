@@ -9,6 +9,7 @@ import ./notation
 import ./number { Number }
 import ./numeral
 import ./report
+import ./summary
 import ./survey { Verdict }
 import ./work { Work }
 
@@ -56,6 +57,7 @@ table exit_code(verdict: Verdict) -> u8 {
 
 // A region with no more runs of mismatches than this has them all listed.
 const runs_to_list = 4
+const rows_to_show = 21
 
 type Refusal { message: Text }
 
@@ -119,7 +121,8 @@ fn decide_range(chain: Chain, range: Span, options: Options) -> (Verdict, Text) 
   }
 
   verdict = survey.verdict(stretches)
-  (verdict, report.heading(chain, range, verdict) + report.stretches(stretches))
+  shown = if options.all { stretches } else { summary.condense(stretches, rows_to_show) }
+  (verdict, report.heading(chain, range, verdict) + report.stretches(shown))
 }
 
 fn run(options: Options) -> (Verdict, Text) {

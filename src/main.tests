@@ -124,7 +124,12 @@ test "the one 7-digit number near 7e-26 that a double misleads is found among mi
 
 test "only --all lists every run of a crowded region" with scenarios {
   with_tool(() => {
-    expect run_command("--range 1..2 half bf16").stdout.count("some differ") == 1
+    expect run_command("--range 1..1000 half bf16").stdout.contains("""
+      Where:
+        safe         [1, 1.00390625]  by boundary checks
+        some differ  (1.00390625, 1000]
+
+      """)
     expect run_command("--range 1..2 half bf16 --all").stdout.count("all differ") == 128
   })
 }

@@ -54,10 +54,16 @@ pub fn Number.round_index(self, unit: Unit, rule: Rule) -> Integer {
 
 const log2_of_5 = 2.321928094887362
 
-// The base-2 logarithm of the magnitude is less than 1 away from this. The count's length leaves a
-// doubt of a half, and the float's error is far below the other half.
-fn Number.rough_log2(self) -> F64 {
-  F64(@count.magnitude.bit_length() + @unit.twos) - 0.5 + F64(@unit.fives) * log2_of_5
+// `log2` is off by far less than this, for any exponent that can be typed.
+const log2_doubt = 1e-6
+
+// Estimates the base-2 logarithm of the magnitude. It's minus infinity for zero.
+pub fn Number.log2(self) -> F64 {
+  limbs = @count.magnitude.limbs
+  dropped = max(limbs.size - 2, 0)
+  var top = 0.0
+  for limb in reverse limbs[dropped..] { top = top * 18_446_744_073_709_551_616.0 + F64(limb) }
+  top.log2() + F64(64 * dropped + @unit.twos) + F64(@unit.fives) * log2_of_5
 }
 
 // Returns -1, 0 or 1, as this number is less than, equal to or greater than `other`.
@@ -65,8 +71,8 @@ pub fn Number.compare(self, other: Number) -> Int {
   sign = @count.sign()
   if sign != other.count.sign() or sign == 0 { return (sign - other.count.sign()).sign() }
 
-  gap = @rough_log2() - other.rough_log2()
-  if gap.abs() >= 2.0 {
+  gap = @log2() - other.log2()
+  if gap.abs() > log2_doubt {
     return if gap > 0.0 { sign } else { -sign }
   }
 
@@ -83,7 +89,7 @@ pub fn Number.exponent(self, radix: Radix) -> Int {
   if radix is :binary and @unit.fives == 0 { return @count.magnitude.bit_length() - 1 + @unit.twos }
 
   bits_per_digit = if radix is :decimal { 1.0 + log2_of_5 } else { 1.0 }
-  highest = ((@rough_log2() + 1.0) / bits_per_digit).floor()
+  highest = ((@log2() + log2_doubt) / bits_per_digit).floor()
   var exponent = highest.to_int() else panic("an exponent fits in an Int")
   while @compare(radix.power(exponent).number()) < 0 { exponent -= 1 }
   exponent

@@ -1,0 +1,19 @@
+import random
+import ./plain
+import ./survey
+import ./work { Work }
+
+test "a condensed account is still true, and has the same verdict" (seed: u32, limit: u8) {
+  var rng = random.new(seed), work = Work(limit)
+  chain = plain.small_chain(edit rng)
+  (low, high) = plain.small_range(edit rng)
+  outcomes = plain.outcomes(chain, low, high)
+  stretches = survey.survey(chain, plain.closed(low, high), :runs_per_region(2), edit work)
+  for rows in [1, 5, 1000] {
+    condensed = condense(stretches, rows)
+    expect plain.fault_in(condensed, outcomes) == none
+    expect survey.verdict(condensed) == survey.verdict(stretches)
+    expect condensed.any(row => row.status is :undecided)
+      == stretches.any(row => row.status is :undecided)
+  }
+}
