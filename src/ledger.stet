@@ -48,6 +48,8 @@ pub fn Ledger.new(source: Format?, span: Span) -> Ledger {
 
 pub fn Ledger.is_done(self) -> Bool { not @at.is_below(@end) }
 
+pub fn Ledger.has_mismatch(self) -> Bool { @stretches.any(stretch => stretch.status.differs()) }
+
 // Gives a status to the inputs up to a cut, or to all the rest if that's none.
 pub fn Ledger.mark(edit self, up_to: Cut?, status: Status) { @record(up_to, status, []) }
 

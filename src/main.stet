@@ -4,6 +4,7 @@ import io
 import system
 import ./chain { Chain }
 import ./cut { Span }
+import ./examples
 import ./format { Format, Stage }
 import ./notation
 import ./number { Number }
@@ -36,8 +37,9 @@ data Options {
   range: Text?,  // the inputs to decide, including both ends
   input: Text?,  // in place of a range, show what happens to this one number
   from: Text?,  // the format that the inputs start in, if they aren't just any real numbers
+  examples: Size = 3,  // the most examples to show
   all: Bool,  // list every run of inputs that differ, however many there are
-  work: Size = 1_000_000,  // the most steps to take
+  work: Size = 1_000_000,  // the most steps for each search
 } where stages.size >= 2, "a chain needs at least two formats"
 
 Options is cli.Cli {
@@ -45,6 +47,7 @@ Options is cli.Cli {
   range as "-r --range LOW..HIGH"
   input as "-i --input NUMBER"
   from as "-f --from FORMAT"
+  examples as "-n --examples N"
   all as "-a --all"
   work as "-w --work STEPS"
 }
@@ -121,8 +124,15 @@ fn decide_range(chain: Chain, range: Span, options: Options) -> (Verdict, Text) 
   }
 
   verdict = survey.verdict(stretches)
-  shown = if options.all { stretches } else { summary.condense(stretches, rows_to_show) }
-  (verdict, report.heading(chain, range, verdict) + report.stretches(shown))
+  var text = report.heading(chain, range, verdict)
+  if options.all {
+    text += report.stretches(stretches)
+  } else {
+    text += report.stretches(summary.condense(stretches, rows_to_show))
+  }
+
+  text += report.examples(chain, examples.find(chain, stretches, options.examples, options.work))
+  (verdict, text)
 }
 
 fn run(options: Options) -> (Verdict, Text) {

@@ -154,3 +154,18 @@ test "a hard region doesn't keep the work from those behind it" with scenarios {
       and line.contains("all differ")
   })
 }
+
+test "the shortest real number that a double misleads is the first example" with scenarios {
+  with_tool(() => {
+    expect run_command("--range 0..1e39 --examples 1 double float").stdout.contains("""
+
+      Example 1:
+        input         7.038531e-26
+        -> binary64   0x1.5c87fbp-84 (about 7.0385310000000002e-26)
+        -> binary32   0x1.5c87fcp-84 (about 7.0385313081487913e-26)
+        rounded once  0x1.5c87fap-84 (about 7.0385306918512091e-26)
+
+      """)
+    expect not run_command("--range 1..2 --examples 0 double float").stdout.contains("Example")
+  })
+}

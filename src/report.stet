@@ -65,6 +65,12 @@ fn interval(span: Span) -> Text {
   "{opening}{low}, {numeral.exact(span.end.value)}{closing}"
 }
 
+pub fn examples(chain: Chain, traces: [Trace]) -> Text {
+  var text = ""
+  for at, example in traces { text.add("\nExample {at + 1}:\n{trace(chain, example)}") }
+  text
+}
+
 // Shows what each stage makes of an input, and what rounding once makes of it.
 pub fn trace(chain: Chain, trace: Trace) -> Text {
   var rows: List<List<Text>> = [["input", with_hint(trace.input)]]

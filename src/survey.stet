@@ -24,6 +24,15 @@ pub fn verdict(stretches: [Stretch]) -> Verdict {
 pub type Detail =
   | every_run
   | runs_per_region(Int)  // If a region has more, the rest of it is marked `some_differ`.
+  | first_mismatch        // What comes after it may be left undecided.
+
+fn Detail.lists_another(self, runs_found: Int) -> Bool {
+  match self {
+    :every_run => true
+    :runs_per_region(most) => runs_found < most
+    :first_mismatch => false
+  }
+}
 
 // Each region gets at most `allowance` steps in a pass.
 data Pass { detail: Detail, allowance: Int }
@@ -44,6 +53,7 @@ pub fn survey(chain: Chain, range: Span, detail: Detail, edit work: Work) -> Lis
       return stretches
     }
 
+    if detail is :first_mismatch and verdict(stretches) is :differs { return stretches }
     pass.allowance *= 8
   }
 }
@@ -95,6 +105,8 @@ fn walk(chain: Chain, span: Span, pass: Pass, edit work: Work) -> List<Stretch> 
     if not book.is_done() and Region.starting_at(chain, book.at) is some(region) {
       scan(chain, region, pass, edit book, edit work)
     }
+
+    if pass.detail is :first_mismatch and book.has_mismatch() { break }
   }
 
   book.finish()
@@ -129,7 +141,7 @@ fn scan(chain: Chain, take region: Region, pass: Pass, edit book: Ledger, edit w
     if not book.at.is_below(end) { return }
 
     run = chain.run_from(book.at)
-    if run.differs and pass.detail == :runs_per_region(runs_found) {
+    if run.differs and not pass.detail.lists_another(runs_found) {
       book.mark(end, :some_differ)
       return
     }

@@ -1,0 +1,43 @@
+import random
+import ./plain
+
+test "every example is a different input in the range, and the model rounds it the same way" (
+  seed: u32,
+) {
+  var rng = random.new(seed), work = Work(1_000_000)
+  chain = Chain { ..plain.small_chain(edit rng), source: plain.small_format(edit rng) }
+  (low, high) = plain.small_range(edit rng)
+  mismatches = plain.outcomes(chain, low, high).filter(((_, differs)) => differs).map(((x, _)) => x)
+  stretches = survey.survey(chain, plain.closed(low, high), :runs_per_region(2), edit work)
+  for limit in [0, 5, 1_000_000] {
+    inputs = find(chain, stretches, 3, limit).map(trace => plain.count(trace.input))
+    expect inputs.is_empty() == mismatches.is_empty()
+    expect inputs.size <= 3 and Set.of(inputs).size == inputs.size
+    expect inputs.all(x => mismatches.has(x))
+    if limit == 1_000_000 and chain.source is some(source) {
+      expect inputs.first().map(x => digits_in(x, source))
+        == mismatches.map(x => digits_in(x, source)).min()
+    }
+  }
+}
+
+// The number of significant digits in a value of the format.
+fn digits_in(x: Int, format: Format) -> Int {
+  radix = if format.radix is :binary { 2 } else { 10 }
+  var n = x.abs() / plain.Listed.of(format).values[1].0
+  while n % radix == 0 { n /= radix }
+  n.to_radix(radix, 1).size
+}
+
+test "a real input is found inside the range, even with no work allowed" (seed: u32) {
+  var rng = random.new(seed), work = Work(1_000_000)
+  chain = Chain { ..plain.small_chain(edit rng), source: none }
+  (low, high) = plain.small_range(edit rng)
+  stretches = survey.survey(chain, plain.closed(low, high), :runs_per_region(0), edit work)
+  traces = find(chain, stretches, 2, each(0, 1000))
+  expect traces.is_empty() == plain.outcomes(chain, low, high).all(((_, differs)) => not differs)
+  for trace in traces {
+    expect trace.input.compare(plain.number(low)) >= 0
+      and trace.input.compare(plain.number(high)) <= 0
+  }
+}
