@@ -42,7 +42,7 @@ pub fn Value.compare(self, other: Value) -> Int {
   }
 }
 
-fn Format.largest(self) -> Number {
+pub fn Format.largest(self) -> Number {
   count = @radix.power(@precision).count_of(@radix.power(0)).sub_int(1)
   @radix.power(@max_unit).times(count)
 }

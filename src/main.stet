@@ -2,6 +2,7 @@
 import cli
 import io
 import system
+import ./advice
 import ./chain { Chain }
 import ./cut { Span }
 import ./examples
@@ -131,7 +132,15 @@ fn decide_range(chain: Chain, range: Span, options: Options) -> (Verdict, Text) 
     text += report.stretches(summary.condense(stretches, rows_to_show))
   }
 
-  text += report.examples(chain, examples.find(chain, stretches, options.examples, options.work))
+  traces = examples.find(chain, stretches, options.examples, options.work)
+  text += report.examples(chain, traces)
+  if verdict is :differs {
+    inputs = Span { start: stretches[0].span.start, end: stretches[stretches.size - 1].span.end }
+    text += report.advice(
+      advice.find(chain, inputs, traces.map(trace => trace.input), options.work)
+    )
+  }
+
   (verdict, text)
 }
 

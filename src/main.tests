@@ -169,3 +169,12 @@ test "the shortest real number that a double misleads is the first example" with
     expect not run_command("--range 1..2 --examples 0 double float").stdout.contains("Example")
   })
 }
+
+test "the advice finds the 9 digits that a float needs, and the 17 for a double" with scenarios {
+  with_tool(() => {
+    expect run_command("-r 1..1e6 -f float digits=6 float").stdout.contains("digits=9 binary32  ")
+    expect run_command("-r 1..1e6 -f double digits=15 double").stdout
+      .contains("digits=17 binary64  ")
+    expect not run_command("-r 1..1e6 -f double digits=17 double").stdout.contains("Safer")
+  })
+}

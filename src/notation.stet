@@ -100,6 +100,11 @@ pub fn parse_format(text: Str) -> Format {
   }
 }
 
+// Whether the format is within the limits on what can be typed.
+pub fn can_be_typed(format: Format) -> Bool {
+  (parse_format(format_name(format)) == format) catch _ { false }
+}
+
 pub fn stage_name(stage: Stage) -> Text {
   name = format_name(stage.format)
   if stage.mode is :even { name } else { "{name}:{stage.mode.word}" }

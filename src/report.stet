@@ -1,5 +1,6 @@
 // The text that the command prints.
 import unicode
+import ./advice { Advice }
 import ./chain { Chain, Trace }
 import ./cut { Span }
 import ./format { Value }
@@ -68,6 +69,16 @@ fn interval(span: Span) -> Text {
 pub fn examples(chain: Chain, traces: [Trace]) -> Text {
   var text = ""
   for at, example in traces { text.add("\nExample {at + 1}:\n{trace(chain, example)}") }
+  text
+}
+
+pub fn advice(advice: Advice) -> Text {
+  var rows = List<List<Text>>()
+  for choice in advice.choices { rows.push([chain_name(choice.chain), choice.change.words]) }
+
+  var text = "\nSafer chains, each one safe over the whole range:\n"
+  text += if rows.is_empty() { "  None was found.\n" } else { indented_table(rows) }
+  if advice.is_cut_short { text += "  The work limit left some others undecided.\n" }
   text
 }
 

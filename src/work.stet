@@ -14,3 +14,12 @@ pub fn Work.step(edit self) -> Bool {
   @left -= 1
   true
 }
+
+// Runs a job on half of the work that's left, so that it can't starve the jobs after it.
+pub fn Work.with_half<T>(edit self, job: fn(edit Work) -> T) -> T {
+  var half = Work(@left / 2)
+  @left -= half.left
+  answer = job(edit half)
+  @left += half.left
+  answer
+}

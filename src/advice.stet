@@ -1,0 +1,139 @@
+// Looks for small changes to a chain's intermediate stages that make it safe. The changes are only
+// guesses. One is offered when a survey of the whole range has found it safe.
+import ./chain { Chain }
+import ./cut { Span }
+import ./format { Format, Mode, Stage }
+import ./notation { Standard }
+import ./number { Number }
+import ./search
+import ./survey
+import ./work { Work }
+
+pub table Change | words: Str {
+  mode           | "another rounding mode"
+  removal        | "one stage fewer"
+  standard       | "a wider standard format"
+  width          | "more digits"
+  replacement    | "two spare digits, rounded to odd"
+}
+
+pub data Choice { chain: Chain, change: Change }
+
+// `is_cut_short` is true if the work limit left some guess undecided.
+pub data Advice { choices: List<Choice> = [], is_cut_short: Bool = false }
+
+// `known` has inputs that broke the original chain, which rule out most guesses at once.
+type Adviser { range: Span, known: [Number], work: Work, advice: Advice = Advice {} }
+
+pub fn find(chain: Chain, range: Span, known: [Number], work_limit: Size) -> Advice {
+  var adviser = Adviser { range, known, work: Work(work_limit) }
+
+  // This one is safe in principle, so it goes first, while there's work left to show that.
+  spare = Stage { format: widened(chain.last().format, 2, range), mode: :odd }
+  _ = adviser.offer(Chain { ..chain, stages: [spare, chain.last()] }, :replacement)
+
+  for at in 0..chain.stages.size - 1 { adviser.try_changing(chain, at) }
+  if chain.stages.size > 2 {
+    for mode in modes_to_try(chain) {
+      if adviser.offer(with_all_modes(chain, mode), :mode) { break }
+    }
+  }
+
+  adviser.advice.choices.sort_by(choice => Int(choice.change))
+  take adviser.advice
+}
+
+fn Adviser.try_changing(edit self, chain: Chain, at: Int) {
+  stage = chain.stages[at]
+  for mode in modes_to_try(chain) {
+    if mode != stage.mode and @offer(with_stage(chain, at, Stage { ..stage, mode }), :mode) {
+      break
+    }
+  }
+
+  if chain.stages.size > 2 {
+    _ = @offer(Chain { ..chain, stages: chain.stages[..at] + chain.stages[at + 1..] }, :removal)
+  }
+
+  for standard in Standard.all {
+    is_wider = standard.radix == stage.format.radix and standard.precision > stage.format.precision
+    if is_wider and @offer(with_format(chain, at, standard.format()), :standard) { break }
+  }
+
+  // More digits aren't always safer, so this finds a low number of them and not always the least.
+  most = max(notation.max_precision / 2 - stage.format.precision, 0)
+  if search.least(
+    most,
+    extra => @is_safe(with_format(chain, at, widened(stage.format, extra, @range))),
+  ) is some(extra) {
+    @add(with_format(chain, at, widened(stage.format, extra, @range)), :width)
+  }
+}
+
+// The last stage's own mode and rounding to odd are the likeliest to help.
+fn modes_to_try(chain: Chain) -> List<Mode> {
+  Mode.all.sorted_by(mode => (mode != chain.last().mode, mode is not :odd))
+}
+
+// Offers the chain if it's safe, and returns whether it is.
+fn Adviser.offer(edit self, chain: Chain, change: Change) -> Bool {
+  if not @is_safe(chain) { return false }
+  @add(chain, change)
+  true
+}
+
+fn Adviser.add(edit self, chain: Chain, change: Change) {
+  if @advice.choices.all(choice => choice.chain != chain) {
+    @advice.choices.push(Choice { chain, change })
+  }
+}
+
+fn Adviser.is_safe(edit self, chain: Chain) -> Bool {
+  if not chain.stages.all(stage => notation.can_be_typed(stage.format)) { return false }
+  if @known.any(input => chain.trace(input).differs()) { return false }
+
+  verdict = @work.with_half(
+    (edit half) => survey.verdict(survey.survey(chain, @range, :first_mismatch, edit half))
+  )
+  if verdict is :undecided { @advice.is_cut_short = true }
+  verdict is :safe
+}
+
+// The format with more digits at the small end, and with room for the range at the large end.
+fn widened(format: Format, extra: Int, range: Span) -> Format {
+  finer = Format {
+    ..format,
+    precision: format.precision + extra,
+    min_unit: format.min_unit - extra,
+    max_unit: format.max_unit - extra,
+  }
+
+  if format.min_unit < format.max_unit {
+    wide = notation.wide_float(format.radix, finer.precision)
+    return if wide.min_unit <= finer.min_unit and finer.max_unit <= wide.max_unit {
+      wide
+    } else {
+      finer
+    }
+  }
+
+  (low, high) = (range.start.value.abs(), range.end.value.abs())
+  top = if low.compare(high) > 0 { low } else { high }
+  if top.compare(format.largest()) <= 0 { return finer }
+
+  // One more digit than the top needs leaves room for it to be rounded up.
+  Format { ..finer, precision: top.exponent(format.radix) + 2 - finer.min_unit }
+}
+
+fn with_stage(chain: Chain, at: Int, stage: Stage) -> Chain {
+  Chain { ..chain, stages: chain.stages[..at] + [stage] + chain.stages[at + 1..] }
+}
+
+fn with_format(chain: Chain, at: Int, format: Format) -> Chain {
+  with_stage(chain, at, Stage { ..chain.stages[at], format })
+}
+
+fn with_all_modes(chain: Chain, mode: Mode) -> Chain {
+  intermediates = chain.stages[..chain.stages.size - 1].map(stage => Stage { ..stage, mode })
+  Chain { ..chain, stages: intermediates + [chain.last()] }
+}
