@@ -1,0 +1,162 @@
+#!/usr/bin/env python3
+# Checks the built program's reports on full-size formats against Python's exact fractions.
+# It reads only the printed text, so it also checks how numbers and formats are written.
+#
+# usage: oracle.py [SEED [CHAINS]], with the program's path in PROGRAM
+import os
+import random
+import re
+import subprocess
+import sys
+from fractions import Fraction
+from math import floor, inf, log
+
+sys.set_int_max_str_digits(0)
+
+MODES = "even half-away half-zero zero away up down odd".split()
+STANDARD = {  # radix, precision, highest exponent
+    "e5m2": (2, 3, 15), "bfloat16": (2, 8, 127), "binary16": (2, 11, 15), "tf32": (2, 11, 127),
+    "binary32": (2, 24, 127), "binary64": (2, 53, 1023), "x87": (2, 64, 16383),
+    "binary128": (2, 113, 16383), "decimal32": (10, 7, 96), "decimal64": (10, 16, 384),
+    "decimal128": (10, 34, 6144),
+}
+
+
+def read_format(name):
+    """Returns the radix, the precision, and the lowest and highest exponents of a normal number."""
+    if name in STANDARD:
+        radix, precision, highest = STANDARD[name]
+        return radix, precision, 1 - highest, highest
+    family, numbers = name.split("=")
+    precision, *rest = map(int, numbers.split(","))
+    radix = 2 if family in ("bits", "fixed") else 10
+    if family in ("field", "fixed"):
+        return radix, precision, precision - rest[0] - 1, precision - rest[0] - 1
+    return radix, precision, *(rest or ((-16382, 16383) if radix == 2 else (-6143, 6144)))
+
+
+def read_number(text):
+    if text.endswith("infinity"):
+        return -inf if text[0] == "-" else inf
+    hexadecimal = re.fullmatch(r"(-?)0x1\.?(\w*)p(\S+)", text)
+    if not hexadecimal:
+        return Fraction(text)
+    sign, digits, exponent = hexadecimal.groups()
+    return int(sign + "1" + digits, 16) * Fraction(2) ** (int(exponent) - 4 * len(digits))
+
+
+def exponent_of(x, radix):
+    exponent = floor(log(x.numerator, radix) - log(x.denominator, radix)) + 1
+    while Fraction(radix) ** exponent > x:
+        exponent -= 1
+    return exponent
+
+
+def step_at(x, name):
+    radix, precision, lowest, _ = read_format(name)
+    return Fraction(radix) ** (max(exponent_of(abs(x), radix) if x else lowest, lowest) + 1 - precision)
+
+
+def rounded(x, stage):
+    if x in (0, inf, -inf):
+        return x
+    name, _, mode = stage.partition(":")
+    radix, precision, _, highest = read_format(name)
+    mode = {"": "even", "up": "away" if x > 0 else "zero", "down": "zero" if x > 0 else "away"}.get(mode, mode)
+    step = step_at(x, name)
+    count, rest = divmod(abs(x), step)
+    count += rest > 0 and {
+        "even": 2 * rest > step or (2 * rest == step and count % 2 == 1),
+        "half-away": 2 * rest >= step, "half-zero": 2 * rest > step,
+        "zero": False, "away": True, "odd": count % 2 == 0,
+    }[mode]
+    size = count * step
+    if size and exponent_of(size, radix) > highest:
+        largest = (radix ** precision - 1) * Fraction(radix) ** (highest + 1 - precision)
+        size = largest if mode in ("zero", "odd") else inf
+    return size if x > 0 else -size
+
+
+def trace(x, stages):
+    values = [x]
+    for stage in stages:
+        values.append(rounded(values[-1], stage))
+    return values + [rounded(x, stages[-1])]
+
+
+def differs(x, stages):
+    *_, chained, once = trace(x, stages)
+    return chained != once
+
+
+def probes(low, high, source, stages):
+    """Inputs at and near the ends, and beside some final boundaries, where a mismatch would be."""
+    found = [low, high]
+    for _ in range(8):
+        near = random.choice([low, high, low + (high - low) * Fraction(random.getrandbits(150), 1 << 150)])
+        step = step_at(near, stages[-1].split(":")[0]) / 2
+        boundary = (near // step + random.randint(-2, 3)) * step
+        found += [boundary + side * step / 2 ** random.randint(1, 200) for side in (-1, 0, 1)]
+    if source:
+        found = [rounded(x, f"{source}:{mode}") for x in found for mode in ("up", "down")]
+    return [x for x in found if low <= x <= high]
+
+
+def check(low, high, source, stages):
+    arguments = ["--work=20000", f"--range={low}..{high}"] + ([f"--from={source}"] if source else []) + stages
+    print(*arguments)
+    run = subprocess.run([os.environ["PROGRAM"], *arguments], capture_output=True, text=True)
+    low, high = read_number(low), read_number(high)
+    inputs = probes(low, high, source, stages)
+    if "holds no value" in run.stderr:
+        assert run.returncode == 2 and not inputs
+        return
+
+    rows = re.findall(r"^  (safe|all differ|some differ|undecided) +([\[(])([^,\]]+)(?:, (\S+))?([\])])", run.stdout, re.M)
+    statuses = {row[0] for row in rows}
+    assert run.returncode == (1 if statuses - {"safe", "undecided"} else 3 if "undecided" in statuses else 0), run
+    rows = [(status, opening, read_number(start), read_number(end or start), closing)
+            for status, opening, start, end, closing in rows]
+    for _, _, start, end, _ in rows:
+        inputs += probes(start, end, source, stages)
+    for x in inputs:
+        [status] = [status for status, opening, start, end, closing in rows
+                    if (start < x or (start == x and opening == "[")) and (x < end or (x == end and closing == "]"))]
+        assert status != ("safe" if differs(x, stages) else "all differ"), (x, status)
+
+    examples = re.findall(r"^Example \d+:\n((?:  .*\n)+)", run.stdout, re.M)
+    assert bool(examples) == (run.returncode == 1)
+    for example in examples:
+        values = [read_number(line.split("  ")[-1].split()[0]) for line in example.splitlines()]
+        assert low <= values[0] <= high and (not source or rounded(values[0], source) == values[0])
+        assert values == trace(values[0], stages) and values[-1] != values[-2], example
+        inputs.append(values[0])
+
+    for safer in re.findall(r"^  (\S.*?)  ", run.stdout.partition("Safer chains")[2], re.M):
+        assert not any(differs(x, safer.split()) for x in random.sample(inputs, min(len(inputs), 50))), safer
+
+
+def any_format():
+    return random.choice([
+        random.choice(list(STANDARD)), random.choice(list(STANDARD)), f"digits={random.randint(1, 40)}",
+        f"bits={random.randint(1, 130)}", f"field={random.randint(1, 38)},{random.randint(-2, 20)}",
+        f"fixed={random.randint(1, 100)},{random.randint(0, 60)}",
+    ])
+
+
+def check_any_chain():
+    last, mode = any_format(), random.choice(MODES + ["even"] * 4)
+    source = random.choice([None, last, any_format(), any_format()])
+    stages = [
+        random.choice([any_format(), any_format(), "binary128", source or last])
+        + ":" + random.choice([mode, "odd", "even", random.choice(MODES)])
+        for _ in range(random.randint(1, 3))
+    ]
+    exponent = random.choice([random.randint(-6, 6), random.randint(-50, 40)])
+    ends = [random.choice(["0", f"{random.randint(-999, 3000)}e{exponent}"]), f"{random.randint(-999, 3000)}e{exponent}"]
+    check(*sorted(ends, key=Fraction), source, stages + [f"{last}:{mode}"])
+
+
+random.seed(int(sys.argv[1]) if len(sys.argv) > 1 else 1)
+for _ in range(int(sys.argv[2]) if len(sys.argv) > 2 else 100):
+    check_any_chain()
