@@ -137,7 +137,7 @@ test "only --all lists every run of a crowded region" with scenarios {
 test "a region whose suspects are all innocent is settled after one period" with scenarios {
   with_tool(() => {
     result =
-      run_command("-r 1e-6..1e-5 --work 20000 --from decimal64 float:odd decimal64:odd half:up")
+      run_command("-r 10..100 --work 20000 --from double digits=27:odd quad:odd digits=27:odd")
     expect result.exit_code == 0 and result.stdout.contains("one full period")
   })
 }

@@ -25,7 +25,18 @@ pub fn Unit.shifted(self, bits: Int) -> Unit { Unit { ..self, twos: @twos + bits
 pub fn Unit.count_of(self, part: Unit) -> Integer {
   require part.twos <= @twos, part.fives <= @fives
 
-  Integer.from_int(5).pow(@fives - part.fives).shl(@twos - part.twos)
+  power_of_5(@fives - part.fives).shl(@twos - part.twos)
+}
+
+// 5^27 is the highest power that fits in an Int. The table reaches past binary128's exponents.
+const fives_per_word = 27
+
+const powers_of_5: List<Integer> =
+  List.filled_by(192, at => Integer.from_int(5).pow(at * fives_per_word))
+
+fn power_of_5(exponent: Size) -> Integer {
+  words = powers_of_5.get(exponent / fives_per_word) else return Integer.from_int(5).pow(exponent)
+  words.mul_int(5.pow(exponent % fives_per_word))
 }
 
 // `count` times `unit`. A value has many such forms, so use `compare` or `equals`, and never `==`.

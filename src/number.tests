@@ -36,3 +36,8 @@ test "the exponent changes exactly at each power" {
   expect fine.times(count.add_int(1)).exponent(radix) == exponent
   expect fine.times(count.sub_int(1)).exponent(radix) == exponent - 1
 }
+
+test "the table of powers agrees with multiplying, on both sides of its end" {
+  exponent = each(0, 1, 26, 27, 28, 1074, 5183, 5184, 5185)
+  expect power_of_5(exponent) == Integer.from_int(5).pow(exponent)
+}

@@ -1,4 +1,5 @@
 // Decides, for every input in a range, whether a chain differs from rounding once.
+import big { Integer }
 import ./chain { Chain, Run }
 import ./conditions
 import ./cut { Cut, Span }
@@ -39,6 +40,9 @@ data Pass { detail: Detail, allowance: Int }
 
 // Nearly every region takes far fewer steps than this.
 const first_allowance = 64
+
+// A period is costly to work out, and most regions are settled sooner than this.
+const checks_before_period = 8
 
 // Divides the range's inputs into stretches, in order. There are none if it holds no input.
 //
@@ -126,12 +130,13 @@ fn scan(chain: Chain, take region: Region, pass: Pass, edit book: Ledger, edit w
   }
 
   var suspects = Suspects(region.grids, end.position(region.unit)), runs_found = 0
-  period_end = book.at.position(region.unit).add(region.grids.period())
-  for _ in 0..pass.allowance {
+  var period_end: Integer? = none
+  for checks in 0..pass.allowance {
     if not book.at.is_below(end) or not work.step() { break }
 
     position = book.at.position(region.unit)
-    if runs_found == 0 and position.compare(period_end) >= 0 {
+    if checks == checks_before_period { period_end = position.add(region.grids.period()) }
+    if runs_found == 0 and period_end is some(last) and position.compare(last) >= 0 {
       book.mark_safe(end, [:period])
       return
     }
