@@ -71,3 +71,21 @@ fn Chain.pull_back(self, cut: Cut?) -> Cut? {
 fn cut_before(value: Value) -> Cut? {
   if value is :finite(x) { Cut.before(x) } else { none }
 }
+
+// Roughly what it costs to check a run near `x`, where a short chain of everyday numbers costs 1.
+// The fractions grow with the precision, and also with the exponent if both radixes are in use. The
+// continued fractions grow with the precision too.
+pub fn Chain.cost_near(self, x: Number) -> Size {
+  var formats = @stages.map(stage => stage.format)
+  if @source is some(source) { formats.push(source) }
+
+  var bits = 0.0
+  for format in formats {
+    bits = max(bits, F64(format.precision) * format.radix.bits_per_digit())
+  }
+
+  is_mixed = formats.any(format => format.radix != formats[0].radix)
+  length = bits + if is_mixed and not x.is_zero() { x.log2().abs() } else { 0.0 }
+  cost = (1.0 + length / 1500.0) * max(bits / 150.0, 1.0) * max(F64(@stages.size) / 3.0, 1.0)
+  cost.to_int() else panic("formats and numbers are limited")
+}

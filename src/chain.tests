@@ -1,4 +1,6 @@
 import random
+import ./notation
+import ./numeral
 import ./plain
 
 test "a trace differs just when the model does" (seed: u32) {
@@ -18,4 +20,13 @@ test "every number in a run has the run's answer" (seed: u32) {
     while run.end is some(end) and plain.cut_count(end) <= x { run = chain.run_from(end) }
     expect run.differs == differs
   }
+}
+
+test "long fractions cost more of the work limit" {
+  (double, decimal) = (notation.parse_stage("double"), notation.parse_stage("decimal128"))
+  huge = numeral.parse("1e4000") else panic("it's a number")
+  expect Chain { source: none, stages: [decimal, double] }.cost_near(Number.of(each(0, 1, 1000)))
+    == 1
+  expect Chain { source: none, stages: [double, double] }.cost_near(huge) == 1
+  expect Chain { source: none, stages: [decimal, double] }.cost_near(huge) > 5
 }

@@ -40,7 +40,7 @@ data Options {
   from: Text?,  // the format that the inputs start in, if they aren't just any real numbers
   examples: Size = 3,  // the most examples to show
   all: Bool,  // list every run of inputs that differ, however many there are
-  work: Size = 1_000_000,  // the most steps for each search
+  work: Size = 2_000_000,  // the most steps for each search, where long numbers count for more
 } where stages.size >= 2, "a chain needs at least two formats"
 
 Options is cli.Cli {

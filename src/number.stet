@@ -65,6 +65,10 @@ pub fn Number.round_index(self, unit: Unit, rule: Rule) -> Integer {
 
 const log2_of_5 = 2.321928094887362
 
+pub fn Radix.bits_per_digit(self) -> F64 {
+  if self is :decimal { 1.0 + log2_of_5 } else { 1.0 }
+}
+
 // `log2` is off by far less than this, for any exponent that can be typed.
 const log2_doubt = 1e-6
 
@@ -99,8 +103,7 @@ pub fn Number.exponent(self, radix: Radix) -> Int {
 
   if radix is :binary and @unit.fives == 0 { return @count.magnitude.bit_length() - 1 + @unit.twos }
 
-  bits_per_digit = if radix is :decimal { 1.0 + log2_of_5 } else { 1.0 }
-  highest = ((@log2() + log2_doubt) / bits_per_digit).floor()
+  highest = ((@log2() + log2_doubt) / radix.bits_per_digit()).floor()
   var exponent = highest.to_int() else panic("an exponent fits in an Int")
   while @compare(radix.power(exponent).number()) < 0 { exponent -= 1 }
   exponent

@@ -35,10 +35,10 @@ fn Detail.lists_another(self, runs_found: Int) -> Bool {
   }
 }
 
-// Each region gets at most `allowance` steps in a pass.
+// Each region gets at most `allowance` checks in a pass.
 data Pass { detail: Detail, allowance: Int }
 
-// Nearly every region takes far fewer steps than this.
+// Nearly every region takes far fewer checks than this.
 const first_allowance = 64
 
 // A period is costly to work out, and most regions are settled sooner than this.
@@ -47,7 +47,7 @@ const checks_before_period = 8
 // Divides the range's inputs into stretches, in order. There are none if it holds no input.
 //
 // A hard region mustn't use up the work before the easy ones behind it are reached. So each pass
-// goes over what's still undecided, and gives a region more steps than the last pass did.
+// goes over what's still undecided, and gives a region more checks than the last pass did.
 pub fn survey(chain: Chain, range: Span, detail: Detail, edit work: Work) -> List<Stretch> {
   var stretches: List<Stretch> = [Stretch { span: range, status: :undecided }]
   var pass = Pass { detail, allowance: first_allowance }
@@ -104,7 +104,7 @@ fn walk(chain: Chain, span: Span, pass: Pass, edit work: Work) -> List<Stretch> 
 
   // A run comes before each region, since it can pass over many: all those that underflow to zero,
   // all that overflow, or the slivers beside a power of the radix.
-  while not book.is_done() and work.step() {
+  while not book.is_done() and work.spend(chain.cost_near(book.at.value)) {
     record(edit book, chain.run_from(book.at))
     if not book.is_done() and Region.starting_at(chain, book.at) is some(region) {
       scan(chain, region, pass, edit book, edit work)
@@ -130,9 +130,10 @@ fn scan(chain: Chain, take region: Region, pass: Pass, edit book: Ledger, edit w
   }
 
   var suspects = Suspects(region.grids, end.position(region.unit)), runs_found = 0
+  cost = chain.cost_near(book.at.value)
   var period_end: Integer? = none
   for checks in 0..pass.allowance {
-    if not book.at.is_below(end) or not work.step() { break }
+    if not book.at.is_below(end) or not work.spend(cost) { break }
 
     position = book.at.position(region.unit)
     if checks == checks_before_period { period_end = position.add(region.grids.period()) }

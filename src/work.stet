@@ -8,10 +8,11 @@ pub fn Work.new(limit: Int) -> Work {
   Work { left: limit }
 }
 
-// Pays for one step, or returns false if the work has run out.
-pub fn Work.step(edit self) -> Bool {
+// Pays for something that costs this many steps, or returns false if the work has run out. The last
+// payment may fall short, so that any limit above zero gets something done.
+pub fn Work.spend(edit self, steps: Size) -> Bool {
   if @left == 0 { return false }
-  @left -= 1
+  @left -= min(steps, @left)
   true
 }
 
