@@ -26,8 +26,7 @@ data Candidate { digits: Int, input: Number }
 pub fn find(chain: Chain, stretches: [Stretch], count: Size, work_limit: Size) -> List<Trace> {
   claim every trace in result { trace.differs() }
 
-  differing = stretches.filter(stretch => stretch.status.differs())
-  if differing.is_empty() or count == 0 { return [] }
+  if count == 0 or survey.verdict(stretches) is not :differs { return [] }
 
   spans = summary.condense(stretches, spans_to_search)
     .filter(row => row.status.differs())
@@ -38,7 +37,10 @@ pub fn find(chain: Chain, stretches: [Stretch], count: Size, work_limit: Size) -
   // The survey's own mismatches fill any places left. A real one can be very long, so it's only a
   // last resort.
   if chain.source is not none or candidates.is_empty() {
-    for stretch in differing.first_items(count) {
+    wanted = candidates.size + count
+    for stretch in stretches {
+      if candidates.size >= wanted { break }
+      if not stretch.status.differs() { continue }
       candidates.push(Candidate {
         digits: most_digits(chain),
         input: first_mismatch(chain, stretch),

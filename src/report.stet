@@ -42,13 +42,18 @@ fn chain_name(chain: Chain) -> Text {
   chain.stages.map(stage => notation.stage_name(stage)).join(" ")
 }
 
+// With --all there can be millions of rows, so they're written straight out and not through a
+// table.
 pub fn stretches(stretches: [Stretch]) -> Text {
-  var rows = List<List<Text>>()
+  var text = "\nWhere:\n", width = 0
+  for stretch in stretches { width = max(width, label(stretch.status).size) }
   for stretch in stretches {
-    rows.push([label(stretch.status), interval(stretch.span) + grounds(stretch)])
+    text.add(
+      "  {label(stretch.status).pad_end(width)}  {interval(stretch.span)}{grounds(stretch)}\n"
+    )
   }
 
-  "\nWhere:\n" + indented_table(rows)
+  text
 }
 
 fn grounds(stretch: Stretch) -> Text {
