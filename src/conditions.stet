@@ -1,18 +1,34 @@
 // The known safe-width conditions. Each shows that some stages can't affect the result, so they're
 // dropped. If only the last rounding is left, the whole region is safe.
+part proofs/conditions
+
 import big { Integer }
-import ./grid { Grid, Grids, Rule, Step, divide }
+import ./grid { Grid, Grids, Rule, Step, divide, through }
 import ./ledger { Reason }
+
+pub spec fn has_same_results(input_step: Int, these: [Grid], those: [Grid]) -> Bool {
+  every x: Integer {
+    if is_multiple(x.value(), input_step) { through(these, x.value()) == through(those, x.value()) }
+  }
+}
+
+spec fn is_multiple(x: Int, step: Int) -> Bool { step > 0 and x.floor_mod(step) == 0 }
 
 // Drops the stages that a condition covers, and returns the conditions that were used.
 pub fn simplify(edit grids: Grids) -> List<Reason> {
+  // Every input comes out of the stages that are left just as it came out of them all.
+  claim grids.input_step == old grids.input_step and grids.once == old grids.once
+  claim has_same_results(grids.input_step.value(), old grids.stages, grids.stages)
+
   var reasons = List<Reason>()
   loop {
     if find_round_trip(grids.input_step, grids.stages) is some((first, last)) {
       reasons.push_unique(if first == last { :exact } else { :round_trip })
+      proof dropping_round_trip(grids.input_step.value(), grids.stages, first, last)
       grids.stages.remove_range(first, last + 1)
     } else if find_absorbed(grids.stages) is some(at) {
       reasons.push_unique(if grids.stages[at].rule is :odd { :round_to_odd } else { :one_way })
+      proof dropping_absorbed(grids.input_step.value(), grids.stages, at)
       grids.stages.remove(at)
     } else {
       return reasons
@@ -22,6 +38,12 @@ pub fn simplify(edit grids: Grids) -> List<Reason> {
 
 // Whether the stages are just the one rounding, or neither side rounds at all.
 pub fn is_single_rounding(grids: Grids) -> Bool {
+  claim if result {
+    every x: Integer { not grids.differs_at(x.value()) }
+  } by {
+    single_rounding_is_safe(grids)
+  }
+
   match grids.stages {
     [] => divides(grids.once.step, grids.input_step)
     [only] => only == grids.once
@@ -31,6 +53,8 @@ pub fn is_single_rounding(grids: Grids) -> Bool {
 
 // Finds the first and last of some stages that give back the number that went into them.
 fn find_round_trip(input_step: Step, stages: [Grid]) -> (Int, Int)? {
+  claim if result is some((first, last)) { has_round_trip(input_step.value(), stages, first, last) }
+
   for first in 0..stages.size {
     incoming = if first == 0 { input_step } else { stages[first - 1].step }
     if round_trip_size(incoming, stages[first..]) is some(size) { return (first, first + size - 1) }
@@ -43,8 +67,14 @@ fn find_round_trip(input_step: Step, stages: [Grid]) -> (Int, Int)? {
 // can't have moved it out of its own reach. With none before, the stage is simply exact. This is
 // the reason that 9 decimal digits keep a binary32, and that a binary64 keeps 15.
 fn round_trip_size(incoming: Step, stages: [Grid]) -> Int? {
+  claim if result is some(size) {
+    1 <= size <= stages.size and is_round_trip(incoming.value(), stages[..size])
+  }
+
   var rise = Integer.from_int(0), fall = Integer.from_int(0)
   for at, stage in stages {
+    invariant rise.value() == most_rise(stages[..at]) and fall.value() == most_fall(stages[..at])
+
     (earliest, latest) = stage.turning_points()
     is_in_reach = rise.compare(earliest) < 0 and fall.add(latest).compare(stage.step) <= 0
     if is_in_reach and divides(stage.step, incoming) { return at + 1 }
@@ -58,6 +88,10 @@ fn round_trip_size(incoming: Step, stages: [Grid]) -> Int? {
 
 // Finds a stage that never carries a number across a boundary of the next one.
 fn find_absorbed(stages: [Grid]) -> Int? {
+  claim if result is some(at) {
+    0 <= at < stages.size - 1 and absorbs(stages[at], stages[at + 1])
+  }
+
   for at in 1..stages.size {
     if is_absorbed(stages[at - 1], stages[at]) { return at - 1 }
   }
@@ -66,6 +100,8 @@ fn find_absorbed(stages: [Grid]) -> Int? {
 }
 
 fn is_absorbed(first: Grid, second: Grid) -> Bool {
+  claim result == absorbs(first, second)
+
   factor = spare_factor(first.rule, second.rule) else return false
   divides(first.step.mul_int(factor), second.step)
 }
@@ -83,4 +119,8 @@ table spare_factor(first: Rule, second: Rule) -> Int? {
   _     | _                                    => none
 }
 
-fn divides(part: Step, whole: Step) -> Bool { divide(whole, part).remainder.is_zero() }
+fn divides(part: Step, whole: Step) -> Bool {
+  claim result == is_multiple(whole.value(), part.value())
+
+  divide(whole, part).remainder.is_zero()
+}

@@ -95,8 +95,30 @@ pub fn Grid.threshold(self, target: Integer) -> Integer {
   below.mul(@step).add(@turning_point(below.magnitude.is_odd()))
 }
 
+// No number that's less than this far above a point is rounded up.
+pub spec fn Grid.earliest_turn(self) -> Int {
+  match @rule {
+    :half_even | :half_up => (@step.value() + 1) / 2
+    :half_down => @step.value() / 2 + 1
+    :up | :odd => 1
+    :down => @step.value()
+  }
+}
+
+// Every number that's at least this far above a point is rounded up.
+pub spec fn Grid.latest_turn(self) -> Int {
+  match @rule {
+    :half_up => (@step.value() + 1) / 2
+    :half_even | :half_down => @step.value() / 2 + 1
+    :up => 1
+    :down | :odd => @step.value()
+  }
+}
+
 // The lower and the higher of the turning points after an even index and an odd one.
 pub fn Grid.turning_points(self) -> (Integer, Integer) {
+  claim result.0.value() == @earliest_turn() and result.1.value() == @latest_turn()
+
   (even, odd) = (@turning_point(false), @turning_point(true))
   if even.compare(odd) <= 0 { (even, odd) } else { (odd, even) }
 }

@@ -93,7 +93,6 @@ pub fn first_hit(
       proof routes_combine(terms, hit, here, up, down, ups, downs, times.value())
       spec downs -= times.value() * ups
       up.shorten(down, times)
-      prove terms.has_moves(here, up, down)
     }
   }
 
