@@ -3,7 +3,7 @@
 part proofs/conditions
 
 import big { Integer }
-import ./grid { Grid, Grids, Rule, Step, divide, through }
+import ./grid { Grid, Grids, Rule, Step, divide, divides, is_multiple, through }
 import ./ledger { Reason }
 
 pub spec fn has_same_results(input_step: Int, these: [Grid], those: [Grid]) -> Bool {
@@ -11,8 +11,6 @@ pub spec fn has_same_results(input_step: Int, these: [Grid], those: [Grid]) -> B
     if is_multiple(x.value(), input_step) { through(these, x.value()) == through(those, x.value()) }
   }
 }
-
-spec fn is_multiple(x: Int, step: Int) -> Bool { step > 0 and x.floor_mod(step) == 0 }
 
 // Drops the stages that a condition covers, and returns the conditions that were used.
 pub fn simplify(edit grids: Grids) -> List<Reason> {
@@ -117,10 +115,4 @@ table spare_factor(first: Rule, second: Rule) -> Int? {
   :up   | :up                                  => 1
   :up   | :half_down                           => 2
   _     | _                                    => none
-}
-
-fn divides(part: Step, whole: Step) -> Bool {
-  claim result == is_multiple(whole.value(), part.value())
-
-  divide(whole, part).remainder.is_zero()
 }

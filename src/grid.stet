@@ -1,5 +1,7 @@
 // Rounding whole numbers to evenly spaced points. Every format is such a grid between two powers of
 // its radix, so all the rounding in this program comes down to `round_index` and `threshold`.
+part proofs/grid
+
 import big { Integer }
 
 // Which of its two neighbors a number goes to. "Up" is toward the larger one.
@@ -47,6 +49,8 @@ pub spec fn Grids.differs_at(self, x: Int) -> Bool {
   x.floor_mod(@input_step.value()) == 0 and through(@stages, x) != @once.rounded(x)
 }
 
+pub spec fn is_multiple(x: Int, step: Int) -> Bool { step > 0 and x.floor_mod(step) == 0 }
+
 // Divides, and rounds the quotient down.
 pub fn divide(x: Integer, divisor: Integer) -> big.Division {
   require not divisor.negative and not divisor.is_zero()
@@ -56,10 +60,23 @@ pub fn divide(x: Integer, divisor: Integer) -> big.Division {
   x.div_rem_floor(divisor) else panic("the divisor is positive")
 }
 
+pub fn divides(part: Step, whole: Step) -> Bool {
+  claim result == is_multiple(whole.value(), part.value())
+
+  divide(whole, part).remainder.is_zero()
+}
+
 // Steps are powers of 2 times powers of 5, so with the 2s taken out, one division settles this.
 pub fn gcd(a: Step, b: Step) -> Step {
+  claim is_multiple(a.value(), result.value()) and is_multiple(b.value(), result.value())
+
   (a_twos, b_twos) = (twos_in(a), twos_in(b))
-  a.magnitude.shr(a_twos).gcd(b.magnitude.shr(b_twos)).shl(min(a_twos, b_twos)).to_integer()
+  odd_part = a.magnitude.shr(a_twos).gcd(b.magnitude.shr(b_twos))
+  common: Step = odd_part.shl(min(a_twos, b_twos)).to_integer()
+
+  // The library's gcd isn't proved, and a wrong one could hide a mismatch.
+  if not divides(common, a) or not divides(common, b) { panic("a gcd divides both numbers") }
+  common
 }
 
 fn twos_in(step: Step) -> Int {
@@ -71,12 +88,30 @@ pub fn Grid.cycle(self) -> Step { @step.mul_int(2) }
 
 // Two inputs that are this far apart both differ, or both agree.
 pub fn Grids.period(self) -> Step {
+  claim every x: Integer {
+    @differs_at(x.value() + result.value()) == @differs_at(x.value())
+  } by {
+    grids_repeat(self, result.value(), x.value())
+  }
+
   var period = lcm(@input_step, @once.cycle())
-  for stage in @stages { period = lcm(period, stage.cycle()) }
+  for at, stage in @stages {
+    spec shorter = period.value()
+    period = lcm(period, stage.cycle())
+    proof still_common(self, at, shorter, period.value())
+  }
+
   period
 }
 
-fn lcm(a: Step, b: Step) -> Step { divide(a, gcd(a, b)).quotient.mul(b) }
+fn lcm(a: Step, b: Step) -> Step {
+  claim is_multiple(result.value(), a.value()) and is_multiple(result.value(), b.value())
+
+  common = gcd(a, b)
+  times = divide(a, common).quotient
+  prove times.value() * b.value() == b.value().floor_div(common.value()) * a.value()
+  times.mul(b)
+}
 
 // Returns the index of the point that `x` is rounded to.
 pub fn Grid.round_index(self, x: Integer) -> Integer {

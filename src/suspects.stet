@@ -1,31 +1,64 @@
 // Narrows a region down to the inputs that could differ. Each final boundary is pulled back through
 // the stages, to bound how far the chain can move it. Only an input in that margin can differ. The
 // margins repeat, so the next input that's in one is found without visiting those between.
+part proofs/suspects
+
 import big { Integer }
-import ./grid { Grid, Grids, Step, divide }
+import ./grid { Grid, Grids, Step, divide, is_multiple, through }
 import ./residue
 
 // The `width` numbers from `start`, and those a whole number of cycles away.
 pub data Margin { start: Integer, width: Step }
 
-// Every input that differs is in one of these.
-pub fn margins(grids: Grids) -> List<Margin> {
-  once = grids.once
-  var found = List<Margin>()
-  for point in [Integer.from_int(0), once.step] {
-    // These should reach the point, but the chain may leave them below it.
-    add_margin(edit found, once.threshold(point), pull_back(grids, point, :highest))
+pub spec fn Margin.has(self, x: Int, once: Grid) -> Bool {
+  (x - @start.value()).floor_mod(2 * once.step.value()) < @width.value()
+}
 
-    // These should stay at the point, but the chain may carry them above it.
-    above = point.add_int(1)
-    add_margin(edit found, pull_back(grids, above, :lowest), once.threshold(above))
+pub fn margins(grids: Grids) -> List<Margin> {
+  // Every input that differs is in one of them.
+  claim every x: Integer {
+    if grids.differs_at(x.value()) {
+      any margin in result { margin.has(x.value(), grids.once) }
+    }
+  } by {
+    result_is_even_or_odd(grids.once, x.value())
+  }
+
+  margins_around(grids, Integer.from_int(0)) + margins_around(grids, grids.once.step)
+}
+
+// The margins on each side of the inputs that one rounding takes to `point`.
+fn margins_around(grids: Grids, point: Integer) -> List<Margin> {
+  claim every x: Integer {
+    if grids.differs_at(x.value())
+        and grids.once.rounded(x.value()) == cycle_start(grids.once, x.value()) + point.value() {
+      any margin in result { margin.has(x.value(), grids.once) }
+    }
+  }
+
+  above = point.add_int(1)
+  (first, end) = (grids.once.threshold(point), grids.once.threshold(above))
+  (all_reach, none_pass) = (pull_back(grids, point, :highest), pull_back(grids, above, :lowest))
+  proof all_in_margins(
+    grids,
+    point.value(),
+    first.value(),
+    all_reach.value(),
+    none_pass.value(),
+    end.value(),
+  )
+
+  // The chain may leave the lowest of these inputs below the point, or carry the highest above it.
+  var found = List<Margin>()
+  if first.compare(all_reach) < 0 {
+    found.push(Margin { start: first, width: all_reach.sub(first) })
+  }
+
+  if none_pass.compare(end) < 0 {
+    found.push(Margin { start: none_pass, width: end.sub(none_pass) })
   }
 
   found
-}
-
-fn add_margin(edit found: List<Margin>, start: Integer, end: Integer) {
-  if start.compare(end) < 0 { found.push(Margin { start, width: end.sub(start) }) }
 }
 
 type Bound = lowest | highest
@@ -33,10 +66,30 @@ type Bound = lowest | highest
 // Bounds the least input that the chain takes to `target` or above. The bound also holds when both
 // are moved by any number of cycles. It's exact if the cycle is a multiple of every stage's.
 fn pull_back(grids: Grids, target: Integer, bound: Bound) -> Integer {
+  claim every x: Integer {
+    is_bound(grids, 0, target.value(), result.value(), bound, x.value())
+  }
+
   var pulled = target
-  for stage in reverse grids.stages {
+  for at, stage in reverse grids.stages {
     spacing = grid.gcd(grids.once.cycle(), stage.cycle())
-    pulled = pulled.add(extreme_shift(stage, pulled, spacing, bound))
+    shift = extreme_shift(stage, pulled, spacing, bound)
+    prove every x: Integer {
+      is_bound(grids, at, target.value(), pulled.value() + shift.value(), bound, x.value())
+    } by {
+      one_stage_back(
+        grids,
+        at,
+        target.value(),
+        pulled.value(),
+        spacing.value(),
+        shift.value(),
+        bound,
+        x.value(),
+      )
+    }
+
+    pulled = pulled.add(shift)
   }
 
   pulled
@@ -46,8 +99,28 @@ fn pull_back(grids: Grids, target: Integer, bound: Bound) -> Integer {
 // The threshold only changes just above a point of the grid, so the highest is at the first y above
 // a point, and the lowest at the last y that isn't.
 fn extreme_shift(stage: Grid, target: Integer, spacing: Step, bound: Bound) -> Integer {
+  claim bounds_beside(stage, 0, target.value(), spacing.value(), result.value(), bound)
+  claim bounds_beside(
+    stage,
+    stage.step.value(),
+    target.value(),
+    spacing.value(),
+    result.value(),
+    bound,
+  )
+
   even = shift_beside(stage, Integer.from_int(0), target, spacing, bound)
   odd = shift_beside(stage, stage.step, target, spacing, bound)
+  proof looser_shift(stage, 0, target.value(), spacing.value(), even.value(), odd.value(), bound)
+  proof looser_shift(
+    stage,
+    stage.step.value(),
+    target.value(),
+    spacing.value(),
+    odd.value(),
+    even.value(),
+    bound,
+  )
   if (even.compare(odd) < 0) == (bound is :lowest) { even } else { odd }
 }
 
@@ -58,6 +131,8 @@ fn shift_beside(
   spacing: Step,
   bound: Bound,
 ) -> Integer {
+  claim bounds_beside(stage, point.value(), target.value(), spacing.value(), result.value(), bound)
+
   last_not_above = point.sub(divide(point.sub(target), spacing).remainder)
   y = if bound is :lowest { last_not_above } else { last_not_above.add(spacing) }
   stage.threshold(y).sub(y)

@@ -14,11 +14,6 @@ proof fn replacing(front: [Grid], these: [Grid], those: [Grid], back: [Grid], x:
   through_joined(front, these, x)
 }
 
-proof fn multiple_of_multiple(x: Int, step: Int, part: Int) {
-  require is_multiple(x, step), is_multiple(step, part)
-  claim is_multiple(x, part)
-}
-
 spec fn most_rise(stages: [Grid]) -> Int {
   stages.sum(stage => stage.step.value() - stage.earliest_turn())
 }
@@ -133,7 +128,6 @@ proof fn absorbed(first: Grid, second: Grid, x: Int) {
   spec times = coarse.floor_div(fine * factor)
   spec index = x.floor_div(coarse)
   spec low = index * times * factor
-  prove coarse == times * factor * fine
   prove low * fine == index * coarse and (low + times * factor) * fine == index * coarse + coarse
   stays_on_its_side(first, low, x)
   stays_on_its_side(first, low + times * factor, x)
@@ -184,7 +178,7 @@ proof fn single_rounding_is_safe(grids: Grids) {
         grids.once.rounded(x.value()) == x.value()
       }
     } by {
-      multiple_of_multiple(x.value(), grids.input_step.value(), grids.once.step.value())
+      grid.multiple_of_multiple(x.value(), grids.input_step.value(), grids.once.step.value())
       grid.rounding_stays_near(grids.once, x.value())
     }
   }
