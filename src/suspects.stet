@@ -72,6 +72,11 @@ fn pull_back(grids: Grids, target: Integer, bound: Bound) -> Integer {
 
   var pulled = target
   for at, stage in reverse grids.stages {
+    // `pulled` is the same kind of bound, for what reaches the stages that have been passed.
+    invariant every x: Integer {
+      is_bound(grids, at, target.value(), pulled.value(), bound, x.value())
+    }
+
     spacing = grid.gcd(grids.once.cycle(), stage.cycle())
     shift = extreme_shift(stage, pulled, spacing, bound)
     prove every x: Integer {
