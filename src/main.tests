@@ -87,6 +87,7 @@ test "what the work limit leaves is undecided, and the chain isn't called safe" 
         Where:
           safe       [1, 1.9990234375]  by exact widening, boundary checks
           undecided  [2, 4]
+          To decide more, raise --work or narrow the range.
 
         """,
     }
@@ -176,5 +177,22 @@ test "the advice finds the 9 digits that a float needs, and the 17 for a double"
     expect run_command("-r 1..1e6 -f double digits=15 double").stdout
       .contains("digits=17 binary64  ")
     expect not run_command("-r 1..1e6 -f double digits=17 double").stdout.contains("Safer")
+  })
+}
+
+test "a field that's too short is widened to hold the range, on either side of zero"
+    with scenarios {
+  with_tool(() => {
+    range = each("-5000..1", "-1..5000")
+    expect run_command("-r {range} -f field=6,2 field=4,2 double").stdout
+      .contains("  field=7,2 binary64  ")
+  })
+}
+
+test "a format that couldn't be typed isn't offered" with scenarios {
+  with_tool(() => {
+    expect run_command("-r 1..2 -n 1 float bits=4096").stdout
+      .ends_with("range:\n  None was found.\n")
+    expect run_command("-r 1..2 float bits=30,-20000,9").stdout.contains("  bits=32,-20000,9:odd ")
   })
 }

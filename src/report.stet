@@ -53,6 +53,10 @@ pub fn stretches(stretches: [Stretch]) -> Text {
     )
   }
 
+  if stretches.any(stretch => stretch.status is :undecided) {
+    text.add("  To decide more, raise --work or narrow the range.\n")
+  }
+
   text
 }
 

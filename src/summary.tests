@@ -17,3 +17,15 @@ test "a condensed account is still true, and has the same verdict" (seed: u32, l
       == stretches.any(row => row.status is :undecided)
   }
 }
+
+test "undecided stretches are joined with each other, and never with a mismatch" {
+  statuses: List<Status> = [:undecided, :safe, :undecided, :all_differ, :safe, :undecided]
+  stretches = List.filled_by(statuses.size, at => Stretch {
+    span: Span.closed(Number.of(100 + at), Number.of(100 + at)),
+    status: statuses[at],
+  })
+
+  condensed = condense(stretches, 1)
+  expect condensed.map(row => row.status) == [:undecided, :all_differ, :safe, :undecided]
+  expect condensed[0].span == Span.closed(Number.of(100), Number.of(102))
+}
