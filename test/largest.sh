@@ -1,0 +1,41 @@
+#!/bin/sh
+# Runs the built program, $PROGRAM, on whole formats and at each limit on what can be typed.
+set -eu
+
+# Runs the program, saves its report in the file out, and checks its exit code.
+expect_exit() {
+  expected_code=$1
+  shift
+  code=0
+  "$PROGRAM" "$@" > out || code=$?
+  if [ "$code" != "$expected_code" ]; then
+    echo "$*: expected exit code $expected_code, but got $code: $(head -c 2000 out)"
+    exit 1
+  fi
+}
+
+expect_count() {
+  [ "$(grep -c -- "$2" out)" = "$1" ] || { echo "expected '$2' $1 times: $(head -c 2000 out)"; exit 1; }
+}
+
+# Every binary128 survives 36 decimal digits, and some don't survive 35.
+expect_exit 0 --range -2e4932..2e4932 --from quad digits=36 quad
+expect_exit 1 --range 0..2e4932 --from quad digits=35 quad --examples 1 --work 200000
+expect_count 1 '^Example'
+
+# Nine numbers of up to 8 digits reach the wrong float by way of a double.
+expect_exit 1 --range 0..1e39 --from digits=8 double float --all
+expect_count 9 '  all differ'
+expect_count 0 '  undecided'
+
+# The widest formats and range. The work limit ends this, and the report says what's left.
+widest=4096,-40000,40000
+expect_exit 1 --range -1e200000..1e200000 --from "digits=$widest" "bits=$widest" \
+  digits=1200,-40000,40000 bits=2000,-40000,40000
+grep -q '^  undecided' out
+expect_exit 1 --range 1e-200000..1e-199999 digits=9 float:up
+
+# A report that can't be written isn't mistaken for a verdict.
+code=0
+"$PROGRAM" --range 1..2 double:odd float > /dev/full 2> err || code=$?
+[ "$code" = 4 ]
