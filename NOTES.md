@@ -17,3 +17,18 @@
 4. A stretch that's said to differ holds an input that differs.
 5. A chain that's offered as safer is safe over my whole range.
 6. A number that I type is read exactly, and a number that's printed is exact unless it says "about".
+
+## Other rules that a user would notice
+- Floats have subnormals. The two zeros are equal, and infinities and NaNs are never inputs.
+- If the chain and rounding once both overflow to infinity, they agree.
+- An example is short in significant digits: bits if `--from` is binary, and otherwise decimal digits.
+  The first is a shortest one, unless the work limit cut a search short.
+- A number with over 36 decimal digits is printed as a hexadecimal float, if that's exact and shorter.
+- Without `--all`, a region lists at most four runs of mismatches, and nearby rows are joined until
+  there are about 20. A joined row can include safe inputs, but a safe row never grows.
+- Safer chains are offered only if a mismatch was found. They never change the inputs or the last stage.
+  "More digits" gives a low number that's safe, which isn't always the least.
+- A step on long numbers counts as several steps of the work limit. The limit never depends on time.
+- A precision is at most 4,096, a format's exponents are within 40,000 of 0, and a typed number's
+  exponent is within 200,000. These bound the size of the fractions.
+- A range that holds no value of the `--from` format is refused, and not called safe.
