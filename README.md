@@ -83,7 +83,8 @@ binary128 to x87, which differ almost everywhere in a range of 10,000 decades, t
 - Rounding follows the mode's definition, and rounding backward gives the exact boundary.
 - A stage that a safe-width condition drops changes no result, and a region that the conditions
   settle has no mismatch.
-- Every input that differs lies in a margin, and the search of a margin passes over no input in it.
+- Every input that differs lies in a margin.
+- The continued fraction finds the first term of a progression that lands in a window, if any does.
 - Mismatches repeat after the period that's worked out for the region.
 
 It's also proved that the verdict is SAFE just when every stretch of the range is marked safe.
@@ -92,7 +93,8 @@ It's also proved that the verdict is SAFE just when every stretch of the range i
 differ. Each greatest common divisor that the proofs rely on is checked to divide both numbers.
 
 **Only tested:** turning formats into regions and grids (with signs, subnormals and overflow), the
-exact check of a run of inputs, the walk that combines these and marks each stretch, the choice of
-examples and safer chains, and reading and printing numbers. So a SAFE verdict rests on proved
-arithmetic and tested bookkeeping. The tests compare whole reports with a model that lists every
-value of small formats, and sample reports on full-size formats against Python's exact fractions.
+exact check of a run of inputs, stepping from one suspect input to the next, the walk that marks each
+stretch, the choice of examples and safer chains, and reading and printing numbers. So a SAFE verdict
+rests on proved arithmetic and tested bookkeeping. The tests compare whole surveys with a model that
+lists every value of small formats, and spot-check reports on full-size formats against Python's
+exact fractions.
