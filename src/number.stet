@@ -1,13 +1,27 @@
 // Exact numbers. Every value of a binary or decimal format, and every boundary between two of them,
 // is a whole number times a power of 2 and a power of 5. Keeping those powers as exponents means
 // that a long fraction is only multiplied out when two radixes meet.
+part proofs/number
+
 import big { Integer }
-import ./grid { Grid, Rule }
+import ./grid { Grid, Rule, rounded_index }
+import ./powers { Bounds, power_of_5, product, ticks_per_bit }
 
 pub type Radix = binary | decimal
 
 // 2^twos * 5^fives.
 pub data Unit { twos: Int, fives: Int }
+
+// Claims measure numbers in atoms. An atom is 10^-(2^64), so every Number is a whole, even count of
+// them, whatever its exponents. An odd count stands for the real numbers between two even ones.
+pub spec fn atoms_in(twos: Int, fives: Int) -> Int { product(twos + (1 << 64), fives + (1 << 64)) }
+
+pub spec fn Unit.atoms(self) -> Int { atoms_in(@twos, @fives) }
+
+// The size of radix^exponent.
+pub spec fn Radix.atoms(self, exponent: Int) -> Int {
+  atoms_in(exponent, if self is :decimal { exponent } else { 0 })
+}
 
 pub fn Radix.power(self, exponent: Int) -> Unit {
   Unit { twos: exponent, fives: if self is :decimal { exponent } else { 0 } }
@@ -24,23 +38,16 @@ pub fn Unit.shifted(self, bits: Int) -> Unit { Unit { ..self, twos: @twos + bits
 // How many of `part` make this unit.
 pub fn Unit.count_of(self, part: Unit) -> Integer {
   require part.twos <= @twos, part.fives <= @fives
+  claim result.value() > 0 and result.value() * part.atoms() == @atoms()
 
+  proof counted_in(self, part)
   power_of_5(@fives - part.fives).shl(@twos - part.twos)
-}
-
-// 5^27 is the highest power that fits in an Int. The table reaches past binary128's exponents.
-const fives_per_word = 27
-
-const powers_of_5: List<Integer> =
-  List.filled_by(192, at => Integer.from_int(5).pow(at * fives_per_word))
-
-fn power_of_5(exponent: Size) -> Integer {
-  words = powers_of_5.get(exponent / fives_per_word) else return Integer.from_int(5).pow(exponent)
-  words.mul_int(5.pow(exponent % fives_per_word))
 }
 
 // `count` times `unit`. A value has many such forms, so use `compare` or `equals`, and never `==`.
 pub data Number { count: Integer, unit: Unit }
+
+pub spec fn Number.atoms(self) -> Int { @count.value() * @unit.atoms() }
 
 pub fn Number.of(n: Int) -> Number { Unit { twos: 0, fives: 0 }.times(Integer.from_int(n)) }
 pub fn Unit.times(self, take count: Integer) -> Number { Number { count, unit: self } }
@@ -53,14 +60,22 @@ pub fn Number.abs(self) -> Number { @unit.times(@count.abs()) }
 
 // How many of `part` make this number. `part` has to divide the number's own unit.
 fn Number.count_of(self, part: Unit) -> Integer {
+  proved require part.twos <= @unit.twos, part.fives <= @unit.fives
+  claim result.value() * part.atoms() == @atoms()
+
+  proof counted_in(@unit, part)
   if @unit.fives == part.fives { return @count.shl(@unit.twos - part.twos) }
-  @count.mul(@unit.count_of(part))
+  @count.mul(power_of_5(@unit.fives - part.fives)).shl(@unit.twos - part.twos)
 }
 
 // Returns how many of `unit` this number is rounded to.
 pub fn Number.round_index(self, unit: Unit, rule: Rule) -> Integer {
+  claim result.value() == rounded_index(@atoms(), unit.atoms(), rule)
+
   common = @unit.gcd(unit)
-  Grid { step: unit.count_of(common), rule }.round_index(@count_of(common))
+  (count, step) = (@count_of(common), unit.count_of(common))
+  proof grid.rounding_scales(count.value(), step.value(), rule, common.atoms())
+  Grid { step, rule }.round_index(count)
 }
 
 const log2_of_5 = 2.321928094887362
@@ -69,10 +84,8 @@ pub fn Radix.bits_per_digit(self) -> F64 {
   if self is :decimal { 1.0 + log2_of_5 } else { 1.0 }
 }
 
-// `log2` is off by far less than this, for any exponent that can be typed.
-const log2_doubt = 1e-6
-
-// Estimates the base-2 logarithm of the magnitude. It's minus infinity for zero.
+// Estimates the base-2 logarithm of the magnitude. It's minus infinity for zero. No verdict depends
+// on how good the estimate is.
 pub fn Number.log2(self) -> F64 {
   limbs = @count.magnitude.limbs
   dropped = max(limbs.size - 2, 0)
@@ -83,16 +96,47 @@ pub fn Number.log2(self) -> F64 {
 
 // Returns -1, 0 or 1, as this number is less than, equal to or greater than `other`.
 pub fn Number.compare(self, other: Number) -> Int {
+  claim result == (@atoms() - other.atoms()).sign()
+
+  if @unit == other.unit { return @count.compare(other.count) }
+
   sign = @count.sign()
   if sign != other.count.sign() or sign == 0 { return (sign - other.count.sign()).sign() }
 
-  gap = @log2() - other.log2()
-  if gap.abs() > log2_doubt {
-    return if gap > 0.0 { sign } else { -sign }
-  }
+  (mine, theirs) = (powers.log_bounds(@count.magnitude), powers.log_bounds(other.count.magnitude))
+  if @is_far_below(mine, other, theirs) { return -sign }
+  if other.is_far_below(theirs, self, mine) { return sign }
 
   common = @unit.gcd(other.unit)
   @count_of(common).compare(other.count_of(common))
+}
+
+// Whether the bounds on the two counts' logarithms show that this magnitude is the smaller.
+fn Number.is_far_below(self, mine: Bounds, other: Number, theirs: Bounds) -> Bool {
+  spec size = @count.magnitude.value()
+  spec other_size = other.count.magnitude.value()
+
+  proved require mine.hold_for(size), theirs.hold_for(other_size)
+  claim if result { size * @unit.atoms() < other_size * other.unit.atoms() }
+
+  cover = powers.twos_to_cover((@unit.fives - other.unit.fives) * ticks_per_bit)
+  is_below = mine.high + cover <= theirs.low + (other.unit.twos - @unit.twos) * ticks_per_bit
+  proof if is_below {
+    powers.less_by_logarithms(
+      size,
+      @unit.twos + (1 << 64),
+      @unit.fives + (1 << 64),
+      mine.high,
+      other_size,
+      other.unit.twos + (1 << 64),
+      other.unit.fives + (1 << 64),
+      theirs.low,
+      ticks_per_bit,
+      cover,
+    )
+  }
+
+  is_below
 }
 
 pub fn Number.equals(self, other: Number) -> Bool { @compare(other) == 0 }
@@ -100,11 +144,23 @@ pub fn Number.equals(self, other: Number) -> Bool { @compare(other) == 0 }
 // Returns the e for which radix^e <= this number < radix^(e + 1).
 pub fn Number.exponent(self, radix: Radix) -> Int {
   require @count.sign() > 0
+  claim radix.atoms(result) <= @atoms() < radix.atoms(result + 1)
 
-  if radix is :binary and @unit.fives == 0 { return @count.magnitude.bit_length() - 1 + @unit.twos }
+  if radix is :binary and @unit.fives == 0 {
+    bits = @count.magnitude.bit_length()
+    proof shifting(@unit.twos, 0, bits - 1)
+    proof shifting(@unit.twos, 0, bits)
+    return bits - 1 + @unit.twos
+  }
 
-  highest = ((@log2() + log2_doubt) / radix.bits_per_digit()).floor()
-  var exponent = highest.to_int() else panic("an exponent fits in an Int")
-  while @compare(radix.power(exponent).number()) < 0 { exponent -= 1 }
+  estimate = (@log2() / radix.bits_per_digit()).floor()
+  var exponent = estimate.to_int() else panic("an exponent fits in an Int")
+  while @compare(radix.power(exponent + 1).number()) >= 0 { exponent += 1 }
+  while @compare(radix.power(exponent).number()) < 0 {
+    invariant @atoms() < radix.atoms(exponent + 1)
+
+    exponent -= 1
+  }
+
   exponent
 }

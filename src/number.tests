@@ -37,7 +37,10 @@ test "the exponent changes exactly at each power" {
   expect fine.times(count.sub_int(1)).exponent(radix) == exponent - 1
 }
 
-test "the table of powers agrees with multiplying, on both sides of its end" {
-  exponent = each(0, 1, 26, 27, 28, 1074, 5183, 5184, 5185)
-  expect power_of_5(exponent) == Integer.from_int(5).pow(exponent)
+test "numbers that are too close for their logarithms to tell apart are compared exactly" {
+  power = Radix.decimal.power(each(-40_000, -4966, -27, 28, 4932)).number()
+  unit = Radix.binary.power(power.exponent(:binary) - each(1, 7, 8, 9, 10, 64, 200))
+  below = power.round_index(unit, :up).sub_int(1)
+  expect unit.times(below).compare(power) == -1 and power.compare(unit.times(below)) == 1
+  expect unit.times(below.add_int(2)).negated().compare(power.negated()) == -1
 }

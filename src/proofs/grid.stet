@@ -43,3 +43,13 @@ proof fn grids_repeat(grids: Grids, shift: Int, x: Int) {
   stages_repeat(grids.stages, shift, x)
   rounding_repeats(grids.once, shift, x)
 }
+
+// The unit that a number and a step are counted in makes no difference.
+pub proof fn rounding_scales(x: Int, step: Int, rule: Rule, unit: Int) {
+  require step > 0, unit > 0
+  claim rounded_index(x * unit, step * unit, rule) == rounded_index(x, step, rule)
+
+  spec (below, rest) = (x.floor_div(step), x.floor_mod(step))
+  prove (x * unit).floor_div(step * unit) == below
+  prove x * unit - below * (step * unit) == rest * unit
+}
