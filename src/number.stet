@@ -47,16 +47,48 @@ pub fn Unit.count_of(self, part: Unit) -> Integer {
 // `count` times `unit`. A value has many such forms, so use `compare` or `equals`, and never `==`.
 pub data Number { count: Integer, unit: Unit }
 
-pub spec fn Number.atoms(self) -> Int { @count.value() * @unit.atoms() }
+pub spec fn Number.atoms(self) -> Int {
+  opaque
+
+  claim result.sign() == @count.value().sign()
+  claim result.floor_mod(2) == 0 and result.abs() + 1 < infinity() by { number_is_finite(self) }
+
+  @count.value() * @unit.atoms()
+}
+
+// A count of atoms that's above every Number, and every format's values.
+pub spec fn infinity() -> Int {
+  opaque
+
+  claim result > 0
+
+  atoms_in(1 << 65, 1 << 65)
+}
 
 pub fn Number.of(n: Int) -> Number { Unit { twos: 0, fives: 0 }.times(Integer.from_int(n)) }
-pub fn Unit.times(self, take count: Integer) -> Number { Number { count, unit: self } }
+
+pub fn Unit.times(self, take count: Integer) -> Number {
+  claim result.atoms() == count.value() * @atoms()
+
+  Number { count, unit: self }
+}
+
 pub fn Unit.number(self) -> Number { @times(Integer.from_int(1)) }
 
 pub fn Number.is_zero(self) -> Bool { @count.is_zero() }
 pub fn Number.is_negative(self) -> Bool { @count.negative }
-pub fn Number.negated(self) -> Number { @unit.times(@count.neg()) }
-pub fn Number.abs(self) -> Number { @unit.times(@count.abs()) }
+
+pub fn Number.negated(self) -> Number {
+  claim result.atoms() == -@atoms()
+
+  @unit.times(@count.neg())
+}
+
+pub fn Number.abs(self) -> Number {
+  claim result.atoms() == @atoms().abs()
+
+  @unit.times(@count.abs())
+}
 
 // How many of `part` make this number. `part` has to divide the number's own unit.
 fn Number.count_of(self, part: Unit) -> Integer {

@@ -19,3 +19,42 @@ pub proof fn shifting(twos: Int, fives: Int, bits: Int) {
 
   powers.product_scales(twos + (1 << 64), fives + (1 << 64), bits, 0)
 }
+
+// Any unit can be halved, and that halved again.
+pub proof fn halving(unit: Unit) {
+  claim unit.atoms() == 2 * atoms_in(unit.twos - 1, unit.fives)
+  claim unit.atoms() == 4 * atoms_in(unit.twos - 2, unit.fives)
+  claim unit.atoms() == 16 * atoms_in(unit.twos - 4, unit.fives)
+
+  shifting(unit.twos - 1, unit.fives, 1)
+  shifting(unit.twos - 2, unit.fives, 2)
+  shifting(unit.twos - 4, unit.fives, 4)
+}
+
+pub proof fn below_infinity(twos: Int, fives: Int) {
+  require -(1 << 64) <= twos <= 1 << 64, -(1 << 64) <= fives <= 1 << 64
+  claim 2 * atoms_in(twos, fives) <= infinity()
+
+  unfold infinity()
+  shifting(twos, fives, 1)
+  powers.product_scales(
+    twos + 1 + (1 << 64),
+    fives + (1 << 64),
+    (1 << 65) - twos - 1,
+    (1 << 65) - fives,
+  )
+}
+
+proof fn number_is_finite(x: Number) {
+  spec atoms = x.count.value() * x.unit.atoms()
+  claim atoms.floor_mod(2) == 0 and atoms.abs() + 1 < infinity()
+
+  spec limbs = x.count.magnitude.limbs
+  halving(x.unit)
+  prove atoms == 2 * (x.count.value() * atoms_in(x.unit.twos - 1, x.unit.fives))
+  big.value_upper_bound(limbs)
+  big.limb_place_value(limbs.size)
+  shifting(x.unit.twos, x.unit.fives, 64 * limbs.size)
+  prove atoms.abs() < atoms_in(x.unit.twos + 64 * limbs.size, x.unit.fives)
+  below_infinity(x.unit.twos + 64 * limbs.size, x.unit.fives)
+}
