@@ -1,14 +1,48 @@
 // Number formats, and rounding into them, forward and backward. Everything here works on
 // magnitudes. A negative number is rounded as its magnitude is in the mirrored mode.
+part proofs/format
+
 import big { Integer }
-import ./cut { Cut }
-import ./grid { Grid, Rule }
-import ./number { Number, Radix, Unit }
+import ./cut { Cut, position_decides }
+import ./grid { Grid, Rule, is_multiple, rounded_index }
+import ./number { Number, Radix, Unit, infinity }
 
 // The numbers n * radix^e, where n has at most `precision` digits and e is from `min_unit` to
 // `max_unit`. That's a float with subnormals, or a fixed-point field if there's only one e.
 pub data Format { radix: Radix, precision: Int, min_unit: Int, max_unit: Int }
   where precision >= 1 and min_unit <= max_unit
+
+// The size of the largest value.
+pub spec fn Format.limit(self) -> Int {
+  @radix.atoms(@max_unit + @precision) - @radix.atoms(@max_unit)
+}
+
+// The least e that leaves a magnitude at most `precision` digits, or `highest` if none below it
+// does.
+spec fn Format.exponent_up_to(self, size: Int, highest: Int) -> Int {
+  decreases highest - @min_unit
+
+  if highest <= @min_unit { return @min_unit }
+  if size >= @radix.atoms(highest - 1 + @precision) {
+    highest
+  } else {
+    @exponent_up_to(size, highest - 1)
+  }
+}
+
+// The gap between the values around a magnitude.
+pub spec fn Format.step_at(self, size: Int) -> Int {
+  opaque
+
+  claim result > 0
+
+  @radix.atoms(@exponent_up_to(size, @max_unit))
+}
+
+// Whether a number of either sign is one of the format's values.
+pub spec fn Format.has(self, x: Int) -> Bool {
+  x.abs() <= @limit() and is_multiple(x.abs(), @step_at(x.abs()))
+}
 
 pub table Mode | word: Str   | rule: Rule {
   even         | "even"      | :half_even
@@ -19,6 +53,20 @@ pub table Mode | word: Str   | rule: Rule {
   up           | "up"        | :up
   down         | "down"      | :down
   odd          | "odd"       | :odd
+}
+
+// How a mode rounds the magnitude of a number that has this sign.
+spec fn Mode.rule_for(self, is_negative: Bool) -> Rule {
+  match self {
+    :even => :half_even
+    :half_away => :half_up
+    :half_zero => :half_down
+    :zero => :down
+    :away => :up
+    :up => if is_negative { :down } else { :up }
+    :down => if is_negative { :up } else { :down }
+    :odd => :odd
+  }
 }
 
 // The mode that treats a positive number as this one treats its negative.
@@ -33,7 +81,13 @@ pub fn Mode.mirrored(self) -> Mode {
 // What a format can hold.
 pub type Value = finite(Number) | infinity
 
+pub spec fn Value.atoms(self) -> Int {
+  if self is :finite(x) { x.atoms() } else { infinity() }
+}
+
 pub fn Value.compare(self, other: Value) -> Int {
+  claim result == (@atoms() - other.atoms()).sign()
+
   match (self, other) {
     (:finite(a), :finite(b)) => a.compare(b)
     (:finite(_), :infinity) => -1
@@ -43,15 +97,27 @@ pub fn Value.compare(self, other: Value) -> Int {
 }
 
 pub fn Format.largest(self) -> Number {
+  claim result.atoms() == @limit() and result.unit.atoms() == @step_at(@limit())
+
+  proof limit_is_last(self)
+  proof number.more_digits(@radix, 0, @precision)
+  proof number.more_digits(@radix, @max_unit, @precision)
   count = @radix.power(@precision).count_of(@radix.power(0)).sub_int(1)
+  prove count.value() == big.power(@radix.base(), @precision) - 1
   @radix.power(@max_unit).times(count)
 }
 
 // The exponent of the last digit of the values around `x`, or none if `x` is a whole step or more
 // above the largest value.
 fn Format.last_digit_at(self, x: Number) -> Int? {
+  require not x.is_negative()
+  claim (result is none) == (x.atoms() >= @radix.atoms(@max_unit + @precision))
+  claim if result is some(exponent) { @is_exponent_at(x.atoms(), exponent) }
+
   if x.is_zero() { return @min_unit }
-  exponent = max(x.exponent(@radix) + 1 - @precision, @min_unit)
+  first_digit = x.exponent(@radix)
+  proof exponent_from_first_digit(self, x.atoms(), first_digit)
+  exponent = max(first_digit + 1 - @precision, @min_unit)
   if exponent <= @max_unit { exponent } else { none }
 }
 
@@ -97,6 +163,20 @@ pub fn Format.band_after(self, cut: Cut) -> Band? {
 // One rounding in a chain.
 pub data Stage { format: Format, mode: Mode }
 
+// What a number of either sign is rounded to, as IEEE 754 defines it: round as if the values went
+// on for ever, and then see whether that's too large.
+pub spec fn Stage.rounded(self, x: Int) -> Int {
+  opaque
+
+  (size, rule) = (x.abs(), @mode.rule_for(x < 0))
+  if size >= infinity() { return x.sign() * infinity() }
+
+  step = @format.step_at(size)
+  unlimited = rounded_index(size, step, rule) * step
+  overflowed = if rule is :down | :odd { @format.limit() } else { infinity() }
+  x.sign() * if unlimited <= @format.limit() { unlimited } else { overflowed }
+}
+
 // As in IEEE 754, a mode that doesn't round the largest value's neighbors up stays at that value.
 fn Stage.can_overflow(self) -> Bool { @mode.rule is not :down | :odd }
 
@@ -105,15 +185,26 @@ fn Stage.overflowed(self) -> Value {
 }
 
 pub fn Stage.round(self, take value: Value) -> Value {
+  claim result.atoms() == @rounded((old value).atoms()) and result.atoms() >= 0
+
   :finite(x) = take value else return :infinity
   @round_after(Cut.before(x))
 }
 
 // What the numbers right after the cut are rounded to.
 pub fn Stage.round_after(self, cut: Cut) -> Value {
+  require not cut.value.is_negative()
+  claim result.atoms() == @rounded(cut.atoms()) and result.atoms() >= 0
+
+  proof rounding_a_magnitude(self, cut.atoms())
+  proof same_exponent(@format, cut.value.atoms(), cut.atoms())
   exponent = @format.last_digit_at(cut.value) else return @overflowed()
   unit = @format.radix.power(exponent)
+  proof step_at_exponent(@format, cut.atoms(), exponent)
+  proof number.halving(unit)
+  proof position_decides(cut.atoms(), number.atoms_in(unit.twos - 1, unit.fives), 1, @mode.rule)
   rounded = unit.times(@quarters().round_index(cut.position(unit.shifted(-1))))
+  prove rounded.atoms() == @format.unlimited(cut.atoms(), @mode.rule)
   if exponent == @format.max_unit and @format.last_digit_at(rounded) is none {
     return @overflowed()
   }
@@ -137,3 +228,97 @@ pub fn Stage.pull_back(self, cut: Cut?) -> Cut? {
 
 // A step has four positions: its value, the numbers below the midpoint, the midpoint and the rest.
 fn Stage.quarters(self) -> Grid { Grid { step: Integer.from_int(4), rule: @mode.rule } }
+
+// What follows is claimed of the definition, so that a slip in it wouldn't go unnoticed.
+
+// A format's values are just the numbers that its declaration describes.
+pub proof fn values_are_short_numbers(format: Format, x: Int, digits: Int, exponent: Int) {
+  spec base = format.radix.base()
+
+  claim if format.min_unit <= exponent <= format.max_unit
+      and 0 <= digits < big.power(base, format.precision)
+      and x.abs() == digits * format.radix.atoms(exponent) {
+    format.has(x)
+  } by {
+    short_number_is_value(format, digits, exponent)
+  }
+
+  claim if format.has(x) {
+    any e in format.min_unit..=format.max_unit {
+      is_multiple(x.abs(), format.radix.atoms(e))
+        and x.abs() < big.power(base, format.precision) * format.radix.atoms(e)
+    }
+  } by {
+    value_is_short_number(format, x.abs())
+  }
+}
+
+// A number is rounded to a value or an infinity, and never past a value. So a value stays as it is,
+// and only a number beyond the largest value can overflow.
+pub proof fn rounding_gives_a_neighbor(stage: Stage, x: Int, value: Int) {
+  spec rounded = stage.rounded(x)
+
+  claim stage.format.has(rounded) or rounded.abs() == infinity()
+  claim if stage.format.has(value) {
+    (value > x or value <= rounded) and (value < x or value >= rounded)
+  }
+
+  signed_rounding(stage, x, value)
+}
+
+// The directed modes go the way that they're named, whatever the sign.
+pub proof fn rounding_goes_its_way(stage: Stage, x: Int) {
+  spec rounded = stage.rounded(x)
+
+  require x.abs() < infinity()
+
+  claim if stage.mode is :up { rounded >= x }
+  claim if stage.mode is :down { rounded <= x }
+  claim if stage.mode is :away { rounded.abs() >= x.abs() }
+  claim if stage.mode is :zero { rounded.abs() <= x.abs() }
+
+  signed_rounding(stage, x, 0)
+}
+
+// The modes to nearest pass over no nearer value, and overflow from half a step above the largest.
+pub proof fn rounding_is_nearest(stage: Stage, x: Int, value: Int) {
+  spec rounded = stage.rounded(x)
+  spec excess =
+    2 * (x.abs() - stage.format.limit()) - stage.format.radix.atoms(stage.format.max_unit)
+
+  require stage.mode is :even | :half_away | :half_zero, stage.format.has(value)
+
+  claim if rounded.abs() == infinity() {
+    excess >= 0
+  } else {
+    excess <= 0 and (rounded - x).abs() <= (value - x).abs()
+  }
+
+  claim if rounded.abs() < infinity() and (rounded - x).abs() == (value - x).abs() {
+    (stage.mode is not :half_away or rounded.abs() >= value.abs())
+      and (stage.mode is not :half_zero or rounded.abs() <= value.abs())
+  }
+
+  signed_rounding(stage, x, value)
+  nearest_neighbor(stage.format, x.abs(), stage.mode.rule_for(x < 0))
+  next_point(stage.format, stage.format.limit(), x.abs())
+}
+
+// A larger magnitude is never rounded to less, even where the spacing changes.
+pub proof fn rounding_keeps_order(stage: Stage, x: Int, y: Int) {
+  require 0 <= x <= y
+  claim 0 <= stage.rounded(x) <= stage.rounded(y) <= infinity()
+
+  signed_rounding(stage, x, 0)
+  signed_rounding(stage, y, 0)
+  unlimited_keeps_order(stage.format, x, y, stage.mode.rule_for(false))
+}
+
+// Rounding a negative number's magnitude in the mirrored mode, as the code does, is right.
+pub proof fn mirroring(stage: Stage, mirror: Stage, x: Int) {
+  require mirror.format == stage.format, mirror.mode == stage.mode.mirrored(), x >= 0
+  claim stage.rounded(-x) == -mirror.rounded(x)
+
+  unfold stage.rounded(-x)
+  unfold mirror.rounded(x)
+}

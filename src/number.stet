@@ -18,6 +18,10 @@ pub spec fn atoms_in(twos: Int, fives: Int) -> Int { product(twos + (1 << 64), f
 
 pub spec fn Unit.atoms(self) -> Int { atoms_in(@twos, @fives) }
 
+pub spec fn Radix.base(self) -> Int {
+  if self is :decimal { 10 } else { 2 }
+}
+
 // The size of radix^exponent.
 pub spec fn Radix.atoms(self, exponent: Int) -> Int {
   atoms_in(exponent, if self is :decimal { exponent } else { 0 })

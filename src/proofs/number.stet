@@ -58,3 +58,24 @@ proof fn number_is_finite(x: Number) {
   prove atoms.abs() < atoms_in(x.unit.twos + 64 * limbs.size, x.unit.fives)
   below_infinity(x.unit.twos + 64 * limbs.size, x.unit.fives)
 }
+
+// Each digit multiplies a power of the radix by its base.
+pub proof fn more_digits(radix: Radix, exponent: Int, digits: Int) {
+  require exponent >= -(1 << 64), digits >= 0
+  claim radix.atoms(exponent + digits) == big.power(radix.base(), digits) * radix.atoms(exponent)
+  claim radix.atoms(exponent + digits) >= radix.atoms(exponent)
+  claim if digits > 0 { radix.atoms(exponent + digits) >= 2 * radix.atoms(exponent) }
+
+  if digits > 0 {
+    more_digits(radix, exponent, digits - 1)
+    next_digit(radix, exponent + digits - 1)
+  }
+}
+
+pub proof fn next_digit(radix: Radix, exponent: Int) {
+  require exponent >= -(1 << 64)
+  claim radix.atoms(exponent + 1) == radix.base() * radix.atoms(exponent)
+
+  spec low = exponent + (1 << 64)
+  if radix is :decimal { powers.product_scales(low, low, 1, 1) } else { shifting(exponent, 0, 1) }
+}

@@ -1,0 +1,326 @@
+part of format
+
+spec fn Format.is_exponent_at(self, size: Int, exponent: Int) -> Bool {
+  @min_unit <= exponent <= @max_unit
+    and (exponent == @min_unit or size >= @radix.atoms(exponent - 1 + @precision))
+    and (exponent == @max_unit or size < @radix.atoms(exponent + @precision))
+}
+
+proof fn exponent_exists(format: Format, size: Int, highest: Int) {
+  spec exponent = format.exponent_up_to(size, highest)
+
+  require format.min_unit <= highest <= format.max_unit
+  require highest == format.max_unit or size < format.radix.atoms(highest + format.precision)
+  decreases highest - format.min_unit
+
+  claim format.is_exponent_at(size, exponent)
+
+  if highest > format.min_unit and size < format.radix.atoms(highest - 1 + format.precision) {
+    exponent_exists(format, size, highest - 1)
+  }
+}
+
+spec fn Format.exponent_at(self, size: Int) -> Int {
+  opaque
+
+  claim @is_exponent_at(size, result) and @step_at(size) == @radix.atoms(result) by {
+    exponent_exists(self, size, @max_unit)
+  }
+
+  @exponent_up_to(size, @max_unit)
+}
+
+proof fn powers_rise(radix: Radix, low: Int, high: Int) {
+  require low >= -(1 << 64), high >= -(1 << 64)
+  claim if low <= high { radix.atoms(low) <= radix.atoms(high) }
+  claim if low < high { 2 * radix.atoms(low) <= radix.atoms(high) }
+
+  if low <= high { number.more_digits(radix, low, high - low) }
+}
+
+proof fn step_at_exponent(format: Format, size: Int, exponent: Int) {
+  require format.is_exponent_at(size, exponent)
+  claim format.exponent_at(size) == exponent
+    and format.step_at(size) == format.radix.atoms(exponent)
+
+  spec other = format.exponent_at(size)
+  powers_rise(format.radix, other + format.precision, exponent - 1 + format.precision)
+  powers_rise(format.radix, exponent + format.precision, other - 1 + format.precision)
+}
+
+proof fn exponent_from_first_digit(format: Format, size: Int, first: Int) {
+  spec exponent = max(first + 1 - format.precision, format.min_unit)
+
+  require first >= -(1 << 64), format.radix.atoms(first) <= size < format.radix.atoms(first + 1)
+
+  claim (exponent > format.max_unit)
+    == (size >= format.radix.atoms(format.max_unit + format.precision))
+  claim if exponent <= format.max_unit { format.is_exponent_at(size, exponent) }
+
+  powers_rise(format.radix, format.max_unit + format.precision, first)
+  powers_rise(format.radix, first + 1, format.max_unit + format.precision)
+  powers_rise(format.radix, first + 1, exponent + format.precision)
+}
+
+proof fn power_is_even(radix: Radix, exponent: Int) {
+  require exponent > -(1 << 64)
+  claim radix.atoms(exponent).floor_mod(2) == 0
+
+  number.next_digit(radix, exponent - 1)
+}
+
+// No band ends between a Number and the numbers right after it.
+proof fn same_exponent(format: Format, value: Int, after: Int) {
+  spec top = format.radix.atoms(format.max_unit + format.precision)
+
+  require value.floor_mod(2) == 0, value <= after <= value + 1
+
+  claim (value >= top) == (after >= top)
+  claim every exponent in format.min_unit..=format.max_unit {
+    if format.is_exponent_at(value, exponent) { format.is_exponent_at(after, exponent) }
+  } by {
+    power_is_even(format.radix, exponent + format.precision)
+  }
+
+  power_is_even(format.radix, format.max_unit + format.precision)
+}
+
+// A magnitude that would be a value, if the top band went on for ever.
+spec fn Format.is_point(self, size: Int) -> Bool { size >= 0 and is_multiple(size, @step_at(size)) }
+
+spec fn Format.point_below(self, size: Int) -> Int {
+  size.floor_div(@step_at(size)) * @step_at(size)
+}
+
+proof fn power_divides(radix: Radix, low: Int, high: Int) {
+  require -(1 << 64) <= low <= high
+  claim is_multiple(radix.atoms(high), radix.atoms(low))
+
+  number.more_digits(radix, low, high - low)
+}
+
+proof fn multiples_are_apart(a: Int, b: Int, step: Int) {
+  require is_multiple(a, step), is_multiple(b, step)
+  claim a >= b or a + step <= b
+  claim is_multiple(a + step, step) and is_multiple(a - step, step)
+}
+
+// A point's step takes it to the next point, and the numbers on the way have the same step.
+proof fn next_point(format: Format, point: Int, size: Int) {
+  spec step = format.step_at(point)
+
+  require format.is_point(point)
+
+  claim format.is_point(point + step)
+  claim if point <= size < point + step {
+    format.step_at(size) == step
+      and format.point_below(size) == point
+      and format.is_point(size) == (size == point)
+  }
+
+  spec exponent = format.exponent_at(point)
+  spec end = format.radix.atoms(exponent + format.precision)
+  power_divides(format.radix, exponent, exponent + format.precision)
+  multiples_are_apart(point, end, step)
+  if point <= size < point + step {
+    step_at_exponent(format, size, exponent)
+    prove size.floor_div(step) == point.floor_div(step)
+  }
+
+  if exponent < format.max_unit and point + step == end {
+    powers_rise(format.radix, exponent + format.precision, exponent + 1 + format.precision)
+    step_at_exponent(format, end, exponent + 1)
+    power_divides(format.radix, exponent + 1, exponent + format.precision)
+  } else {
+    step_at_exponent(format, point + step, exponent)
+  }
+}
+
+// Every magnitude lies in the step that starts at some point.
+proof fn neighbors(format: Format, size: Int) {
+  spec step = format.step_at(size)
+  spec below = format.point_below(size)
+
+  require size >= 0
+
+  claim below <= size < below + step and format.step_at(below) == step
+  claim format.is_point(below) and format.is_point(below + step)
+
+  spec exponent = format.exponent_at(size)
+  power_divides(format.radix, exponent, exponent - 1 + format.precision)
+  prove is_multiple(below, step) and 0 <= below <= size < below + step
+  multiples_are_apart(below, format.radix.atoms(exponent - 1 + format.precision), step)
+  step_at_exponent(format, below, exponent)
+  next_point(format, below, size)
+}
+
+proof fn limit_is_last(format: Format) {
+  spec step = format.radix.atoms(format.max_unit)
+
+  claim format.step_at(format.limit()) == step and format.is_point(format.limit())
+  claim 0 < format.limit() and format.limit() + step < infinity()
+  claim format.limit() >= format.radix.atoms(format.max_unit - 1 + format.precision)
+
+  spec top = format.max_unit + format.precision
+  powers_rise(format.radix, top - 1, top)
+  powers_rise(format.radix, format.max_unit, top - 1)
+  step_at_exponent(format, format.limit(), format.max_unit)
+  power_divides(format.radix, format.max_unit, top)
+  multiples_are_apart(format.radix.atoms(top), format.radix.atoms(top), step)
+  number.below_infinity(top, if format.radix is :decimal { top } else { 0 })
+}
+
+// No point lies strictly between a magnitude's two neighbors.
+proof fn no_point_between(format: Format, size: Int, point: Int) {
+  require size >= 0, format.is_point(point)
+  claim point <= format.point_below(size)
+    or point >= format.point_below(size) + format.step_at(size)
+
+  neighbors(format, size)
+  next_point(format, format.point_below(size), point)
+}
+
+spec fn Format.unlimited(self, size: Int, rule: Rule) -> Int {
+  rounded_index(size, @step_at(size), rule) * @step_at(size)
+}
+
+// All that the code and the other lemmas need of the definition of rounding.
+proof fn rounding_a_magnitude(stage: Stage, size: Int) {
+  spec format = stage.format
+  spec unlimited = format.unlimited(size, stage.mode.rule)
+  spec below = format.point_below(size)
+  spec top = format.radix.atoms(format.max_unit + format.precision)
+
+  require 0 <= size < infinity()
+
+  claim unlimited == below or (size > below and unlimited == below + format.step_at(size))
+  claim stage.rounded(size)
+    == if unlimited <= format.limit() {
+      unlimited
+    } else if stage.mode.rule is :down | :odd {
+      format.limit()
+    } else {
+      infinity()
+    }
+
+  claim format.is_point(unlimited) and (unlimited > format.limit()) == (unlimited >= top)
+  claim if size >= top { unlimited >= top }
+  claim if size <= format.limit() or format.exponent_at(size) < format.max_unit {
+    unlimited <= format.limit()
+  }
+
+  neighbors(format, size)
+  limit_is_last(format)
+  prove unlimited == below or (size > below and unlimited == below + format.step_at(size))
+  next_point(format, format.limit(), unlimited)
+  no_point_between(format, size, format.limit())
+  no_point_between(format, size, top)
+  powers_rise(
+    format.radix,
+    format.exponent_at(size) + format.precision,
+    format.max_unit - 1 + format.precision,
+  )
+  prove stage.mode.rule_for(false) == stage.mode.rule
+  unfold stage.rounded(size)
+}
+
+proof fn short_number_is_value(format: Format, digits: Int, exponent: Int) {
+  spec size = digits * format.radix.atoms(exponent)
+
+  require format.min_unit <= exponent <= format.max_unit
+  require 0 <= digits < big.power(format.radix.base(), format.precision)
+
+  claim format.has(size)
+
+  spec least = format.exponent_at(size)
+  number.more_digits(format.radix, exponent, format.precision)
+  prove 0 <= size < format.radix.atoms(exponent + format.precision)
+  powers_rise(format.radix, exponent + format.precision, least - 1 + format.precision)
+  power_divides(format.radix, least, exponent)
+  grid.multiple_of_multiple(size, format.radix.atoms(exponent), format.radix.atoms(least))
+  limit_is_last(format)
+  next_point(format, format.limit(), size)
+  powers_rise(format.radix, exponent + format.precision, format.max_unit + format.precision)
+}
+
+proof fn value_is_short_number(format: Format, size: Int) {
+  require size >= 0, format.has(size)
+  claim size
+    < big.power(format.radix.base(), format.precision)
+      * format.radix.atoms(format.exponent_at(size))
+
+  number.more_digits(format.radix, format.exponent_at(size), format.precision)
+}
+
+proof fn unlimited_is_neighbor(format: Format, size: Int, rule: Rule) {
+  spec unlimited = format.unlimited(size, rule)
+  spec below = format.point_below(size)
+
+  claim unlimited == below or (size > below and unlimited == below + format.step_at(size))
+  claim if rule is :up { unlimited >= size }
+  claim if rule is :down { unlimited == below }
+}
+
+proof fn nearest_neighbor(format: Format, size: Int, rule: Rule) {
+  spec error = 2 * (format.unlimited(size, rule) - size)
+  spec step = format.step_at(size)
+
+  require rule is :half_even | :half_up | :half_down
+
+  claim error.abs() <= step
+  claim (rule is not :half_up or error > -step) and (rule is not :half_down or error < step)
+}
+
+proof fn signed_rounding(stage: Stage, x: Int, value: Int) {
+  spec format = stage.format
+  spec rule = stage.mode.rule_for(x < 0)
+  spec unlimited = format.unlimited(x.abs(), rule)
+  spec below = format.point_below(x.abs())
+  spec above = below + format.step_at(x.abs())
+  spec size = if x.abs() >= infinity() {
+    infinity()
+  } else if unlimited <= format.limit() {
+    unlimited
+  } else if rule is :down | :odd {
+    format.limit()
+  } else {
+    infinity()
+  }
+
+  claim stage.rounded(x) == if x < 0 { -size } else { size }
+  claim 0 <= below <= x.abs() < above
+    and (unlimited == below or (x.abs() > below and unlimited == above))
+  claim (rule is not :up or unlimited >= x.abs()) and (rule is not :down or unlimited == below)
+  claim format.is_point(unlimited)
+    and format.has(format.limit())
+    and 0 < format.limit() < infinity()
+  claim format.limit() <= below or format.limit() >= above
+  claim format.step_at(format.limit()) == format.radix.atoms(format.max_unit)
+  claim format.limit() + format.radix.atoms(format.max_unit) < infinity()
+  claim if format.has(value) { value.abs() <= below or value.abs() >= above }
+
+  neighbors(format, x.abs())
+  limit_is_last(format)
+  unlimited_is_neighbor(format, x.abs(), rule)
+  no_point_between(format, x.abs(), format.limit())
+  if format.has(value) { no_point_between(format, x.abs(), value.abs()) }
+  unfold stage.rounded(x)
+}
+
+proof fn unlimited_keeps_order(format: Format, x: Int, y: Int, rule: Rule) {
+  require 0 <= x <= y
+  claim format.unlimited(x, rule) <= format.unlimited(y, rule)
+
+  neighbors(format, x)
+  neighbors(format, y)
+  unlimited_is_neighbor(format, x, rule)
+  unlimited_is_neighbor(format, y, rule)
+  next_point(format, format.point_below(x), y)
+  no_point_between(format, y, format.point_below(x) + format.step_at(x))
+  index_keeps_order(x, y, format.step_at(x), rule)
+}
+
+proof fn index_keeps_order(x: Int, y: Int, step: Int, rule: Rule) {
+  require x <= y, step > 0
+  claim rounded_index(x, step, rule) * step <= rounded_index(y, step, rule) * step
+}
