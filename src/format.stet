@@ -3,7 +3,7 @@
 part proofs/format
 
 import big { Integer }
-import ./cut { Cut, position_decides }
+import ./cut { Cut, atoms_of, position_decides, position_of, start_of }
 import ./grid { Grid, Rule, is_multiple, rounded_index }
 import ./number { Number, Radix, Unit, infinity }
 
@@ -121,40 +121,121 @@ fn Format.last_digit_at(self, x: Number) -> Int? {
   if exponent <= @max_unit { exponent } else { none }
 }
 
+// `value` is the greatest value below `bound`, and its unit is the gap to the next one.
+pub spec fn Format.is_last_below(self, bound: Int, value: Number) -> Bool {
+  (size, step) = (value.atoms(), value.unit.atoms())
+  0 <= size < bound
+    and @has(size)
+    and step == @step_at(size)
+    and (size == @limit() or bound <= size + step)
+}
+
+pub proof fn none_after_last(format: Format, bound: Int, value: Number) {
+  require format.is_last_below(bound, value)
+  claim every x in value.atoms() + 1..bound { not format.has(x) } by {
+    next_point(format, value.atoms(), x)
+  }
+}
+
 // The greatest value that isn't above `x`, counted in steps of the gap to the next value.
 fn Format.floor(self, x: Number) -> Number {
-  unit = @radix.power(@last_digit_at(x) else return @largest())
+  require not x.is_negative()
+  claim @is_last_below(x.atoms() + 1, result)
+
+  proof neighbors(self, x.atoms())
+  proof limit_is_last(self)
+  proof no_point_between(self, x.atoms(), @limit() + @step_at(@limit()))
+  proof next_point(self, @limit(), @point_below(x.atoms()))
+  exponent = @last_digit_at(x) else return @largest()
+  proof step_at_exponent(self, x.atoms(), exponent)
+  unit = @radix.power(exponent)
   unit.times(x.round_index(unit, :down))
 }
 
-pub fn Format.holds(self, x: Number) -> Bool { @floor(x).equals(x) }
+pub fn Format.holds(self, x: Number) -> Bool {
+  require not x.is_negative()
+  claim result == @has(x.atoms())
+
+  below = @floor(x)
+  proof next_point(self, below.atoms(), x.atoms())
+  below.equals(x)
+}
 
 // The greatest value below the cut, counted as `floor` counts it.
 pub fn Format.last_before(self, cut: Cut) -> Number? {
+  require not cut.value.is_negative()
+  claim if result is some(value) { @is_last_below(cut.atoms(), value) } else { cut.atoms() == 0 }
+
   below = @floor(cut.value)
   if cut.is_after or not below.equals(cut.value) { return below }
   if below.is_zero() { return none }
 
   // Below a power of the radix the steps are finer, but none is under a sixteenth of this one.
-  @floor(below.unit.shifted(-4).times(below.count.shl(4).sub_int(1)))
+  sixteenth = below.unit.shifted(-4)
+  inside = sixteenth.times(below.count.shl(4).sub_int(1))
+  proof number.halving(below.unit)
+  prove inside.atoms() == below.atoms() - sixteenth.atoms()
+  proof previous_step(self, below.atoms(), sixteenth.atoms())
+  previous = @floor(inside)
+  proof next_point(self, previous.atoms(), inside.atoms())
+  previous
 }
 
 // The least value above the cut.
 pub fn Format.first_after(self, cut: Cut) -> Number? {
-  :finite(value) = Stage { format: self, mode: :up }.round_after(cut) else return none
+  require not cut.value.is_negative()
+  claim if result is some(value) { value.atoms() >= cut.atoms() and @has(value.atoms()) }
+  claim every x in cut.atoms()..infinity() {
+    if @has(x) { result is some(value) and value.atoms() <= x }
+  } by {
+    rounding_gives_a_neighbor(Stage { format: self, mode: :up }, cut.atoms(), x)
+  }
+
+  upward = Stage { format: self, mode: :up }
+  proof rounding_gives_a_neighbor(upward, cut.atoms(), 0)
+  proof rounding_goes_its_way(upward, cut.atoms())
+  :finite(value) = upward.round_after(cut) else return none
   value
 }
 
 // A stretch in which a format's values are evenly spaced, `unit` apart.
 pub data Band { unit: Unit, end: Cut }
 
+pub spec fn Format.has_band(self, start: Int, band: Band) -> Bool {
+  0 <= start
+    and band.end.atoms() <= @limit() + 1
+    and every x in start..band.end.atoms() { @step_at(x) == band.unit.atoms() }
+}
+
+// Within a band, a format is an even grid.
+pub proof fn band_is_grid(stage: Stage, start: Int, band: Band, x: Int) {
+  spec step = band.unit.atoms()
+
+  require stage.format.has_band(start, band), start <= x < band.end.atoms()
+
+  claim stage.rounded(x) == rounded_index(x, step, stage.mode.rule) * step
+
+  rounding_a_magnitude(stage, x)
+}
+
 // The band that the numbers right after the cut are in, or none if they're above the largest value.
 pub fn Format.band_after(self, cut: Cut) -> Band? {
+  require not cut.value.is_negative()
+  claim if result is some(band) {
+    cut.atoms() < band.end.atoms() and @has_band(cut.atoms(), band)
+  }
+
   exponent = try @last_digit_at(cut.value)
   end = if exponent == @max_unit {
     Cut.after(@largest())
   } else {
     Cut.before(@radix.power(exponent + @precision).number())
+  }
+
+  proof limit_is_last(self)
+  proof powers_rise(@radix, exponent + @precision, @max_unit - 1 + @precision)
+  prove every x in cut.atoms()..end.atoms() { @step_at(x) == @radix.atoms(exponent) } by {
+    step_at_exponent(self, x, exponent)
   }
 
   if cut.is_below(end) { Band { unit: @radix.power(exponent), end } } else { none }
@@ -212,18 +293,47 @@ pub fn Stage.round_after(self, cut: Cut) -> Value {
   :finite(rounded)
 }
 
+// `least` is the least magnitude that's rounded to `target` or above.
+pub spec fn Stage.has_threshold(self, target: Int, least: Int) -> Bool {
+  0 <= least <= infinity()
+    and @rounded(least) >= target
+    and (least == 0 or @rounded(least - 1) < target)
+}
+
 // Rounds backward: the numbers above the result are just those that are rounded to above `cut`.
 // None is the cut between the finite numbers and infinity.
 pub fn Stage.pull_back(self, cut: Cut?) -> Cut? {
+  claim @has_threshold(atoms_of(cut), atoms_of(result))
+
+  proof limit_is_last(@format)
+  proof rounding_keeps_order(self, 0, 0)
   below = if cut is some(finite) {
     @format.last_before(finite) else return Cut.before(Number.of(0))
   } else {
     @format.largest()
   }
 
+  prove @format.is_last_below(atoms_of(cut), below)
   next = below.count.add_int(1)
+  prove next.value() * below.unit.atoms() == below.atoms() + below.unit.atoms() by {
+    unfold below.atoms()
+  }
+
+  proof next_point(@format, below.atoms(), @format.limit())
+  proof never_overflows(self)
   if not @can_overflow() and @format.last_digit_at(below.unit.times(next)) is none { return none }
-  Cut.at_position(@quarters().threshold(next.shl(2)), below.unit.shifted(-1))
+
+  position = @quarters().threshold(next.shl(2))
+  half = below.unit.shifted(-1)
+  proof number.halving(below.unit)
+  proof threshold_in_step(next.value(), half.atoms(), @mode.rule, position.value())
+  proof threshold_above(
+    self,
+    below.atoms(),
+    atoms_of(cut),
+    start_of(position.value(), half.atoms()),
+  )
+  Cut.at_position(position, half)
 }
 
 // A step has four positions: its value, the numbers below the midpoint, the midpoint and the rest.

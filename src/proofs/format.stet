@@ -324,3 +324,89 @@ proof fn index_keeps_order(x: Int, y: Int, step: Int, rule: Rule) {
   require x <= y, step > 0
   claim rounded_index(x, step, rule) * step <= rounded_index(y, step, rule) * step
 }
+
+// The step that ends at a point is longer than a sixteenth of the one that starts there.
+proof fn previous_step(format: Format, point: Int, sixteenth: Int) {
+  spec inside = point - sixteenth
+
+  require format.is_point(point), point > 0, format.step_at(point) == 16 * sixteenth
+
+  claim inside >= 0 and format.point_below(inside) + format.step_at(inside) >= point
+
+  spec exponent = format.exponent_at(point)
+  spec start = format.radix.atoms(exponent - 1 + format.precision)
+  multiples_are_apart(0, point, format.step_at(point))
+  number.next_digit(format.radix, exponent - 1)
+  if exponent == format.min_unit or inside >= start {
+    step_at_exponent(format, inside, exponent)
+  } else {
+    number.next_digit(format.radix, exponent - 2 + format.precision)
+    powers_rise(format.radix, exponent, exponent - 1 + format.precision)
+    step_at_exponent(format, inside, exponent - 1)
+    power_divides(format.radix, exponent - 1, exponent)
+    grid.multiple_of_multiple(point, format.step_at(point), format.step_at(inside))
+  }
+
+  prove is_multiple(point, format.step_at(inside)) and format.step_at(inside) >= sixteenth
+  neighbors(format, inside)
+  multiples_are_apart(
+    format.point_below(inside) + format.step_at(inside),
+    point,
+    format.step_at(inside),
+  )
+}
+
+proof fn never_overflows(stage: Stage) {
+  claim stage.rounded(infinity()) == infinity()
+  claim if stage.mode.rule is :down | :odd { stage.rounded(infinity() - 1) <= stage.format.limit() }
+
+  signed_rounding(stage, infinity(), 0)
+  rounding_a_magnitude(stage, infinity() - 1)
+}
+
+// A threshold among a step's four positions is a threshold among its numbers.
+proof fn threshold_in_step(index: Int, half: Int, rule: Rule, position: Int) {
+  spec least = start_of(position, half)
+
+  require half > 1,
+    rounded_index(position - 1, 4, rule) < index,
+    rounded_index(position, 4, rule) >= index
+
+  claim (index - 1) * (2 * half) < least <= index * (2 * half)
+  claim rounded_index(least, 2 * half, rule) * (2 * half) >= index * (2 * half)
+  claim rounded_index(least - 1, 2 * half, rule) * (2 * half) < index * (2 * half)
+
+  cut.position_order(least, position, half)
+  cut.position_order(least - 1, position, half)
+  position_decides(least, half, 1, rule)
+  position_decides(least - 1, half, 1, rule)
+  index_keeps_order(position, position_of(least, half), 4, rule)
+  index_keeps_order(position_of(least - 1, half), position - 1, 4, rule)
+  prove 4 * index - 4 < position <= 4 * index
+  cases position == 4 * index, position == 4 * index - 1, position == 4 * index - 2
+}
+
+proof fn threshold_above(stage: Stage, below: Int, target: Int, least: Int) {
+  spec format = stage.format
+  spec step = format.step_at(below)
+
+  require 0 <= below < target <= infinity(), format.has(below), below < least <= below + step
+  require if below == format.limit() {
+    stage.mode.rule is not :down | :odd
+  } else {
+    target <= below + step
+  }
+
+  require rounded_index(least, step, stage.mode.rule) * step >= below + step
+  require rounded_index(least - 1, step, stage.mode.rule) * step < below + step
+
+  claim stage.has_threshold(target, least)
+
+  limit_is_last(format)
+  next_point(format, below, format.limit())
+  next_point(format, below, least)
+  next_point(format, below, least - 1)
+  if least == below + step { next_point(format, least, least) }
+  rounding_a_magnitude(stage, least)
+  rounding_a_magnitude(stage, least - 1)
+}
