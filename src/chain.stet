@@ -1,8 +1,10 @@
 // A chain of roundings, and how it compares with rounding once. Like a Stage, it works on
 // magnitudes.
-import ./cut { Cut }
+part proofs/chain
+
+import ./cut { Cut, atoms_of }
 import ./format { Format, Stage, Value }
-import ./number { Number }
+import ./number { Number, infinity }
 
 // The inputs are the values of `source`, or all real numbers if there's none.
 pub data Chain { source: Format?, stages: List<Stage> } where stages.size >= 1
@@ -10,8 +12,28 @@ pub data Chain { source: Format?, stages: List<Stage> } where stages.size >= 1
 // Rounding once is rounding straight into this stage.
 pub fn Chain.last(self) -> Stage { @stages[@stages.size - 1] }
 
+// What a number of either sign becomes after each stage in turn.
+pub spec fn through(stages: [Stage], x: Int) -> Int {
+  if stages.size == 0 {
+    x
+  } else {
+    stages[stages.size - 1].rounded(through(stages[..stages.size - 1], x))
+  }
+}
+
+// The question that the program answers, for one number.
+pub spec fn Chain.differs_at(self, x: Int) -> Bool {
+  opaque
+
+  through(@stages, x) != @stages[@stages.size - 1].rounded(x)
+}
+
+pub spec fn Chain.has_input(self, x: Int) -> Bool { @source is not some(source) or source.has(x) }
+
 // The chain that treats a positive number as this one treats its negative.
 pub fn Chain.mirrored(self) -> Chain {
+  claim is_mirror(self, result)
+
   Chain {
     source: @source,
     stages: @stages.map(stage => Stage { ..stage, mode: stage.mode.mirrored() }),
@@ -19,19 +41,65 @@ pub fn Chain.mirrored(self) -> Chain {
 }
 
 // Whether `x`, or its magnitude, is one of the chain's inputs.
-pub fn Chain.takes(self, x: Number) -> Bool { @source is not some(source) or source.holds(x.abs()) }
+pub fn Chain.takes(self, x: Number) -> Bool {
+  claim result == @has_input(x.atoms())
+
+  @source is not some(source) or source.holds(x.abs())
+}
 
 // What happens to one input. The values are magnitudes, with the input's sign.
 pub data Trace { input: Number, values: List<Value>, once: Value }
 
-pub fn Trace.differs(self) -> Bool { @values[@values.size - 1].compare(@once) != 0 }
+pub spec fn Trace.has_two_results(self) -> Bool {
+  @values.last() is some(chained) and chained.atoms() != @once.atoms()
+}
+
+pub fn Trace.differs(self) -> Bool {
+  claim result == @has_two_results()
+
+  @values[@values.size - 1].compare(@once) != 0
+}
+
+// The number that a trace's magnitude stands for.
+pub spec fn Trace.signed(self, magnitude: Value) -> Int {
+  if @input.atoms() < 0 { -magnitude.atoms() } else { magnitude.atoms() }
+}
+
+// Each number in the trace is just what the chain, or rounding once, makes of its input.
+pub spec fn Chain.has_trace(self, trace: Trace) -> Bool {
+  x = trace.input.atoms()
+  trace.values.size == @stages.size
+    and trace.signed(trace.once) == @stages[@stages.size - 1].rounded(x)
+    and every at, value in trace.values { trace.signed(value) == through(@stages[..at + 1], x) }
+}
 
 // Runs an input of either sign forward through the chain.
 pub fn Chain.trace(self, input: Number) -> Trace {
+  claim result.input == input and @has_trace(result)
+  claim result.has_two_results() == @differs_at(input.atoms())
+
   chain = if input.is_negative() { @mirrored() } else { self }
   magnitude = Value.finite(input.abs())
   var values = List<Value>()
-  for stage in chain.stages { values.push(stage.round(values.last() else magnitude)) }
+  for done, stage in chain.stages {
+    invariant values.size == done
+    invariant every at, value in values {
+      value.atoms() == through(chain.stages[..at + 1], magnitude.atoms())
+    }
+
+    values.push(stage.round(values.last() else magnitude))
+  }
+
+  proof if input.is_negative() {
+    format.mirroring(@last(), chain.last(), magnitude.atoms())
+    prove every at in 0..@stages.size {
+      through(@stages[..at + 1], input.atoms())
+        == -through(chain.stages[..at + 1], magnitude.atoms())
+    } by {
+      stages_mirror(self, chain, at + 1, magnitude.atoms())
+    }
+  }
+
   Trace { input, values, once: chain.last().round(magnitude) }
 }
 
@@ -43,10 +111,21 @@ pub data Run { end: Cut?, differs: Bool }
 // that answer has to hold. Both roundings keep numbers in order, so if they agree, that lasts until
 // either leaves the value. If they differ, that lasts until the lower one reaches the higher.
 pub fn Chain.run_from(self, start: Cut) -> Run {
+  require not start.value.is_negative()
+  claim start.atoms() < atoms_of(result.end)
+  claim every x in start.atoms()..atoms_of(result.end) { @differs_at(x) == result.differs } by {
+    chain_keeps_order(self, start.atoms(), x)
+  }
+
   once = @last().round_after(start)
   var chained = @stages[0].round_after(start)
-  for stage in @stages[1..] { chained = stage.round(chained) }
+  for done, stage in @stages[1..] {
+    invariant chained.atoms() == through(@stages[..done + 1], start.atoms())
 
+    chained = stage.round(chained)
+  }
+
+  prove chained.atoms() == through(@stages, start.atoms())
   order = chained.compare(once)
   if order < 0 {
     return Run { end: @pull_back(cut_before(once)), differs: true }
@@ -63,8 +142,25 @@ pub fn Chain.run_from(self, start: Cut) -> Run {
 }
 
 fn Chain.pull_back(self, cut: Cut?) -> Cut? {
+  claim every x in 0..infinity() {
+    (through(@stages, x) >= atoms_of(cut)) == (x >= atoms_of(result))
+  }
+
   var pulled = cut
-  for stage in reverse @stages { pulled = stage.pull_back(pulled) }
+  for at, stage in reverse @stages {
+    invariant every x in 0..infinity() {
+      (through(@stages, x) >= atoms_of(cut)) == (through(@stages[..at], x) >= atoms_of(pulled))
+    }
+
+    pulled = stage.pull_back(pulled)
+    prove every x in 0..infinity() {
+      (through(@stages, x) >= atoms_of(cut)) == (through(@stages[..at], x) >= atoms_of(pulled))
+    } by {
+      stages_keep_order(@stages[..at], x, x)
+      prove through(@stages[..at + 1], x) == stage.rounded(through(@stages[..at], x))
+    }
+  }
+
   pulled
 }
 

@@ -293,17 +293,14 @@ pub fn Stage.round_after(self, cut: Cut) -> Value {
   :finite(rounded)
 }
 
-// `least` is the least magnitude that's rounded to `target` or above.
-pub spec fn Stage.has_threshold(self, target: Int, least: Int) -> Bool {
-  0 <= least <= infinity()
-    and @rounded(least) >= target
-    and (least == 0 or @rounded(least - 1) < target)
-}
-
 // Rounds backward: the numbers above the result are just those that are rounded to above `cut`.
 // None is the cut between the finite numbers and infinity.
 pub fn Stage.pull_back(self, cut: Cut?) -> Cut? {
-  claim @has_threshold(atoms_of(cut), atoms_of(result))
+  claim every x in 0..=infinity() { (@rounded(x) >= atoms_of(cut)) == (x >= atoms_of(result)) } by {
+    threshold_splits(self, atoms_of(cut), atoms_of(result), x)
+  }
+
+  claim atoms_of(result) >= 0
 
   proof limit_is_last(@format)
   proof rounding_keeps_order(self, 0, 0)
@@ -426,7 +423,7 @@ pub proof fn rounding_keeps_order(stage: Stage, x: Int, y: Int) {
 
 // Rounding a negative number's magnitude in the mirrored mode, as the code does, is right.
 pub proof fn mirroring(stage: Stage, mirror: Stage, x: Int) {
-  require mirror.format == stage.format, mirror.mode == stage.mode.mirrored(), x >= 0
+  require mirror.format == stage.format, mirror.mode == stage.mode.mirrored()
   claim stage.rounded(-x) == -mirror.rounded(x)
 
   unfold stage.rounded(-x)

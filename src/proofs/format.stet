@@ -356,6 +356,24 @@ proof fn previous_step(format: Format, point: Int, sixteenth: Int) {
   )
 }
 
+// `least` is the least magnitude that's rounded to `target` or above.
+spec fn Stage.has_threshold(self, target: Int, least: Int) -> Bool {
+  0 <= least <= infinity()
+    and @rounded(least) >= target
+    and (least == 0 or @rounded(least - 1) < target)
+}
+
+proof fn threshold_splits(stage: Stage, target: Int, least: Int, x: Int) {
+  require stage.has_threshold(target, least), x >= 0
+  claim (stage.rounded(x) >= target) == (x >= least)
+
+  if x >= least {
+    rounding_keeps_order(stage, least, x)
+  } else {
+    rounding_keeps_order(stage, x, least - 1)
+  }
+}
+
 proof fn never_overflows(stage: Stage) {
   claim stage.rounded(infinity()) == infinity()
   claim if stage.mode.rule is :down | :odd { stage.rounded(infinity() - 1) <= stage.format.limit() }
