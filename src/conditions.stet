@@ -3,12 +3,12 @@
 part proofs/conditions
 
 import big { Integer }
-import ./grid { Grid, Grids, Rule, Step, divide, divides, is_multiple, through }
+import ./grid { Grid, Grids, Rule, Step, Whole, divide, divides, is_multiple, through }
 import ./ledger { Reason }
 
 pub spec fn has_same_results(input_step: Int, these: [Grid], those: [Grid]) -> Bool {
-  every x: Integer {
-    if is_multiple(x.value(), input_step) { through(these, x.value()) == through(those, x.value()) }
+  every x: Whole {
+    if is_multiple(x.n, input_step) { through(these, x.n) == through(those, x.n) }
   }
 }
 
@@ -37,7 +37,7 @@ pub fn simplify(edit grids: Grids) -> List<Reason> {
 // Whether the stages are just the one rounding, or neither side rounds at all.
 pub fn is_single_rounding(grids: Grids) -> Bool {
   claim if result {
-    every x: Integer { not grids.differs_at(x.value()) }
+    every x: Whole { not grids.differs_at(x.n) }
   } by {
     single_rounding_is_safe(grids)
   }

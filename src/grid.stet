@@ -12,6 +12,9 @@ pub type Step = Integer where not it.negative and not it.is_zero()
 // The multiples of `step`, and the rule for the numbers between them.
 pub data Grid { step: Step, rule: Rule }
 
+// For claims about every whole number, however large.
+pub spec data Whole { n: Int }
+
 // The index of the point that `x` is rounded to, as the rules are defined.
 pub spec fn rounded_index(x: Int, step: Int, rule: Rule) -> Int {
   if step <= 0 { return 0 }
@@ -88,10 +91,8 @@ pub fn Grid.cycle(self) -> Step { @step.mul_int(2) }
 
 // Two inputs that are this far apart both differ, or both agree.
 pub fn Grids.period(self) -> Step {
-  claim every x: Integer {
-    @differs_at(x.value() + result.value()) == @differs_at(x.value())
-  } by {
-    grids_repeat(self, result.value(), x.value())
+  claim every x: Whole { @differs_at(x.n + result.value()) == @differs_at(x.n) } by {
+    grids_repeat(self, result.value(), x.n)
   }
 
   var period = lcm(@input_step, @once.cycle())

@@ -4,7 +4,7 @@
 part proofs/suspects
 
 import big { Integer }
-import ./grid { Grid, Grids, Step, divide, is_multiple, through }
+import ./grid { Grid, Grids, Step, Whole, divide, is_multiple, through }
 import ./residue
 
 // The `width` numbers from `start`, and those a whole number of cycles away.
@@ -16,12 +16,12 @@ pub spec fn Margin.has(self, x: Int, once: Grid) -> Bool {
 
 pub fn margins(grids: Grids) -> List<Margin> {
   // Every input that differs is in one of them.
-  claim every x: Integer {
-    if grids.differs_at(x.value()) {
-      any margin in result { margin.has(x.value(), grids.once) }
+  claim every x: Whole {
+    if grids.differs_at(x.n) {
+      any margin in result { margin.has(x.n, grids.once) }
     }
   } by {
-    result_is_even_or_odd(grids.once, x.value())
+    result_is_even_or_odd(grids.once, x.n)
   }
 
   margins_around(grids, Integer.from_int(0)) + margins_around(grids, grids.once.step)
@@ -29,10 +29,10 @@ pub fn margins(grids: Grids) -> List<Margin> {
 
 // The margins on each side of the inputs that one rounding takes to `point`.
 fn margins_around(grids: Grids, point: Integer) -> List<Margin> {
-  claim every x: Integer {
-    if grids.differs_at(x.value())
-        and grids.once.rounded(x.value()) == cycle_start(grids.once, x.value()) + point.value() {
-      any margin in result { margin.has(x.value(), grids.once) }
+  claim every x: Whole {
+    if grids.differs_at(x.n)
+        and grids.once.rounded(x.n) == cycle_start(grids.once, x.n) + point.value() {
+      any margin in result { margin.has(x.n, grids.once) }
     }
   }
 
@@ -66,21 +66,21 @@ type Bound = lowest | highest
 // Bounds the least input that the chain takes to `target` or above. The bound also holds when both
 // are moved by any number of cycles. It's exact if the cycle is a multiple of every stage's.
 fn pull_back(grids: Grids, target: Integer, bound: Bound) -> Integer {
-  claim every x: Integer {
-    is_bound(grids, 0, target.value(), result.value(), bound, x.value())
+  claim every x: Whole {
+    is_bound(grids, 0, target.value(), result.value(), bound, x.n)
   }
 
   var pulled = target
   for at, stage in reverse grids.stages {
     // `pulled` is the same kind of bound, for what reaches the stages that have been passed.
-    invariant every x: Integer {
-      is_bound(grids, at, target.value(), pulled.value(), bound, x.value())
+    invariant every x: Whole {
+      is_bound(grids, at, target.value(), pulled.value(), bound, x.n)
     }
 
     spacing = grid.gcd(grids.once.cycle(), stage.cycle())
     shift = extreme_shift(stage, pulled, spacing, bound)
-    prove every x: Integer {
-      is_bound(grids, at, target.value(), pulled.value() + shift.value(), bound, x.value())
+    prove every x: Whole {
+      is_bound(grids, at, target.value(), pulled.value() + shift.value(), bound, x.n)
     } by {
       one_stage_back(
         grids,
@@ -90,7 +90,7 @@ fn pull_back(grids: Grids, target: Integer, bound: Bound) -> Integer {
         spacing.value(),
         shift.value(),
         bound,
-        x.value(),
+        x.n,
       )
     }
 

@@ -83,12 +83,12 @@ proof fn dropping_round_trip_at(input_step: Int, stages: [Grid], first: Int, las
 proof fn dropping_round_trip(input_step: Int, stages: [Grid], first: Int, last: Int) {
   require has_round_trip(input_step, stages, first, last)
   claim has_same_results(input_step, stages, stages[..first] + stages[last + 1..])
-  prove every x: Integer {
-    if is_multiple(x.value(), input_step) {
-      through(stages, x.value()) == through(stages[..first] + stages[last + 1..], x.value())
+  prove every x: Whole {
+    if is_multiple(x.n, input_step) {
+      through(stages, x.n) == through(stages[..first] + stages[last + 1..], x.n)
     }
   } by {
-    dropping_round_trip_at(input_step, stages, first, last, x.value())
+    dropping_round_trip_at(input_step, stages, first, last, x.n)
   }
 }
 
@@ -155,31 +155,27 @@ proof fn dropping_absorbed_at(stages: [Grid], at: Int, x: Int) {
 proof fn dropping_absorbed(input_step: Int, stages: [Grid], at: Int) {
   require 0 <= at < stages.size - 1, absorbs(stages[at], stages[at + 1])
   claim has_same_results(input_step, stages, stages.without(at))
-  prove every x: Integer {
-    through(stages, x.value()) == through(stages.without(at), x.value())
-  } by {
-    dropping_absorbed_at(stages, at, x.value())
+  prove every x: Whole { through(stages, x.n) == through(stages.without(at), x.n) } by {
+    dropping_absorbed_at(stages, at, x.n)
   }
 }
 
 proof fn single_rounding_is_safe(grids: Grids) {
   claim if grids.stages == [grids.once] {
-    every x: Integer { not grids.differs_at(x.value()) }
+    every x: Whole { not grids.differs_at(x.n) }
   }
 
   claim if grids.stages.size == 0
       and is_multiple(grids.input_step.value(), grids.once.step.value()) {
-    every x: Integer { not grids.differs_at(x.value()) }
+    every x: Whole { not grids.differs_at(x.n) }
   }
 
   if is_multiple(grids.input_step.value(), grids.once.step.value()) {
-    prove every x: Integer {
-      if is_multiple(x.value(), grids.input_step.value()) {
-        grids.once.rounded(x.value()) == x.value()
-      }
+    prove every x: Whole {
+      if is_multiple(x.n, grids.input_step.value()) { grids.once.rounded(x.n) == x.n }
     } by {
-      grid.multiple_of_multiple(x.value(), grids.input_step.value(), grids.once.step.value())
-      grid.rounding_stays_near(grids.once, x.value())
+      grid.multiple_of_multiple(x.n, grids.input_step.value(), grids.once.step.value())
+      grid.rounding_stays_near(grids.once, x.n)
     }
   }
 }

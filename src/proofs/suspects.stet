@@ -202,15 +202,14 @@ proof fn all_in_margins(
   spec (once, cycle) = (grids.once, 2 * grids.once.step.value())
 
   require once.rounded(first - 1) < point, once.rounded(end) >= point + 1
-  require every x: Integer { is_bound(grids, 0, point, all_reach, :highest, x.value()) }
-  require every x: Integer { is_bound(grids, 0, point + 1, none_pass, :lowest, x.value()) }
+  require every x: Whole { is_bound(grids, 0, point, all_reach, :highest, x.n) }
+  require every x: Whole { is_bound(grids, 0, point + 1, none_pass, :lowest, x.n) }
 
-  claim every x: Integer {
-    if grids.differs_at(x.value())
-        and once.rounded(x.value()) == cycle_start(once, x.value()) + point {
-      is_between(x.value(), first, all_reach, cycle) or is_between(x.value(), none_pass, end, cycle)
+  claim every x: Whole {
+    if grids.differs_at(x.n) and once.rounded(x.n) == cycle_start(once, x.n) + point {
+      is_between(x.n, first, all_reach, cycle) or is_between(x.n, none_pass, end, cycle)
     }
   } by {
-    in_margin(grids, point, first, all_reach, none_pass, end, x.value())
+    in_margin(grids, point, first, all_reach, none_pass, end, x.n)
   }
 }
