@@ -1,6 +1,6 @@
 part of number
 
-proof fn counted_in(unit: Unit, part: Unit) {
+pub proof fn counted_in(unit: Unit, part: Unit) {
   require part.twos <= unit.twos, part.fives <= unit.fives
   claim unit.atoms()
     == big.power(5, unit.fives - part.fives) * big.power(2, unit.twos - part.twos) * part.atoms()

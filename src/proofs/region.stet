@@ -1,0 +1,166 @@
+part of region
+
+// Each band is the one that `start` is in when it reaches that stage.
+spec fn are_bands(stages: [Stage], start: Int, bands: [Band]) -> Bool {
+  bands.size <= stages.size and every at, band in bands {
+    stages[at].format.has_band(through(stages[..at], start), band)
+  }
+}
+
+// A number that's below `end` as it reaches stage `first` stays below the later bands' ends.
+spec fn ends_in_bands(stages: [Stage], bands: [Band], first: Int, end: Int) -> Bool {
+  0 <= first < bands.size and bands.size == stages.size and every x in 0..infinity() {
+    if through(stages[..first], x) < end { is_below_ends(stages, bands, first, x) }
+  }
+}
+
+spec fn is_below_ends(stages: [Stage], bands: [Band], first: Int, x: Int) -> Bool {
+  0 <= first
+    and bands.size == stages.size
+    and every at in first..bands.size { through(stages[..at], x) < bands[at].end.atoms() }
+}
+
+proof fn one_band_back(stages: [Stage], bands: [Band], at: Int, later_end: Int, end: Int) {
+  require at >= 0, ends_in_bands(stages, bands, at + 1, later_end), end <= bands[at].end.atoms()
+  require every y in 0..end { stages[at].rounded(y) < later_end }
+  claim ends_in_bands(stages, bands, at, end)
+
+  prove every x in 0..infinity() {
+    if through(stages[..at], x) < end { is_below_ends(stages, bands, at, x) }
+  } by {
+    stages_keep_order(stages[..at], x, x)
+    prove through(stages[..at + 1], x) == stages[at].rounded(through(stages[..at], x))
+  }
+}
+
+spec fn is_part(part: Unit, unit: Unit) -> Bool {
+  part.twos <= unit.twos and part.fives <= unit.fives
+}
+
+spec fn half_of(common: Unit) -> Int { number.atoms_in(common.twos - 1, common.fives) }
+
+// A step is the band's unit, counted in quarters of the common unit.
+spec fn is_step_of(step: Int, band: Band, common: Unit) -> Bool {
+  is_part(common, band.unit)
+    and step * number.atoms_in(common.twos - 2, common.fives) == band.unit.atoms()
+}
+
+proof fn step_in_halves(step: Int, band: Band, common: Unit) {
+  require is_step_of(step, band, common)
+  claim step > 0 and step == 4 * (step / 4) and half_of(common) > 1
+  claim band.unit.atoms() == 2 * (step / 4) * half_of(common)
+
+  spec times =
+    big.power(5, band.unit.fives - common.fives) * big.power(2, band.unit.twos - common.twos)
+  number.halving(common)
+  number.counted_in(band.unit, common)
+  prove step == 4 * times
+}
+
+spec fn is_grid_of(grid: Grid, stage: Stage, band: Band, common: Unit) -> Bool {
+  grid.rule == stage.mode.rule and is_step_of(grid.step.value(), band, common)
+}
+
+proof fn whole_units(count: Int, unit: Int) {
+  require unit > 0
+  claim position_of(count * unit, unit) == 2 * count
+}
+
+proof fn same_rounding(stage: Stage, start: Int, band: Band, grid: Grid, common: Unit, x: Int) {
+  spec unit = half_of(common)
+  spec position = grid.rounded(position_of(x, unit))
+
+  require stage.format.has_band(start, band), start <= x < band.end.atoms()
+  require is_grid_of(grid, stage, band, common)
+
+  claim position_of(stage.rounded(x), unit) == position and 2 * stage.rounded(x) == position * unit
+
+  spec to_middle = grid.step.value() / 4
+  spec index = rounded_index(x, band.unit.atoms(), grid.rule)
+  step_in_halves(grid.step.value(), band, common)
+  format.band_is_grid(stage, start, band, x)
+  position_decides(x, unit, to_middle, grid.rule)
+  prove stage.rounded(x) == 2 * index * to_middle * unit and position == 4 * index * to_middle
+  whole_units(2 * index * to_middle, unit)
+}
+
+spec fn are_grids_of(grids: [Grid], stages: [Stage], bands: [Band], common: Unit) -> Bool {
+  grids.size == stages.size
+    and bands.size == stages.size
+    and every at, grid in grids { is_grid_of(grid, stages[at], bands[at], common) }
+}
+
+proof fn same_stages(
+  stages: [Stage],
+  start: Int,
+  bands: [Band],
+  grids: [Grid],
+  common: Unit,
+  count: Int,
+  x: Int,
+) {
+  spec unit = half_of(common)
+
+  require 0 <= start <= x < infinity(),
+    0 <= count <= stages.size,
+    are_grids_of(grids, stages, bands, common)
+  require are_bands(stages, start, bands), is_below_ends(stages, bands, 0, x)
+
+  claim position_of(through(stages[..count], x), unit)
+    == grid.through(grids[..count], position_of(x, unit))
+  claim count == 0
+    or 2 * through(stages[..count], x) == grid.through(grids[..count], position_of(x, unit)) * unit
+
+  if count > 0 {
+    spec at = count - 1
+    same_stages(stages, start, bands, grids, common, at, x)
+    stages_keep_order(stages[..at], start, x)
+    same_rounding(
+      stages[at],
+      through(stages[..at], start),
+      bands[at],
+      grids[at],
+      common,
+      through(stages[..at], x),
+    )
+  }
+}
+
+proof fn same_mismatches(
+  chain: Chain,
+  start: Int,
+  bands: [Band],
+  once: Band,
+  grids: Grids,
+  common: Unit,
+  x: Int,
+) {
+  spec position = position_of(x, half_of(common))
+
+  require are_grids_of(grids.stages, chain.stages, bands, common),
+    is_grid_of(grids.once, chain.last(), once, common)
+  require are_bands(chain.stages, start, bands), is_below_ends(chain.stages, bands, 0, x)
+  require chain.last().format.has_band(start, once), start <= x < once.end.atoms()
+
+  claim chain.differs_at(x)
+    == (grid.through(grids.stages, position) != grids.once.rounded(position))
+
+  same_stages(chain.stages, start, bands, grids.stages, common, chain.stages.size, x)
+  same_rounding(chain.last(), start, once, grids.once, common, x)
+  unfold chain.differs_at(x)
+}
+
+proof fn same_inputs(source: Format, start: Int, band: Band, step: Int, common: Unit, x: Int) {
+  spec unit = half_of(common)
+
+  require source.has_band(start, band),
+    start <= x < band.end.atoms(),
+    is_step_of(step, band, common)
+
+  claim source.has(x) == is_multiple(position_of(x, unit), step)
+
+  step_in_halves(step, band, common)
+  prove source.has(x) == is_multiple(x, band.unit.atoms())
+  position_decides(x, unit, step / 4, :up)
+  position_decides(x, unit, step / 4, :down)
+}
