@@ -1,6 +1,9 @@
 // What's known about each stretch of a range.
-import ./cut { Cut, Span }
-import ./format { Format }
+part proofs/ledger
+
+import ./chain { Chain }
+import ./cut { Cut, Span, atoms_of }
+import ./format { Format, none_after_last }
 
 pub type Status = safe | all_differ | some_differ | undecided
 
@@ -20,8 +23,48 @@ pub table Reason | words: Str {
 // With a source format, `span` runs from the stretch's first input to its last.
 pub data Stretch { span: Span, status: Status, reasons: List<Reason> = [] }
 
+// The stretch begins and ends with an input.
+pub spec fn Stretch.is_tight(self, chain: Chain) -> Bool {
+  (start, end) = (@span.start.atoms(), @span.end.atoms())
+  start < end and chain.has_input(start) and chain.has_input(end - 1)
+}
+
+pub spec fn is_gap(chain: Chain, low: Int, high: Int) -> Bool {
+  low <= high and every x in low..high { not chain.has_input(x) }
+}
+
+// Where the first `count` stretches end, if they begin at `low`.
+pub spec fn end_of(stretches: [Stretch], count: Int, low: Int) -> Int {
+  if 1 <= count <= stretches.size { stretches[count - 1].span.end.atoms() } else { low }
+}
+
+// The stretches run in order from `low` to `high`, with no input before, between or after them.
+pub spec fn covers(chain: Chain, stretches: [Stretch], low: Int, high: Int) -> Bool {
+  is_gap(chain, end_of(stretches, stretches.size, low), high) and every at, stretch in stretches {
+    is_gap(chain, end_of(stretches, at, low), stretch.span.start.atoms())
+      and stretch.span.start.atoms() < stretch.span.end.atoms()
+  }
+}
+
+// What that means to a reader: an input is in just one stretch if it's in the range, or else in
+// none.
+pub proof fn each_input_once(chain: Chain, stretches: [Stretch], low: Int, high: Int, x: Int) {
+  require covers(chain, stretches, low, high), chain.has_input(x)
+  claim stretches.count(stretch => stretch.span.has(x)) == if low <= x < high { 1 } else { 0 }
+
+  in_order(chain, stretches, low, high)
+  if stretches.size > 0 {
+    spec last = stretches.size - 1
+    covers_prefix(chain, stretches, low, high, last)
+    in_order(chain, stretches[..last], low, stretches[last].span.start.atoms())
+    each_input_once(chain, stretches[..last], low, stretches[last].span.start.atoms(), x)
+  }
+}
+
 // Adds a stretch that follows on from the last one, and joins the two if they say the same.
 pub fn append(edit stretches: List<Stretch>, take next: Stretch) {
+  claim is_appended(old stretches, (old next).span, (old next).status, stretches)
+
   if edit stretches.last() is some(last) and last.status == next.status {
     last.span.end = next.span.end
     for reason in next.reasons { last.reasons.push_unique(reason) }
@@ -34,16 +77,32 @@ pub fn append(edit stretches: List<Stretch>, take next: Stretch) {
 // Accounts for a span of magnitudes from its start upward. The only way to move on is to give the
 // inputs that are passed a status, so none can be left out or listed twice.
 pub type Ledger {
-  source: Format?,
+  pub readonly chain: ProofOnly<Chain>,
+  pub readonly start: ProofOnly<Cut>,
   pub readonly at: Cut,  // just before the first input that has no status yet
   pub readonly end: Cut,
+  source: Format?,
   stretches: List<Stretch> = [],
 }
+  claim @source == @chain.source and 0 <= @start.atoms() <= @at.atoms() <= @end.atoms()
+  claim @at.atoms() == @end.atoms() or @chain.has_input(@at.atoms())
+  claim covers(@chain, @stretches, @start.atoms(), @at.atoms())
+  claim every stretch in @stretches { @chain.has_input(stretch.span.start.atoms()) }
+  claim every method {
+    @chain == old @chain and @start == old @start and @end == old @end
+  }
 
-pub fn Ledger.new(source: Format?, span: Span) -> Ledger {
-  var ledger = Ledger { source, at: span.start, end: span.end }
-  ledger.move_to(span.start)
-  ledger
+pub fn Ledger.new(chain: Chain, span: Span) -> Ledger {
+  require not span.is_empty(), not span.start.value.is_negative()
+  claim result.chain == chain and result.start == span.start and result.end == span.end
+
+  Ledger {
+    chain: proof_only(chain),
+    start: proof_only(span.start),
+    at: before_input(chain.source, span.start, span.end),
+    end: span.end,
+    source: chain.source,
+  }
 }
 
 pub fn Ledger.is_done(self) -> Bool { not @at.is_below(@end) }
@@ -58,30 +117,53 @@ pub fn Ledger.mark_safe(edit self, up_to: Cut?, reasons: [Reason]) {
 }
 
 fn Ledger.record(edit self, up_to: Cut?, status: Status, reasons: [Reason]) {
+  claim is_gap(@chain, max((old @at).atoms(), min(@end.atoms(), atoms_of(up_to))), @at.atoms())
+
   end = @end.lower(up_to)
   if not @at.is_below(end) { return }
 
-  append(edit @stretches, Stretch { span: Span { start: @at, end }, status, reasons })
-  @move_to(end)
+  spec before = @stretches
+  next = before_input(@source, end, @end)
+  stretch = Stretch { span: Span { start: replace(edit @at, next), end }, status, reasons }
+  spec span = stretch.span
+  append(edit @stretches, stretch)
+  proof appending(@chain, before, span, status, @stretches, @start.atoms())
 }
 
-fn Ledger.move_to(edit self, cut: Cut) {
-  if @source is some(source) {
-    @at = @end.lower(source.first_after(cut).map(input => Cut.before(input)))
+// Moves a cut up to the next input, but not past `end`.
+fn before_input(source: Format?, cut: Cut, end: Cut) -> Cut {
+  claim if cut.atoms() <= end.atoms() { cut.atoms() <= result.atoms() <= end.atoms() }
+  claim if source is some(format) {
+    (result.atoms() == end.atoms() or format.has(result.atoms()))
+      and every x in cut.atoms()..result.atoms() { not format.has(x) }
   } else {
-    @at = cut
+    result.atoms() == cut.atoms()
   }
+
+  format = source else return cut
+  end.lower(format.first_after(cut).map(input => Cut.before(input)))
 }
 
 // Whatever has no status by now is undecided.
-pub fn Ledger.finish(edit self) -> List<Stretch> {
+pub fn Ledger.finish(take self) -> List<Stretch> {
+  spec chain = (old self).chain
+  claim covers(chain, result, (old self).start.atoms(), (old self).end.atoms())
+  claim every stretch in result { stretch.is_tight(chain) }
+
   @mark(none, :undecided)
-  if @source is some(source) {
-    for edit stretch in @stretches {
-      stretch.span.end =
-        Cut.after(source.last_before(stretch.span.end) else panic("a stretch starts at an input"))
-    }
+  Ledger { source, stretches, .. } = take self
+  format = source else return stretches
+  var trimmed = stretches
+  spec untrimmed = trimmed
+  for at, edit stretch in trimmed {
+    invariant trimmed.size == untrimmed.size and trimmed[at..] == untrimmed[at..]
+    invariant every i in 0..at { is_trimmed(chain, untrimmed[i], trimmed[i]) }
+
+    last = format.last_before(stretch.span.end) else panic("a stretch starts at an input")
+    proof none_after_last(format, stretch.span.end.atoms(), last)
+    stretch.span.end = Cut.after(last)
   }
 
-  replace(edit @stretches, [])
+  proof trimming(chain, untrimmed, trimmed, (old self).start.atoms(), (old self).end.atoms())
+  trimmed
 }

@@ -100,7 +100,7 @@ fn survey_side(chain: Chain, span: Span, pass: Pass, edit work: Work) -> List<St
 }
 
 fn walk(chain: Chain, span: Span, pass: Pass, edit work: Work) -> List<Stretch> {
-  var book = Ledger(chain.source, span)
+  var book = Ledger(chain, span)
 
   // A run comes before each region, since it can pass over many: all those that underflow to zero,
   // all that overflow, or the slivers beside a power of the radix.

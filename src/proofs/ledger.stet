@@ -1,0 +1,61 @@
+part of ledger
+
+pub proof fn covers_prefix(chain: Chain, stretches: [Stretch], low: Int, high: Int, count: Int) {
+  require covers(chain, stretches, low, high), 0 <= count < stretches.size
+  claim covers(chain, stretches[..count], low, stretches[count].span.start.atoms())
+}
+
+pub proof fn in_order(chain: Chain, stretches: [Stretch], low: Int, high: Int) {
+  require covers(chain, stretches, low, high)
+  claim low <= end_of(stretches, stretches.size, low) <= high
+  claim every stretch in stretches {
+    low <= stretch.span.start.atoms() and stretch.span.end.atoms() <= high
+  }
+
+  if stretches.size > 0 {
+    spec last = stretches.size - 1
+    covers_prefix(chain, stretches, low, high, last)
+    in_order(chain, stretches[..last], low, stretches[last].span.start.atoms())
+  }
+}
+
+// `after` ends with a stretch that takes in `span`, either alone or with the last one of `before`.
+pub spec fn is_appended(before: [Stretch], span: Span, status: Status, after: [Stretch]) -> Bool {
+  last = after.last() else return false
+  at = after.size - 1
+  at <= before.size <= at + 1
+    and after[..at] == before[..at]
+    and last.status == status
+    and last.span.end == span.end
+    and if at == before.size {
+      last.span.start == span.start
+    } else {
+      last.span.start == before[at].span.start and before[at].status == status
+    }
+}
+
+pub proof fn appending(
+  chain: Chain,
+  before: [Stretch],
+  span: Span,
+  status: Status,
+  after: [Stretch],
+  low: Int,
+) {
+  require is_appended(before, span, status, after), span.start.atoms() < span.end.atoms()
+  require covers(chain, before, low, span.start.atoms())
+  claim covers(chain, after, low, span.end.atoms())
+}
+
+spec fn is_trimmed(chain: Chain, stretch: Stretch, trimmed: Stretch) -> Bool {
+  trimmed.status == stretch.status
+    and trimmed.span.start == stretch.span.start
+    and trimmed.is_tight(chain)
+    and is_gap(chain, trimmed.span.end.atoms(), stretch.span.end.atoms())
+}
+
+proof fn trimming(chain: Chain, stretches: [Stretch], trimmed: [Stretch], low: Int, high: Int) {
+  require covers(chain, stretches, low, high), trimmed.size == stretches.size
+  require every at, stretch in stretches { is_trimmed(chain, stretch, trimmed[at]) }
+  claim covers(chain, trimmed, low, high)
+}
