@@ -46,6 +46,14 @@ pub spec fn covers(chain: Chain, stretches: [Stretch], low: Int, high: Int) -> B
   }
 }
 
+pub spec fn accounts_for(chain: Chain, stretches: [Stretch], low: Int, high: Int) -> Bool {
+  covers(chain, stretches, low, high) and every stretch in stretches { stretch.is_tight(chain) }
+}
+
+pub spec fn is_account(chain: Chain, stretches: [Stretch], range: Span) -> Bool {
+  accounts_for(chain, stretches, range.start.atoms(), range.end.atoms())
+}
+
 // What that means to a reader: an input is in just one stretch if it's in the range, or else in
 // none.
 pub proof fn each_input_once(chain: Chain, stretches: [Stretch], low: Int, high: Int, x: Int) {
@@ -88,9 +96,11 @@ pub type Ledger {
   claim @at.atoms() == @end.atoms() or @chain.has_input(@at.atoms())
   claim covers(@chain, @stretches, @start.atoms(), @at.atoms())
   claim every stretch in @stretches { @chain.has_input(stretch.span.start.atoms()) }
-  claim every method {
-    @chain == old @chain and @start == old @start and @end == old @end
-  }
+  claim every method { @is_same_task(old self) }
+
+pub spec fn Ledger.is_same_task(self, earlier: Ledger) -> Bool {
+  @chain == earlier.chain and @start == earlier.start and @end == earlier.end
+}
 
 pub fn Ledger.new(chain: Chain, span: Span) -> Ledger {
   require not span.is_empty(), not span.start.value.is_negative()
@@ -147,8 +157,7 @@ fn before_input(source: Format?, cut: Cut, end: Cut) -> Cut {
 // Whatever has no status by now is undecided.
 pub fn Ledger.finish(take self) -> List<Stretch> {
   spec chain = (old self).chain
-  claim covers(chain, result, (old self).start.atoms(), (old self).end.atoms())
-  claim every stretch in result { stretch.is_tight(chain) }
+  claim accounts_for(chain, result, (old self).start.atoms(), (old self).end.atoms())
 
   @mark(none, :undecided)
   Ledger { source, stretches, .. } = take self

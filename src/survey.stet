@@ -1,9 +1,11 @@
 // Decides, for every input in a range, whether a chain differs from rounding once.
+part proofs/survey
+
 import big { Integer }
-import ./chain { Chain, Run }
+import ./chain { Chain, Run, is_mirror, mirroring }
 import ./conditions
 import ./cut { Cut, Span }
-import ./ledger { Ledger, Stretch }
+import ./ledger { Ledger, Stretch, accounts_for, covers, end_of, is_account, is_gap }
 import ./number { Number }
 import ./region { Region }
 import ./suspects { Suspects }
@@ -49,10 +51,15 @@ const checks_before_period = 8
 // A hard region mustn't use up the work before the easy ones behind it are reached. So each pass
 // goes over what's still undecided, and gives a region more checks than the last pass did.
 pub fn survey(chain: Chain, range: Span, detail: Detail, edit work: Work) -> List<Stretch> {
+  require not range.is_empty()
+  claim is_account(chain, result, range)
+
   var stretches: List<Stretch> = [Stretch { span: range, status: :undecided }]
   var pass = Pass { detail, allowance: first_allowance }
   loop {
-    stretches = revisit(chain, stretches, pass, edit work)
+    invariant is_draft(chain, stretches, range)
+
+    stretches = revisit(chain, proof_only(range), stretches, pass, edit work)
     if work.left == 0 or stretches.all(stretch => stretch.status is not :undecided) {
       return stretches
     }
@@ -64,20 +71,44 @@ pub fn survey(chain: Chain, range: Span, detail: Detail, edit work: Work) -> Lis
 
 fn revisit(
   chain: Chain,
+  range: ProofOnly<Span>,
   take stretches: List<Stretch>,
   pass: Pass,
   edit work: Work,
 ) -> List<Stretch> {
+  spec low = range.start.atoms()
+
+  proved require is_draft(chain, stretches, range)
+  claim is_account(chain, result, range)
+
   var revised = List<Stretch>()
-  for stretch in take stretches {
+  for at, stretch in take stretches {
+    invariant accounts_for(chain, revised, low, end_of(old stretches, at, low))
+
     if stretch.status is not :undecided {
+      spec (before, added) = (revised, stretch)
       ledger.append(edit revised, stretch)
+      proof ledger.extending(chain, before, added, revised, low)
       continue
     }
 
-    for side in split_at_zero(stretch.span) {
-      for part in take survey_side(chain, side, pass, edit work) {
+    sides = split_at_zero(stretch.span)
+    for done, side in sides {
+      invariant accounts_for(
+        chain,
+        revised,
+        low,
+        if done == 0 { stretch.span.start.atoms() } else { sides[done - 1].end.atoms() },
+      )
+
+      parts = survey_side(chain, side, pass, edit work)
+      spec all_parts = parts
+      for count, part in take parts {
+        invariant accounts_for(chain, revised, low, end_of(all_parts, count, side.start.atoms()))
+
+        spec (before, added) = (revised, part)
         ledger.append(edit revised, part)
+        proof ledger.extending(chain, before, added, revised, low)
       }
     }
   }
@@ -93,18 +124,28 @@ fn split_at_zero(range: Span) -> List<Span> {
 
 // Surveys a span that's all negative, or has nothing negative.
 fn survey_side(chain: Chain, span: Span, pass: Pass, edit work: Work) -> List<Stretch> {
+  claim is_account(chain, result, span)
+
   if not span.start.value.is_negative() { return walk(chain, span, pass, edit work) }
 
-  magnitudes = walk(chain.mirrored(), span.negated(), pass, edit work)
-  magnitudes.reversed().map(stretch => Stretch { ..stretch, span: stretch.span.negated() })
+  mirror = chain.mirrored()
+  magnitudes = walk(mirror, span.negated(), pass, edit work)
+  stretches =
+    magnitudes.reversed().map(stretch => Stretch { ..stretch, span: stretch.span.negated() })
+  proof reflecting(chain, mirror, magnitudes, stretches, span.start.atoms(), span.end.atoms())
+  stretches
 }
 
 fn walk(chain: Chain, span: Span, pass: Pass, edit work: Work) -> List<Stretch> {
+  claim is_account(chain, result, span)
+
   var book = Ledger(chain, span)
 
   // A run comes before each region, since it can pass over many: all those that underflow to zero,
   // all that overflow, or the slivers beside a power of the radix.
   while not book.is_done() and work.spend(chain.cost_near(book.at.value)) {
+    invariant book.chain == chain and book.start == span.start and book.end == span.end
+
     record(edit book, chain.run_from(book.at))
     if not book.is_done() and Region.starting_at(chain, book.at) is some(region) {
       scan(chain, region, pass, edit book, edit work)
@@ -117,11 +158,15 @@ fn walk(chain: Chain, span: Span, pass: Pass, edit work: Work) -> List<Stretch> 
 }
 
 fn record(edit book: Ledger, run: Run) {
+  claim book.is_same_task(old book)
+
   if run.differs { book.mark(run.end, :all_differ) } else { book.mark_safe(run.end, [:checked]) }
 }
 
 // Decides the region that the ledger has reached, by checking a run at each suspect.
 fn scan(chain: Chain, take region: Region, pass: Pass, edit book: Ledger, edit work: Work) {
+  claim book.is_same_task(old book)
+
   end = book.end.lower(region.end)
   conditions_used = conditions.simplify(edit region.grids)
   if conditions.is_single_rounding(region.grids) {
@@ -133,6 +178,8 @@ fn scan(chain: Chain, take region: Region, pass: Pass, edit book: Ledger, edit w
   cost = chain.cost_near(book.at.value)
   var period_end: Integer? = none
   for checks in 0..pass.allowance {
+    invariant book.is_same_task(old book)
+
     if not book.at.is_below(end) or not work.spend(cost) { break }
 
     position = book.at.position(region.unit)

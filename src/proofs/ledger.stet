@@ -47,6 +47,14 @@ pub proof fn appending(
   claim covers(chain, after, low, span.end.atoms())
 }
 
+pub proof fn extending(chain: Chain, before: [Stretch], next: Stretch, after: [Stretch], low: Int) {
+  require is_appended(before, next.span, next.status, after), next.is_tight(chain)
+  require accounts_for(chain, before, low, next.span.start.atoms())
+  claim accounts_for(chain, after, low, next.span.end.atoms())
+
+  appending(chain, before, next.span, next.status, after, low)
+}
+
 spec fn is_trimmed(chain: Chain, stretch: Stretch, trimmed: Stretch) -> Bool {
   trimmed.status == stretch.status
     and trimmed.span.start == stretch.span.start
