@@ -30,6 +30,13 @@ pub spec fn Chain.differs_at(self, x: Int) -> Bool {
 
 pub spec fn Chain.has_input(self, x: Int) -> Bool { @source is not some(source) or source.has(x) }
 
+pub spec fn Chain.is_mismatch(self, x: Int) -> Bool { @has_input(x) and @differs_at(x) }
+
+// No input from `low` up to `high` differs.
+pub spec fn Chain.is_safe_between(self, low: Int, high: Int) -> Bool {
+  every x in low..high { not @is_mismatch(x) }
+}
+
 // The chain that treats a positive number as this one treats its negative.
 pub fn Chain.mirrored(self) -> Chain {
   claim is_mirror(self, result)

@@ -1,13 +1,31 @@
 // What's known about each stretch of a range.
 part proofs/ledger
 
-import ./chain { Chain }
+import ./chain { Chain, zero_is_safe }
 import ./cut { Cut, Span, atoms_of }
 import ./format { Format, none_after_last }
 
 pub type Status = safe | all_differ | some_differ | undecided
 
 pub fn Status.differs(self) -> Bool { self is :all_differ | :some_differ }
+
+// What each status says about the inputs from `low` up to `high`.
+pub spec fn Status.is_true(self, chain: Chain, low: Int, high: Int) -> Bool {
+  // Inputs that differ are on one side of zero, and the nearest to it is known to be one of them.
+  has_example = if low < 0 {
+    high <= 0 and chain.is_mismatch(high - 1)
+  } else {
+    chain.is_mismatch(low)
+  }
+
+  match self {
+    :safe => chain.is_safe_between(low, high)
+    :all_differ => has_example
+      and every x in low..high { not chain.has_input(x) or chain.differs_at(x) }
+    :some_differ => has_example
+    :undecided => true
+  }
+}
 
 // Why inputs are safe.
 pub table Reason | words: Str {
@@ -22,6 +40,10 @@ pub table Reason | words: Str {
 
 // With a source format, `span` runs from the stretch's first input to its last.
 pub data Stretch { span: Span, status: Status, reasons: List<Reason> = [] }
+
+pub spec fn Stretch.is_true(self, chain: Chain) -> Bool {
+  @status.is_true(chain, @span.start.atoms(), @span.end.atoms())
+}
 
 // The stretch begins and ends with an input.
 pub spec fn Stretch.is_tight(self, chain: Chain) -> Bool {
@@ -47,7 +69,8 @@ pub spec fn covers(chain: Chain, stretches: [Stretch], low: Int, high: Int) -> B
 }
 
 pub spec fn accounts_for(chain: Chain, stretches: [Stretch], low: Int, high: Int) -> Bool {
-  covers(chain, stretches, low, high) and every stretch in stretches { stretch.is_tight(chain) }
+  covers(chain, stretches, low, high)
+    and every stretch in stretches { stretch.is_tight(chain) and stretch.is_true(chain) }
 }
 
 pub spec fn is_account(chain: Chain, stretches: [Stretch], range: Span) -> Bool {
@@ -95,7 +118,9 @@ pub type Ledger {
   claim @source == @chain.source and 0 <= @start.atoms() <= @at.atoms() <= @end.atoms()
   claim @at.atoms() == @end.atoms() or @chain.has_input(@at.atoms())
   claim covers(@chain, @stretches, @start.atoms(), @at.atoms())
-  claim every stretch in @stretches { @chain.has_input(stretch.span.start.atoms()) }
+  claim every stretch in @stretches {
+    @chain.has_input(stretch.span.start.atoms()) and stretch.is_true(@chain)
+  }
   claim every method { @is_same_task(old self) }
 
 pub spec fn Ledger.is_same_task(self, earlier: Ledger) -> Bool {
@@ -119,15 +144,34 @@ pub fn Ledger.is_done(self) -> Bool { not @at.is_below(@end) }
 
 pub fn Ledger.has_mismatch(self) -> Bool { @stretches.any(stretch => stretch.status.differs()) }
 
+pub spec fn Ledger.may_mark(self, up_to: Cut?, status: Status) -> Bool {
+  end = min(@end.atoms(), atoms_of(up_to))
+  end <= @at.atoms() or status.is_true(@chain, @at.atoms(), end)
+}
+
+// The ledger is at the first input that's neither before the cut nor before where it was.
+pub spec fn Ledger.has_moved(self, earlier: Ledger, up_to: Cut?) -> Bool {
+  is_gap(@chain, max(earlier.at.atoms(), min(@end.atoms(), atoms_of(up_to))), @at.atoms())
+}
+
 // Gives a status to the inputs up to a cut, or to all the rest if that's none.
-pub fn Ledger.mark(edit self, up_to: Cut?, status: Status) { @record(up_to, status, []) }
+pub fn Ledger.mark(edit self, up_to: Cut?, status: Status) {
+  proved require @may_mark(up_to, status)
+  claim @has_moved(old self, up_to)
+
+  @record(up_to, status, [])
+}
 
 pub fn Ledger.mark_safe(edit self, up_to: Cut?, reasons: [Reason]) {
+  proved require @may_mark(up_to, :safe)
+  claim @has_moved(old self, up_to)
+
   @record(up_to, :safe, reasons)
 }
 
 fn Ledger.record(edit self, up_to: Cut?, status: Status, reasons: [Reason]) {
-  claim is_gap(@chain, max((old @at).atoms(), min(@end.atoms(), atoms_of(up_to))), @at.atoms())
+  proved require @may_mark(up_to, status)
+  claim @has_moved(old self, up_to)
 
   end = @end.lower(up_to)
   if not @at.is_below(end) { return }

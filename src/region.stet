@@ -13,12 +13,13 @@ import ./number { Unit, infinity }
 // is a multiple of `unit`, so real inputs that share a position are rounded alike.
 pub data Region { end: Cut, unit: Unit, grids: Grids }
 
+pub spec fn Region.position(self, x: Int) -> Int { position_of(x, @unit.atoms()) }
+
 // From `start` to the region's end, the grids have just the chain's inputs and its mismatches.
 pub spec fn Region.stands_for(self, chain: Chain, start: Int) -> Bool {
   every x in start..@end.atoms() {
-    chain.has_input(x) == is_multiple(position_of(x, @unit.atoms()), @grids.input_step.value())
-      and (chain.has_input(x) and chain.differs_at(x))
-        == @grids.differs_at(position_of(x, @unit.atoms()))
+    chain.has_input(x) == is_multiple(@position(x), @grids.input_step.value())
+      and chain.is_mismatch(x) == @grids.differs_at(@position(x))
   }
 }
 
@@ -81,15 +82,14 @@ pub fn Region.starting_at(chain: Chain, start: Cut) -> Region? {
   region = Region { end, unit: common.shifted(-1), grids }
   prove every x in start.atoms()..region.end.atoms() {
     chain.differs_at(x)
-      == (grid.through(region.grids.stages, position_of(x, region.unit.atoms()))
-        != region.grids.once.rounded(position_of(x, region.unit.atoms())))
+      == (grid.through(region.grids.stages, region.position(x))
+        != region.grids.once.rounded(region.position(x)))
   } by {
     same_mismatches(chain, start.atoms(), bands, once_band, region.grids, common, x)
   }
 
   prove every x in start.atoms()..region.end.atoms() {
-    chain.has_input(x)
-      == is_multiple(position_of(x, region.unit.atoms()), region.grids.input_step.value())
+    chain.has_input(x) == is_multiple(region.position(x), region.grids.input_step.value())
   } by {
     if chain.source is some(format) and source_band is some(band) {
       same_inputs(format, start.atoms(), band, region.grids.input_step.value(), common, x)

@@ -17,13 +17,13 @@ fn Move.shorten(edit self, other: Move, times: Integer) {
   @distance = @distance.sub(other.distance.mul(times))
 }
 
-spec data Terms { start: Int, step: Int, modulus: Int, width: Int }
+pub spec data Terms { start: Int, step: Int, modulus: Int, width: Int }
 
 spec fn Terms.remainder(self, n: Int) -> Int {
   if @modulus > 0 { (@start + n * @step).floor_mod(@modulus) } else { 0 }
 }
 
-spec fn Terms.is_hit(self, n: Int) -> Bool { @remainder(n) < @width }
+pub spec fn Terms.is_hit(self, n: Int) -> Bool { @remainder(n) < @width }
 
 // Returns the least n from 0 to `limit` for which (start + n * step) mod `modulus` is below
 // `width`.

@@ -2,9 +2,10 @@
 part proofs/survey
 
 import big { Integer }
-import ./chain { Chain, Run, is_mirror, mirroring }
+import ./chain { Chain, Run, is_mirror, mirroring, zero_is_safe }
 import ./conditions
-import ./cut { Cut, Span }
+import ./cut { Cut, Span, atoms_of }
+import ./grid { Grids, Whole }
 import ./ledger { Ledger, Stretch, accounts_for, covers, end_of, is_account, is_gap }
 import ./number { Number }
 import ./region { Region }
@@ -158,18 +159,30 @@ fn walk(chain: Chain, span: Span, pass: Pass, edit work: Work) -> List<Stretch> 
 }
 
 fn record(edit book: Ledger, run: Run) {
-  claim book.is_same_task(old book)
+  proved require every x in book.at.atoms()..atoms_of(run.end) {
+    book.chain.differs_at(x) == run.differs
+  }
+
+  claim book.is_same_task(old book) and book.has_moved(old book, run.end)
 
   if run.differs { book.mark(run.end, :all_differ) } else { book.mark_safe(run.end, [:checked]) }
 }
 
 // Decides the region that the ledger has reached, by checking a run at each suspect.
 fn scan(chain: Chain, take region: Region, pass: Pass, edit book: Ledger, edit work: Work) {
+  spec start = (old book).at.atoms()
+
+  proved require book.chain == chain, region.stands_for(chain, book.at.atoms())
   claim book.is_same_task(old book)
 
-  end = book.end.lower(region.end)
+  end = book.end.lower(copy region.end)
   conditions_used = conditions.simplify(edit region.grids)
+  proof still_stands_for(region, old region, chain, start)
   if conditions.is_single_rounding(region.grids) {
+    prove every x in start..end.atoms() { not chain.is_mismatch(x) } by {
+      prove not region.grids.differs_at(Whole { n: region.position(x) }.n)
+    }
+
     book.mark_safe(end, conditions_used)
     return
   }
@@ -177,20 +190,48 @@ fn scan(chain: Chain, take region: Region, pass: Pass, edit book: Ledger, edit w
   var suspects = Suspects(region.grids, end.position(region.unit)), runs_found = 0
   cost = chain.cost_near(book.at.value)
   var period_end: Integer? = none
+  spec var period = 0
   for checks in 0..pass.allowance {
-    invariant book.is_same_task(old book)
+    invariant book.is_same_task(old book) and book.at.atoms() >= start and runs_found >= 0
+    invariant suspects.grids == region.grids
+      and suspects.last.value() == region.position(end.atoms())
+    invariant suspects.from.value() <= region.position(book.at.atoms())
+    invariant if runs_found == 0 { chain.is_safe_between(start, book.at.atoms()) }
+    invariant if period_end is some(last) {
+      repeats(region.grids, period) and last.value() >= region.position(start) + period
+    }
 
     if not book.at.is_below(end) or not work.spend(cost) { break }
 
     position = book.at.position(region.unit)
-    if checks == checks_before_period { period_end = position.add(region.grids.period()) }
+    spec reached = book.at.atoms()
+    proof positions_rise(region, start, reached)
+    if checks == checks_before_period {
+      length = region.grids.period()
+      spec period = length.value()
+      period_end = position.add(length)
+    }
+
     if runs_found == 0 and period_end is some(last) and position.compare(last) >= 0 {
+      prove every x in reached..end.atoms() { not chain.is_mismatch(x) } by {
+        positions_rise(region, start, x)
+        safe_by_period(region, chain, start, reached, period, region.position(x))
+      }
+
       book.mark_safe(end, [:period])
       return
     }
 
     suspect = suspects.next(position)
-    book.mark_safe(end.lower(suspect.map(at => Cut.at_position(at, region.unit))), [:margin])
+    safe_end = end.lower(suspect.map(at => Cut.at_position(at, region.unit)))
+    prove every x in reached..safe_end.atoms() { not chain.is_mismatch(x) } by {
+      positions_rise(region, reached, x)
+      positions_rise(region, x, end.atoms())
+      number.halving(region.unit)
+      if suspect is some(at) { cut.position_order(x, at.value(), region.unit.atoms()) }
+    }
+
+    book.mark_safe(safe_end, [:margin])
     if not book.at.is_below(end) { return }
 
     run = chain.run_from(book.at)
@@ -201,6 +242,7 @@ fn scan(chain: Chain, take region: Region, pass: Pass, edit book: Ledger, edit w
 
     record(edit book, run)
     runs_found += Int(run.differs)
+    proof positions_rise(region, reached, book.at.atoms())
   }
 
   book.mark(end, :undecided)

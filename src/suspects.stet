@@ -143,22 +143,77 @@ fn shift_beside(
   stage.threshold(y).sub(y)
 }
 
-// The suspects in a stretch of a region, in order.
-pub type Suspects { input_step: Step, cycle: Step, last: Integer, leads: List<Lead> }
+// The suspects in a stretch of a region, in order. `from` is where the latest search began.
+pub type Suspects {
+  pub readonly grids: ProofOnly<Grids>,
+  pub readonly from: ProofOnly<Integer>,
+  pub readonly last: Integer,
+  input_step: Step,
+  cycle: Step,
+  leads: List<Lead>,
+}
+  claim @input_step == @grids.input_step and @cycle.value() == 2 * @grids.once.step.value()
+  claim every x in @from.value()..=@last.value() {
+    if @grids.differs_at(x) {
+      any lead in @leads { lead.is_open_to(x, @grids.once) }
+    }
+  }
 
 // A margin, and the next input that's in it, once that's been looked for.
 data Lead { margin: Margin, next: Integer? }
 
+spec fn Lead.is_open_to(self, x: Int, once: Grid) -> Bool {
+  @margin.has(x, once) and (@next is not some(input) or input.value() <= x)
+}
+
 // There's no need to look beyond `last`.
 pub fn Suspects.new(grids: Grids, take last: Integer) -> Suspects {
-  leads = margins(grids).map(margin => Lead { margin, next: none })
-  Suspects { input_step: grids.input_step, cycle: grids.once.cycle(), last, leads }
+  claim result.grids == grids and result.from.value() == 0 and result.last == old last
+
+  found = margins(grids)
+  leads = found.map(margin => Lead { margin, next: none })
+  prove every x in 0..=last.value() {
+    if grids.differs_at(x) {
+      any lead in leads { lead.is_open_to(x, grids.once) }
+    }
+  } by {
+    prove grids.differs_at(Whole { n: x }.n)
+  }
+
+  Suspects {
+    grids: proof_only(grids),
+    from: proof_only(Integer.from_int(0)),
+    last,
+    input_step: grids.input_step,
+    cycle: grids.once.cycle(),
+    leads,
+  }
 }
 
 // Returns the first suspect at or after the input `from`, which mustn't be below an earlier call's.
 pub fn Suspects.next(edit self, from: Integer) -> Integer? {
+  proved require is_multiple(from.value(), @grids.input_step.value()), from.value() >= @from.value()
+  claim @grids == old @grids and @last == old @last and @from == from
+
+  // No mismatch is passed over.
+  claim every x in from.value()..=@last.value() {
+    if @grids.differs_at(x) { result is some(first) and first.value() <= x }
+  }
+
+  @from = proof_only(from)
   var first: Integer? = none
   for at in reverse 0..@leads.size {
+    invariant at <= @leads.size
+    invariant every x in from.value()..=@last.value() {
+      if @grids.differs_at(x) {
+        any lead in @leads { lead.is_open_to(x, @grids.once) }
+      }
+    }
+
+    invariant every i in at..@leads.size {
+      @leads[i].next is some(input) and first is some(least) and least.value() <= input.value()
+    }
+
     if @leads[at].next is not some(known) or known.compare(from) < 0 {
       @leads[at].next = @first_in(@leads[at].margin, from)
     }
@@ -174,6 +229,27 @@ pub fn Suspects.next(edit self, from: Integer) -> Integer? {
 }
 
 fn Suspects.first_in(self, margin: Margin, from: Integer) -> Integer? {
+  proved require is_multiple(from.value(), @input_step.value())
+  claim every x in from.value()..=@last.value() {
+    if is_multiple(x, @input_step.value()) and margin.has(x, @grids.once) {
+      result is some(first) and first.value() <= x
+    }
+  } by {
+    spec step = @input_step.value()
+    spec n = (x - from.value()).floor_div(step)
+    spec terms = residue.Terms {
+      start: from.value() - margin.start.value(),
+      step,
+      modulus: @cycle.value(),
+      width: margin.width.value(),
+    }
+
+    if is_multiple(x, step) and margin.has(x, @grids.once) {
+      term_number(from.value(), x, step)
+      prove terms.is_hit(n) and 0 <= n and n * step <= @last.value() - from.value()
+    }
+  }
+
   limit = divide(@last.sub(from), @input_step).quotient
   count = try residue.first_hit(from.sub(margin.start), @input_step, @cycle, margin.width, limit)
   from.add(count.mul(@input_step))

@@ -52,3 +52,24 @@ proof fn chain_keeps_order(chain: Chain, x: Int, y: Int) {
   stages_keep_order(chain.stages, x, y)
   format.rounding_keeps_order(chain.last(), x, y)
 }
+
+pub proof fn zero_is_safe(chain: Chain) {
+  claim chain.has_input(0) and not chain.differs_at(0)
+
+  zero_stays(chain.stages)
+  zero_stays([chain.last()])
+  if chain.source is some(source) {
+    format.values_are_short_numbers(source, 0, 0, source.min_unit)
+  }
+
+  unfold chain.differs_at(0)
+}
+
+proof fn zero_stays(stages: [Stage]) {
+  claim through(stages, 0) == 0
+
+  if stages.size > 0 {
+    zero_stays(stages[..stages.size - 1])
+    unfold stages[stages.size - 1].rounded(0)
+  }
+}

@@ -44,11 +44,19 @@ pub proof fn appending(
 ) {
   require is_appended(before, span, status, after), span.start.atoms() < span.end.atoms()
   require covers(chain, before, low, span.start.atoms())
+  require every stretch in before { stretch.is_true(chain) }
+  require status.is_true(chain, span.start.atoms(), span.end.atoms())
   claim covers(chain, after, low, span.end.atoms())
+  claim every stretch in after { stretch.is_true(chain) }
+
+  zero_is_safe(chain)
+  prove after[after.size - 1].is_true(chain)
 }
 
 pub proof fn extending(chain: Chain, before: [Stretch], next: Stretch, after: [Stretch], low: Int) {
-  require is_appended(before, next.span, next.status, after), next.is_tight(chain)
+  require is_appended(before, next.span, next.status, after),
+    next.is_tight(chain),
+    next.is_true(chain)
   require accounts_for(chain, before, low, next.span.start.atoms())
   claim accounts_for(chain, after, low, next.span.end.atoms())
 

@@ -213,3 +213,8 @@ proof fn all_in_margins(
     in_margin(grids, point, first, all_reach, none_pass, end, x.n)
   }
 }
+
+proof fn term_number(from: Int, x: Int, step: Int) {
+  require is_multiple(from, step), is_multiple(x, step)
+  claim x == from + (x - from).floor_div(step) * step
+}
