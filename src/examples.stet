@@ -3,7 +3,7 @@
 import ./chain { Chain, Trace }
 import ./cut { Span }
 import ./format { Format }
-import ./ledger { Stretch }
+import ./ledger { Account, Stretch }
 import ./notation
 import ./number { Number }
 import ./numeral
@@ -23,12 +23,13 @@ data Candidate { digits: Int, input: Number }
 
 // Returns up to `count` examples from a survey's stretches, the shortest first. If any stretch
 // differs there's at least one, however little work is allowed.
-pub fn find(chain: Chain, stretches: [Stretch], count: Size, work_limit: Size) -> List<Trace> {
+pub fn find(account: Account, count: Size, work_limit: Size) -> List<Trace> {
   claim every trace in result { trace.differs() }
 
-  if count == 0 or survey.verdict(stretches) is not :differs { return [] }
+  if count == 0 or survey.verdict(account) is not :differs { return [] }
 
-  spans = summary.condense(stretches, spans_to_search)
+  chain = account.chain
+  spans = summary.condense(account, spans_to_search).stretches
     .filter(row => row.status.differs())
     .map(row => row.span)
   var work = Work(work_limit)
@@ -38,7 +39,7 @@ pub fn find(chain: Chain, stretches: [Stretch], count: Size, work_limit: Size) -
   // last resort.
   if chain.source is not none or candidates.is_empty() {
     wanted = candidates.size + count
-    for stretch in stretches {
+    for stretch in account.stretches {
       if candidates.size >= wanted { break }
       if not stretch.status.differs() { continue }
       candidates.push(Candidate {
@@ -99,7 +100,7 @@ fn candidates_with(
   narrowed = Chain { ..chain, source: short_inputs(chain, digits) }
   var found = List<Candidate>()
   for span in spans {
-    for stretch in survey.survey(narrowed, span, detail, edit work) {
+    for stretch in survey.survey(narrowed, span, detail, edit work).stretches {
       if not stretch.status.differs() { continue }
       for input in known_inputs(narrowed, stretch) { found.push(Candidate { digits, input }) }
     }

@@ -8,9 +8,9 @@ test "every example is a different input in the range, and the model rounds it t
   chain = Chain { ..plain.small_chain(edit rng), source: plain.small_format(edit rng) }
   (low, high) = plain.small_range(edit rng)
   mismatches = plain.outcomes(chain, low, high).filter(((_, differs)) => differs).map(((x, _)) => x)
-  stretches = survey.survey(chain, plain.closed(low, high), :runs_per_region(2), edit work)
+  account = survey.survey(chain, plain.closed(low, high), :runs_per_region(2), edit work)
   for limit in [0, 5, 1_000_000] {
-    inputs = find(chain, stretches, 3, limit).map(trace => plain.count(trace.input))
+    inputs = find(account, 3, limit).map(trace => plain.count(trace.input))
     expect inputs.is_empty() == mismatches.is_empty()
     expect inputs.size <= 3 and Set.of(inputs).size == inputs.size
     expect inputs.all(x => mismatches.has(x))
@@ -33,8 +33,8 @@ test "a real input is found inside the range, even with no work allowed" (seed: 
   var rng = random.new(seed), work = Work(1_000_000)
   chain = Chain { ..plain.small_chain(edit rng), source: none }
   (low, high) = plain.small_range(edit rng)
-  stretches = survey.survey(chain, plain.closed(low, high), :runs_per_region(0), edit work)
-  traces = find(chain, stretches, 2, each(0, 1000))
+  account = survey.survey(chain, plain.closed(low, high), :runs_per_region(0), edit work)
+  traces = find(account, 2, each(0, 1000))
   expect traces.is_empty() == plain.outcomes(chain, low, high).all(((_, differs)) => not differs)
   for trace in traces {
     expect trace.input.compare(plain.number(low)) >= 0

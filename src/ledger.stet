@@ -77,19 +77,40 @@ pub spec fn is_account(chain: Chain, stretches: [Stretch], range: Span) -> Bool 
   accounts_for(chain, stretches, range.start.atoms(), range.end.atoms())
 }
 
-// What that means to a reader: an input is in just one stretch if it's in the range, or else in
-// none.
-pub proof fn each_input_once(chain: Chain, stretches: [Stretch], low: Int, high: Int, x: Int) {
-  require covers(chain, stretches, low, high), chain.has_input(x)
-  claim stretches.count(stretch => stretch.span.has(x)) == if low <= x < high { 1 } else { 0 }
+// Stretches that hold all of a range's inputs, and say only what's true of them. A verdict or a
+// report takes one of these, so neither can be given a list that's short or has gaps.
+pub type Account {
+  pub readonly chain: Chain,
+  pub readonly range: Span,
+  pub readonly stretches: List<Stretch>,
+}
+  claim is_account(@chain, @stretches, @range)
 
-  in_order(chain, stretches, low, high)
-  if stretches.size > 0 {
-    spec last = stretches.size - 1
-    covers_prefix(chain, stretches, low, high, last)
-    in_order(chain, stretches[..last], low, stretches[last].span.start.atoms())
-    each_input_once(chain, stretches[..last], low, stretches[last].span.start.atoms(), x)
+pub fn Account.new(take chain: Chain, take range: Span, take stretches: List<Stretch>) -> Account {
+  proved require is_account(chain, stretches, range)
+
+  Account { chain, range, stretches }
+}
+
+// What that means to a reader: an input is in just one stretch if it's in the range, or else in
+// none. If it differs, that stretch isn't called safe.
+pub proof fn each_input_once(account: Account, x: Int) {
+  spec holders = account.stretches.count(stretch => stretch.span.has(x))
+
+  require account.chain.has_input(x)
+
+  claim holders == if account.range.has(x) { 1 } else { 0 }
+  claim every stretch in account.stretches {
+    if stretch.span.has(x) and account.chain.differs_at(x) { stretch.status is not :safe }
   }
+
+  counting_holders(
+    account.chain,
+    account.stretches,
+    account.range.start.atoms(),
+    account.range.end.atoms(),
+    x,
+  )
 }
 
 // Adds a stretch that follows on from the last one, and joins the two if they say the same.

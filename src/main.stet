@@ -119,20 +119,21 @@ fn trace_input(chain: Chain, text: Str) -> (Verdict, Text) {
 fn decide_range(chain: Chain, range: Span, options: Options) -> (Verdict, Text) {
   var work = Work(options.work)
   detail: survey.Detail = if options.all { :every_run } else { :runs_per_region(runs_to_list) }
-  stretches = survey.survey(chain, range, detail, edit work)
+  account = survey.survey(chain, range, detail, edit work)
+  stretches = account.stretches
   if stretches.is_empty() {
     fail Refusal { message: "the range holds no value of the --from format" }
   }
 
-  verdict = survey.verdict(stretches)
+  verdict = survey.verdict(account)
   var text = report.heading(chain, range, verdict)
   if options.all {
-    text += report.stretches(stretches)
+    text += report.stretches(account)
   } else {
-    text += report.stretches(summary.condense(stretches, rows_to_show))
+    text += report.stretches(summary.condense(account, rows_to_show))
   }
 
-  traces = examples.find(chain, stretches, options.examples, options.work)
+  traces = examples.find(account, options.examples, options.work)
   text += report.examples(chain, traces)
   if verdict is :differs {
     inputs = Span { start: stretches[0].span.start, end: stretches[stretches.size - 1].span.end }

@@ -4,7 +4,7 @@ import ./advice { Advice }
 import ./chain { Chain, Trace }
 import ./cut { Span }
 import ./format { Value }
-import ./ledger { Reason, Status, Stretch }
+import ./ledger { Account, Reason, Status, Stretch }
 import ./notation
 import ./number { Number }
 import ./numeral
@@ -44,7 +44,8 @@ fn chain_name(chain: Chain) -> Text {
 
 // With --all there can be millions of rows, so they're written straight out and not through a
 // table.
-pub fn stretches(stretches: [Stretch]) -> Text {
+pub fn stretches(account: Account) -> Text {
+  stretches = account.stretches
   var text = "\nWhere:\n", width = 0
   for stretch in stretches { width = max(width, label(stretch.status).size) }
   for stretch in stretches {

@@ -1,7 +1,10 @@
 // Shortens a list of stretches for a reader, by joining those that are close together. That can
 // only blur a safe gap into its neighbors. It never calls more of the range safe.
+part proofs/summary
+
+import ./chain { Chain }
 import ./cut { Span }
-import ./ledger { Status, Stretch }
+import ./ledger { Account, Status, Stretch, accounts_for, end_of, is_account }
 import ./number { Number }
 
 // Distances are in powers of two. The gaps between crowded mismatches are narrower than this.
@@ -11,9 +14,15 @@ const crowded = 0.25
 const widest_reach = 1e7
 
 // Joins crowded mismatches, and then ever more distant ones while there are more than `rows`.
-pub fn condense(take stretches: List<Stretch>, rows: Int) -> List<Stretch> {
-  var joined = join_within(stretches, crowded, keeps_runs: true), reach = crowded
-  while joined.size > rows and reach < widest_reach {
+pub fn condense(account: Account, rows: Int) -> Account {
+  claim result.chain == account.chain and result.range == account.range
+  claim keeps_statuses(account.stretches, result.stretches)
+
+  var joined = join_within(account, crowded, keeps_runs: true), reach = crowded
+  while joined.stretches.size > rows and reach < widest_reach {
+    invariant joined.chain == account.chain and joined.range == account.range
+    invariant keeps_statuses(account.stretches, joined.stretches)
+
     joined = join_within(joined, reach, keeps_runs: false)
     reach *= 2.0
   }
@@ -21,24 +30,56 @@ pub fn condense(take stretches: List<Stretch>, rows: Int) -> List<Stretch> {
   joined
 }
 
-fn join_within(take stretches: List<Stretch>, reach: F64, keeps_runs: Bool) -> List<Stretch> {
+// No safe row is new, and whatever was undecided or differed is inside a row that still says so.
+pub spec fn keeps_statuses(stretches: [Stretch], rows: [Stretch]) -> Bool {
+  (every row in rows { row.status is not :safe or stretches.has(row) })
+    and every stretch in stretches {
+      stretch.status is :safe or any row in rows { takes_in(row, stretch) }
+    }
+}
+
+spec fn takes_in(row: Stretch, stretch: Stretch) -> Bool {
+  row.span.start.atoms() <= stretch.span.start.atoms()
+    and stretch.span.end.atoms() <= row.span.end.atoms()
+    and row.status is not :safe
+    and (row.status is :undecided) == (stretch.status is :undecided)
+}
+
+fn join_within(account: Account, reach: F64, keeps_runs: Bool) -> Account {
+  spec chain = account.chain
+  spec low = account.range.start.atoms()
+
+  claim result.chain == chain and result.range == account.range
+  claim keeps_statuses(account.stretches, result.stretches)
+
   var joined = List<Stretch>()
-  for stretch in take stretches {
+  for done, stretch in account.stretches {
+    invariant accounts_for(chain, joined, low, end_of(account.stretches, done, low))
+    invariant keeps_statuses(account.stretches[..done], joined)
+
     var next = stretch
     while joined.find_last_where(earlier => earlier.status is not :safe) is some(at)
         and joint_status(joined[at], next, reach, keeps_runs) is some(status) {
+      invariant accounts_for(chain, joined + [next], low, stretch.span.end.atoms())
+      invariant keeps_statuses(account.stretches[..done + 1], joined + [next])
+
+      spec rows = joined + [next]
       next = Stretch { span: Span { start: joined[at].span.start, end: next.span.end }, status }
       joined.truncate(at)
+      proof joining(chain, rows, at, next, low, stretch.span.end.atoms())
+      proof joining_keeps_statuses(account.stretches[..done + 1], rows, at, next)
     }
 
     joined.push(next)
   }
 
-  joined
+  Account(account.chain, account.range, joined)
 }
 
 // The status of two stretches and the gap between them, or none if they should stay apart.
 fn joint_status(low: Stretch, high: Stretch, reach: F64, keeps_runs: Bool) -> Status? {
+  claim if result is some(status) { can_join(low, high, status) }
+
   if not is_near(low.span.end.value, high.span.start.value, reach) { return none }
   if is_wide_run(low, reach) or is_wide_run(high, reach) { return none }
 

@@ -1,4 +1,5 @@
 import random
+import ./notation
 import ./plain
 import ./survey
 import ./work { Work }
@@ -8,13 +9,13 @@ test "a condensed account is still true, and has the same verdict" (seed: u32, l
   chain = plain.small_chain(edit rng)
   (low, high) = plain.small_range(edit rng)
   outcomes = plain.outcomes(chain, low, high)
-  stretches = survey.survey(chain, plain.closed(low, high), :runs_per_region(2), edit work)
+  account = survey.survey(chain, plain.closed(low, high), :runs_per_region(2), edit work)
   for rows in [1, 5, 1000] {
-    condensed = condense(stretches, rows)
-    expect plain.fault_in(condensed, outcomes) == none
-    expect survey.verdict(condensed) == survey.verdict(stretches)
-    expect condensed.any(row => row.status is :undecided)
-      == stretches.any(row => row.status is :undecided)
+    condensed = condense(account, rows)
+    expect plain.fault_in(condensed.stretches, outcomes) == none
+    expect survey.verdict(condensed) == survey.verdict(account)
+    expect condensed.stretches.any(row => row.status is :undecided)
+      == account.stretches.any(row => row.status is :undecided)
   }
 }
 
@@ -25,7 +26,13 @@ test "undecided stretches are joined with each other, and never with a mismatch"
     status: statuses[at],
   })
 
-  condensed = condense(stretches, 1)
+  chain = Chain {
+    source: notation.parse_format("field=3,0"),
+    stages: [notation.parse_stage("bits=6"), notation.parse_stage("bits=4:zero")],
+  }
+
+  account = Account(chain, Span.closed(Number.of(100), Number.of(105)), stretches)
+  condensed = condense(account, 1).stretches
   expect condensed.map(row => row.status) == [:undecided, :all_differ, :safe, :undecided]
   expect condensed[0].span == Span.closed(Number.of(100), Number.of(102))
 }

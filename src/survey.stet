@@ -6,7 +6,7 @@ import ./chain { Chain, Run, is_mirror, mirroring, zero_is_safe }
 import ./conditions
 import ./cut { Cut, Span, atoms_of }
 import ./grid { Grids, Whole }
-import ./ledger { Ledger, Stretch, accounts_for, covers, end_of, is_account, is_gap }
+import ./ledger { Account, Ledger, Stretch, accounts_for, covers, end_of, is_account, is_gap }
 import ./number { Number }
 import ./region { Region }
 import ./suspects { Suspects }
@@ -14,14 +14,28 @@ import ./work { Work }
 
 pub type Verdict = safe | differs | undecided
 
-pub fn verdict(stretches: [Stretch]) -> Verdict {
-  // A chain is called safe only if every stretch is, and a mismatch that was found is never hidden.
-  claim (result == :safe) == every stretch in stretches { stretch.status == :safe }
-  claim (result == :differs)
-    == any stretch in stretches { stretch.status is :all_differ | :some_differ }
+pub fn verdict(account: Account) -> Verdict {
+  spec is_safe =
+    account.chain.is_safe_between(account.range.start.atoms(), account.range.end.atoms())
 
-  if stretches.any(stretch => stretch.status.differs()) { return :differs }
-  if stretches.any(stretch => stretch.status is :undecided) { :undecided } else { :safe }
+  // A chain is called safe only if every stretch is, and a mismatch that was found is never hidden.
+  claim (result == :safe) == every stretch in account.stretches { stretch.status == :safe }
+  claim (result == :differs)
+    == any stretch in account.stretches { stretch.status is :all_differ | :some_differ }
+
+  // Neither answer is ever wrong about the range.
+  claim if result == :safe { is_safe } by { all_safe(account) }
+  claim if result == :differs { not is_safe } by {
+    ledger.in_order(
+      account.chain,
+      account.stretches,
+      account.range.start.atoms(),
+      account.range.end.atoms(),
+    )
+  }
+
+  if account.stretches.any(stretch => stretch.status.differs()) { return :differs }
+  if account.stretches.any(stretch => stretch.status is :undecided) { :undecided } else { :safe }
 }
 
 // How much to find out about the inputs that differ.
@@ -51,9 +65,14 @@ const checks_before_period = 8
 //
 // A hard region mustn't use up the work before the easy ones behind it are reached. So each pass
 // goes over what's still undecided, and gives a region more checks than the last pass did.
-pub fn survey(chain: Chain, range: Span, detail: Detail, edit work: Work) -> List<Stretch> {
+pub fn survey(chain: Chain, range: Span, detail: Detail, edit work: Work) -> Account {
   require not range.is_empty()
-  claim is_account(chain, result, range)
+  claim result.chain == chain and result.range == range
+
+  // It doesn't give up while there's work left, unless one mismatch was all that was asked for.
+  claim work.left == 0
+    or result.stretches.all(stretch => stretch.status is not :undecided)
+    or (detail is :first_mismatch and result.stretches.any(stretch => stretch.status.differs()))
 
   var stretches: List<Stretch> = [Stretch { span: range, status: :undecided }]
   var pass = Pass { detail, allowance: first_allowance }
@@ -61,13 +80,12 @@ pub fn survey(chain: Chain, range: Span, detail: Detail, edit work: Work) -> Lis
     invariant is_draft(chain, stretches, range)
 
     stretches = revisit(chain, proof_only(range), stretches, pass, edit work)
-    if work.left == 0 or stretches.all(stretch => stretch.status is not :undecided) {
-      return stretches
-    }
-
-    if detail is :first_mismatch and verdict(stretches) is :differs { return stretches }
+    if work.left == 0 or stretches.all(stretch => stretch.status is not :undecided) { break }
+    if detail is :first_mismatch and stretches.any(stretch => stretch.status.differs()) { break }
     pass.allowance *= 8
   }
+
+  Account(chain, range, stretches)
 }
 
 fn revisit(

@@ -7,7 +7,7 @@ test "with enough work, every input gets the model's answer" (seed: u32) {
   var rng = random.new(seed), work = Work(1_000_000)
   chain = plain.small_chain(edit rng)
   (low, high) = plain.small_range(edit rng)
-  stretches = survey(chain, plain.closed(low, high), :every_run, edit work)
+  stretches = survey(chain, plain.closed(low, high), :every_run, edit work).stretches
   expect plain.fault_in(stretches, plain.outcomes(chain, low, high)) == none
   expect stretches.all(stretch => stretch.status is :safe | :all_differ)
 }
@@ -20,7 +20,7 @@ test "wherever the work runs out, what's said is true and nothing is left out" (
   for limit in 0..24 {
     var work = Work(limit)
     expect plain.fault_in(
-      survey(chain, plain.closed(low, high), :runs_per_region(limit % 3), edit work),
+      survey(chain, plain.closed(low, high), :runs_per_region(limit % 3), edit work).stretches,
       outcomes,
     ) == none
   }
@@ -40,7 +40,7 @@ test "what's settled by a period gets the model's answer" {
 
   chain = Chain { source: stages[0].format, stages: stages[1..] }
   high = plain.count(Number.of(1000))
-  stretches = survey(chain, plain.closed(0, high), :every_run, edit work)
+  stretches = survey(chain, plain.closed(0, high), :every_run, edit work).stretches
   expect stretches.any(stretch => stretch.reasons.has(:period))
   expect plain.fault_in(stretches, plain.outcomes(chain, 0, high)) == none
 }

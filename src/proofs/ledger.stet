@@ -19,6 +19,19 @@ pub proof fn in_order(chain: Chain, stretches: [Stretch], low: Int, high: Int) {
   }
 }
 
+proof fn counting_holders(chain: Chain, stretches: [Stretch], low: Int, high: Int, x: Int) {
+  require covers(chain, stretches, low, high), chain.has_input(x)
+  claim stretches.count(stretch => stretch.span.has(x)) == if low <= x < high { 1 } else { 0 }
+
+  in_order(chain, stretches, low, high)
+  if stretches.size > 0 {
+    spec last = stretches.size - 1
+    covers_prefix(chain, stretches, low, high, last)
+    in_order(chain, stretches[..last], low, stretches[last].span.start.atoms())
+    counting_holders(chain, stretches[..last], low, stretches[last].span.start.atoms(), x)
+  }
+}
+
 // `after` ends with a stretch that takes in `span`, either alone or with the last one of `before`.
 pub spec fn is_appended(before: [Stretch], span: Span, status: Status, after: [Stretch]) -> Bool {
   last = after.last() else return false

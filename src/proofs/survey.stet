@@ -131,3 +131,15 @@ proof fn safe_by_period(
     prove region.position(x) == position and x < reached
   }
 }
+
+proof fn all_safe(account: Account) {
+  spec (low, high) = (account.range.start.atoms(), account.range.end.atoms())
+
+  require every stretch in account.stretches { stretch.status == :safe }
+
+  claim account.chain.is_safe_between(low, high)
+
+  prove every x in low..high { not account.chain.is_mismatch(x) } by {
+    if account.chain.has_input(x) { ledger.each_input_once(account, x) }
+  }
+}
