@@ -82,5 +82,11 @@ pub fn Span.closed(low: Number, high: Number) -> Span {
   Span { start: Cut.before(low), end: Cut.after(high) }
 }
 
+pub fn Span.holds(self, x: Number) -> Bool {
+  claim result == @has(x.atoms())
+
+  not Cut.before(x).is_below(@start) and Cut.before(x).is_below(@end)
+}
+
 pub fn Span.is_empty(self) -> Bool { not @start.is_below(@end) }
 pub fn Span.negated(self) -> Span { Span { start: @end.negated(), end: @start.negated() } }

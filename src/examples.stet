@@ -1,11 +1,14 @@
 // Chooses short inputs that show a mismatch. The inputs with at most n digits are the values of a
 // format, so the survey itself can say whether any of them differs.
-import ./chain { Chain, Trace }
-import ./cut { Span }
-import ./format { Format }
+part proofs/examples
+
+import big
+import ./chain { Chain, Trace, mirroring }
+import ./cut { Span, position_of }
+import ./format { Format, fewer_digits, values_are_even }
 import ./ledger { Account, Stretch }
 import ./notation
-import ./number { Number }
+import ./number { Number, Unit, infinity }
 import ./numeral
 import ./search
 import ./summary
@@ -21,17 +24,34 @@ const spans_to_search = 20
 // An input that differs, and has at most this many significant digits.
 data Candidate { digits: Int, input: Number }
 
+// The trace is exact, and its input is one of the range's and differs.
+pub spec fn is_example(trace: Trace, chain: Chain, range: Span) -> Bool {
+  range.has(trace.input.atoms())
+    and chain.is_mismatch(trace.input.atoms())
+    and chain.has_trace(trace)
+    and trace.has_two_results()
+}
+
 // Returns up to `count` examples from a survey's stretches, the shortest first. If any stretch
 // differs there's at least one, however little work is allowed.
 pub fn find(account: Account, count: Size, work_limit: Size) -> List<Trace> {
-  claim every trace in result { trace.differs() }
+  claim every trace in result { is_example(trace, account.chain, account.range) }
+  claim result.size <= count
+  claim result.is_empty()
+    == (count == 0 or not account.stretches.any(stretch => stretch.status.differs()))
 
   if count == 0 or survey.verdict(account) is not :differs { return [] }
 
   chain = account.chain
-  spans = summary.condense(account, spans_to_search).stretches
-    .filter(row => row.status.differs())
-    .map(row => row.span)
+  rows = summary.condense(account, spans_to_search).stretches
+  spans = rows.filter(row => row.status.differs()).map(row => row.span)
+  proof ledger.in_order(chain, rows, account.range.start.atoms(), account.range.end.atoms())
+  proof ledger.in_order(
+    chain,
+    account.stretches,
+    account.range.start.atoms(),
+    account.range.end.atoms(),
+  )
   var work = Work(work_limit)
   var candidates = short_candidates(chain, spans, count, edit work)
 
@@ -39,7 +59,11 @@ pub fn find(account: Account, count: Size, work_limit: Size) -> List<Trace> {
   // last resort.
   if chain.source is not none or candidates.is_empty() {
     wanted = candidates.size + count
-    for stretch in account.stretches {
+    for done, stretch in account.stretches {
+      invariant are_in_range(candidates, chain, account.range)
+      invariant candidates.size > 0
+        or every earlier in account.stretches[..done] { not earlier.status.differs() }
+
       if candidates.size >= wanted { break }
       if not stretch.status.differs() { continue }
       candidates.push(Candidate {
@@ -55,15 +79,19 @@ pub fn find(account: Account, count: Size, work_limit: Size) -> List<Trace> {
   )
 
   var traces = List<Trace>(), seen = Set<Text>()
-  for candidate in candidates {
+  for done, candidate in candidates {
+    invariant every trace in traces { is_example(trace, chain, account.range) }
+    invariant traces.size <= count and if done == 0 { seen.is_empty() } else { traces.size > 0 }
+
     if traces.size == count { break }
     if not seen.add(numeral.exact(candidate.input)) { continue }
 
-    // The search worked backward, so running the input forward checks it.
+    // The search worked backward, so running the input forward checks it. The steps prove that this
+    // check passes.
     trace = chain.trace(candidate.input)
-    if not trace.differs() or not chain.takes(candidate.input) {
-      panic("an example doesn't reproduce")
-    }
+    is_sound = trace.differs() and chain.takes(trace.input) and account.range.holds(trace.input)
+    prove is_sound
+    if not is_sound { panic("an example doesn't reproduce") }
 
     traces.push(trace)
   }
@@ -72,8 +100,12 @@ pub fn find(account: Account, count: Size, work_limit: Size) -> List<Trace> {
 }
 
 fn short_candidates(chain: Chain, spans: [Span], count: Int, edit work: Work) -> List<Candidate> {
+  claim are_in_spans(result, chain, spans)
+
   var candidates = List<Candidate>()
   least_extra = search.least(most_digits(chain) - 1, extra => {
+    invariant are_in_spans(candidates, chain, spans)
+
     found = candidates_with(1 + extra, chain, spans, :first_mismatch, edit work)
     candidates.extend(found)
     not found.is_empty()
@@ -81,6 +113,8 @@ fn short_candidates(chain: Chain, spans: [Span], count: Int, edit work: Work) ->
 
   fewest = 1 + (least_extra else return candidates)
   for digits in fewest..=min(fewest + extra_digits, most_digits(chain)) {
+    invariant are_in_spans(candidates, chain, spans)
+
     found = candidates_with(digits, chain, spans, :runs_per_region(count), edit work)
     candidates.extend(found)
     if found.size >= count { break }
@@ -97,12 +131,26 @@ fn candidates_with(
   detail: Detail,
   edit work: Work,
 ) -> List<Candidate> {
+  claim are_in_spans(result, chain, spans)
+
   narrowed = Chain { ..chain, source: short_inputs(chain, digits) }
   var found = List<Candidate>()
   for span in spans {
-    for stretch in survey.survey(narrowed, span, detail, edit work).stretches {
+    invariant are_in_spans(found, chain, spans)
+
+    stretches = survey.survey(narrowed, span, detail, edit work).stretches
+    proof ledger.in_order(narrowed, stretches, span.start.atoms(), span.end.atoms())
+    for stretch in stretches {
+      invariant are_in_spans(found, chain, spans)
+
       if not stretch.status.differs() { continue }
-      for input in known_inputs(narrowed, stretch) { found.push(Candidate { digits, input }) }
+      for input in known_inputs(narrowed, stretch) {
+        invariant are_in_spans(found, chain, spans)
+
+        proof same_stages(narrowed, chain, input.atoms())
+        prove span.has(input.atoms()) and chain.is_mismatch(input.atoms())
+        found.push(Candidate { digits, input })
+      }
     }
 
     if detail is :first_mismatch and not found.is_empty() { break }
@@ -115,6 +163,13 @@ fn most_digits(chain: Chain) -> Int { chain.source?.precision else notation.max_
 
 // The chain's inputs that have at most this many digits. Real numbers are written in decimal.
 fn short_inputs(chain: Chain, digits: Int) -> Format {
+  require digits <= most_digits(chain)
+  claim every x in -infinity()..infinity() {
+    if result.has(x) { chain.has_input(x) }
+  } by {
+    if chain.source is some(source) and result.has(x) { fewer_digits(result, source, x) }
+  }
+
   if chain.source is some(source) {
     return Format {
       ..source,
@@ -133,6 +188,14 @@ fn short_inputs(chain: Chain, digits: Int) -> Format {
 
 // Inputs that are known to differ, from a stretch of a format's values.
 fn known_inputs(chain: Chain, stretch: Stretch) -> List<Number> {
+  proved require chain.source is not none, is_known_to_differ(stretch, chain)
+  claim every input in result { is_mismatch_in(input, chain, stretch.span) }
+
+  proof if chain.source is some(source) {
+    values_are_even(source, stretch.span.start.atoms())
+    values_are_even(source, stretch.span.end.atoms() - 1)
+  }
+
   (low, high) = (stretch.span.start.value, stretch.span.end.value)
   if stretch.status is :all_differ and not low.equals(high) { return [low, high] }
   [first_mismatch(chain, stretch)]
@@ -140,16 +203,31 @@ fn known_inputs(chain: Chain, stretch: Stretch) -> List<Number> {
 
 // A stretch that differs does so at its end that's nearer to zero.
 fn first_mismatch(chain: Chain, stretch: Stretch) -> Number {
+  proved require is_known_to_differ(stretch, chain)
+  claim is_mismatch_in(result, chain, stretch.span)
+
   span = stretch.span
   if not span.start.value.is_negative() { return first_inside(chain, span) }
-  first_inside(chain.mirrored(), span.negated()).negated()
+
+  mirror = chain.mirrored()
+  magnitudes = span.negated()
+  prove chain.is_mismatch(-magnitudes.start.atoms())
+  proof mirroring(chain, mirror, magnitudes.start.atoms())
+  magnitude = first_inside(mirror, magnitudes)
+  proof mirroring(chain, mirror, magnitude.atoms())
+  magnitude.negated()
 }
 
 fn first_inside(chain: Chain, span: Span) -> Number {
+  proved require span.start.atoms() < span.end.atoms(), chain.is_mismatch(span.start.atoms())
+  claim is_mismatch_in(result, chain, span)
+
+  proof if chain.source is some(source) { values_are_even(source, span.start.atoms()) }
   if not span.start.is_after { return span.start.value }
 
   // Both ends of the run are multiples of `unit`, so half a unit from the start is inside it.
   end = span.end.lower(chain.run_from(span.start).end)
   unit = span.start.value.unit.gcd(end.value.unit)
+  proof halfway_is_inside(span.start.value, end.value, unit)
   unit.shifted(-1).times(span.start.position(unit))
 }

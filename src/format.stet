@@ -429,3 +429,27 @@ pub proof fn mirroring(stage: Stage, mirror: Stage, x: Int) {
   unfold stage.rounded(-x)
   unfold mirror.rounded(x)
 }
+
+// A format with fewer digits, and the same least step and top, has only values of the full one.
+pub proof fn fewer_digits(short: Format, full: Format, x: Int) {
+  require short.radix == full.radix,
+    short.min_unit == full.min_unit,
+    short.precision <= full.precision
+  require short.max_unit + short.precision == full.max_unit + full.precision, short.has(x)
+  claim full.has(x)
+
+  spec (coarse, fine) = (short.exponent_at(x.abs()), full.exponent_at(x.abs()))
+  powers_rise(full.radix, full.max_unit, short.max_unit)
+  powers_rise(full.radix, coarse + short.precision, fine - 1 + full.precision)
+  power_divides(full.radix, fine, coarse)
+  grid.multiple_of_multiple(x.abs(), short.step_at(x.abs()), full.step_at(x.abs()))
+}
+
+// Only a Number can be a value, and not what lies between two of them.
+pub proof fn values_are_even(format: Format, x: Int) {
+  require format.has(x)
+  claim x.floor_mod(2) == 0
+
+  power_is_even(format.radix, format.exponent_at(x.abs()))
+  grid.multiple_of_multiple(x.abs(), format.step_at(x.abs()), 2)
+}

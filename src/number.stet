@@ -80,7 +80,12 @@ pub fn Unit.times(self, take count: Integer) -> Number {
 pub fn Unit.number(self) -> Number { @times(Integer.from_int(1)) }
 
 pub fn Number.is_zero(self) -> Bool { @count.is_zero() }
-pub fn Number.is_negative(self) -> Bool { @count.negative }
+
+pub fn Number.is_negative(self) -> Bool {
+  claim result == (@atoms() < 0) by { @count.magnitude.equals_by_value(big.Nat { limbs: [] }) }
+
+  @count.negative
+}
 
 pub fn Number.negated(self) -> Number {
   claim result.atoms() == -@atoms()

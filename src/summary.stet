@@ -73,7 +73,7 @@ fn join_within(account: Account, reach: F64, keeps_runs: Bool) -> Account {
     joined.push(next)
   }
 
-  Account(account.chain, account.range, joined)
+  Account(copy account.chain, copy account.range, joined)
 }
 
 // The status of two stretches and the gap between them, or none if they should stay apart.

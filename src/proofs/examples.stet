@@ -1,0 +1,58 @@
+part of examples
+
+spec fn is_mismatch_in(input: Number, chain: Chain, span: Span) -> Bool {
+  span.has(input.atoms()) and chain.is_mismatch(input.atoms())
+}
+
+spec fn are_in_range(candidates: [Candidate], chain: Chain, range: Span) -> Bool {
+  every candidate in candidates { is_mismatch_in(candidate.input, chain, range) }
+}
+
+spec fn are_in_spans(candidates: [Candidate], chain: Chain, spans: [Span]) -> Bool {
+  every candidate in candidates {
+    any span in spans { is_mismatch_in(candidate.input, chain, span) }
+  }
+}
+
+spec fn is_known_to_differ(stretch: Stretch, chain: Chain) -> Bool {
+  stretch.status.differs() and stretch.is_tight(chain) and stretch.is_true(chain)
+}
+
+proof fn same_stages(chain: Chain, other: Chain, x: Int) {
+  require chain.stages == other.stages
+  claim chain.differs_at(x) == other.differs_at(x)
+
+  unfold chain.differs_at(x)
+  unfold other.differs_at(x)
+}
+
+proof fn halfway_is_inside(low: Number, high: Number, unit: Unit) {
+  spec halfway =
+    position_of(low.atoms() + 1, unit.atoms()) * number.atoms_in(unit.twos - 1, unit.fives)
+
+  require low.atoms() < high.atoms()
+  require unit.twos <= min(low.unit.twos, high.unit.twos),
+    unit.fives <= min(low.unit.fives, high.unit.fives)
+
+  claim low.atoms() < halfway < high.atoms()
+
+  spec (below, above) = (units_in(low, unit), units_in(high, unit))
+  number.halving(unit)
+  whole_units(low, unit)
+  whole_units(high, unit)
+  prove below < above and (low.atoms() + 1).floor_div(unit.atoms()) == below
+  prove position_of(low.atoms() + 1, unit.atoms()) == 2 * below + 1
+}
+
+spec fn units_in(x: Number, unit: Unit) -> Int {
+  x.count.value()
+    * (big.power(5, x.unit.fives - unit.fives) * big.power(2, x.unit.twos - unit.twos))
+}
+
+proof fn whole_units(x: Number, unit: Unit) {
+  require unit.twos <= x.unit.twos, unit.fives <= x.unit.fives
+  claim x.atoms() == units_in(x, unit) * unit.atoms()
+
+  number.counted_in(x.unit, unit)
+  unfold x.atoms()
+}
