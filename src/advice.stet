@@ -22,11 +22,30 @@ pub data Choice { chain: Chain, change: Change }
 // `is_cut_short` is true if the work limit left some guess undecided.
 pub data Advice { choices: List<Choice> = [], is_cut_short: Bool = false }
 
+// `choice` has the chain's inputs and last stage, and no input in the range differs in it.
+pub spec fn is_safer(choice: Chain, chain: Chain, range: Span) -> Bool {
+  is_variation(choice, chain) and choice.is_safe_between(range.start.atoms(), range.end.atoms())
+}
+
+spec fn is_variation(choice: Chain, chain: Chain) -> Bool {
+  choice.source == chain.source and choice.stages.last() == chain.stages.last()
+}
+
 // `known` has inputs that broke the original chain, which rule out most guesses at once.
-type Adviser { range: Span, known: [Number], work: Work, advice: Advice = Advice {} }
+type Adviser {
+  original: ProofOnly<Chain>,
+  range: Span,
+  known: [Number],
+  work: Work,
+  advice: Advice = Advice {},
+}
+  claim every choice in @advice.choices { is_safer(choice.chain, @original, @range) }
+  claim every method { @original == old @original and @range == old @range }
 
 pub fn find(chain: Chain, range: Span, known: [Number], work_limit: Size) -> Advice {
-  var adviser = Adviser { range, known, work: Work(work_limit) }
+  claim every choice in result.choices { is_safer(choice.chain, chain, range) }
+
+  var adviser = Adviser { original: proof_only(chain), range, known, work: Work(work_limit) }
 
   // This one is safe in principle, so it goes first, while there's work left to show that.
   spare = Stage { format: widened(chain.last().format, 2, range), mode: :odd }
@@ -44,6 +63,8 @@ pub fn find(chain: Chain, range: Span, known: [Number], work_limit: Size) -> Adv
 }
 
 fn Adviser.try_changing(edit self, chain: Chain, at: Int) {
+  proved require chain == @original, at < chain.stages.size - 1
+
   stage = chain.stages[at]
   for mode in modes_to_try(chain) {
     if mode != stage.mode and @offer(with_stage(chain, at, Stage { ..stage, mode }), :mode) {
@@ -62,12 +83,18 @@ fn Adviser.try_changing(edit self, chain: Chain, at: Int) {
 
   // More digits aren't always safer, so this finds a low number of them and not always the least.
   most = max(notation.max_precision / 2 - stage.format.precision, 0)
-  if search.least(
-    most,
-    extra => @is_safe(with_format(chain, at, widened(stage.format, extra, @range))),
-  ) is some(extra) {
-    @add(with_format(chain, at, widened(stage.format, extra, @range)), :width)
-  }
+  var narrowest: Chain? = none
+  _ = search.least(most, extra => {
+    invariant @original == chain and @range == old @range
+    invariant narrowest is not some(found) or is_safer(found, chain, @range)
+
+    wider = with_format(chain, at, widened(stage.format, extra, @range))
+    if not @is_safe(wider) { return false }
+    narrowest = wider
+    true
+  })
+
+  if narrowest is some(found) { @add(found, :width) }
 }
 
 // The last stage's own mode and rounding to odd are the likeliest to help.
@@ -77,18 +104,26 @@ fn modes_to_try(chain: Chain) -> List<Mode> {
 
 // Offers the chain if it's safe, and returns whether it is.
 fn Adviser.offer(edit self, chain: Chain, change: Change) -> Bool {
+  proved require is_variation(chain, @original)
+
   if not @is_safe(chain) { return false }
   @add(chain, change)
   true
 }
 
 fn Adviser.add(edit self, chain: Chain, change: Change) {
+  proved require is_safer(chain, @original, @range)
+
   if @advice.choices.all(choice => choice.chain != chain) {
     @advice.choices.push(Choice { chain, change })
   }
 }
 
 fn Adviser.is_safe(edit self, chain: Chain) -> Bool {
+  claim if result {
+    chain.is_safe_between(@range.start.atoms(), @range.end.atoms())
+  }
+
   if not chain.stages.all(stage => notation.can_be_typed(stage.format)) { return false }
   if @known.any(input => chain.trace(input).differs()) { return false }
 
