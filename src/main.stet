@@ -7,6 +7,7 @@ import ./chain { Chain }
 import ./cut { Span }
 import ./examples
 import ./format { Format, Stage }
+import ./ledger
 import ./notation
 import ./number { Number }
 import ./numeral
@@ -102,8 +103,12 @@ fn read_range(text: Str) -> Span {
   range
 }
 
-fn trace_input(chain: Chain, text: Str) -> (Verdict, Text) {
-  input = read_number(text)
+fn trace_input(chain: Chain, input: Number, text: Str) -> (Verdict, Text) {
+  claim succeeds == chain.has_input(input.atoms())
+  claim if succeeds {
+    result.0 == if chain.differs_at(input.atoms()) { Verdict.differs } else { :safe }
+  }
+
   if not chain.takes(input) {
     fail Refusal { message: "{text} isn't a value of the --from format" }
   }
@@ -117,16 +122,29 @@ fn trace_input(chain: Chain, text: Str) -> (Verdict, Text) {
 }
 
 fn decide_range(chain: Chain, range: Span, options: Options) -> (Verdict, Text) {
+  spec low = range.start.atoms()
+  spec high = range.end.atoms()
+
+  // A range is refused just when it holds no input, and the verdict is about the whole of it.
+  claim fails == ledger.is_gap(chain, low, high)
+  claim if succeeds and result.0 is not :undecided {
+    (result.0 is :safe) == chain.is_safe_between(low, high)
+  }
+
+  // The rows are about the whole of it too.
+  claim before report.stretches(rows) { rows.chain == chain and rows.range == range }
+
   var work = Work(options.work)
   detail: survey.Detail = if options.all { :every_run } else { :runs_per_region(runs_to_list) }
   account = survey.survey(chain, range, detail, edit work)
   stretches = account.stretches
+  proof ledger.in_order(chain, stretches, low, high)
   if stretches.is_empty() {
     fail Refusal { message: "the range holds no value of the --from format" }
   }
 
   verdict = survey.verdict(account)
-  var text = report.heading(chain, range, verdict)
+  var text = report.heading(account)
   if options.all {
     text += report.stretches(account)
   } else {
@@ -134,11 +152,12 @@ fn decide_range(chain: Chain, range: Span, options: Options) -> (Verdict, Text) 
   }
 
   traces = examples.find(account, options.examples, options.work)
-  text += report.examples(chain, traces)
+  text += report.examples(account, traces)
   if verdict is :differs {
     inputs = Span { start: stretches[0].span.start, end: stretches[stretches.size - 1].span.end }
     text += report.advice(
-      advice.find(chain, inputs, traces.map(trace => trace.input), options.work)
+      proof_only(account),
+      advice.find(chain, inputs, traces.map(trace => trace.input), options.work),
     )
   }
 
@@ -149,7 +168,7 @@ fn run(options: Options) -> (Verdict, Text) {
   chain = read_chain(options)
   match (options.range, options.input) {
     (some(range), none) => decide_range(chain, read_range(range), options)
-    (none, some(input)) => trace_input(chain, input)
+    (none, some(input)) => trace_input(chain, read_number(input), input)
     else => fail Refusal { message: "give either --range or --input" }
   }
 }

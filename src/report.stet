@@ -1,8 +1,9 @@
 // The text that the command prints.
 import unicode
-import ./advice { Advice }
+import ./advice { Advice, is_safer }
 import ./chain { Chain, Trace }
 import ./cut { Span }
+import ./examples { is_example }
 import ./format { Value }
 import ./ledger { Account, Reason, Status, Stretch }
 import ./notation
@@ -27,14 +28,15 @@ table label(status: Status) -> Str {
 }
 
 // The verdict, and the question that it answers.
-pub fn heading(chain: Chain, range: Span, verdict: Verdict) -> Text {
+pub fn heading(account: Account) -> Text {
+  (chain, range) = (account.chain, account.range)
   inputs = if chain.source is some(source) {
     "{notation.format_name(source)} values"
   } else {
     "real numbers"
   }
 
-  "{headline(verdict)}\n"
+  "{headline(survey.verdict(account))}\n"
     + indented_table([["chain", chain_name(chain)], ["inputs", "{inputs} in {interval(range)}"]])
 }
 
@@ -76,13 +78,22 @@ fn interval(span: Span) -> Text {
   "{opening}{low}, {numeral.exact(span.end.value)}{closing}"
 }
 
-pub fn examples(chain: Chain, traces: [Trace]) -> Text {
+pub fn examples(account: Account, traces: [Trace]) -> Text {
+  proved require every example in traces { is_example(example, account.chain, account.range) }
+
   var text = ""
-  for at, example in traces { text.add("\nExample {at + 1}:\n{trace(chain, example)}") }
+  for at, example in traces {
+    text.add("\nExample {at + 1}:\n{trace(account.chain, example)}")
+  }
+
   text
 }
 
-pub fn advice(advice: Advice) -> Text {
+pub fn advice(account: ProofOnly<Account>, advice: Advice) -> Text {
+  proved require every choice in advice.choices {
+    is_safer(choice.chain, account.chain, account.range)
+  }
+
   var rows = List<List<Text>>()
   for choice in advice.choices { rows.push([chain_name(choice.chain), choice.change.words]) }
 
@@ -94,6 +105,8 @@ pub fn advice(advice: Advice) -> Text {
 
 // Shows what each stage makes of an input, and what rounding once makes of it.
 pub fn trace(chain: Chain, trace: Trace) -> Text {
+  proved require chain.has_trace(trace)
+
   var rows: List<List<Text>> = [["input", with_hint(trace.input)]]
   for at, value in trace.values {
     rows.push(["-> {notation.stage_name(chain.stages[at])}", signed(value, trace.input)])
