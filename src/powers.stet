@@ -64,11 +64,23 @@ pub fn log_bounds(n: Nat) -> Bounds {
   claim result.hold_for(n.value())
 
   dropped = max(n.bit_length() - leading_bits, 0)
-  top = Int(n.shr(dropped).to_u64() else panic("only the leading bits are left"))
+  top = Int(without_low_bits(n, dropped))
   low = raised_numbers.list[top].bit_length() - 1
   high = raised_numbers.list[if dropped == 0 { top } else { top + 1 }].bit_length()
   proof leading_bits_bound(n.value(), top, dropped, ticks_per_bit)
   Bounds { low: low + dropped * ticks_per_bit, high: high + dropped * ticks_per_bit }
+}
+
+// Most counts fit in a word, which can be shifted without allocating.
+fn without_low_bits(n: Nat, bits: Size) -> u64 {
+  claim result == n.value() / big.power(2, bits)
+
+  if bits < 64 and n.to_u64() is some(word) {
+    proof big.power_of_two_is_shift(bits)
+    return word >> bits
+  }
+
+  n.shr(bits).to_u64() else panic("only the leading bits are left")
 }
 
 // The base-2 logarithm of 5 is between 9297/4004 and 20087/8651.
