@@ -85,7 +85,6 @@ fn Adviser.try_changing(edit self, chain: Chain, at: Int) {
   most = max(notation.max_precision / 2 - stage.format.precision, 0)
   var narrowest: Chain? = none
   _ = search.least(most, extra => {
-    invariant @original == chain and @range == old @range
     invariant narrowest is not some(found) or is_safer(found, chain, @range)
 
     wider = with_format(chain, at, widened(stage.format, extra, @range))

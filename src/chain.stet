@@ -155,6 +155,7 @@ fn Chain.pull_back(self, cut: Cut?) -> Cut? {
 
   var pulled = cut
   for at, stage in reverse @stages {
+    // `pulled` is the same cut, for what reaches the stages that have been passed.
     invariant every x in 0..infinity() {
       (through(@stages, x) >= atoms_of(cut)) == (through(@stages[..at], x) >= atoms_of(pulled))
     }
@@ -164,7 +165,6 @@ fn Chain.pull_back(self, cut: Cut?) -> Cut? {
       (through(@stages, x) >= atoms_of(cut)) == (through(@stages[..at], x) >= atoms_of(pulled))
     } by {
       stages_keep_order(@stages[..at], x, x)
-      prove through(@stages[..at + 1], x) == stage.rounded(through(@stages[..at], x))
     }
   }
 

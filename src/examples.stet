@@ -86,10 +86,11 @@ pub fn find(account: Account, count: Size, work_limit: Size) -> List<Trace> {
     if traces.size == count { break }
     if not seen.add(numeral.exact(candidate.input)) { continue }
 
-    // The search worked backward, so running the input forward checks it. The steps prove that this
-    // check passes.
+    // The search worked backward, so running the input forward checks it.
     trace = chain.trace(candidate.input)
     is_sound = trace.differs() and chain.takes(trace.input) and account.range.holds(trace.input)
+
+    // The claims above would hold if this always panicked, so it's also proved that it never does.
     prove is_sound
     if not is_sound { panic("an example doesn't reproduce") }
 
@@ -211,10 +212,8 @@ fn first_mismatch(chain: Chain, stretch: Stretch) -> Number {
 
   mirror = chain.mirrored()
   magnitudes = span.negated()
-  prove chain.is_mismatch(-magnitudes.start.atoms())
   proof mirroring(chain, mirror, magnitudes.start.atoms())
   magnitude = first_inside(mirror, magnitudes)
-  proof mirroring(chain, mirror, magnitude.atoms())
   magnitude.negated()
 }
 

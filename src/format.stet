@@ -144,7 +144,6 @@ fn Format.floor(self, x: Number) -> Number {
 
   proof neighbors(self, x.atoms())
   proof limit_is_last(self)
-  proof no_point_between(self, x.atoms(), @limit() + @step_at(@limit()))
   proof next_point(self, @limit(), @point_below(x.atoms()))
   exponent = @last_digit_at(x) else return @largest()
   proof step_at_exponent(self, x.atoms(), exponent)
@@ -193,7 +192,6 @@ pub fn Format.first_after(self, cut: Cut) -> Number? {
 
   upward = Stage { format: self, mode: :up }
   proof rounding_gives_a_neighbor(upward, cut.atoms(), 0)
-  proof rounding_goes_its_way(upward, cut.atoms())
   :finite(value) = upward.round_after(cut) else return none
   value
 }
@@ -285,7 +283,6 @@ pub fn Stage.round_after(self, cut: Cut) -> Value {
   proof number.halving(unit)
   proof position_decides(cut.atoms(), number.atoms_in(unit.twos - 1, unit.fives), 1, @mode.rule)
   rounded = unit.times(@quarters().round_index(cut.position(unit.shifted(-1))))
-  prove rounded.atoms() == @format.unlimited(cut.atoms(), @mode.rule)
   if exponent == @format.max_unit and @format.last_digit_at(rounded) is none {
     return @overflowed()
   }
@@ -303,7 +300,6 @@ pub fn Stage.pull_back(self, cut: Cut?) -> Cut? {
   claim atoms_of(result) >= 0
 
   proof limit_is_last(@format)
-  proof rounding_keeps_order(self, 0, 0)
   below = if cut is some(finite) {
     @format.last_before(finite) else return Cut.before(Number.of(0))
   } else {
@@ -312,9 +308,7 @@ pub fn Stage.pull_back(self, cut: Cut?) -> Cut? {
 
   prove @format.is_last_below(atoms_of(cut), below)
   next = below.count.add_int(1)
-  prove next.value() * below.unit.atoms() == below.atoms() + below.unit.atoms() by {
-    unfold below.atoms()
-  }
+  prove next.value() * below.unit.atoms() == below.atoms() + below.unit.atoms()
 
   proof next_point(@format, below.atoms(), @format.limit())
   proof never_overflows(self)
@@ -407,7 +401,6 @@ pub proof fn rounding_is_nearest(stage: Stage, x: Int, value: Int) {
   }
 
   signed_rounding(stage, x, value)
-  nearest_neighbor(stage.format, x.abs(), stage.mode.rule_for(x < 0))
   next_point(stage.format, stage.format.limit(), x.abs())
 }
 
@@ -417,7 +410,6 @@ pub proof fn rounding_keeps_order(stage: Stage, x: Int, y: Int) {
   claim 0 <= stage.rounded(x) <= stage.rounded(y) <= infinity()
 
   signed_rounding(stage, x, 0)
-  signed_rounding(stage, y, 0)
   unlimited_keeps_order(stage.format, x, y, stage.mode.rule_for(false))
 }
 
@@ -425,9 +417,6 @@ pub proof fn rounding_keeps_order(stage: Stage, x: Int, y: Int) {
 pub proof fn mirroring(stage: Stage, mirror: Stage, x: Int) {
   require mirror.format == stage.format, mirror.mode == stage.mode.mirrored()
   claim stage.rounded(-x) == -mirror.rounded(x)
-
-  unfold stage.rounded(-x)
-  unfold mirror.rounded(x)
 }
 
 // A format with fewer digits, and the same least step and top, has only values of the full one.
@@ -442,7 +431,6 @@ pub proof fn fewer_digits(short: Format, full: Format, x: Int) {
   powers_rise(full.radix, full.max_unit, short.max_unit)
   powers_rise(full.radix, coarse + short.precision, fine - 1 + full.precision)
   power_divides(full.radix, fine, coarse)
-  grid.multiple_of_multiple(x.abs(), short.step_at(x.abs()), full.step_at(x.abs()))
 }
 
 // Only a Number can be a value, and not what lies between two of them.

@@ -230,7 +230,6 @@ pub fn Ledger.finish(take self) -> List<Stretch> {
   var trimmed = stretches
   spec untrimmed = trimmed
   for at, edit stretch in trimmed {
-    invariant trimmed.size == untrimmed.size and trimmed[at..] == untrimmed[at..]
     invariant every i in 0..at { is_trimmed(chain, untrimmed[i], trimmed[i]) }
 
     last = format.last_before(stretch.span.end) else panic("a stretch starts at an input")

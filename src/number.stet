@@ -197,11 +197,7 @@ pub fn Number.exponent(self, radix: Radix) -> Int {
   estimate = (@log2() / radix.bits_per_digit()).floor()
   var exponent = estimate.to_int() else panic("an exponent fits in an Int")
   while @compare(radix.power(exponent + 1).number()) >= 0 { exponent += 1 }
-  while @compare(radix.power(exponent).number()) < 0 {
-    invariant @atoms() < radix.atoms(exponent + 1)
-
-    exponent -= 1
-  }
+  while @compare(radix.power(exponent).number()) < 0 { exponent -= 1 }
 
   exponent
 }

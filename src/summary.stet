@@ -20,9 +20,6 @@ pub fn condense(account: Account, rows: Int) -> Account {
 
   var joined = join_within(account, crowded, keeps_runs: true), reach = crowded
   while joined.stretches.size > rows and reach < widest_reach {
-    invariant joined.chain == account.chain and joined.range == account.range
-    invariant keeps_statuses(account.stretches, joined.stretches)
-
     joined = join_within(joined, reach, keeps_runs: false)
     reach *= 2.0
   }
@@ -67,7 +64,6 @@ fn join_within(account: Account, reach: F64, keeps_runs: Bool) -> Account {
       next = Stretch { span: Span { start: joined[at].span.start, end: next.span.end }, status }
       joined.truncate(at)
       proof joining(chain, rows, at, next, low, stretch.span.end.atoms())
-      proof joining_keeps_statuses(account.stretches[..done + 1], rows, at, next)
     }
 
     joined.push(next)

@@ -77,8 +77,6 @@ pub fn survey(chain: Chain, range: Span, detail: Detail, edit work: Work) -> Acc
   var stretches: List<Stretch> = [Stretch { span: range, status: :undecided }]
   var pass = Pass { detail, allowance: first_allowance }
   loop {
-    invariant is_draft(chain, stretches, range)
-
     stretches = revisit(chain, proof_only(range), stretches, pass, edit work)
     if work.left == 0 or stretches.all(stretch => stretch.status is not :undecided) { break }
     if detail is :first_mismatch and stretches.any(stretch => stretch.status.differs()) { break }
@@ -163,8 +161,6 @@ fn walk(chain: Chain, span: Span, pass: Pass, edit work: Work) -> List<Stretch> 
   // A run comes before each region, since it can pass over many: all those that underflow to zero,
   // all that overflow, or the slivers beside a power of the radix.
   while not book.is_done() and work.spend(chain.cost_near(book.at.value)) {
-    invariant book.chain == chain and book.start == span.start and book.end == span.end
-
     record(edit book, chain.run_from(book.at))
     if not book.is_done() and Region.starting_at(chain, book.at) is some(region) {
       scan(chain, region, pass, edit book, edit work)
@@ -197,10 +193,6 @@ fn scan(chain: Chain, take region: Region, pass: Pass, edit book: Ledger, edit w
   conditions_used = conditions.simplify(edit region.grids)
   proof still_stands_for(region, old region, chain, start)
   if conditions.is_single_rounding(region.grids) {
-    prove every x in start..end.atoms() { not chain.is_mismatch(x) } by {
-      prove not region.grids.differs_at(Whole { n: region.position(x) }.n)
-    }
-
     book.mark_safe(end, conditions_used)
     return
   }
@@ -214,6 +206,8 @@ fn scan(chain: Chain, take region: Region, pass: Pass, edit book: Ledger, edit w
     invariant suspects.grids == region.grids
       and suspects.last.value() == region.position(end.atoms())
     invariant suspects.from.value() <= region.position(book.at.atoms())
+
+    // Until a run differs, all that's been passed is safe, so a period of it settles the rest.
     invariant if runs_found == 0 { chain.is_safe_between(start, book.at.atoms()) }
     invariant if period_end is some(last) {
       repeats(region.grids, period) and last.value() >= region.position(start) + period

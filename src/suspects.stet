@@ -170,16 +170,7 @@ spec fn Lead.is_open_to(self, x: Int, once: Grid) -> Bool {
 pub fn Suspects.new(grids: Grids, take last: Integer) -> Suspects {
   claim result.grids == grids and result.from.value() == 0 and result.last == old last
 
-  found = margins(grids)
-  leads = found.map(margin => Lead { margin, next: none })
-  prove every x in 0..=last.value() {
-    if grids.differs_at(x) {
-      any lead in leads { lead.is_open_to(x, grids.once) }
-    }
-  } by {
-    prove grids.differs_at(Whole { n: x }.n)
-  }
-
+  leads = margins(grids).map(margin => Lead { margin, next: none })
   Suspects {
     grids: proof_only(grids),
     from: proof_only(Integer.from_int(0)),
@@ -203,7 +194,6 @@ pub fn Suspects.next(edit self, from: Integer) -> Integer? {
   @from = proof_only(from)
   var first: Integer? = none
   for at in reverse 0..@leads.size {
-    invariant at <= @leads.size
     invariant every x in from.value()..=@last.value() {
       if @grids.differs_at(x) {
         any lead in @leads { lead.is_open_to(x, @grids.once) }

@@ -12,14 +12,7 @@ proof fn stages_mirror(chain: Chain, mirror: Chain, count: Int, x: Int) {
   require is_mirror(chain, mirror), 0 <= count <= chain.stages.size
   claim through(chain.stages[..count], -x) == -through(mirror.stages[..count], x)
 
-  if count > 0 {
-    stages_mirror(chain, mirror, count - 1, x)
-    format.mirroring(
-      chain.stages[count - 1],
-      mirror.stages[count - 1],
-      through(mirror.stages[..count - 1], x),
-    )
-  }
+  if count > 0 { stages_mirror(chain, mirror, count - 1, x) }
 }
 
 pub proof fn mirroring(chain: Chain, mirror: Chain, x: Int) {
@@ -28,8 +21,6 @@ pub proof fn mirroring(chain: Chain, mirror: Chain, x: Int) {
 
   stages_mirror(chain, mirror, chain.stages.size, x)
   format.mirroring(chain.last(), mirror.last(), x)
-  unfold chain.differs_at(-x)
-  unfold mirror.differs_at(x)
 }
 
 pub proof fn stages_keep_order(stages: [Stage], x: Int, y: Int) {
@@ -57,19 +48,13 @@ pub proof fn zero_is_safe(chain: Chain) {
   claim chain.has_input(0) and not chain.differs_at(0)
 
   zero_stays(chain.stages)
-  zero_stays([chain.last()])
   if chain.source is some(source) {
     format.values_are_short_numbers(source, 0, 0, source.min_unit)
   }
-
-  unfold chain.differs_at(0)
 }
 
 proof fn zero_stays(stages: [Stage]) {
   claim through(stages, 0) == 0
 
-  if stages.size > 0 {
-    zero_stays(stages[..stages.size - 1])
-    unfold stages[stages.size - 1].rounded(0)
-  }
+  if stages.size > 0 { zero_stays(stages[..stages.size - 1]) }
 }

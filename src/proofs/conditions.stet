@@ -175,7 +175,6 @@ proof fn single_rounding_is_safe(grids: Grids) {
       if is_multiple(x.n, grids.input_step.value()) { grids.once.rounded(x.n) == x.n }
     } by {
       grid.multiple_of_multiple(x.n, grids.input_step.value(), grids.once.step.value())
-      grid.rounding_stays_near(grids.once, x.n)
     }
   }
 }

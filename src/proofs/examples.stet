@@ -21,9 +21,6 @@ spec fn is_known_to_differ(stretch: Stretch, chain: Chain) -> Bool {
 proof fn same_stages(chain: Chain, other: Chain, x: Int) {
   require chain.stages == other.stages
   claim chain.differs_at(x) == other.differs_at(x)
-
-  unfold chain.differs_at(x)
-  unfold other.differs_at(x)
 }
 
 proof fn halfway_is_inside(low: Number, high: Number, unit: Unit) {
@@ -41,7 +38,6 @@ proof fn halfway_is_inside(low: Number, high: Number, unit: Unit) {
   whole_units(low, unit)
   whole_units(high, unit)
   prove below < above and (low.atoms() + 1).floor_div(unit.atoms()) == below
-  prove position_of(low.atoms() + 1, unit.atoms()) == 2 * below + 1
 }
 
 spec fn units_in(x: Number, unit: Unit) -> Int {
@@ -54,5 +50,4 @@ proof fn whole_units(x: Number, unit: Unit) {
   claim x.atoms() == units_in(x, unit) * unit.atoms()
 
   number.counted_in(x.unit, unit)
-  unfold x.atoms()
 }

@@ -65,8 +65,6 @@ proof fn exponent_from_first_digit(format: Format, size: Int, first: Int) {
 proof fn power_is_even(radix: Radix, exponent: Int) {
   require exponent > -(1 << 64)
   claim radix.atoms(exponent).floor_mod(2) == 0
-
-  number.next_digit(radix, exponent - 1)
 }
 
 // No band ends between a Number and the numbers right after it.
@@ -78,11 +76,7 @@ proof fn same_exponent(format: Format, value: Int, after: Int) {
   claim (value >= top) == (after >= top)
   claim every exponent in format.min_unit..=format.max_unit {
     if format.is_exponent_at(value, exponent) { format.is_exponent_at(after, exponent) }
-  } by {
-    power_is_even(format.radix, exponent + format.precision)
   }
-
-  power_is_even(format.radix, format.max_unit + format.precision)
 }
 
 // A magnitude that would be a value, if the top band went on for ever.
@@ -128,7 +122,6 @@ proof fn next_point(format: Format, point: Int, size: Int) {
   }
 
   if exponent < format.max_unit and point + step == end {
-    powers_rise(format.radix, exponent + format.precision, exponent + 1 + format.precision)
     step_at_exponent(format, end, exponent + 1)
     power_divides(format.radix, exponent + 1, exponent + format.precision)
   } else {
@@ -148,8 +141,6 @@ proof fn neighbors(format: Format, size: Int) {
 
   spec exponent = format.exponent_at(size)
   power_divides(format.radix, exponent, exponent - 1 + format.precision)
-  prove is_multiple(below, step) and 0 <= below <= size < below + step
-  multiples_are_apart(below, format.radix.atoms(exponent - 1 + format.precision), step)
   step_at_exponent(format, below, exponent)
   next_point(format, below, size)
 }
@@ -162,11 +153,8 @@ proof fn limit_is_last(format: Format) {
   claim format.limit() >= format.radix.atoms(format.max_unit - 1 + format.precision)
 
   spec top = format.max_unit + format.precision
-  powers_rise(format.radix, top - 1, top)
   powers_rise(format.radix, format.max_unit, top - 1)
-  step_at_exponent(format, format.limit(), format.max_unit)
   power_divides(format.radix, format.max_unit, top)
-  multiples_are_apart(format.radix.atoms(top), format.radix.atoms(top), step)
   number.below_infinity(top, if format.radix is :decimal { top } else { 0 })
 }
 
@@ -211,17 +199,8 @@ proof fn rounding_a_magnitude(stage: Stage, size: Int) {
 
   neighbors(format, size)
   limit_is_last(format)
-  prove unlimited == below or (size > below and unlimited == below + format.step_at(size))
   next_point(format, format.limit(), unlimited)
   no_point_between(format, size, format.limit())
-  no_point_between(format, size, top)
-  powers_rise(
-    format.radix,
-    format.exponent_at(size) + format.precision,
-    format.max_unit - 1 + format.precision,
-  )
-  prove stage.mode.rule_for(false) == stage.mode.rule
-  unfold stage.rounded(size)
 }
 
 proof fn short_number_is_value(format: Format, digits: Int, exponent: Int) {
@@ -239,8 +218,6 @@ proof fn short_number_is_value(format: Format, digits: Int, exponent: Int) {
   power_divides(format.radix, least, exponent)
   grid.multiple_of_multiple(size, format.radix.atoms(exponent), format.radix.atoms(least))
   limit_is_last(format)
-  next_point(format, format.limit(), size)
-  powers_rise(format.radix, exponent + format.precision, format.max_unit + format.precision)
 }
 
 proof fn value_is_short_number(format: Format, size: Int) {
@@ -259,16 +236,6 @@ proof fn unlimited_is_neighbor(format: Format, size: Int, rule: Rule) {
   claim unlimited == below or (size > below and unlimited == below + format.step_at(size))
   claim if rule is :up { unlimited >= size }
   claim if rule is :down { unlimited == below }
-}
-
-proof fn nearest_neighbor(format: Format, size: Int, rule: Rule) {
-  spec error = 2 * (format.unlimited(size, rule) - size)
-  spec step = format.step_at(size)
-
-  require rule is :half_even | :half_up | :half_down
-
-  claim error.abs() <= step
-  claim (rule is not :half_up or error > -step) and (rule is not :half_down or error < step)
 }
 
 proof fn signed_rounding(stage: Stage, x: Int, value: Int) {
@@ -301,10 +268,7 @@ proof fn signed_rounding(stage: Stage, x: Int, value: Int) {
 
   neighbors(format, x.abs())
   limit_is_last(format)
-  unlimited_is_neighbor(format, x.abs(), rule)
-  no_point_between(format, x.abs(), format.limit())
   if format.has(value) { no_point_between(format, x.abs(), value.abs()) }
-  unfold stage.rounded(x)
 }
 
 proof fn unlimited_keeps_order(format: Format, x: Int, y: Int, rule: Rule) {
@@ -313,16 +277,9 @@ proof fn unlimited_keeps_order(format: Format, x: Int, y: Int, rule: Rule) {
 
   neighbors(format, x)
   neighbors(format, y)
-  unlimited_is_neighbor(format, x, rule)
   unlimited_is_neighbor(format, y, rule)
   next_point(format, format.point_below(x), y)
   no_point_between(format, y, format.point_below(x) + format.step_at(x))
-  index_keeps_order(x, y, format.step_at(x), rule)
-}
-
-proof fn index_keeps_order(x: Int, y: Int, step: Int, rule: Rule) {
-  require x <= y, step > 0
-  claim rounded_index(x, step, rule) * step <= rounded_index(y, step, rule) * step
 }
 
 // The step that ends at a point is longer than a sixteenth of the one that starts there.
@@ -335,20 +292,13 @@ proof fn previous_step(format: Format, point: Int, sixteenth: Int) {
 
   spec exponent = format.exponent_at(point)
   spec start = format.radix.atoms(exponent - 1 + format.precision)
-  multiples_are_apart(0, point, format.step_at(point))
   number.next_digit(format.radix, exponent - 1)
   if exponent == format.min_unit or inside >= start {
     step_at_exponent(format, inside, exponent)
   } else {
-    number.next_digit(format.radix, exponent - 2 + format.precision)
-    powers_rise(format.radix, exponent, exponent - 1 + format.precision)
     step_at_exponent(format, inside, exponent - 1)
-    power_divides(format.radix, exponent - 1, exponent)
-    grid.multiple_of_multiple(point, format.step_at(point), format.step_at(inside))
   }
 
-  prove is_multiple(point, format.step_at(inside)) and format.step_at(inside) >= sixteenth
-  neighbors(format, inside)
   multiples_are_apart(
     format.point_below(inside) + format.step_at(inside),
     point,
@@ -377,9 +327,6 @@ proof fn threshold_splits(stage: Stage, target: Int, least: Int, x: Int) {
 proof fn never_overflows(stage: Stage) {
   claim stage.rounded(infinity()) == infinity()
   claim if stage.mode.rule is :down | :odd { stage.rounded(infinity() - 1) <= stage.format.limit() }
-
-  signed_rounding(stage, infinity(), 0)
-  rounding_a_magnitude(stage, infinity() - 1)
 }
 
 // A threshold among a step's four positions is a threshold among its numbers.
@@ -398,10 +345,7 @@ proof fn threshold_in_step(index: Int, half: Int, rule: Rule, position: Int) {
   cut.position_order(least - 1, position, half)
   position_decides(least, half, 1, rule)
   position_decides(least - 1, half, 1, rule)
-  index_keeps_order(position, position_of(least, half), 4, rule)
-  index_keeps_order(position_of(least - 1, half), position - 1, 4, rule)
   prove 4 * index - 4 < position <= 4 * index
-  cases position == 4 * index, position == 4 * index - 1, position == 4 * index - 2
 }
 
 proof fn threshold_above(stage: Stage, below: Int, target: Int, least: Int) {
@@ -421,10 +365,8 @@ proof fn threshold_above(stage: Stage, below: Int, target: Int, least: Int) {
   claim stage.has_threshold(target, least)
 
   limit_is_last(format)
-  next_point(format, below, format.limit())
   next_point(format, below, least)
   next_point(format, below, least - 1)
-  if least == below + step { next_point(format, least, least) }
   rounding_a_magnitude(stage, least)
   rounding_a_magnitude(stage, least - 1)
 }

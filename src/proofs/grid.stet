@@ -51,5 +51,4 @@ pub proof fn rounding_scales(x: Int, step: Int, rule: Rule, unit: Int) {
 
   spec (below, rest) = (x.floor_div(step), x.floor_mod(step))
   prove (x * unit).floor_div(step * unit) == below
-  prove x * unit - below * (step * unit) == rest * unit
 }

@@ -14,7 +14,6 @@ pub proof fn in_order(chain: Chain, stretches: [Stretch], low: Int, high: Int) {
 
   if stretches.size > 0 {
     spec last = stretches.size - 1
-    covers_prefix(chain, stretches, low, high, last)
     in_order(chain, stretches[..last], low, stretches[last].span.start.atoms())
   }
 }
@@ -26,8 +25,6 @@ proof fn counting_holders(chain: Chain, stretches: [Stretch], low: Int, high: In
   in_order(chain, stretches, low, high)
   if stretches.size > 0 {
     spec last = stretches.size - 1
-    covers_prefix(chain, stretches, low, high, last)
-    in_order(chain, stretches[..last], low, stretches[last].span.start.atoms())
     counting_holders(chain, stretches[..last], low, stretches[last].span.start.atoms(), x)
   }
 }
@@ -63,7 +60,6 @@ pub proof fn appending(
   claim every stretch in after { stretch.is_true(chain) }
 
   zero_is_safe(chain)
-  prove after[after.size - 1].is_true(chain)
 }
 
 pub proof fn extending(chain: Chain, before: [Stretch], next: Stretch, after: [Stretch], low: Int) {

@@ -16,8 +16,6 @@ pub proof fn counted_in(unit: Unit, part: Unit) {
 pub proof fn shifting(twos: Int, fives: Int, bits: Int) {
   require twos >= -(1 << 64), fives >= -(1 << 64), bits >= 0
   claim atoms_in(twos + bits, fives) == big.power(2, bits) * atoms_in(twos, fives)
-
-  powers.product_scales(twos + (1 << 64), fives + (1 << 64), bits, 0)
 }
 
 // Any unit can be halved, and that halved again.
@@ -25,18 +23,12 @@ pub proof fn halving(unit: Unit) {
   claim unit.atoms() == 2 * atoms_in(unit.twos - 1, unit.fives)
   claim unit.atoms() == 4 * atoms_in(unit.twos - 2, unit.fives)
   claim unit.atoms() == 16 * atoms_in(unit.twos - 4, unit.fives)
-
-  shifting(unit.twos - 1, unit.fives, 1)
-  shifting(unit.twos - 2, unit.fives, 2)
-  shifting(unit.twos - 4, unit.fives, 4)
 }
 
 pub proof fn below_infinity(twos: Int, fives: Int) {
   require -(1 << 64) <= twos <= 1 << 64, -(1 << 64) <= fives <= 1 << 64
   claim 2 * atoms_in(twos, fives) <= infinity()
 
-  unfold infinity()
-  shifting(twos, fives, 1)
   powers.product_scales(
     twos + 1 + (1 << 64),
     fives + (1 << 64),
@@ -51,11 +43,9 @@ proof fn number_is_finite(x: Number) {
 
   spec limbs = x.count.magnitude.limbs
   halving(x.unit)
-  prove atoms == 2 * (x.count.value() * atoms_in(x.unit.twos - 1, x.unit.fives))
   big.value_upper_bound(limbs)
   big.limb_place_value(limbs.size)
   shifting(x.unit.twos, x.unit.fives, 64 * limbs.size)
-  prove atoms.abs() < atoms_in(x.unit.twos + 64 * limbs.size, x.unit.fives)
   below_infinity(x.unit.twos + 64 * limbs.size, x.unit.fives)
 }
 
@@ -66,16 +56,10 @@ pub proof fn more_digits(radix: Radix, exponent: Int, digits: Int) {
   claim radix.atoms(exponent + digits) >= radix.atoms(exponent)
   claim if digits > 0 { radix.atoms(exponent + digits) >= 2 * radix.atoms(exponent) }
 
-  if digits > 0 {
-    more_digits(radix, exponent, digits - 1)
-    next_digit(radix, exponent + digits - 1)
-  }
+  if digits > 0 { more_digits(radix, exponent, digits - 1) }
 }
 
 pub proof fn next_digit(radix: Radix, exponent: Int) {
   require exponent >= -(1 << 64)
   claim radix.atoms(exponent + 1) == radix.base() * radix.atoms(exponent)
-
-  spec low = exponent + (1 << 64)
-  if radix is :decimal { powers.product_scales(low, low, 1, 1) } else { shifting(exponent, 0, 1) }
 }

@@ -14,12 +14,6 @@ proof fn power_laws(a: Int, b: Int, m: Int, n: Int) {
   claim big.power(big.power(a, m), n) == big.power(a, m * n)
 
   same_power(a, n)
-  same_power(b, n)
-  same_power(a * b, n)
-  same_power(a, m)
-  same_power(a, m * n)
-  same_power(big.power(a, m), n)
-  power_of_product(a, b, n)
   power_of_power(a, m, n)
 }
 
@@ -42,8 +36,6 @@ proof fn ratio_bounds_power(a: Int, p: Int, b: Int, q: Int, m: Int, n: Int) {
   power_laws(b, b, n, p)
   if m >= 1 { power_keeps_order(big.power(a, p), big.power(b, q), m) }
   big.exponents_add(b, q * m, n * p - q * m)
-  prove big.power(b, q * m) <= big.power(b, n * p)
-  prove big.power(big.power(a, m), p) <= big.power(big.power(b, n), p)
   if big.power(a, m) > big.power(b, n) { power_keeps_order(big.power(b, n), big.power(a, m), p) }
 }
 
@@ -61,7 +53,6 @@ proof fn leading_bits_bound(n: Int, top: Int, dropped: Int, ticks: Int) {
   claim big.power(n, ticks) < big.power(2, high + dropped * ticks)
 
   spec scale = big.power(2, dropped)
-  prove top >= 1 and top * scale <= n < (top + 1) * scale
   power_keeps_order(top * scale, n, ticks)
   power_keeps_order(n, (top + 1) * scale, ticks)
   power_laws(top, scale, 0, ticks)
@@ -79,8 +70,6 @@ pub proof fn product_scales(twos: Int, fives: Int, more_twos: Int, more_fives: I
   claim product(twos + more_twos, fives + more_fives)
     == big.power(5, more_fives) * big.power(2, more_twos) * product(twos, fives)
 
-  unfold product(twos + more_twos, fives + more_fives)
-  unfold product(twos, fives)
   big.exponents_add(2, twos, more_twos)
   big.exponents_add(5, fives, more_fives)
 }
@@ -98,7 +87,6 @@ proof fn trading_fives(twos: Int, fives: Int, other_twos: Int, other_fives: Int,
     product_scales(twos + cover, fives, 0, other_fives - fives)
   }
 
-  prove product(twos, fives) <= product(twos + cover, other_fives)
   product_scales(twos + cover, other_fives, other_twos - twos - cover, 0)
 }
 
@@ -107,8 +95,6 @@ proof fn raised(n: Int, twos: Int, fives: Int, ticks: Int) {
   claim big.power(n * product(twos, fives), ticks)
     == big.power(n, ticks) * product(twos * ticks, fives * ticks)
 
-  unfold product(twos, fives)
-  unfold product(twos * ticks, fives * ticks)
   power_laws(n, product(twos, fives), 0, ticks)
   power_laws(big.power(2, twos), big.power(5, fives), 0, ticks)
   power_laws(2, 2, twos, ticks)
@@ -148,7 +134,5 @@ pub proof fn less_by_logarithms(
     b_fives * ticks,
     cover,
   )
-  prove big.power(x, ticks) < product(a_twos * ticks + high, a_fives * ticks)
-  prove big.power(y, ticks) >= product(b_twos * ticks + low, b_fives * ticks)
   if x >= y { power_keeps_order(y, x, ticks) }
 }

@@ -29,7 +29,6 @@ proof fn one_band_back(stages: [Stage], bands: [Band], at: Int, later_end: Int, 
     if through(stages[..at], x) < end { is_below_ends(stages, bands, at, x) }
   } by {
     stages_keep_order(stages[..at], x, x)
-    prove through(stages[..at + 1], x) == stages[at].rounded(through(stages[..at], x))
   }
 }
 
@@ -61,11 +60,6 @@ spec fn is_grid_of(grid: Grid, stage: Stage, band: Band, common: Unit) -> Bool {
   grid.rule == stage.mode.rule and is_step_of(grid.step.value(), band, common)
 }
 
-proof fn whole_units(count: Int, unit: Int) {
-  require unit > 0
-  claim position_of(count * unit, unit) == 2 * count
-}
-
 proof fn same_rounding(stage: Stage, start: Int, band: Band, grid: Grid, common: Unit, x: Int) {
   spec unit = half_of(common)
   spec position = grid.rounded(position_of(x, unit))
@@ -81,7 +75,6 @@ proof fn same_rounding(stage: Stage, start: Int, band: Band, grid: Grid, common:
   format.band_is_grid(stage, start, band, x)
   position_decides(x, unit, to_middle, grid.rule)
   prove stage.rounded(x) == 2 * index * to_middle * unit and position == 4 * index * to_middle
-  whole_units(2 * index * to_middle, unit)
 }
 
 spec fn are_grids_of(grids: [Grid], stages: [Stage], bands: [Band], common: Unit) -> Bool {
@@ -147,7 +140,6 @@ proof fn same_mismatches(
 
   same_stages(chain.stages, start, bands, grids.stages, common, chain.stages.size, x)
   same_rounding(chain.last(), start, once, grids.once, common, x)
-  unfold chain.differs_at(x)
 }
 
 proof fn same_inputs(source: Format, start: Int, band: Band, step: Int, common: Unit, x: Int) {
@@ -160,7 +152,6 @@ proof fn same_inputs(source: Format, start: Int, band: Band, step: Int, common: 
   claim source.has(x) == is_multiple(position_of(x, unit), step)
 
   step_in_halves(step, band, common)
-  prove source.has(x) == is_multiple(x, band.unit.atoms())
   position_decides(x, unit, step / 4, :up)
   position_decides(x, unit, step / 4, :down)
 }

@@ -27,13 +27,5 @@ proof fn joining(chain: Chain, rows: [Stretch], first: Int, joint: Stretch, low:
     < joint.span.end.atoms()
 
   spec last = rows.size - 1
-  ledger.covers_prefix(chain, rows, low, high, last)
   ledger.in_order(chain, rows[..last], low, rows[last].span.start.atoms())
-  prove joint.is_tight(chain) and joint.is_true(chain)
-}
-
-proof fn joining_keeps_statuses(stretches: [Stretch], rows: [Stretch], first: Int, joint: Stretch) {
-  require is_joint(rows, first, joint), keeps_statuses(stretches, rows)
-  require takes_in(joint, rows[first]), takes_in(joint, rows[rows.size - 1])
-  claim keeps_statuses(stretches, rows[..first] + [joint])
 }

@@ -31,8 +31,6 @@ proof fn reflecting_stretch(chain: Chain, mirror: Chain, magnitudes: Stretch, st
   mirroring(chain, mirror, magnitudes.span.start.atoms())
   prove every x in stretch.span.start.atoms()..stretch.span.end.atoms() {
     chain.has_input(x) == mirror.has_input(-x) and chain.differs_at(x) == mirror.differs_at(-x)
-  } by {
-    mirroring(chain, mirror, -x)
   }
 }
 
@@ -62,8 +60,6 @@ proof fn reflecting(
   reflecting_gap(chain, mirror, end_of(stretches, count, low), high)
   prove every at, stretch in stretches {
     is_gap(chain, end_of(stretches, at, low), stretch.span.start.atoms())
-  } by {
-    reflecting_gap(chain, mirror, end_of(stretches, at, low), stretch.span.start.atoms())
   }
 }
 
@@ -77,22 +73,11 @@ proof fn still_stands_for(region: Region, whole: Region, chain: Chain, start: In
     region.grids.stages,
   )
   claim region.stands_for(chain, start)
-
-  prove every x in start..region.end.atoms() {
-    region.grids.differs_at(region.position(x)) == whole.grids.differs_at(region.position(x))
-  } by {
-    spec at = Whole { n: region.position(x) }
-    prove region.grids.differs_at(at.n) == whole.grids.differs_at(at.n)
-  }
 }
 
 proof fn positions_rise(region: Region, x: Int, y: Int) {
   require x <= y
   claim region.position(x) <= region.position(y)
-
-  number.halving(region.unit)
-  cut.position_order(x, region.position(x), region.unit.atoms())
-  cut.position_order(y, region.position(x), region.unit.atoms())
 }
 
 spec fn repeats(grids: Grids, period: Int) -> Bool {
@@ -119,16 +104,12 @@ proof fn safe_by_period(
   if position >= region.position(start) + period {
     spec earlier = Whole { n: position - period }
     safe_by_period(region, chain, start, reached, period, earlier.n)
-    prove not region.grids.differs_at(earlier.n + period)
   } else {
     spec unit = region.unit.atoms()
     spec x = max(start, cut.start_of(position, unit))
-    number.halving(region.unit)
     cut.position_order(x, position, unit)
     cut.position_order(x, position + 1, unit)
-    cut.position_order(start, position + 1, unit)
     cut.position_order(reached, position + 1, unit)
-    prove region.position(x) == position and x < reached
   }
 }
 
