@@ -74,6 +74,22 @@ test "a range is mapped, with each tie on its own side" with scenarios {
   })
 }
 
+test "a safe chain gets one row, and no examples or advice" with scenarios {
+  with_tool(() => {
+    expect run_command("--range -1..1e39 double:odd float") == CommandResult {
+      stdout: """
+        SAFE: every input is rounded as it would be in one step.
+          chain   binary64:odd binary32
+          inputs  real numbers in [-1, 1e39]
+
+        Where:
+          safe  [-1, 1e39]  by spare bits to odd, boundary checks
+
+        """,
+    }
+  })
+}
+
 test "what the work limit leaves is undecided, and the chain isn't called safe" with scenarios {
   with_tool(() => {
     expect run_command("--range 1..4 --from half float e5m2").exit_code == 0
@@ -194,5 +210,15 @@ test "a format that couldn't be typed isn't offered" with scenarios {
     expect run_command("-r 1..2 -n 1 float bits=4096").stdout
       .ends_with("range:\n  None was found.\n")
     expect run_command("-r 1..2 float bits=30,-20000,9").stdout.contains("  bits=32,-20000,9:odd ")
+  })
+}
+
+test "a safer chain that the work limit leaves undecided isn't offered, and the report says so"
+    with scenarios {
+  with_tool(() => {
+    command = "-r 1..1e6 -f float digits=6 float"
+    expect run_command("{command} --work 4").stdout
+      .ends_with("range:\n  None was found.\n  The work limit left some others undecided.\n")
+    expect not run_command(command).stdout.contains("work limit")
   })
 }

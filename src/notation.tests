@@ -1,4 +1,5 @@
 import random
+import ./numeral
 import ./plain
 
 fn renamed(text: Str) -> Text { stage_name(parse_stage(text)) }
@@ -20,6 +21,27 @@ test "the standard formats have IEEE 754's smallest and largest steps" {
   expect parse_format("x87").min_unit == -16_445
   expect parse_format("decimal32")
     == Format { radix: :decimal, precision: 7, min_unit: -101, max_unit: 90 }
+}
+
+// The least and the largest positive values, to five digits.
+fn extremes(standard: Standard) -> Text {
+  format = standard.format()
+  least = format.radix.power(format.min_unit).number()
+  "{numeral.rounded(least, 5)} to {numeral.rounded(format.largest(), 5)}"
+}
+
+test extremes {
+  :e5m2       => "0.000015259 to 57344"
+  :bfloat16   => "9.1835e-41 to 3.3895e38"
+  :binary16   => "5.9605e-8 to 65504"
+  :tf32       => "1.1479e-41 to 3.4012e38"
+  :binary32   => "1.4013e-45 to 3.4028e38"
+  :binary64   => "4.9407e-324 to 1.7977e308"
+  :x87        => "3.6452e-4951 to 1.1897e4932"
+  :binary128  => "6.4752e-4966 to 1.1897e4932"
+  :decimal32  => "1e-101 to 1e97"
+  :decimal64  => "1e-398 to 1e385"
+  :decimal128 => "1e-6176 to 1e6145"
 }
 
 test "each mistake is named" {
