@@ -79,22 +79,47 @@ binary128 to x87, which differ almost everywhere in a range of 10,000 decades, t
 
 ## What's proved, and what's tested
 
-**Proved,** for a region's whole-number grids, of any size and in every mode:
-- Rounding follows the mode's definition, and rounding backward gives the exact boundary.
-- A stage that a safe-width condition drops changes no result, and a region that the conditions
-  settle has no mismatch.
-- Every input that differs lies in a margin.
-- The continued fraction finds the first term of a progression that lands in a window, if any does.
-- Mismatches repeat after the period that's worked out for the region.
+**Proved,** for every chain, range and work limit, with both signs, subnormals and overflow:
+- If the verdict is SAFE, no input in the range differs. If it's DIFFERS, one does. A range is refused
+  as empty just when it holds no input (`decide_range` in src/main.stet).
+- Every input in the range is in exactly one row, and no row reaches outside the range. No input in a
+  `safe` row differs, every input in an `all differ` row does, and a row that's said to differ holds
+  an input that does (`Account` in src/ledger.stet).
+- Nothing in the range is left undecided unless the work limit has run out. Joining rows makes no new
+  safe row, and what was undecided is still called undecided.
+- DIFFERS comes with an example, unless you asked for none. Each example is an input in the range
+  that differs, and its values are exactly what each stage and rounding once give. `--input` gives
+  those exact values too, and the right verdict (`is_example` in src/examples.stet).
+- Each safer chain keeps the inputs and the last stage, and no input in the range differs in it
+  (`is_safer` in src/advice.stet).
 
-It's also proved that the verdict is SAFE just when every stretch of the range is marked safe.
+"Differs" there rests on a short definition of rounding, `Stage.rounded` in src/format.stet with
+`rounded_index` in src/grid.stet. The code is proved to follow it. The definition is proved in turn to
+give a value of the format or an infinity, never to skip over a value, to go the way that a directed
+mode is named, and to pick a nearest value in the modes to nearest.
 
-**Checked on every run:** each example is run forward through the chain before it's printed, and must
-differ. Each greatest common divisor that the proofs rely on is checked to divide both numbers.
+**Where the proofs stop:**
+- They begin once the command line has been read, and end with the values that are handed to
+  src/report.stet. Nothing is proved about text.
+- They cover runs that finish. It isn't proved that the program never panics or that it ends, though
+  the check of an example, below, is proved to pass.
+- They count numbers in steps of 10^-(2^64). Every number that can be typed, and every value and
+  midpoint of a format, is an even count. The odd count between two of those stands for all the real
+  numbers there (src/number.stet).
+- They take the claims of Stet's `big` library as given.
 
-**Only tested:** turning formats into regions and grids (with signs, subnormals and overflow), the
-exact check of a run of inputs, stepping from one suspect input to the next, the walk that marks each
-stretch, the choice of examples and safer chains, and reading and printing numbers. So a SAFE verdict
-rests on proved arithmetic and tested bookkeeping. The tests compare whole surveys with a model that
-lists every value of small formats, and spot-check reports on full-size formats against Python's
-exact fractions.
+**Checked on every run:** each greatest common divisor is checked to divide both numbers, as the
+library's isn't proved. Each example is run forward again before it's printed, and must be an input in
+the range that differs.
+
+**Only tested:**
+- Reading numbers, formats and modes, the sizes of the standard formats, printing, and exit codes.
+- That the definition of rounding is IEEE 754's, including which neighbor is the even or the odd one.
+- That the first example is a shortest one, that the examples are distinct, that any safer chain is
+  found, and the reasons that a safe row gives.
+- How much gets decided within the work limit, and that `--all` lists every run.
+
+The tests compare whole surveys with a model that lists every value of small formats. test/oracle.py
+spot-checks reports on full-size formats against Python's exact fractions. test/references.py compares
+single inputs with other people's rounding: Python's `decimal` in every mode but `odd`, and its
+doubles, floats and halves in the default mode.
