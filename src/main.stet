@@ -131,8 +131,14 @@ fn decide_range(chain: Chain, range: Span, options: Options) -> (Verdict, Text) 
     (result.0 is :safe) == chain.is_safe_between(low, high)
   }
 
-  // The rows are about the whole of it too.
-  claim before report.stretches(rows) { rows.chain == chain and rows.range == range }
+  // So is each part of the report, and a mismatch isn't reported without an example.
+  claim before report.heading(about) { about.chain == chain and about.range == range }
+  claim before report.stretches(about) { about.chain == chain and about.range == range }
+  claim before report.examples(about, shown) {
+    about.chain == chain
+      and about.range == range
+      and (options.examples == 0 or not shown.is_empty() or survey.verdict(about) is not :differs)
+  }
 
   var work = Work(options.work)
   detail: survey.Detail = if options.all { :every_run } else { :runs_per_region(runs_to_list) }
