@@ -46,12 +46,6 @@ pub fn find(account: Account, count: Size, work_limit: Size) -> List<Trace> {
   rows = summary.condense(account, spans_to_search).stretches
   spans = rows.filter(row => row.status.differs()).map(row => row.span)
   proof ledger.in_order(chain, rows, account.range.start.atoms(), account.range.end.atoms())
-  proof ledger.in_order(
-    chain,
-    account.stretches,
-    account.range.start.atoms(),
-    account.range.end.atoms(),
-  )
   var work = Work(work_limit)
   var candidates = short_candidates(chain, spans, count, edit work)
 
@@ -80,7 +74,6 @@ pub fn find(account: Account, count: Size, work_limit: Size) -> List<Trace> {
 
   var traces = List<Trace>(), seen = Set<Text>()
   for done, candidate in candidates {
-    invariant every trace in traces { is_example(trace, chain, account.range) }
     invariant traces.size <= count and if done == 0 { seen.is_empty() } else { traces.size > 0 }
 
     if traces.size == count { break }

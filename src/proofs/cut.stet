@@ -6,9 +6,6 @@ proof fn position_is_odd_rounding(x: Int, half: Int) {
   claim if x.floor_mod(2) == 0 {
     position_of(x + 1, 2 * half) == 2 * x.floor_div(2 * half) + 1
   }
-
-  spec (below, rest) = (x.floor_div(2 * half), x.floor_mod(2 * half))
-  prove x.floor_div(half) == 2 * below + if rest < half { 0 } else { 1 }
 }
 
 // Positions are in the order of their numbers.
@@ -26,7 +23,6 @@ pub proof fn position_decides(x: Int, unit: Int, units_to_middle: Int, rule: Rul
   spec (step, positions) = (2 * units_to_middle * unit, 4 * units_to_middle)
   spec (below, position) = (x.floor_div(step), position_of(x, unit))
   spec (rest, offset) = (x - below * step, position - below * positions)
-  prove 0 <= rest < step
   prove offset == position_of(rest, unit)
   prove 0 <= offset < positions and (rest > 0) == (offset > 0)
   prove position.floor_div(positions) == below

@@ -229,15 +229,6 @@ proof fn value_is_short_number(format: Format, size: Int) {
   number.more_digits(format.radix, format.exponent_at(size), format.precision)
 }
 
-proof fn unlimited_is_neighbor(format: Format, size: Int, rule: Rule) {
-  spec unlimited = format.unlimited(size, rule)
-  spec below = format.point_below(size)
-
-  claim unlimited == below or (size > below and unlimited == below + format.step_at(size))
-  claim if rule is :up { unlimited >= size }
-  claim if rule is :down { unlimited == below }
-}
-
 proof fn signed_rounding(stage: Stage, x: Int, value: Int) {
   spec format = stage.format
   spec rule = stage.mode.rule_for(x < 0)
@@ -277,7 +268,6 @@ proof fn unlimited_keeps_order(format: Format, x: Int, y: Int, rule: Rule) {
 
   neighbors(format, x)
   neighbors(format, y)
-  unlimited_is_neighbor(format, y, rule)
   next_point(format, format.point_below(x), y)
   no_point_between(format, y, format.point_below(x) + format.step_at(x))
 }

@@ -107,9 +107,7 @@ proof fn safe_by_period(
   } else {
     spec unit = region.unit.atoms()
     spec x = max(start, cut.start_of(position, unit))
-    cut.position_order(x, position, unit)
     cut.position_order(x, position + 1, unit)
-    cut.position_order(reached, position + 1, unit)
   }
 }
 
