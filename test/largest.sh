@@ -35,6 +35,10 @@ expect_exit 1 --range -1e200000..1e200000 --from "digits=$widest" "bits=$widest"
 grep -q '^  undecided' out
 expect_exit 1 --range 1e-200000..1e-199999 digits=9 float:up
 
+# These numbers are short in hexadecimal, and have 11,000 digits in decimal. Listing them takes about
+# a second of the processor's time.
+(ulimit -t 20; expect_exit 1 --range 0..1e4932 quad x87 --all --work 100000)
+
 # A report that can't be written isn't mistaken for a verdict.
 code=0
 "$PROGRAM" --range 1..2 double:odd float > /dev/full 2> err || code=$?
