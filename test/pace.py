@@ -1,0 +1,51 @@
+#!/usr/bin/env python3
+# Checks that the work limit bounds a whole run, with its report, wherever the numbers are. The same
+# limit mustn't take much longer in any radix, at any magnitude, than it does for everyday numbers.
+# Times are the processor's, and are compared with each other, so a slow or busy machine passes too.
+#
+# usage: pace.py, with the program's path in PROGRAM
+import itertools
+import os
+import resource
+import subprocess
+
+WORK = 20000
+SLOWER_AT_MOST = 15
+
+# For each radix, a format for the inputs, a stage and a last stage, all with the widest exponents.
+BINARY = [f"bits={precision},-40000,40000" for precision in (200, 113, 64)]
+DECIMAL = [f"digits={precision},-40000,40000" for precision in (60, 45, 20)]
+
+
+def seconds(arguments):
+    before = resource.getrusage(resource.RUSAGE_CHILDREN)
+    run = subprocess.run([os.environ["PROGRAM"], f"--work={WORK}", *arguments], stdout=subprocess.DEVNULL)
+    after = resource.getrusage(resource.RUSAGE_CHILDREN)
+    assert run.returncode == 1, run
+    return after.ru_utime + after.ru_stime - before.ru_utime - before.ru_stime
+
+
+def ranges_near(exponent):
+    """A decade, and a narrow range that's typed in each radix."""
+    twos = exponent * 33 // 10
+    return [f"1e{exponent}..10e{exponent}", f"1e{exponent}..1.001e{exponent}", f"0x1p{twos}..0x1.004p{twos}"]
+
+
+def commands():
+    for (source, stage, _), (_, _, last) in itertools.product([BINARY, DECIMAL], repeat=2):
+        farthest = 39000 if stage in DECIMAL and last in DECIMAL else 12000
+        for exponent in [-farthest, -4900, 4900, farthest]:
+            for span, inputs, listing in itertools.product(
+                ranges_near(exponent), [[], [f"--from={source}"]], ["--all", "--examples=2000"]
+            ):
+                yield [listing, f"--range={span}", *inputs, stage, last]
+
+
+def everyday():
+    return seconds(["--all", "--range=1..2", "digits=20", "double"])
+
+
+allowed = SLOWER_AT_MOST * max(everyday() for _ in range(3))
+for command in commands():
+    taken = seconds(command)
+    assert taken <= allowed, f"{' '.join(command)} took {taken:.1f} s, and {allowed:.1f} s is allowed"
