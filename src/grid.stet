@@ -82,7 +82,7 @@ pub fn gcd(a: Step, b: Step) -> Step {
   common
 }
 
-fn twos_in(step: Step) -> Int {
+pub fn twos_in(step: Step) -> Int {
   step.magnitude.trailing_zeros() else panic("a step isn't zero")
 }
 

@@ -119,7 +119,7 @@ pub fn Number.round_index(self, unit: Unit, rule: Rule) -> Integer {
   Grid { step, rule }.round_index(count)
 }
 
-const log2_of_5 = 2.321928094887362
+pub const log2_of_5 = 2.321928094887362
 
 pub fn Radix.bits_per_digit(self) -> F64 {
   if self is :decimal { 1.0 + log2_of_5 } else { 1.0 }

@@ -1,7 +1,10 @@
 // Reading and writing exact numbers, in decimal and as C's hexadecimal floats.
 import big { Integer, Nat }
 import system
-import ./number { Number, Radix }
+import ./grid { Step, divide, divides, twos_in }
+import ./number { Number, Radix, Unit, log2_of_5 }
+import ./powers { power_of_5 }
+import ./search
 
 // This is far outside every format, and keeps a mistyped exponent from filling the memory.
 pub const max_exponent = 200_000
@@ -39,12 +42,16 @@ pub fn exact(x: Number) -> Text {
   if x.is_zero() { return "0" }
   if x.is_negative() { return "-" + exact(x.negated()) }
 
-  digits = Digits.of(x)
-  if digits.text.size > readable_digits and hexadecimal(x) is some(hex) {
-    if hex.size < digits.text.size { return hex }
+  // A number that's short in one radix can have thousands of digits in the other. So the two are
+  // measured first, and one that's far longer is never written out.
+  reduced = Reduced.of(x)
+  if reduced.hex_places() is some(places)
+      and reduced.has_more_digits_than(max(places, readable_digits)) {
+    hex = hexadecimal(reduced.number)
+    if reduced.has_more_digits_than(hex.size) { return hex }
   }
 
-  digits.written()
+  Digits.of(reduced.number).written()
 }
 
 // Writes the number in decimal, rounded to this many digits.
@@ -54,6 +61,37 @@ pub fn rounded(x: Number, digit_count: Int) -> Text {
 
   unit = Radix.decimal.power(x.exponent(:decimal) + 1 - digit_count)
   Digits.of(unit.times(x.round_index(unit, :half_even))).written()
+}
+
+// A positive number whose count has no factor of 2 or 5, so that its unit says where it ends.
+data Reduced { number: Number }
+
+fn Reduced.of(x: Number) -> Reduced {
+  twos = twos_in(x.count)
+  odd_part = x.count.shr(twos)
+  fives = fives_in(odd_part)
+  unit = Unit { twos: x.unit.twos + twos, fives: x.unit.fives + fives }
+  Reduced { number: unit.times(divide(odd_part, power_of_5(fives)).quotient) }
+}
+
+// A long count is nearly always a short one times a high power, so those are tried first.
+fn fives_in(count: Step) -> Int {
+  if not divides(power_of_5(1), count) { return 0 }
+  most = (F64(count.magnitude.bit_length()) / log2_of_5).ceil().to_int() else panic("it's finite")
+  fewer = search.least(most, n => divides(power_of_5(most - n), count))
+  most - (fewer else panic("1 divides every count"))
+}
+
+// This counts significant decimal digits.
+fn Reduced.has_more_digits_than(self, digit_count: Int) -> Bool {
+  last = min(@number.unit.twos, @number.unit.fives)
+  @number.compare(Radix.decimal.power(last + digit_count).number()) >= 0
+}
+
+// The places after the point in hexadecimal, give or take one, or none if they have no end.
+fn Reduced.hex_places(self) -> Int? {
+  if @number.unit.fives < 0 { return none }
+  ((@number.log2() - F64(@number.unit.twos)) / 4.0).to_int() else panic("it's finite")
 }
 
 // A positive number's significant decimal digits, and the power of ten of the first.
@@ -71,13 +109,13 @@ fn Digits.written(self) -> Text {
   with_point(@text.pad_end(@exponent + 1, '0'), @exponent + 1)
 }
 
-// Returns none if the positive number has no end in binary.
-fn hexadecimal(x: Number) -> Text? {
+fn hexadecimal(x: Number) -> Text {
+  require x.unit.fives >= 0
+
   exponent = x.exponent(:binary)
   places = max(exponent - x.unit.twos, 0).ceil_div(4)
   unit = Radix.binary.power(exponent - 4 * places)
   count = x.round_index(unit, :down)
-  if not unit.times(count).equals(x) { return none }
   "0x{with_point(without_trailing_zeros(count.to_radix(16)), 1)}p{exponent}"
 }
 

@@ -56,3 +56,31 @@ test "rounding for display" {
   expect rounded(parse("0x1p-1074") else panic("it's a number"), 5) == "4.9407e-324"
   expect rounded(Number.of(-99_996), 4) == "-100000"
 }
+
+// Writes the number out in full in both radixes, and then chooses.
+fn plainly_exact(x: Number) -> Text {
+  digits = Digits.of(x)
+  whole = Radix.binary.power(x.unit.twos)
+  in_binary = whole.times(x.round_index(whole, :down))
+  if digits.text.size <= 36 or not in_binary.equals(x) { return digits.written() }
+
+  hex = hexadecimal(in_binary)
+  if hex.size < digits.text.size { hex } else { digits.written() }
+}
+
+test "a long number is written in the shorter radix, whatever unit it's counted in" (
+  count: u64,
+  twos: Power,
+  fives: Power,
+  finer_by: (u8, u8),
+) {
+  unit = Unit { twos: twos / each(1, 5), fives: each(0, fives, fives / 10, twos) }
+  finer = Unit { twos: unit.twos - Int(finer_by.0), fives: unit.fives - Int(finer_by.1) }
+  x = finer.times(unit.count_of(finer).mul(Integer.from_i128(i128(count) + 1)))
+  expect exact(x) == plainly_exact(x)
+}
+
+test "the radix changes at just the right length" {
+  x = Unit { twos: each(-130..130), fives: each(0, 9, 30) }.times(Integer.from_int(each(1, 999)))
+  expect exact(x) == plainly_exact(x)
+}
