@@ -152,6 +152,13 @@ pub fn Number.compare(self, other: Number) -> Int {
   @count_of(common).compare(other.count_of(common))
 }
 
+// Roughly what `compare` costs in steps of the work limit. It has to multiply out numbers that are
+// within a few ticks of each other.
+pub fn Number.cost_to_compare(self, other: Number) -> Size {
+  cost = powers.cost_of_power((@unit.fives - other.unit.fives).abs())
+  if cost > 0 and (@log2() - other.log2()).abs() < 8.0 / F64(ticks_per_bit) { cost } else { 0 }
+}
+
 // Whether the bounds on the two counts' logarithms show that this magnitude is the smaller.
 fn Number.is_far_below(self, mine: Bounds, other: Number, theirs: Bounds) -> Bool {
   spec size = @count.magnitude.value()

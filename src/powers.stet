@@ -35,6 +35,11 @@ pub fn power_of_5(exponent: Size) -> Integer {
   words.mul_int(5.pow(exponent % fives_per_word))
 }
 
+// Roughly how many steps of the work limit `power_of_5` is worth. The table makes it next to free.
+pub fn cost_of_power(exponent: Size) -> Size {
+  if exponent / fives_per_word < powers_of_5.list.size { 0 } else { (exponent / 2500).pow(2) }
+}
+
 // Logarithms are in base 2, and count ticks. So n's is the number of bits in n^ticks_per_bit.
 pub const ticks_per_bit = 256
 

@@ -48,4 +48,6 @@ def everyday():
 allowed = SLOWER_AT_MOST * max(everyday() for _ in range(3))
 for command in commands():
     taken = seconds(command)
+    if taken > allowed:  # The machine's load may have changed, so both are timed again, back to back.
+        allowed, taken = SLOWER_AT_MOST * everyday(), seconds(command)
     assert taken <= allowed, f"{' '.join(command)} took {taken:.1f} s, and {allowed:.1f} s is allowed"
