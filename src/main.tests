@@ -222,3 +222,11 @@ test "a safer chain that the work limit leaves undecided isn't offered, and the 
     expect not run_command(command).stdout.contains("work limit")
   })
 }
+
+test "a chain that ends in a field gets advice, however far the range runs past it" with scenarios {
+  with_tool(() => {
+    top = each("1e308", "1e4932")
+    expect run_command("-r 0..{top} double field=10,2").stdout
+      .contains("  field=12,4:odd field=10,2  two spare digits")
+  })
+}
