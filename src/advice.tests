@@ -1,4 +1,6 @@
+import big { Integer }
 import random
+import ./number
 import ./plain
 
 test "every safer chain keeps the inputs and the last stage, and no input differs in it" (
@@ -17,4 +19,27 @@ test "every safer chain keeps the inputs and the last stage, and no input differ
     expect choice.chain.source == chain.source and choice.chain.last() == chain.last()
     expect inputs.all(x => not choice.chain.trace(x).differs())
   }
+}
+
+// A range whose ends may be anywhere that can be typed, far outside every format.
+fn any_range(edit rng: random.Rng) -> Span {
+  (a, b) = (any_end(edit rng), any_end(edit rng))
+  if a.compare(b) <= 0 { Span.closed(a, b) } else { Span.closed(b, a) }
+}
+
+fn any_end(edit rng: random.Rng) -> Number {
+  reach = [3, 300, 5000, 200_000][rng.below(4)]
+  unit = number.Radix.decimal.power(rng.between(-reach, reach))
+  unit.times(Integer.from_int(rng.between(-9, 9)))
+}
+
+test "whatever the range, two spare digits rounded to odd are offered" (seed: u32) {
+  var rng = random.new(seed)
+  chain = plain.small_chain(edit rng)
+  choices = find(chain, any_range(edit rng), [], 2000).choices
+  expect choices.any(
+    choice => choice.chain.stages is [spare, last]
+      and spare.mode is :odd
+      and spare.format.precision == last.format.precision + 2
+  )
 }
