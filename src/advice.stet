@@ -47,8 +47,9 @@ pub fn find(chain: Chain, range: Span, known: [Number], work_limit: Size) -> Adv
 
   var adviser = Adviser { original: proof_only(chain), range, known, work: Work(work_limit) }
 
-  // This one is safe in principle, so it goes first, while there's work left to show that.
-  spare = Stage { format: widened(chain.last().format, 2, range), mode: :odd }
+  // This one is safe in principle, so it goes first, while there's work left to show that. It needs
+  // no room for the range, since whatever overflows it also overflows the last stage.
+  spare = Stage { format: widened(chain.last().format, 2), mode: :odd }
   _ = adviser.offer(Chain { ..chain, stages: [spare, chain.last()] }, :replacement)
 
   for at in 0..chain.stages.size - 1 { adviser.try_changing(chain, at) }
@@ -87,7 +88,7 @@ fn Adviser.try_changing(edit self, chain: Chain, at: Int) {
   _ = search.least(most, extra => {
     invariant narrowest is not some(found) or is_safer(found, chain, @range)
 
-    wider = with_format(chain, at, widened(stage.format, extra, @range))
+    wider = with_format(chain, at, with_room_for(@range, widened(stage.format, extra)))
     if not @is_safe(wider) { return false }
     narrowest = wider
     true
@@ -133,8 +134,9 @@ fn Adviser.is_safe(edit self, chain: Chain) -> Bool {
   verdict is :safe
 }
 
-// The format with more digits at the small end, and with room for the range at the large end.
-fn widened(format: Format, extra: Int, range: Span) -> Format {
+// The format with more digits at the small end. A float also gets the wide exponents, if they take
+// in its own.
+fn widened(format: Format, extra: Int) -> Format {
   finer = Format {
     ..format,
     precision: format.precision + extra,
@@ -142,21 +144,19 @@ fn widened(format: Format, extra: Int, range: Span) -> Format {
     max_unit: format.max_unit - extra,
   }
 
-  if format.min_unit < format.max_unit {
-    wide = notation.wide_float(format.radix, finer.precision)
-    return if wide.min_unit <= finer.min_unit and finer.max_unit <= wide.max_unit {
-      wide
-    } else {
-      finer
-    }
-  }
+  if not format.is_float() { return finer }
+  wide = notation.wide_float(format.radix, finer.precision)
+  if wide.min_unit <= finer.min_unit and finer.max_unit <= wide.max_unit { wide } else { finer }
+}
 
+// Gives a field the digits that the range needs at the large end.
+fn with_room_for(range: Span, format: Format) -> Format {
   (low, high) = (range.start.value.abs(), range.end.value.abs())
   top = if low.compare(high) > 0 { low } else { high }
-  if top.compare(format.largest()) <= 0 { return finer }
+  if format.is_float() or top.compare(format.largest()) <= 0 { return format }
 
   // One more digit than the top needs leaves room for it to be rounded up.
-  Format { ..finer, precision: top.exponent(format.radix) + 2 - finer.min_unit }
+  Format { ..format, precision: top.exponent(format.radix) + 2 - format.min_unit }
 }
 
 fn with_stage(chain: Chain, at: Int, stage: Stage) -> Chain {

@@ -12,6 +12,8 @@ import ./number { Number, Radix, Unit, infinity }
 pub data Format { radix: Radix, precision: Int, min_unit: Int, max_unit: Int }
   where precision >= 1 and min_unit <= max_unit
 
+pub fn Format.is_float(self) -> Bool { @min_unit < @max_unit }
+
 // The size of the largest value.
 pub spec fn Format.limit(self) -> Int {
   @radix.atoms(@max_unit + @precision) - @radix.atoms(@max_unit)

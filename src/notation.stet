@@ -116,7 +116,7 @@ pub fn format_name(format: Format) -> Text {
   }
 
   Format { radix, precision, min_unit, max_unit } = format
-  is_float = min_unit < max_unit
+  is_float = format.is_float()
   family = Family.all.first_where(each => each.radix == radix and each.is_float == is_float)
     else panic("each radix has both families")
   if not is_float { return "{family.name}={precision},{-min_unit}" }
