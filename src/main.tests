@@ -230,3 +230,10 @@ test "a chain that ends in a field gets advice, however far the range runs past 
       .contains("  field=12,4:odd field=10,2  two spare digits")
   })
 }
+
+test "a stage that only overflows is said to need exponents, and not digits" with scenarios {
+  with_tool(() => {
+    expect run_command("-r 0..1e10 -f bf16 half float").stdout
+      .contains("  bits=11 binary32      a wider range of exponents\n")
+  })
+}
