@@ -43,3 +43,26 @@ test "whatever the range, two spare digits rounded to odd are offered" (seed: u3
       and spare.format.precision == last.format.precision + 2
   )
 }
+
+// Whether what the report says of a choice is true of it.
+fn is_described(choice: Choice, chain: Chain) -> Bool {
+  (before, after) = (chain.stages, choice.chain.stages)
+  if choice.change is :replacement { return after is [spare, _] and spare.mode is :odd }
+  if choice.change is :removal { return after.size == before.size - 1 }
+
+  pairs = List.filled_by(before.size, at => (before[at], after[at]))
+  changed = pairs.filter(((was, now)) => was != now)
+  if choice.change is :mode { return changed.all(((was, now)) => was.format == now.format) }
+
+  [(was, now)] = changed else return false
+  was.mode == now.mode and now.format.precision > was.format.precision
+}
+
+test "the words beside a safer chain say what was changed" (seed: u32) {
+  var rng = random.new(seed), work = Work(2000)
+  chain = plain.small_chain(edit rng)
+  range = any_range(edit rng)
+  if survey.verdict(survey.survey(chain, range, :first_mismatch, edit work)) is :differs {
+    expect find(chain, range, [], 2000).choices.all(choice => is_described(choice, chain))
+  }
+}
