@@ -13,6 +13,7 @@ pub table Change | words: Str {
   mode           | "another rounding mode"
   removal        | "one stage fewer"
   standard       | "a wider standard format"
+  exponents      | "a wider range of exponents"
   width          | "more digits"
   replacement    | "two spare digits, rounded to odd"
 }
@@ -94,7 +95,10 @@ fn Adviser.try_changing(edit self, chain: Chain, at: Int) {
     true
   })
 
-  if narrowest is some(found) { @add(found, :width) }
+  if narrowest is some(found) {
+    has_more_digits = found.stages[at].format.precision > stage.format.precision
+    @add(found, if has_more_digits { :width } else { :exponents })
+  }
 }
 
 // The last stage's own mode and rounding to odd are the likeliest to help.

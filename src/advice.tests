@@ -55,7 +55,12 @@ fn is_described(choice: Choice, chain: Chain) -> Bool {
   if choice.change is :mode { return changed.all(((was, now)) => was.format == now.format) }
 
   [(was, now)] = changed else return false
-  was.mode == now.mode and now.format.precision > was.format.precision
+  if was.mode != now.mode { return false }
+  if choice.change is not :exponents { return now.format.precision > was.format.precision }
+
+  now.format.precision == was.format.precision
+    and now.format.min_unit <= was.format.min_unit
+    and now.format.max_unit >= was.format.max_unit
 }
 
 test "the words beside a safer chain say what was changed" (seed: u32) {
