@@ -7,6 +7,14 @@
   format, in that format's mode.
 - **What does a full decimal field do?** A database would refuse the number. Here every format
   overflows as IEEE 754 says: to infinity, or to its largest value in a mode that never rounds up.
+  So `-r 0..1e6 -f field=10,2 double field=4,2` is SAFE, with no warning that nearly all of it
+  overflows. The alternative is to report the inputs that overflow in rows of their own.
+- **Should the report say when the search for short examples was cut short?** It doesn't, and the
+  examples may then be longer than they need be, and out of order. `-r 0..1e4932 quad x87` shows 16
+  digits and then 15, where ten times the work finds 12.
+- **May undecided rows be joined with rows that differ?** They aren't, since the spec wants what's
+  undecided listed. Where the two alternate that makes a long report, such as the 2,500 rows of
+  `-r -1e308..1e308 -f quad quad decimal128 quad`. The alternative is a new kind of row for both.
 
 ## Rules that must always hold
 1. Every example really differs: it's an input in my range, and the numbers printed for it are
@@ -25,10 +33,13 @@
   The first is a shortest one, unless the work limit cut a search short.
 - A number with over 36 decimal digits is printed as a hexadecimal float, if that's exact and shorter.
 - Without `--all`, a region lists at most four runs of mismatches, and nearby rows are joined until
-  there are about 20. A joined row can include safe inputs, but a safe row never grows.
+  there are about 20, or only undecided rows keep the rest apart. A joined row can include safe
+  inputs, but a safe row never grows.
 - Safer chains are offered only if a mismatch was found. They never change the inputs or the last stage.
-  "More digits" gives a low number that's safe, which isn't always the least.
-- A step on long numbers counts as several steps of the work limit. The limit never depends on time.
+  "More digits" gives a low number that's safe, which isn't always the least. The stage with two
+  spare digits needn't hold the whole range, as what overflows it overflows the last stage too.
+- A step on long numbers counts as several steps of the work limit, and so does one beside a huge or
+  tiny end of the range that's typed in the other radix. The limit never depends on time.
 - A precision is at most 4,096, a format's exponents are within 40,000 of 0, and a typed number's
   exponent is within 200,000. These bound the size of the fractions.
 - A range that holds no value of the `--from` format is refused, and not called safe.

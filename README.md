@@ -116,10 +116,11 @@ the range that differs.
 - Reading numbers, formats and modes, the sizes of the standard formats, printing, and exit codes.
 - That the definition of rounding is IEEE 754's, including which neighbor is the even or the odd one.
 - That the first example is a shortest one, that the examples are distinct, that any safer chain is
-  found, and the reasons that a safe row gives.
-- How much gets decided within the work limit, and that `--all` lists every run.
+  found, the words beside it, and the reasons that a safe row gives.
+- How much gets decided within the work limit, how long that takes, and that `--all` lists every run.
 
 The tests compare whole surveys with a model that lists every value of small formats. test/oracle.py
 spot-checks reports on full-size formats against Python's exact fractions. test/references.py compares
 single inputs with other people's rounding: Python's `decimal` in every mode but `odd`, and its
-doubles, floats and halves in the default mode.
+doubles, floats and halves in the default mode. test/pace.py checks that the work limit bounds a run's
+time in either radix, at any magnitude.
