@@ -187,6 +187,24 @@ test "the shortest real number that a double misleads is the first example" with
   })
 }
 
+// The input of each example in a report.
+fn example_inputs(report: Str) -> List<Text> {
+  report.lines()
+    .filter(line => line.starts_with("  input "))
+    .map(line => { Text(line.words().get(1) else panic("an input is shown")) })
+}
+
+test "examples are listed by their real digits when the work limit cuts their search short"
+    with scenarios {
+  with_tool(() => {
+    expect example_inputs(run_command("--range 0..1e308 --work 3 x87 double").stdout) == [
+      "2.470328229206232721e-324",
+      "2.4703282292062327209e-324",
+      "2.47032822920623272088285e-324",
+    ]
+  })
+}
+
 test "the advice finds the 9 digits that a float needs, and the 17 for a double" with scenarios {
   with_tool(() => {
     expect run_command("-r 1..1e6 -f float digits=6 float").stdout.contains("digits=9 binary32  ")
