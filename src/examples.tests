@@ -1,3 +1,4 @@
+import big { Integer }
 import random
 import ./plain
 
@@ -39,5 +40,24 @@ test "a real input is found inside the range, even with no work allowed" (seed: 
   for trace in traces {
     expect trace.input.compare(plain.number(low)) >= 0
       and trace.input.compare(plain.number(high)) <= 0
+  }
+}
+
+// An input's significant digits, counted by writing it out.
+fn written_digits(x: Number, chain: Chain) -> Int {
+  if chain.source is some(source) { return digits_in(plain.count(x), source) }
+
+  last = min(x.unit.twos, x.unit.fives)
+  scale = Integer.from_int(5).pow(x.unit.fives - last).shl(x.unit.twos - last)
+  x.count.abs().mul(scale).decimal().trim_chars("0").size
+}
+
+test "no example is longer than one after it, wherever the work runs out" (seed: u32) {
+  var rng = random.new(seed), work = Work(1_000_000)
+  chain = plain.small_chain(edit rng)
+  (low, high) = plain.small_range(edit rng)
+  account = survey.survey(chain, plain.closed(low, high), :runs_per_region(4), edit work)
+  for limit in [0, 1, 2, 3, 5, 8, 13, 21, 34, 1000] {
+    expect find(account, 4, limit).map(trace => written_digits(trace.input, chain)).is_sorted()
   }
 }
