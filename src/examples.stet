@@ -8,7 +8,7 @@ import ./cut { Span, position_of }
 import ./format { Format, fewer_digits, values_are_even }
 import ./ledger { Account, Stretch }
 import ./notation
-import ./number { Number, Unit, infinity }
+import ./number { Number, Radix, Unit, infinity }
 import ./numeral
 import ./search
 import ./summary
@@ -21,8 +21,15 @@ const extra_digits = 3
 // The search is confined to about this many spans around the known mismatches.
 const spans_to_search = 20
 
-// An input that differs, and has at most this many significant digits.
-data Candidate { digits: Int, input: Number }
+// An input that differs, with its significant digits and the most that its search allowed.
+data Candidate { digits: Int, allowed: Int, input: Number }
+
+fn Candidate.new(chain: Chain, allowed: Int, take input: Number) -> Candidate {
+  Candidate { digits: numeral.significant_digits(input, input_radix(chain)), allowed, input }
+}
+
+// Real numbers are written in decimal.
+fn input_radix(chain: Chain) -> Radix { chain.source?.radix else :decimal }
 
 // The trace is exact, and its input is one of the range's and differs.
 pub spec fn is_example(trace: Trace, chain: Chain, range: Span) -> Bool {
@@ -60,17 +67,15 @@ pub fn find(account: Account, count: Size, work_limit: Size) -> List<Trace> {
 
       if candidates.size >= wanted { break }
       if not stretch.status.differs() { continue }
-      candidates.push(Candidate {
-        digits: most_digits(chain),
-        input: first_mismatch(chain, stretch),
-      })
+      candidates.push(Candidate(chain, most_digits(chain), first_mismatch(chain, stretch)))
     }
   }
 
-  // Among equally short numbers, those near 1 are the most familiar.
-  candidates.sort_by(
-    candidate => (candidate.digits, candidate.input.log2().abs(), candidate.input.is_negative())
-  )
+  // Equally short numbers go by their searches, and then those near 1 are the most familiar.
+  candidates.sort_by(candidate => {
+    input = candidate.input
+    (candidate.digits, candidate.allowed, input.log2().abs(), input.is_negative())
+  })
 
   var traces = List<Trace>(), seen = Set<Text>()
   for done, candidate in candidates {
@@ -143,7 +148,7 @@ fn candidates_with(
 
         proof same_stages(narrowed, chain, input.atoms())
         prove span.has(input.atoms()) and chain.is_mismatch(input.atoms())
-        found.push(Candidate { digits, input })
+        found.push(Candidate(chain, digits, input))
       }
     }
 

@@ -63,6 +63,15 @@ pub fn rounded(x: Number, digit_count: Int) -> Text {
   Digits.of(unit.times(x.round_index(unit, :half_even))).written()
 }
 
+// Counts the digits from the first that isn't 0 to the last, without writing them out. In binary,
+// they have to have an end.
+pub fn significant_digits(x: Number, radix: Radix) -> Int {
+  require not x.is_zero()
+
+  reduced = Reduced.of(x.abs())
+  reduced.number.exponent(radix) + 1 - reduced.last_digit(radix)
+}
+
 // A positive number whose count has no factor of 2 or 5, so that its unit says where it ends.
 data Reduced { number: Number }
 
@@ -82,10 +91,14 @@ fn fives_in(count: Step) -> Int {
   most - (fewer else panic("1 divides every count"))
 }
 
+// The exponent of the last digit that isn't 0.
+fn Reduced.last_digit(self, radix: Radix) -> Int {
+  if radix is :decimal { min(@number.unit.twos, @number.unit.fives) } else { @number.unit.twos }
+}
+
 // This counts significant decimal digits.
 fn Reduced.has_more_digits_than(self, digit_count: Int) -> Bool {
-  last = min(@number.unit.twos, @number.unit.fives)
-  @number.compare(Radix.decimal.power(last + digit_count).number()) >= 0
+  @number.compare(Radix.decimal.power(@last_digit(:decimal) + digit_count).number()) >= 0
 }
 
 // The places after the point in hexadecimal, give or take one, or none if they have no end.

@@ -52,6 +52,19 @@ test "what's written reads back as the same number" (count: i128, twos: Power, f
   expect parse(exact(x)) is some(back) and back.equals(x)
 }
 
+fn digits_in(text: Str, radix: Radix) -> Int? { significant_digits(try parse(text), radix) }
+
+test digits_in {
+  "1200", :decimal      => 2
+  "-0.00100", :decimal  => 1
+  "1.001e-9", :decimal  => 4
+  "0x1p-1074", :decimal => 751
+  "0x1p10", :decimal    => 4
+  "1200", :binary       => 7
+  "-0.625", :binary     => 3
+  "0x1p-1074", :binary  => 1
+}
+
 test "rounding for display" {
   expect rounded(parse("0x1p-1074") else panic("it's a number"), 5) == "4.9407e-324"
   expect rounded(Number.of(-99_996), 4) == "-100000"
