@@ -1,20 +1,7 @@
 # Notes
 
 ## Open questions about the spec
-- **Which inputs does a range hold?** The spec doesn't say. It holds every real number between its
-  ends, unless `--from` names the format that the measurements start in.
-- **What is "rounding once"?** It's taken to be rounding the input straight to the chain's last
-  format, in that format's mode.
-- **What does a full decimal field do?** A database would refuse the number. Here every format
-  overflows as IEEE 754 says: to infinity, or to its largest value in a mode that never rounds up.
-  So `-r 0..1e6 -f field=10,2 double field=4,2` is SAFE, with no warning that nearly all of it
-  overflows. The alternative is to report the inputs that overflow in rows of their own.
-- **Should the report say when the search for short examples was cut short?** It doesn't, and the
-  examples may then be longer than they need be, and out of order. `-r 0..1e4932 quad x87` shows 16
-  digits and then 15, where ten times the work finds 12.
-- **May undecided rows be joined with rows that differ?** They aren't, since the spec wants what's
-  undecided listed. Where the two alternate that makes a long report, such as the 2,500 rows of
-  `-r -1e308..1e308 -f quad quad decimal128 quad`. The alternative is a new kind of row for both.
+There are none.
 
 ## Rules that must always hold
 1. Every example really differs: it's an input in my range, and the numbers printed for it are
@@ -25,16 +12,28 @@
 4. A stretch that's said to differ holds an input that differs.
 5. A chain that's offered as safer is safe over my whole range.
 6. A number that I type is read exactly, and a number that's printed is exact unless it says "about".
+7. The `Too large` block lists every input in my range that's too large for the last stage, and no
+   other input.
+8. Unless the report says that shorter examples were left unchecked, no input in my range that
+   differs is shorter than Example 1.
+9. No example is longer than one listed after it.
 
 ## Other rules that a user would notice
 - Floats have subnormals. The two zeros are equal, and infinities and NaNs are never inputs.
-- If the chain and rounding once both overflow to infinity, they agree.
+- Every format overflows as IEEE 754 says, even a full field: to infinity, or to its largest value in
+  a mode that never rounds up. If the chain and rounding once overflow alike, they agree.
+- An input is too large if rounding it once, as if the last format had no top, gives a magnitude above
+  that format's largest value. That's so in every mode, and earlier stages don't count. The block that
+  lists such inputs changes no verdict, row or exit code, and takes none of the work limit.
 - An example is short in significant digits: bits if `--from` is binary, and otherwise decimal digits.
-  The first is a shortest one, unless the work limit cut a search short.
+- The report says that shorter examples were left unchecked if an input that's shorter than Example 1
+  is in an undecided row, or in a row that differs and whose search ran out of work. So it never says
+  that without an example, beside one of a single digit, or if no search reached the limit.
 - A number with over 36 decimal digits is printed as a hexadecimal float, if that's exact and shorter.
 - Without `--all`, a region lists at most four runs of mismatches, and nearby rows are joined until
   there are about 20, or only undecided rows keep the rest apart. A joined row can include safe
-  inputs, but a safe row never grows.
+  inputs, but a safe row never grows. Undecided rows are never joined with rows that differ, even if
+  the report gets long.
 - Safer chains are offered only if a mismatch was found. They never change the inputs or the last stage.
   "More digits" gives a low number that's safe, which isn't always the least. The stage with two
   spare digits needn't hold the whole range, as what overflows it overflows the last stage too.
