@@ -329,6 +329,13 @@ pub fn Stage.pull_back(self, cut: Cut?) -> Cut? {
   Cut.at_position(position, half)
 }
 
+// The magnitudes above this cut are too large. In a mode that never reaches infinity, they start a
+// whole step above the largest value.
+pub fn Stage.too_large_from(self) -> Cut {
+  @pull_back(none)
+    else Cut.before(@format.radix.power(@format.max_unit + @format.precision).number())
+}
+
 // A step has four positions: its value, the numbers below the midpoint, the midpoint and the rest.
 fn Stage.quarters(self) -> Grid { Grid { step: Integer.from_int(4), rule: @mode.rule } }
 

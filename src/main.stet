@@ -114,10 +114,11 @@ fn trace_input(chain: Chain, input: Number, text: Str) -> (Verdict, Text) {
   }
 
   trace = chain.trace(input)
+  details = report.trace(chain, trace) + report.too_large(chain, Span.closed(input, input))
   if trace.differs() {
-    (:differs, "DIFFERS from rounding once.\n" + report.trace(chain, trace))
+    (:differs, "DIFFERS from rounding once.\n" + details)
   } else {
-    (:safe, "The same as rounding once.\n" + report.trace(chain, trace))
+    (:safe, "The same as rounding once.\n" + details)
   }
 }
 
@@ -157,6 +158,7 @@ fn decide_range(chain: Chain, range: Span, options: Options) -> (Verdict, Text) 
     text += report.stretches(summary.condense(account, rows_to_show))
   }
 
+  text += report.too_large(chain, range)
   traces = examples.find(account, options.examples, options.work)
   text += report.examples(account, traces)
   if verdict is :differs {

@@ -101,6 +101,12 @@ pub fn Listed.round(self, x: Int, mode: Mode) -> Int {
   x.sign() * if goes_out { outer } else { inner }
 }
 
+// Whether `x` would be rounded to above the largest value, if the values went on.
+pub fn Listed.is_too_large(self, x: Int, mode: Mode) -> Bool {
+  (largest, gap) = @values[@values.size - 1]
+  Listed { values: [(0, gap), (largest, gap), (largest + gap, gap)] }.round(x, mode).abs() > largest
+}
+
 // Unrelated formats nearly always differ, so most stages here are an earlier format or a wider one.
 pub fn small_chain(edit rng: Rng) -> Chain {
   last = small_stage(edit rng)

@@ -9,6 +9,7 @@ import ./ledger { Account, Reason, Status, Stretch }
 import ./notation
 import ./number { Number }
 import ./numeral
+import ./overflow
 import ./survey { Verdict }
 
 // Enough to tell any two binary64 values apart.
@@ -76,6 +77,15 @@ fn interval(span: Span) -> Text {
   opening = if span.start.is_after { "(" } else { "[" }
   closing = if span.end.is_after { "]" } else { ")" }
   "{opening}{low}, {numeral.exact(span.end.value)}{closing}"
+}
+
+// Warns of the inputs that the last stage can't hold, if there are any.
+pub fn too_large(chain: Chain, range: Span) -> Text {
+  spans = overflow.find(chain, range)
+  if spans.is_empty() { return "" }
+
+  "\nToo large for {notation.stage_name(chain.last())}, even when rounded once:\n"
+    + spans.map(span => "  {interval(span)}\n").join("")
 }
 
 pub fn examples(account: Account, traces: [Trace]) -> Text {

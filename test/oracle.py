@@ -57,7 +57,7 @@ def step_at(x, name):
     return Fraction(radix) ** (max(exponent_of(abs(x), radix) if x else lowest, lowest) + 1 - precision)
 
 
-def rounded(x, stage):
+def rounded(x, stage, has_top=True):
     if x in (0, inf, -inf):
         return x
     name, _, mode = stage.partition(":")
@@ -71,7 +71,7 @@ def rounded(x, stage):
         "zero": False, "away": True, "odd": count % 2 == 0,
     }[mode]
     size = count * step
-    if size and exponent_of(size, radix) > highest:
+    if has_top and size and exponent_of(size, radix) > highest:
         largest = (radix ** precision - 1) * Fraction(radix) ** (highest + 1 - precision)
         size = largest if mode in ("zero", "odd") else inf
     return size if x > 0 else -size
@@ -87,6 +87,15 @@ def trace(x, stages):
 def differs(x, stages):
     *_, chained, once = trace(x, stages)
     return chained != once
+
+
+def is_too_large(x, stage):
+    return rounded(x, stage, has_top=False) != rounded(x, stage)
+
+
+def holds(interval, x):
+    opening, start, end, closing = interval
+    return (start < x or (start == x and opening == "[")) and (x < end or (x == end and closing == "]"))
 
 
 def probes(low, high, source, stages):
@@ -120,9 +129,15 @@ def check(low, high, source, stages):
     for _, _, start, end, _ in rows:
         inputs += probes(start, end, source, stages)
     for x in inputs:
-        [status] = [status for status, opening, start, end, closing in rows
-                    if (start < x or (start == x and opening == "[")) and (x < end or (x == end and closing == "]"))]
+        [status] = [status for status, *interval in rows if holds(interval, x)]
         assert status != ("safe" if differs(x, stages) else "all differ"), (x, status)
+
+    too_large = [(opening, read_number(start), read_number(end or start), closing) for opening, start, end, closing
+                 in re.findall(r"^  ([\[(])([^,\]]+)(?:, (\S+))?([\])])$", run.stdout, re.M)]
+    assert all(low <= start <= end <= high for _, start, end, _ in too_large)
+    edges = [x for _, start, end, _ in too_large for x in probes(low, start, source, stages) + probes(end, high, source, stages)]
+    for x in inputs + edges:
+        assert sum(holds(interval, x) for interval in too_large) == is_too_large(x, stages[-1]), x
 
     examples = re.findall(r"^Example \d+:\n((?:  .*\n)+)", run.stdout, re.M)
     assert bool(examples) == (run.returncode == 1)

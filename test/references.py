@@ -37,11 +37,14 @@ def read(text):
     return int(whole + fraction, 16) * (Decimal(2) ** twos if twos >= 0 else Decimal("0.5") ** -twos)
 
 
-def expect_trace(text, stages, expected):
+def expect_trace(text, stages, expected, is_too_large):
     """`expected` has the input, the value after each stage and the result of rounding once."""
     run = subprocess.run([os.environ["PROGRAM"], f"--input={text}", *stages], capture_output=True, text=True)
-    printed = [read(line.split("  ")[-1].split()[0]) for line in run.stdout.splitlines()[1:]]
+    trace, _, warning = run.stdout.partition("\nToo large for ")
+    printed = [read(line.split("  ")[-1].split()[0]) for line in trace.splitlines()[1:]]
     assert printed == expected, (text, stages, run, expected)
+    warned = [read(line.strip(" []")) for line in warning.splitlines()[1:]]
+    assert warned == ([expected[0]] if is_too_large else []), (text, stages, run)
     assert run.returncode == (expected[-2] != expected[-1]), run
 
 
@@ -62,7 +65,9 @@ def check_decimal():
     point = random.randint(0, len(digits))
     text = f"{random.choice(['', '-', '+'])}{digits[:point]}.{digits[point:]}e{exponent + 1 - point}"
     x = Decimal(text)
-    expect_trace(text, stages, [x, first.plus(x), last.plus(first.plus(x)), last.plus(x)])
+    once = last.plus(x)
+    is_too_large = last.flags[decimal.Overflow]
+    expect_trace(text, stages, [x, first.plus(x), last.plus(first.plus(x)), once], is_too_large)
 
 
 def narrowed(x, name):
@@ -83,11 +88,11 @@ def check_binary():
     x = random.choice([middle, math.nextafter(middle, -math.inf), math.nextafter(middle, math.inf)])
     once = narrowed(x, name)
     values = [x, narrowed(x, "float"), narrowed(narrowed(x, "float"), name), once]
-    expect_trace(x.hex(), ["float", name], [Decimal(value) for value in values])
+    expect_trace(x.hex(), ["float", name], [Decimal(value) for value in values], math.isinf(once))
 
     # Python reads a decimal as the nearest double.
     text = f"{random.randint(-10**20, 10**20)}e{random.choice([-344, -340, -328, -20, 288, 289])}"
-    expect_trace(text, ["double", "double"], [Decimal(text)] + 3 * [Decimal(float(text))])
+    expect_trace(text, ["double", "double"], [Decimal(text)] + 3 * [Decimal(float(text))], math.isinf(float(text)))
 
 
 random.seed(int(sys.argv[1]) if len(sys.argv) > 1 else 1)
