@@ -258,6 +258,15 @@ pub spec fn Stage.rounded(self, x: Int) -> Int {
   x.sign() * if unlimited <= @format.limit() { unlimited } else { overflowed }
 }
 
+// Whether a number of either sign would be rounded to above the largest value, if the values went
+// on for ever. However far apart they'd be up there, the first is a step above the largest.
+pub spec fn Stage.is_too_large(self, x: Int) -> Bool {
+  opaque
+
+  step = @format.step_at(x.abs())
+  rounded_index(x.abs(), step, @mode.rule_for(x < 0)) * step > @format.limit()
+}
+
 // As in IEEE 754, a mode that doesn't round the largest value's neighbors up stays at that value.
 fn Stage.can_overflow(self) -> Bool { @mode.rule is not :down | :odd }
 
@@ -332,6 +341,12 @@ pub fn Stage.pull_back(self, cut: Cut?) -> Cut? {
 // The magnitudes above this cut are too large. In a mode that never reaches infinity, they start a
 // whole step above the largest value.
 pub fn Stage.too_large_from(self) -> Cut {
+  claim every x in 0..infinity() { @is_too_large(x) == (x >= result.atoms()) } by {
+    too_large_magnitude(self, x)
+  }
+
+  claim result.atoms() > 0
+
   @pull_back(none)
     else Cut.before(@format.radix.power(@format.max_unit + @format.precision).number())
 }
@@ -413,6 +428,26 @@ pub proof fn rounding_is_nearest(stage: Stage, x: Int, value: Int) {
   next_point(stage.format, stage.format.limit(), x.abs())
 }
 
+// No number that fits is called too large, and none that becomes an infinity or loses a whole step
+// at the top escapes that.
+pub proof fn too_large_is_overflow(stage: Stage, x: Int) {
+  spec excess = x.abs() - stage.format.limit()
+
+  require x.abs() < infinity()
+
+  claim if excess <= 0 { not stage.is_too_large(x) }
+  claim if stage.rounded(x).abs() == infinity() { stage.is_too_large(x) }
+  claim if excess >= stage.format.radix.atoms(stage.format.max_unit) { stage.is_too_large(x) }
+
+  signed_rounding(stage, x, 0)
+  next_point(stage.format, stage.format.limit(), x.abs())
+  no_point_between(
+    stage.format,
+    x.abs(),
+    stage.format.limit() + stage.format.radix.atoms(stage.format.max_unit),
+  )
+}
+
 // A larger magnitude is never rounded to less, even where the spacing changes.
 pub proof fn rounding_keeps_order(stage: Stage, x: Int, y: Int) {
   require 0 <= x <= y
@@ -426,6 +461,7 @@ pub proof fn rounding_keeps_order(stage: Stage, x: Int, y: Int) {
 pub proof fn mirroring(stage: Stage, mirror: Stage, x: Int) {
   require mirror.format == stage.format, mirror.mode == stage.mode.mirrored()
   claim stage.rounded(-x) == -mirror.rounded(x)
+  claim stage.is_too_large(-x) == mirror.is_too_large(x)
 }
 
 // A format with fewer digits, and the same least step and top, has only values of the full one.

@@ -109,6 +109,10 @@ fn trace_input(chain: Chain, input: Number, text: Str) -> (Verdict, Text) {
     result.0 == if chain.differs_at(input.atoms()) { Verdict.differs } else { :safe }
   }
 
+  claim before report.too_large(about, inputs) {
+    about == chain and inputs.start.atoms() == input.atoms() == inputs.end.atoms() - 1
+  }
+
   if not chain.takes(input) {
     fail Refusal { message: "{text} isn't a value of the --from format" }
   }
@@ -135,6 +139,8 @@ fn decide_range(chain: Chain, range: Span, options: Options) -> (Verdict, Text) 
   // So is each part of the report, and a mismatch isn't reported without an example.
   claim before report.heading(about) { about.chain == chain and about.range == range }
   claim before report.stretches(about) { about.chain == chain and about.range == range }
+  claim before report.too_large(about, inputs) { about == chain and inputs == range }
+  claim if succeeds { report.too_large returned _ }
   claim before report.examples(about, shown) {
     about.chain == chain
       and about.range == range

@@ -360,3 +360,25 @@ proof fn threshold_above(stage: Stage, below: Int, target: Int, least: Int) {
   rounding_a_magnitude(stage, least)
   rounding_a_magnitude(stage, least - 1)
 }
+
+// The largest value's last digit is odd, so rounding to odd stays there for a whole step.
+proof fn too_large_magnitude(stage: Stage, size: Int) {
+  spec format = stage.format
+
+  require 0 <= size < infinity()
+
+  claim stage.is_too_large(size)
+    == if stage.mode.rule is :down | :odd {
+      size >= format.radix.atoms(format.max_unit + format.precision)
+    } else {
+      stage.rounded(size) == infinity()
+    }
+
+  spec count = big.power(format.radix.base(), format.precision) - 1
+  rounding_a_magnitude(stage, size)
+  limit_is_last(format)
+  next_point(format, format.limit(), size)
+  number.more_digits(format.radix, format.max_unit, format.precision)
+  prove count.floor_mod(2) == 1
+  prove format.limit() == count * format.radix.atoms(format.max_unit)
+}
