@@ -211,6 +211,18 @@ test "examples are listed by their real digits when the work limit cuts their se
   })
 }
 
+test "the first example is a shortest one at the farthest exponents, and past 4,096 digits"
+    with scenarios {
+  with_tool(() => {
+    (arguments, shortest) = each(
+      ("-r 1.15e-200000..1.25e-200000 digits=9 float:up", "1.2e-200000"),
+      ("-r 9.5e199999..1e200000 half float:zero", "1e200000"),
+      ("-r 1..2 digits=4096 digits=4096:up", "1.{"0".repeat(4095)}1"),
+    )
+    expect example_inputs(run_command(arguments).stdout)[0] == shortest
+  })
+}
+
 test "the advice finds the 9 digits that a float needs, and the 17 for a double" with scenarios {
   with_tool(() => {
     expect run_command("-r 1..1e6 -f float digits=6 float").stdout.contains("digits=9 binary32  ")
