@@ -1,5 +1,7 @@
 import big { Integer }
 import random
+import ./format { Stage }
+import ./notation
 import ./plain
 
 test "every example is a different input in the range, and the model rounds it the same way" (
@@ -60,4 +62,39 @@ test "no example is longer than one after it, wherever the work runs out" (seed:
   for limit in [0, 1, 2, 3, 5, 8, 13, 21, 34, 1000] {
     expect find(account, 4, limit).map(trace => written_digits(trace.input, chain)).is_sorted()
   }
+}
+
+// Every number differs in these ranges, which end at whole counts of some power of ten. So a whole
+// count is a shortest input, and those can be listed.
+test "with work to spare, the first real example is a shortest one, at any length or magnitude" (
+  seed: u32,
+) {
+  var rng = random.new(seed), work = Work(1_000_000)
+  (names, exponent, whole) = match rng.below(3) {
+    0 => (["digits=9", "float:away"], rng.between(-200_010, -199_990), Integer.from_int(0))
+    1 => (["half", "float:zero"], rng.between(199_990, 200_010), Integer.from_int(0))
+    else => {
+      places = rng.between(4090, 4105)
+      (["double", "float:away"], -places, Integer.from_int(10).pow(places))
+    }
+  }
+
+  var stages = List<Stage>()
+  for name in names { stages.push(notation.parse_stage(name)) }
+
+  chain = Chain { source: none, stages }
+  first = rng.between(1, 1100)
+  inputs = List.filled_by(rng.between(1, 30), n => {
+    Radix.decimal.power(exponent).times(whole.add_int(first + n))
+  })
+
+  range = Span.closed(inputs[0], inputs[inputs.size - 1])
+  account = survey.survey(
+    chain,
+    if rng.chance(0.5) { range } else { range.negated() },
+    :every_run,
+    edit work,
+  )
+  expect written_digits(find(account, 1, 1 << 40)[0].input, chain)
+    == inputs.map(x => written_digits(x, chain)).min()
 }
