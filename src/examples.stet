@@ -47,14 +47,16 @@ pub fn find(account: Account, count: Size, work_limit: Size) -> List<Trace> {
   claim result.is_empty()
     == (count == 0 or not account.stretches.any(stretch => stretch.status.differs()))
 
-  if count == 0 or survey.verdict(account) is not :differs { return [] }
+  if count == 0 { return [] }
+  first = account.stretches.first_where(stretch => stretch.status.differs()) else return []
 
   chain = account.chain
+  most = most_digits(chain, first_mismatch(chain, first))
   rows = summary.condense(account, spans_to_search).stretches
   spans = rows.filter(row => row.status.differs()).map(row => row.span)
   proof ledger.in_order(chain, rows, account.range.start.atoms(), account.range.end.atoms())
   var work = Work(work_limit)
-  var candidates = short_candidates(chain, spans, count, edit work)
+  var candidates = short_candidates(chain, spans, most, count, edit work)
 
   // The survey's own mismatches fill any places left. A real one can be very long, so it's only a
   // last resort.
@@ -67,7 +69,7 @@ pub fn find(account: Account, count: Size, work_limit: Size) -> List<Trace> {
 
       if candidates.size >= wanted { break }
       if not stretch.status.differs() { continue }
-      candidates.push(Candidate(chain, most_digits(chain), first_mismatch(chain, stretch)))
+      candidates.push(Candidate(chain, most, first_mismatch(chain, stretch)))
     }
   }
 
@@ -98,11 +100,17 @@ pub fn find(account: Account, count: Size, work_limit: Size) -> List<Trace> {
   traces
 }
 
-fn short_candidates(chain: Chain, spans: [Span], count: Int, edit work: Work) -> List<Candidate> {
+fn short_candidates(
+  chain: Chain,
+  spans: [Span],
+  most: Int,
+  count: Int,
+  edit work: Work,
+) -> List<Candidate> {
   claim are_in_spans(result, chain, spans)
 
   var candidates = List<Candidate>()
-  least_extra = search.least(most_digits(chain) - 1, extra => {
+  least_extra = search.least(most - 1, extra => {
     invariant are_in_spans(candidates, chain, spans)
 
     found = candidates_with(1 + extra, chain, spans, :first_mismatch, edit work)
@@ -111,7 +119,7 @@ fn short_candidates(chain: Chain, spans: [Span], count: Int, edit work: Work) ->
   })
 
   fewest = 1 + (least_extra else return candidates)
-  for digits in fewest..=min(fewest + extra_digits, most_digits(chain)) {
+  for digits in fewest..=min(fewest + extra_digits, most) {
     invariant are_in_spans(candidates, chain, spans)
 
     found = candidates_with(digits, chain, spans, :runs_per_region(count), edit work)
@@ -132,11 +140,11 @@ fn candidates_with(
 ) -> List<Candidate> {
   claim are_in_spans(result, chain, spans)
 
-  narrowed = Chain { ..chain, source: short_inputs(chain, digits) }
-  var found = List<Candidate>()
+  var narrowed = chain, found = List<Candidate>()
   for span in spans {
     invariant are_in_spans(found, chain, spans)
 
+    narrowed.source = short_inputs(chain, digits, span)
     stretches = survey.survey(narrowed, span, detail, edit work).stretches
     proof ledger.in_order(narrowed, stretches, span.start.atoms(), span.end.atoms())
     for stretch in stretches {
@@ -158,11 +166,15 @@ fn candidates_with(
   found
 }
 
-fn most_digits(chain: Chain) -> Int { chain.source?.precision else notation.max_precision }
+// How far the search goes. Past the widest precision, it's only for something shorter than `known`.
+fn most_digits(chain: Chain, known: Number) -> Int {
+  chain.source?.precision
+    else max(notation.max_precision, numeral.significant_digits(known, :decimal) - 1)
+}
 
-// The chain's inputs that have at most this many digits. Real numbers are written in decimal.
-fn short_inputs(chain: Chain, digits: Int) -> Format {
-  require digits <= most_digits(chain)
+// The chain's inputs that have at most this many digits, for a search of `span`.
+fn short_inputs(chain: Chain, digits: Int, span: Span) -> Format {
+  require chain.source is not some(source) or digits <= source.precision
   claim every x in -infinity()..infinity() {
     if result.has(x) { chain.has_input(x) }
   } by {
@@ -177,11 +189,16 @@ fn short_inputs(chain: Chain, digits: Int) -> Format {
     }
   }
 
+  // The exponents are those that can be typed, and go further only to reach the span. Out there all
+  // numbers are rounded alike, so a span that goes further still differs at a power of ten.
+  ends = [span.start.value, span.end.value].filter(end => not end.is_zero())
+  decades = ends.map(end => end.abs().exponent(:decimal))
+  top = max(numeral.max_exponent, (decades.min() else 0) + 2)
   Format {
     radix: :decimal,
     precision: digits,
-    min_unit: -numeral.max_exponent,
-    max_unit: numeral.max_exponent - digits,
+    min_unit: min(-numeral.max_exponent, min((decades.max() else 0) + 1, top) - digits),
+    max_unit: top - digits,
   }
 }
 
