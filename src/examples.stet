@@ -4,7 +4,7 @@ part proofs/examples
 
 import big
 import ./chain { Chain, Trace, mirroring }
-import ./cut { Span, position_of }
+import ./cut { Cut, Span, position_of }
 import ./format { Format, fewer_digits, values_are_even }
 import ./ledger { Account, Stretch }
 import ./notation
@@ -31,6 +31,17 @@ fn Candidate.new(chain: Chain, allowed: Int, take input: Number) -> Candidate {
 // Real numbers are written in decimal.
 fn input_radix(chain: Chain) -> Radix { chain.source?.radix else :decimal }
 
+// No input in the spans that were searched differs, if it has `ruled_out` digits or fewer.
+data Findings { candidates: List<Candidate> = [], ruled_out: Int = 0 }
+
+fn Findings.add(edit self, more: Findings) {
+  @candidates.extend(more.candidates)
+  @ruled_out = max(@ruled_out, more.ruled_out)
+}
+
+// `is_cut_short` is true if the work limit left room for a mismatch that's shorter than the first.
+pub data Examples { traces: List<Trace> = [], is_cut_short: Bool = false }
+
 // The trace is exact, and its input is one of the range's and differs.
 pub spec fn is_example(trace: Trace, chain: Chain, range: Span) -> Bool {
   range.has(trace.input.atoms())
@@ -41,14 +52,14 @@ pub spec fn is_example(trace: Trace, chain: Chain, range: Span) -> Bool {
 
 // Returns up to `count` examples from a survey's stretches, the shortest first. If any stretch
 // differs there's at least one, however little work is allowed.
-pub fn find(account: Account, count: Size, work_limit: Size) -> List<Trace> {
-  claim every trace in result { is_example(trace, account.chain, account.range) }
-  claim result.size <= count
-  claim result.is_empty()
+pub fn find(account: Account, count: Size, work_limit: Size) -> Examples {
+  claim every trace in result.traces { is_example(trace, account.chain, account.range) }
+  claim result.traces.size <= count
+  claim result.traces.is_empty()
     == (count == 0 or not account.stretches.any(stretch => stretch.status.differs()))
 
-  if count == 0 { return [] }
-  first = account.stretches.first_where(stretch => stretch.status.differs()) else return []
+  if count == 0 { return Examples {} }
+  first = account.stretches.first_where(stretch => stretch.status.differs()) else return Examples {}
 
   chain = account.chain
   most = most_digits(chain, first_mismatch(chain, first))
@@ -56,7 +67,8 @@ pub fn find(account: Account, count: Size, work_limit: Size) -> List<Trace> {
   spans = rows.filter(row => row.status.differs()).map(row => row.span)
   proof ledger.in_order(chain, rows, account.range.start.atoms(), account.range.end.atoms())
   var work = Work(work_limit)
-  var candidates = short_candidates(chain, spans, most, count, edit work)
+  findings = short_candidates(chain, spans, most, count, edit work)
+  var candidates = findings.candidates
 
   // The survey's own mismatches fill any places left. A real one can be very long, so it's only a
   // last resort.
@@ -97,7 +109,21 @@ pub fn find(account: Account, count: Size, work_limit: Size) -> List<Trace> {
     traces.push(trace)
   }
 
-  traces
+  is_cut_short = may_have_shorter(chain, rows, candidates[0].digits, findings.ruled_out)
+  Examples { traces, is_cut_short }
+}
+
+// Whether an input with fewer than `digits` digits is in a row that's undecided, or in one that
+// differs and wasn't searched that far. A search with no work settles just the rows that have none.
+fn may_have_shorter(chain: Chain, rows: [Stretch], digits: Int, ruled_out: Int) -> Bool {
+  fewer = digits - 1
+  if fewer == 0 { return false }
+
+  unsettled =
+    rows.filter(row => row.status is :undecided or (row.status.differs() and ruled_out < fewer))
+  spans = unsettled.map(row => row.span)
+  var no_work = Work(0)
+  candidates_with(fewer, chain, spans, :first_mismatch, edit no_work).ruled_out < fewer
 }
 
 fn short_candidates(
@@ -106,46 +132,52 @@ fn short_candidates(
   most: Int,
   count: Int,
   edit work: Work,
-) -> List<Candidate> {
-  claim are_in_spans(result, chain, spans)
+) -> Findings {
+  claim are_in_spans(result.candidates, chain, spans)
 
-  var candidates = List<Candidate>()
+  var findings = Findings {}
   least_extra = search.least(most - 1, extra => {
-    invariant are_in_spans(candidates, chain, spans)
+    invariant are_in_spans(findings.candidates, chain, spans)
 
     found = candidates_with(1 + extra, chain, spans, :first_mismatch, edit work)
-    candidates.extend(found)
-    not found.is_empty()
+    findings.add(found)
+    not found.candidates.is_empty()
   })
 
-  fewest = 1 + (least_extra else return candidates)
+  fewest = 1 + (least_extra else return findings)
   for digits in fewest..=min(fewest + extra_digits, most) {
-    invariant are_in_spans(candidates, chain, spans)
+    invariant are_in_spans(findings.candidates, chain, spans)
 
     found = candidates_with(digits, chain, spans, :runs_per_region(count), edit work)
-    candidates.extend(found)
-    if found.size >= count { break }
+    findings.add(found)
+    if found.candidates.size >= count { break }
   }
 
-  candidates
+  findings
 }
 
-// Inputs of at most `digits` digits that differ.
+// Looks for inputs of at most `digits` digits that differ.
 fn candidates_with(
   digits: Int,
   chain: Chain,
   spans: [Span],
   detail: Detail,
   edit work: Work,
-) -> List<Candidate> {
-  claim are_in_spans(result, chain, spans)
+) -> Findings {
+  claim are_in_spans(result.candidates, chain, spans)
 
-  var narrowed = chain, found = List<Candidate>()
+  var narrowed = chain, found = List<Candidate>(), is_clear = true
   for span in spans {
     invariant are_in_spans(found, chain, spans)
 
-    narrowed.source = short_inputs(chain, digits, span)
-    stretches = survey.survey(narrowed, span, detail, edit work).stretches
+    inputs = short_inputs(chain, digits, span)
+    narrowed.source = inputs
+    account = survey.survey(narrowed, span, detail, edit work)
+    is_clear = is_clear
+      and survey.verdict(account) is :safe
+      and (chain.source is not none or is_normal_in(inputs, span))
+
+    stretches = account.stretches
     proof ledger.in_order(narrowed, stretches, span.start.atoms(), span.end.atoms())
     for stretch in stretches {
       invariant are_in_spans(found, chain, spans)
@@ -161,9 +193,18 @@ fn candidates_with(
     }
 
     if detail is :first_mismatch and not found.is_empty() { break }
+    if work.left == 0 and not is_clear { break }
   }
 
-  found
+  Findings { candidates: found, ruled_out: if is_clear { digits } else { 0 } }
+}
+
+// Whether a float has all of its digits throughout the span.
+fn is_normal_in(format: Format, span: Span) -> Bool {
+  sizes = if span.start.value.is_negative() { span.negated() } else { span }
+  low = format.radix.power(format.min_unit + format.precision - 1).number()
+  high = format.radix.power(format.max_unit + format.precision).number()
+  not sizes.start.is_below(Cut.before(low)) and not Cut.before(high).is_below(sizes.end)
 }
 
 // How far the search goes. Past the widest precision, it's only for something shorter than `known`.

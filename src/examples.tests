@@ -13,7 +13,7 @@ test "every example is a different input in the range, and the model rounds it t
   mismatches = plain.outcomes(chain, low, high).filter(((_, differs)) => differs).map(((x, _)) => x)
   account = survey.survey(chain, plain.closed(low, high), :runs_per_region(2), edit work)
   for limit in [0, 5, 1_000_000] {
-    inputs = find(account, 3, limit).map(trace => plain.count(trace.input))
+    inputs = find(account, 3, limit).traces.map(trace => plain.count(trace.input))
     expect inputs.is_empty() == mismatches.is_empty()
     expect inputs.size <= 3 and Set.of(inputs).size == inputs.size
     expect inputs.all(x => mismatches.has(x))
@@ -37,7 +37,7 @@ test "a real input is found inside the range, even with no work allowed" (seed: 
   chain = Chain { ..plain.small_chain(edit rng), source: none }
   (low, high) = plain.small_range(edit rng)
   account = survey.survey(chain, plain.closed(low, high), :runs_per_region(0), edit work)
-  traces = find(account, 2, each(0, 1000))
+  traces = find(account, 2, each(0, 1000)).traces
   expect traces.is_empty() == plain.outcomes(chain, low, high).all(((_, differs)) => not differs)
   for trace in traces {
     expect trace.input.compare(plain.number(low)) >= 0
@@ -60,7 +60,9 @@ test "no example is longer than one after it, wherever the work runs out" (seed:
   (low, high) = plain.small_range(edit rng)
   account = survey.survey(chain, plain.closed(low, high), :runs_per_region(4), edit work)
   for limit in [0, 1, 2, 3, 5, 8, 13, 21, 34, 1000] {
-    expect find(account, 4, limit).map(trace => written_digits(trace.input, chain)).is_sorted()
+    expect find(account, 4, limit).traces
+      .map(trace => written_digits(trace.input, chain))
+      .is_sorted()
   }
 }
 
@@ -95,6 +97,42 @@ test "with work to spare, the first real example is a shortest one, at any lengt
     :every_run,
     edit work,
   )
-  expect written_digits(find(account, 1, 1 << 40)[0].input, chain)
+  found = find(account, 1, 1 << 40)
+  expect not found.is_cut_short
+  expect written_digits(found.traces[0].input, chain)
     == inputs.map(x => written_digits(x, chain)).min()
+}
+
+test "wherever either search runs out, the first example is a shortest one or says that it may not be" (
+  seed: u32,
+) {
+  var rng = random.new(seed)
+  source = plain.small_format(edit rng)
+  chain = Chain { ..plain.small_chain(edit rng), source }
+  (low, high) = plain.small_range(edit rng)
+  outcomes = plain.outcomes(chain, low, high)
+  fewest = outcomes.filter(((_, differs)) => differs).map(((x, _)) => digits_in(x, source)).min()
+  limits = [0, 1, 2, 3, 5, 8, 13, 1_000_000]
+  for range_limit in limits {
+    var work = Work(range_limit)
+    account = survey.survey(chain, plain.closed(low, high), :runs_per_region(1), edit work)
+    for limit in limits {
+      found = find(account, 2, limit)
+      digits = found.traces.first().map(trace => written_digits(trace.input, chain))
+      if found.is_cut_short {
+        expect digits is some(count) and count > 1
+        expect work.left == 0 or limit < 1_000_000
+      } else {
+        expect digits is none or digits == fewest
+      }
+    }
+  }
+}
+
+test "with work to spare, no shorter real input is left unchecked" (seed: u32) {
+  var rng = random.new(seed), work = Work(1_000_000)
+  chain = Chain { ..plain.small_chain(edit rng), source: none }
+  (low, high) = plain.small_range(edit rng)
+  account = survey.survey(chain, plain.closed(low, high), :runs_per_region(4), edit work)
+  expect not find(account, 1, 1_000_000).is_cut_short
 }

@@ -144,7 +144,9 @@ fn decide_range(chain: Chain, range: Span, options: Options) -> (Verdict, Text) 
   claim before report.examples(about, shown) {
     about.chain == chain
       and about.range == range
-      and (options.examples == 0 or not shown.is_empty() or survey.verdict(about) is not :differs)
+      and (options.examples == 0
+        or not shown.traces.is_empty()
+        or survey.verdict(about) is not :differs)
   }
 
   var work = Work(options.work)
@@ -165,13 +167,13 @@ fn decide_range(chain: Chain, range: Span, options: Options) -> (Verdict, Text) 
   }
 
   text += report.too_large(chain, range)
-  traces = examples.find(account, options.examples, options.work)
-  text += report.examples(account, traces)
+  found = examples.find(account, options.examples, options.work)
+  text += report.examples(account, found)
   if verdict is :differs {
     inputs = Span { start: stretches[0].span.start, end: stretches[stretches.size - 1].span.end }
     text += report.advice(
       proof_only(account),
-      advice.find(chain, inputs, traces.map(trace => trace.input), options.work),
+      advice.find(chain, inputs, found.traces.map(trace => trace.input), options.work),
     )
   }
 

@@ -428,3 +428,62 @@ test "only the last stage makes an input too large, and --all lists the same one
       """)
   })
 }
+
+test "a shorter example may lie in an undecided row, and the report says so" with scenarios {
+  with_tool(() => {
+    expect run_command("--range 7e-26..1 --from digits=7 --work 2 double float") == CommandResult {
+      exit_code: 1,
+      stdout: """
+        DIFFERS: some inputs aren't rounded as they would be in one step.
+          chain   binary64 binary32
+          inputs  digits=7 values in [7e-26, 1]
+
+        Where:
+          safe        [7e-26, 7.03853e-26]  by error bounds, boundary checks
+          all differ  [7.038531e-26]
+          undecided   [7.038532e-26, 1]
+          To decide more, raise --work or narrow the range.
+
+        Example 1:
+          input         7.038531e-26
+          -> binary64   0x1.5c87fbp-84 (about 7.0385310000000002e-26)
+          -> binary32   0x1.5c87fcp-84 (about 7.0385313081487913e-26)
+          rounded once  0x1.5c87fap-84 (about 7.0385306918512091e-26)
+
+        The work limit left shorter examples unchecked.
+
+        Safer chains, each one safe over the whole range:
+          None was found.
+          The work limit left some others undecided.
+
+        """,
+    }
+  })
+}
+
+fn warns_of_shorter(arguments: Str) -> Bool {
+  run_command(arguments).stdout
+    .contains("\n\nThe work limit left shorter examples unchecked.\n\nSafer")
+}
+
+test "the report says when more work could find a shorter example" with scenarios {
+  with_tool(() => {
+    expect warns_of_shorter("--range 0..1 --work 1000 double float")
+    expect warns_of_shorter("-r 7.038531e-26..7.03854e-26 -w 1 -f digits=7 double float")
+    expect not warns_of_shorter("--range 0..1 double float")
+    expect not warns_of_shorter("--range 0..1 --work 1000 --examples 0 double float")
+  })
+}
+
+test "the work limit isn't blamed if nothing that it left could be shorter" with scenarios {
+  with_tool(() => {
+    // The first example has one digit, or else the undecided inputs are all as long as it is.
+    arguments = each(
+      "-r 0.1..100 -w 1 -f digits=7 half double",
+      "-r 7.038531e-26..7.038539e-26 -w 1 -f digits=7 double float",
+    )
+    report = run_command(arguments).stdout
+    expect report.contains("  undecided ") and report.contains("Example 1")
+    expect not warns_of_shorter(arguments)
+  })
+}

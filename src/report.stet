@@ -3,7 +3,7 @@ import unicode
 import ./advice { Advice, is_safer }
 import ./chain { Chain, Trace }
 import ./cut { Span }
-import ./examples { is_example }
+import ./examples { Examples, is_example }
 import ./format { Value }
 import ./ledger { Account, Reason, Status, Stretch }
 import ./notation
@@ -88,12 +88,16 @@ pub fn too_large(chain: Chain, range: Span) -> Text {
     + spans.map(span => "  {interval(span)}\n").join("")
 }
 
-pub fn examples(account: Account, traces: [Trace]) -> Text {
-  proved require every example in traces { is_example(example, account.chain, account.range) }
+pub fn examples(account: Account, shown: Examples) -> Text {
+  proved require every example in shown.traces { is_example(example, account.chain, account.range) }
 
   var text = ""
-  for at, example in traces {
+  for at, example in shown.traces {
     text.add("\nExample {at + 1}:\n{trace(account.chain, example)}")
+  }
+
+  if shown.is_cut_short {
+    text.add("\nThe work limit left shorter examples unchecked.\n")
   }
 
   text

@@ -8,11 +8,13 @@ import random
 import re
 import subprocess
 import sys
+from decimal import Context, Inexact
 from fractions import Fraction
 from math import floor, inf, log
 
 sys.set_int_max_str_digits(0)
 
+EXACT = Context(prec=50000, traps=[Inexact])
 MODES = "even half-away half-zero zero away up down odd".split()
 STANDARD = {  # radix, precision, highest exponent
     "e5m2": (2, 3, 15), "bfloat16": (2, 8, 127), "binary16": (2, 11, 15), "tf32": (2, 11, 127),
@@ -93,6 +95,12 @@ def is_too_large(x, stage):
     return rounded(x, stage, has_top=False) != rounded(x, stage)
 
 
+def digits_in(x, radix):
+    if radix == 2:
+        return len(f"{abs(x.numerator):b}".strip("0"))
+    return len(EXACT.normalize(EXACT.divide(x.numerator, x.denominator)).as_tuple().digits)
+
+
 def holds(interval, x):
     opening, start, end, closing = interval
     return (start < x or (start == x and opening == "[")) and (x < end or (x == end and closing == "]"))
@@ -141,11 +149,22 @@ def check(low, high, source, stages):
 
     examples = re.findall(r"^Example \d+:\n((?:  .*\n)+)", run.stdout, re.M)
     assert bool(examples) == (run.returncode == 1)
+    radix, lengths = read_format(source)[0] if source else 10, []
     for example in examples:
         values = [read_number(line.split("  ")[-1].split()[0]) for line in example.splitlines()]
         assert low <= values[0] <= high and (not source or rounded(values[0], source) == values[0])
         assert values == trace(values[0], stages) and values[-1] != values[-2], example
         inputs.append(values[0])
+        lengths.append(digits_in(values[0], radix))
+    assert lengths == sorted(lengths), lengths
+
+    # The inputs that are next to each probe, and a digit shorter than Example 1, mustn't differ.
+    if "\nThe work limit left shorter examples unchecked.\n" in run.stdout:
+        assert lengths[0] > 1
+    elif examples and lengths[0] > 1:
+        shorter = f"{'bits' if radix == 2 else 'digits'}={lengths[0] - 1}"
+        for x in [rounded(x, f"{shorter}:{mode}") for x in inputs for mode in ("up", "down")]:
+            assert not (low <= x <= high and (not source or rounded(x, source) == x) and differs(x, stages)), x
 
     for safer in re.findall(r"^  (\S.*?)  ", run.stdout.partition("Safer chains")[2], re.M):
         assert not any(differs(x, safer.split()) for x in random.sample(inputs, min(len(inputs), 50))), safer
