@@ -25,6 +25,8 @@ const spans_to_search = 20
 data Candidate { digits: Int, allowed: Int, input: Number }
 
 fn Candidate.new(chain: Chain, allowed: Int, take input: Number) -> Candidate {
+  claim result.input == old input and is_counted(result, chain)
+
   Candidate { digits: numeral.significant_digits(input, input_radix(chain)), allowed, input }
 }
 
@@ -50,11 +52,22 @@ pub spec fn is_example(trace: Trace, chain: Chain, range: Span) -> Bool {
     and trace.has_two_results()
 }
 
+spec fn is_shorter(chain: Chain, x: Number, y: Number) -> Bool {
+  input_radix(chain).is_shorter(x.atoms(), y.atoms())
+}
+
+// No example is longer than one after it.
+pub spec fn are_in_order(traces: [Trace], chain: Chain) -> Bool {
+  every at, trace in traces {
+    every earlier in traces[..at] { not is_shorter(chain, trace.input, earlier.input) }
+  }
+}
+
 // Returns up to `count` examples from a survey's stretches, the shortest first. If any stretch
 // differs there's at least one, however little work is allowed.
 pub fn find(account: Account, count: Size, work_limit: Size) -> Examples {
   claim every trace in result.traces { is_example(trace, account.chain, account.range) }
-  claim result.traces.size <= count
+  claim result.traces.size <= count and are_in_order(result.traces, account.chain)
   claim result.traces.is_empty()
     == (count == 0 or not account.stretches.any(stretch => stretch.status.differs()))
 
@@ -86,14 +99,39 @@ pub fn find(account: Account, count: Size, work_limit: Size) -> Examples {
   }
 
   // Equally short numbers go by their searches, and then those near 1 are the most familiar.
-  candidates.sort_by(candidate => {
-    input = candidate.input
-    (candidate.digits, candidate.allowed, input.log2().abs(), input.is_negative())
-  })
+  candidates.sort_by(
+    candidate => (candidate.allowed, candidate.input.log2().abs(), candidate.input.is_negative())
+  )
+  candidates.sort_by(candidate => candidate.digits)
+  proof sorted_by_count(candidates, chain)
 
+  traces = first_traces(account, candidates, count)
+  is_cut_short = may_have_shorter(chain, rows, candidates[0].digits, findings.ruled_out)
+  Examples { traces, is_cut_short }
+}
+
+// Traces up to `count` of the candidates, and skips any that's a repeat.
+fn first_traces(account: Account, candidates: [Candidate], count: Size) -> List<Trace> {
+  proved require are_in_range(candidates, account.chain, account.range),
+    are_sorted(candidates, account.chain)
+  proved require count > 0, not candidates.is_empty()
+  claim every trace in result { is_example(trace, account.chain, account.range) }
+  claim 0 < result.size <= count and result[0].input == candidates[0].input
+  claim are_in_order(result, account.chain)
+
+  chain = account.chain
   var traces = List<Trace>(), seen = Set<Text>()
   for done, candidate in candidates {
-    invariant traces.size <= count and if done == 0 { seen.is_empty() } else { traces.size > 0 }
+    invariant traces.size <= count and are_in_order(traces, chain)
+    invariant if done == 0 {
+      seen.is_empty() and traces.is_empty()
+    } else {
+      traces.size > 0 and traces[0].input == candidates[0].input
+    }
+
+    invariant every trace in traces {
+      every later in candidates[done..] { not is_shorter(chain, later.input, trace.input) }
+    }
 
     if traces.size == count { break }
     if not seen.add(numeral.exact(candidate.input)) { continue }
@@ -109,8 +147,7 @@ pub fn find(account: Account, count: Size, work_limit: Size) -> Examples {
     traces.push(trace)
   }
 
-  is_cut_short = may_have_shorter(chain, rows, candidates[0].digits, findings.ruled_out)
-  Examples { traces, is_cut_short }
+  traces
 }
 
 // Whether an input with fewer than `digits` digits is in a row that's undecided, or in one that

@@ -4,7 +4,7 @@
 part proofs/number
 
 import big { Integer }
-import ./grid { Grid, Rule, rounded_index }
+import ./grid { Grid, Rule, Whole, is_multiple, rounded_index }
 import ./powers { Bounds, power_of_5, product, ticks_per_bit }
 
 pub type Radix = binary | decimal
@@ -25,6 +25,31 @@ pub spec fn Radix.base(self) -> Int {
 // The size of radix^exponent.
 pub spec fn Radix.atoms(self, exponent: Int) -> Int {
   atoms_in(exponent, if self is :decimal { exponent } else { 0 })
+}
+
+// The number can be written with this many significant digits, or fewer.
+pub spec fn Radix.can_write(self, x: Int, digits: Int) -> Bool {
+  opaque
+
+  claim if result { digits >= 1 }
+
+  digits >= 1 and any last in -(1 << 64)..1 << 64 {
+    is_multiple(x.abs(), @atoms(last)) and x.abs() < @atoms(last + digits)
+  }
+}
+
+// It takes just this many.
+pub spec fn Radix.has_digits(self, x: Int, count: Int) -> Bool {
+  opaque
+
+  every digits: Whole { @can_write(x, digits.n) == (digits.n >= count) }
+}
+
+// `x` takes fewer significant digits than `y`.
+pub spec fn Radix.is_shorter(self, x: Int, y: Int) -> Bool {
+  opaque
+
+  any digits: Whole { @can_write(x, digits.n) and not @can_write(y, digits.n) }
 }
 
 pub fn Radix.power(self, exponent: Int) -> Unit {

@@ -1,9 +1,11 @@
 // Reading and writing exact numbers, in decimal and as C's hexadecimal floats.
+part proofs/numeral
+
 import big { Integer, Nat }
 import system
-import ./grid { Step, divide, divides, twos_in }
+import ./grid { Step, Whole, divide, divides, is_multiple, twos_in }
 import ./number { Number, Radix, Unit, log2_of_5 }
-import ./powers { power_of_5 }
+import ./powers { power_of_5, product }
 import ./search
 
 // This is far outside every format, and keeps a mistyped exponent from filling the memory.
@@ -67,9 +69,23 @@ pub fn rounded(x: Number, digit_count: Int) -> Text {
 // they have to have an end.
 pub fn significant_digits(x: Number, radix: Radix) -> Int {
   require not x.is_zero()
+  claim result >= 1 and radix.has_digits(x.atoms(), result)
 
+  // The library's count of trailing zeros isn't proved, so the reduced form is checked.
   reduced = Reduced.of(x.abs())
-  reduced.number.exponent(radix) + 1 - reduced.last_digit(radix)
+  size = reduced.number
+  is_reduced = size.equals(x.abs())
+    and size.count.magnitude.is_odd()
+    and not divides(power_of_5(1), size.count)
+  if not is_reduced {
+    panic("reducing takes out every 2 and 5, and keeps the value")
+  }
+
+  if radix is :binary and size.unit.fives < 0 { panic("the bits have an end") }
+
+  (first, last) = (size.exponent(radix), reduced.last_digit(radix))
+  proof counting_digits(size, radix, first, last, x.atoms())
+  first + 1 - last
 }
 
 // A positive number whose count has no factor of 2 or 5, so that its unit says where it ends.

@@ -3,7 +3,7 @@ import unicode
 import ./advice { Advice, is_safer }
 import ./chain { Chain, Trace }
 import ./cut { Span }
-import ./examples { Examples, is_example }
+import ./examples { Examples, are_in_order, is_example }
 import ./format { Value }
 import ./ledger { Account, Reason, Status, Stretch }
 import ./notation
@@ -89,6 +89,7 @@ pub fn too_large(chain: Chain, range: Span) -> Text {
 }
 
 pub fn examples(account: Account, shown: Examples) -> Text {
+  proved require are_in_order(shown.traces, account.chain)
   proved require every example in shown.traces { is_example(example, account.chain, account.range) }
 
   var text = ""

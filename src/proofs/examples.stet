@@ -4,13 +4,52 @@ spec fn is_mismatch_in(input: Number, chain: Chain, span: Span) -> Bool {
   span.has(input.atoms()) and chain.is_mismatch(input.atoms())
 }
 
+spec fn is_counted(candidate: Candidate, chain: Chain) -> Bool {
+  candidate.digits >= 1 and input_radix(chain).has_digits(candidate.input.atoms(), candidate.digits)
+}
+
+spec fn are_sorted(candidates: [Candidate], chain: Chain) -> Bool {
+  every at in 0..candidates.size {
+    every before in 0..at {
+      not is_shorter(chain, candidates[at].input, candidates[before].input)
+    }
+  }
+}
+
+proof fn sorted_by_count(candidates: [Candidate], chain: Chain) {
+  require every candidate in candidates { is_counted(candidate, chain) }
+  require every at in 0..candidates.size {
+    every before in 0..at { candidates[before].digits <= candidates[at].digits }
+  }
+
+  claim are_sorted(candidates, chain)
+
+  prove every at in 0..candidates.size {
+    every before in 0..at {
+      not is_shorter(chain, candidates[at].input, candidates[before].input)
+    }
+  } by {
+    spec (x, y) = (candidates[at], candidates[before])
+    number.shorter_by_count(
+      input_radix(chain),
+      x.input.atoms(),
+      x.digits,
+      y.input.atoms(),
+      y.digits,
+    )
+  }
+}
+
 spec fn are_in_range(candidates: [Candidate], chain: Chain, range: Span) -> Bool {
-  every candidate in candidates { is_mismatch_in(candidate.input, chain, range) }
+  every candidate in candidates {
+    is_counted(candidate, chain) and is_mismatch_in(candidate.input, chain, range)
+  }
 }
 
 spec fn are_in_spans(candidates: [Candidate], chain: Chain, spans: [Span]) -> Bool {
   every candidate in candidates {
-    any span in spans { is_mismatch_in(candidate.input, chain, span) }
+    is_counted(candidate, chain)
+      and any span in spans { is_mismatch_in(candidate.input, chain, span) }
   }
 }
 
