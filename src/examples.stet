@@ -63,11 +63,24 @@ pub spec fn are_in_order(traces: [Trace], chain: Chain) -> Bool {
   }
 }
 
+// No input in the range that differs is shorter than this one.
+pub spec fn is_shortest(input: Number, chain: Chain, range: Span) -> Bool {
+  every x in range.start.atoms()..range.end.atoms() {
+    not (chain.is_mismatch(x) and input_radix(chain).is_shorter(x, input.atoms()))
+  }
+}
+
 // Returns up to `count` examples from a survey's stretches, the shortest first. If any stretch
 // differs there's at least one, however little work is allowed.
 pub fn find(account: Account, count: Size, work_limit: Size) -> Examples {
   claim every trace in result.traces { is_example(trace, account.chain, account.range) }
   claim result.traces.size <= count and are_in_order(result.traces, account.chain)
+  claim if result.traces.first() is some(first) {
+    result.is_cut_short or is_shortest(first.input, account.chain, account.range)
+  } else {
+    not result.is_cut_short
+  }
+
   claim result.traces.is_empty()
     == (count == 0 or not account.stretches.any(stretch => stretch.status.differs()))
 
@@ -107,6 +120,7 @@ pub fn find(account: Account, count: Size, work_limit: Size) -> Examples {
 
   traces = first_traces(account, candidates, count)
   is_cut_short = may_have_shorter(chain, rows, candidates[0].digits, findings.ruled_out)
+  proof if not is_cut_short { none_is_shorter(chain, rows, account.range, candidates[0]) }
   Examples { traces, is_cut_short }
 }
 
@@ -153,6 +167,16 @@ fn first_traces(account: Account, candidates: [Candidate], count: Size) -> List<
 // Whether an input with fewer than `digits` digits is in a row that's undecided, or in one that
 // differs and wasn't searched that far. A search with no work settles just the rows that have none.
 fn may_have_shorter(chain: Chain, rows: [Stretch], digits: Int, ruled_out: Int) -> Bool {
+  proved require every row in rows {
+    not row.status.differs() or has_none_with(chain, row.span, ruled_out)
+  }
+
+  claim result or every row in rows {
+    row.status is :safe or has_none_with(chain, row.span, digits - 1)
+  }
+
+  claim digits != 1 or not result
+
   fewer = digits - 1
   if fewer == 0 { return false }
 
@@ -170,11 +194,11 @@ fn short_candidates(
   count: Int,
   edit work: Work,
 ) -> Findings {
-  claim are_in_spans(result.candidates, chain, spans)
+  claim result.are_true(chain, spans)
 
   var findings = Findings {}
   least_extra = search.least(most - 1, extra => {
-    invariant are_in_spans(findings.candidates, chain, spans)
+    invariant findings.are_true(chain, spans)
 
     found = candidates_with(1 + extra, chain, spans, :first_mismatch, edit work)
     findings.add(found)
@@ -183,7 +207,7 @@ fn short_candidates(
 
   fewest = 1 + (least_extra else return findings)
   for digits in fewest..=min(fewest + extra_digits, most) {
-    invariant are_in_spans(findings.candidates, chain, spans)
+    invariant findings.are_true(chain, spans)
 
     found = candidates_with(digits, chain, spans, :runs_per_region(count), edit work)
     findings.add(found)
@@ -201,11 +225,14 @@ fn candidates_with(
   detail: Detail,
   edit work: Work,
 ) -> Findings {
-  claim are_in_spans(result.candidates, chain, spans)
+  claim result.are_true(chain, spans)
 
   var narrowed = chain, found = List<Candidate>(), is_clear = true
-  for span in spans {
-    invariant are_in_spans(found, chain, spans)
+  for done, span in spans {
+    invariant are_in_spans(found, chain, spans) and narrowed.stages == chain.stages
+    invariant not is_clear
+      or every earlier in spans[..done] { has_none_with(chain, earlier, digits) }
+    invariant not is_clear or found.is_empty()
 
     inputs = short_inputs(chain, digits, span)
     narrowed.source = inputs
@@ -213,11 +240,12 @@ fn candidates_with(
     is_clear = is_clear
       and survey.verdict(account) is :safe
       and (chain.source is not none or is_normal_in(inputs, span))
+    proof if is_clear { clearing(chain, narrowed, inputs, span) }
 
     stretches = account.stretches
     proof ledger.in_order(narrowed, stretches, span.start.atoms(), span.end.atoms())
     for stretch in stretches {
-      invariant are_in_spans(found, chain, spans)
+      invariant are_in_spans(found, chain, spans) and (not is_clear or found.is_empty())
 
       if not stretch.status.differs() { continue }
       for input in known_inputs(narrowed, stretch) {
@@ -238,6 +266,8 @@ fn candidates_with(
 
 // Whether a float has all of its digits throughout the span.
 fn is_normal_in(format: Format, span: Span) -> Bool {
+  claim if result { is_normal_throughout(format, span) }
+
   sizes = if span.start.value.is_negative() { span.negated() } else { span }
   low = format.radix.power(format.min_unit + format.precision - 1).number()
   high = format.radix.power(format.max_unit + format.precision).number()
@@ -253,6 +283,7 @@ fn most_digits(chain: Chain, known: Number) -> Int {
 // The chain's inputs that have at most this many digits, for a search of `span`.
 fn short_inputs(chain: Chain, digits: Int, span: Span) -> Format {
   require chain.source is not some(source) or digits <= source.precision
+  claim result.precision == digits and is_cut_from(result, chain)
   claim every x in -infinity()..infinity() {
     if result.has(x) { chain.has_input(x) }
   } by {

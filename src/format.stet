@@ -478,6 +478,44 @@ pub proof fn fewer_digits(short: Format, full: Format, x: Int) {
   power_divides(full.radix, fine, coarse)
 }
 
+// A number with few enough digits is a value if it's below the top, and either normal or a whole
+// count of the least step.
+pub proof fn short_enough(format: Format, x: Int, digits: Int) {
+  spec radix = format.radix
+
+  require radix.can_write(x, digits), digits <= format.precision
+  require x.abs() < radix.atoms(format.max_unit + format.precision)
+  require x.abs() >= radix.atoms(format.min_unit + format.precision - 1)
+    or is_multiple(x.abs(), radix.atoms(format.min_unit))
+
+  claim format.has(x)
+
+  spec exponent = format.exponent_at(x.abs())
+  prove every last in -(1 << 64)..1 << 64 {
+    if is_multiple(x.abs(), radix.atoms(last)) and x.abs() < radix.atoms(last + digits) {
+      format.is_point(x.abs())
+    }
+  } by {
+    powers_rise(radix, last + digits, exponent - 1 + format.precision)
+    if exponent <= last {
+      power_divides(radix, exponent, last)
+      grid.multiple_of_multiple(x.abs(), radix.atoms(last), radix.atoms(exponent))
+    }
+  }
+
+  limit_is_last(format)
+  next_point(format, format.limit(), x.abs())
+}
+
+// Every value is a whole count of the least step.
+pub proof fn values_are_whole_steps(format: Format, x: Int) {
+  require format.has(x)
+  claim is_multiple(x.abs(), format.radix.atoms(format.min_unit))
+
+  power_divides(format.radix, format.min_unit, format.exponent_at(x.abs()))
+  grid.multiple_of_multiple(x.abs(), format.step_at(x.abs()), format.radix.atoms(format.min_unit))
+}
+
 // Only a Number can be a value, and not what lies between two of them.
 pub proof fn values_are_even(format: Format, x: Int) {
   require format.has(x)

@@ -3,7 +3,7 @@ import unicode
 import ./advice { Advice, is_safer }
 import ./chain { Chain, Trace }
 import ./cut { Span }
-import ./examples { Examples, are_in_order, is_example }
+import ./examples { Examples, are_in_order, is_example, is_shortest }
 import ./format { Value }
 import ./ledger { Account, Reason, Status, Stretch }
 import ./notation
@@ -90,6 +90,9 @@ pub fn too_large(chain: Chain, range: Span) -> Text {
 
 pub fn examples(account: Account, shown: Examples) -> Text {
   proved require are_in_order(shown.traces, account.chain)
+  proved require shown.is_cut_short
+    or shown.traces.first() is not some(first)
+    or is_shortest(first.input, account.chain, account.range)
   proved require every example in shown.traces { is_example(example, account.chain, account.range) }
 
   var text = ""

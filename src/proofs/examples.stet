@@ -90,3 +90,70 @@ proof fn whole_units(x: Number, unit: Unit) {
 
   number.counted_in(x.unit, unit)
 }
+
+// No input in the span differs, if it has this many digits or fewer.
+spec fn has_none_with(chain: Chain, span: Span, most: Int) -> Bool {
+  every x in span.start.atoms()..span.end.atoms() {
+    every digits in 1..=most {
+      not (chain.is_mismatch(x) and input_radix(chain).can_write(x, digits))
+    }
+  }
+}
+
+spec fn Findings.are_true(self, chain: Chain, spans: [Span]) -> Bool {
+  are_in_spans(@candidates, chain, spans)
+    and every span in spans { has_none_with(chain, span, @ruled_out) }
+}
+
+// The format has the inputs' radix, and the least step and the top of any source.
+spec fn is_cut_from(format: Format, chain: Chain) -> Bool {
+  format.radix == input_radix(chain)
+    and (chain.source is not some(source)
+      or (format.min_unit == source.min_unit
+        and format.max_unit + format.precision == source.max_unit + source.precision))
+}
+
+spec fn is_normal_throughout(format: Format, span: Span) -> Bool {
+  every x in span.start.atoms()..span.end.atoms() {
+    format.radix.atoms(format.min_unit + format.precision - 1)
+      <= x.abs()
+      < format.radix.atoms(format.max_unit + format.precision)
+  }
+}
+
+// The search's format leaves out no short input of the span.
+proof fn clearing(chain: Chain, narrowed: Chain, inputs: Format, span: Span) {
+  require narrowed.stages == chain.stages, narrowed.source == inputs, is_cut_from(inputs, chain)
+  require chain.source is not none or is_normal_throughout(inputs, span)
+  require narrowed.is_safe_between(span.start.atoms(), span.end.atoms())
+  claim has_none_with(chain, span, inputs.precision)
+
+  prove every x in span.start.atoms()..span.end.atoms() {
+    every digits in 1..=inputs.precision {
+      if chain.has_input(x) and inputs.radix.can_write(x, digits) { not chain.differs_at(x) }
+    }
+  } by {
+    if chain.source is some(source) { format.values_are_whole_steps(source, x) }
+    format.short_enough(inputs, x, digits)
+    same_stages(narrowed, chain, x)
+    prove not narrowed.is_mismatch(x)
+  }
+}
+
+proof fn none_is_shorter(chain: Chain, rows: [Stretch], range: Span, best: Candidate) {
+  require ledger.is_account(chain, rows, range), is_counted(best, chain)
+  require every row in rows {
+    row.status is :safe or has_none_with(chain, row.span, best.digits - 1)
+  }
+
+  claim is_shortest(best.input, chain, range)
+
+  prove every x in range.start.atoms()..range.end.atoms() {
+    if input_radix(chain).is_shorter(x, best.input.atoms()) { not chain.is_mismatch(x) }
+  } by {
+    number.shorter_has_fewer(input_radix(chain), x, best.input.atoms(), best.digits)
+    if chain.has_input(x) {
+      ledger.counting_holders(chain, rows, range.start.atoms(), range.end.atoms(), x)
+    }
+  }
+}

@@ -18,7 +18,7 @@ pub proof fn in_order(chain: Chain, stretches: [Stretch], low: Int, high: Int) {
   }
 }
 
-proof fn counting_holders(chain: Chain, stretches: [Stretch], low: Int, high: Int, x: Int) {
+pub proof fn counting_holders(chain: Chain, stretches: [Stretch], low: Int, high: Int, x: Int) {
   require covers(chain, stretches, low, high), chain.has_input(x)
   claim stretches.count(stretch => stretch.span.has(x)) == if low <= x < high { 1 } else { 0 }
 
