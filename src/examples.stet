@@ -136,7 +136,6 @@ fn first_traces(account: Account, candidates: [Candidate], count: Size) -> List<
   chain = account.chain
   var traces = List<Trace>(), seen = Set<Text>()
   for done, candidate in candidates {
-    invariant traces.size <= count and are_in_order(traces, chain)
     invariant if done == 0 {
       seen.is_empty() and traces.is_empty()
     } else {
@@ -207,8 +206,6 @@ fn short_candidates(
 
   fewest = 1 + (least_extra else return findings)
   for digits in fewest..=min(fewest + extra_digits, most) {
-    invariant findings.are_true(chain, spans)
-
     found = candidates_with(digits, chain, spans, :runs_per_region(count), edit work)
     findings.add(found)
     if found.candidates.size >= count { break }
@@ -245,12 +242,8 @@ fn candidates_with(
     stretches = account.stretches
     proof ledger.in_order(narrowed, stretches, span.start.atoms(), span.end.atoms())
     for stretch in stretches {
-      invariant are_in_spans(found, chain, spans) and (not is_clear or found.is_empty())
-
       if not stretch.status.differs() { continue }
       for input in known_inputs(narrowed, stretch) {
-        invariant are_in_spans(found, chain, spans)
-
         proof same_stages(narrowed, chain, input.atoms())
         prove span.has(input.atoms()) and chain.is_mismatch(input.atoms())
         found.push(Candidate(chain, digits, input))

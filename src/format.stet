@@ -461,7 +461,6 @@ pub proof fn rounding_keeps_order(stage: Stage, x: Int, y: Int) {
 pub proof fn mirroring(stage: Stage, mirror: Stage, x: Int) {
   require mirror.format == stage.format, mirror.mode == stage.mode.mirrored()
   claim stage.rounded(-x) == -mirror.rounded(x)
-  claim stage.is_too_large(-x) == mirror.is_too_large(x)
 }
 
 // A format with fewer digits, and the same least step and top, has only values of the full one.
@@ -497,10 +496,7 @@ pub proof fn short_enough(format: Format, x: Int, digits: Int) {
     }
   } by {
     powers_rise(radix, last + digits, exponent - 1 + format.precision)
-    if exponent <= last {
-      power_divides(radix, exponent, last)
-      grid.multiple_of_multiple(x.abs(), radix.atoms(last), radix.atoms(exponent))
-    }
+    if exponent <= last { power_divides(radix, exponent, last) }
   }
 
   limit_is_last(format)
@@ -513,7 +509,6 @@ pub proof fn values_are_whole_steps(format: Format, x: Int) {
   claim is_multiple(x.abs(), format.radix.atoms(format.min_unit))
 
   power_divides(format.radix, format.min_unit, format.exponent_at(x.abs()))
-  grid.multiple_of_multiple(x.abs(), format.step_at(x.abs()), format.radix.atoms(format.min_unit))
 }
 
 // Only a Number can be a value, and not what lies between two of them.

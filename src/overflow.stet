@@ -33,8 +33,6 @@ pub fn find(chain: Chain, range: Span) -> List<Span> {
   mirror = chain.mirrored()
   prove every x in range.start.atoms()..range.end.atoms() {
     chain.last().is_too_large(x) == mirror.last().is_too_large(-x)
-  } by {
-    format.mirroring(chain.last(), mirror.last(), -x)
   }
 
   var spans = List<Span>()

@@ -23,21 +23,6 @@ proof fn sorted_by_count(candidates: [Candidate], chain: Chain) {
   }
 
   claim are_sorted(candidates, chain)
-
-  prove every at in 0..candidates.size {
-    every before in 0..at {
-      not is_shorter(chain, candidates[at].input, candidates[before].input)
-    }
-  } by {
-    spec (x, y) = (candidates[at], candidates[before])
-    number.shorter_by_count(
-      input_radix(chain),
-      x.input.atoms(),
-      x.digits,
-      y.input.atoms(),
-      y.digits,
-    )
-  }
 }
 
 spec fn are_in_range(candidates: [Candidate], chain: Chain, range: Span) -> Bool {
@@ -136,7 +121,6 @@ proof fn clearing(chain: Chain, narrowed: Chain, inputs: Format, span: Span) {
     if chain.source is some(source) { format.values_are_whole_steps(source, x) }
     format.short_enough(inputs, x, digits)
     same_stages(narrowed, chain, x)
-    prove not narrowed.is_mismatch(x)
   }
 }
 
@@ -151,7 +135,6 @@ proof fn none_is_shorter(chain: Chain, rows: [Stretch], range: Span, best: Candi
   prove every x in range.start.atoms()..range.end.atoms() {
     if input_radix(chain).is_shorter(x, best.input.atoms()) { not chain.is_mismatch(x) }
   } by {
-    number.shorter_has_fewer(input_radix(chain), x, best.input.atoms(), best.digits)
     if chain.has_input(x) {
       ledger.counting_holders(chain, rows, range.start.atoms(), range.end.atoms(), x)
     }

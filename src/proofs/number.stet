@@ -63,14 +63,3 @@ pub proof fn next_digit(radix: Radix, exponent: Int) {
   require exponent >= -(1 << 64)
   claim radix.atoms(exponent + 1) == radix.base() * radix.atoms(exponent)
 }
-
-// What's shorter than a number can be written with a digit less.
-pub proof fn shorter_has_fewer(radix: Radix, x: Int, y: Int, count: Int) {
-  require radix.has_digits(y, count), radix.is_shorter(x, y)
-  claim any digits in 1..count { radix.can_write(x, digits) }
-}
-
-pub proof fn shorter_by_count(radix: Radix, x: Int, x_count: Int, y: Int, y_count: Int) {
-  require radix.has_digits(x, x_count), radix.has_digits(y, y_count), y_count <= x_count
-  claim not radix.is_shorter(x, y)
-}

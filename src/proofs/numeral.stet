@@ -19,7 +19,6 @@ proof fn no_more_factors(rest: Int, scale: Int, prime: Int, part: Int) {
 
   if is_multiple(rest * scale, part) {
     grid.multiple_of_multiple(rest * scale, part, prime * scale)
-    prove rest == (rest * scale).floor_div(prime * scale) * prime
   }
 }
 
@@ -33,13 +32,11 @@ proof fn dividing_powers(count: Int, twos: Int, fives: Int, part_twos: Int, part
 
   if part_twos > twos {
     powers.product_scales(twos + 1, 0, part_twos - twos - 1, part_fives)
-    powers.product_scales(twos, 0, 0, fives)
     powers.product_scales(twos, 0, 1, 0)
     no_new_factor(count, fives)
     no_more_factors(count * big.power(5, fives), product(twos, 0), 2, part)
   } else if part_fives > fives {
     powers.product_scales(0, fives + 1, part_twos, part_fives - fives - 1)
-    powers.product_scales(0, fives, twos, 0)
     powers.product_scales(0, fives, 0, 1)
     no_new_factor(count, twos)
     no_more_factors(count * big.power(2, twos), product(0, fives), 5, part)
