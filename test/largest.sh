@@ -33,11 +33,18 @@ widest=4096,-40000,40000
 expect_exit 1 --range -1e200000..1e200000 --from "digits=$widest" "bits=$widest" \
   digits=1200,-40000,40000 bits=2000,-40000,40000
 grep -q '^  undecided' out
+expect_count 1 '^Too large for bits=2000,-40000,40000,'
+expect_count 2 '^  \[.*\]$'
 expect_exit 1 --range 1e-200000..1e-199999 digits=9 float:up
 
 # These numbers are short in hexadecimal, and have 11,000 digits in decimal. Listing them takes about
 # a second of the processor's time.
 (ulimit -t 20; expect_exit 1 --range 0..1e4932 quad x87 --all --work 100000)
+
+# The search for short examples runs out here, even at the default work.
+expect_exit 1 --range 0..1e4932 quad x87
+[ "$(awk '$1 == "input" { printf "%s ", $2 }' out)" = "1.82259976594124e-4951 1.822599765941238e-4951 " ]
+expect_count 1 '^The work limit left shorter examples unchecked.$'
 
 # A report that can't be written isn't mistaken for a verdict.
 code=0
