@@ -18,6 +18,9 @@ as a double and then narrowed always give the right float? All but one do:
       all differ  [7.038531e-26]
       safe        [7.038532e-26, 1e39]  by exact widening, error bounds, boundary checks
 
+    Too large for binary32, even when rounded once:
+      [3.402824e38, 1e39]
+
     Example 1:
       input         7.038531e-26
       -> binary64   0x1.5c87fbp-84 (about 7.0385310000000002e-26)
@@ -65,6 +68,13 @@ It exits with 0 for safe, 1 for differs, 2 for a bad command line, 3 for undecid
 output was lost. A `some differ` row holds mismatches that aren't listed, among inputs that may be
 fine. An `undecided` row is what the work limit left, and it can appear beside mismatches too.
 
+The `Too large` block lists the inputs that overflow the last stage even when they're rounded once,
+whether that gives infinity or the largest value. It's a warning, and a chain can be safe beside it.
+
+Examples are listed by their significant digits, fewest first. Example 1 is a shortest mismatch in the
+range, unless they're followed by `The work limit left shorter examples unchecked.` More `--work` may
+then find a shorter one.
+
 ## How it decides
 
 The range is cut into regions in which no format changes its spacing, so that the chain is a chain
@@ -90,13 +100,20 @@ binary128 to x87, which differ almost everywhere in a range of 10,000 decades, t
 - DIFFERS comes with an example, unless you asked for none. Each example is an input in the range
   that differs, and its values are exactly what each stage and rounding once give. `--input` gives
   those exact values too, and the right verdict (`is_example` in src/examples.stet).
+- No example is longer than one listed after it. Unless shorter examples are said to be unchecked, no
+  input in the range that differs is shorter than Example 1 (`are_in_order` and `is_shortest` there).
+- The `Too large` block has every input in the range that's too large for the last stage, and no other.
+  It has one interval for each sign that has any, the negative first. With `--from`, each begins and
+  ends with such an input (`find` in src/overflow.stet).
 - Each safer chain keeps the inputs and the last stage, and no input in the range differs in it
   (`is_safer` in src/advice.stet).
 
 "Differs" there rests on a short definition of rounding, `Stage.rounded` in src/format.stet with
 `rounded_index` in src/grid.stet. The code is proved to follow it. The definition is proved in turn to
 give a value of the format or an infinity, never to skip over a value, to go the way that a directed
-mode is named, and to pick a nearest value in the modes to nearest.
+mode is named, and to pick a nearest value in the modes to nearest. "Too large" is
+`Stage.is_too_large` beside it, which is proved to take in whatever is rounded to infinity, and nothing
+up to the largest value. "Shorter" is `Radix.is_shorter` in src/number.stet.
 
 **Where the proofs stop:**
 - They begin once the command line has been read, and end with the values that are handed to
@@ -109,18 +126,21 @@ mode is named, and to pick a nearest value in the modes to nearest.
 - They take the claims of Stet's `big` library as given.
 
 **Checked on every run:** each greatest common divisor is checked to divide both numbers, as the
-library's isn't proved. Each example is run forward again before it's printed, and must be an input in
-the range that differs.
+library's isn't proved. For the same reason, a number whose digits are counted is checked to have kept
+its value and lost all its trailing zeros. Each example is run forward again before it's printed, and
+must be an input in the range that differs.
 
 **Only tested:**
 - Reading numbers, formats and modes, the sizes of the standard formats, printing, and exit codes.
 - That the definition of rounding is IEEE 754's, including which neighbor is the even or the odd one.
-- That the first example is a shortest one, that the examples are distinct, that any safer chain is
-  found, the words beside it, and the reasons that a safe row gives.
+- That shorter examples are only said to be unchecked if a search reached the work limit and Example 1
+  has more than one digit.
+- That the examples are distinct, that any safer chain is found, the words beside it, and the reasons
+  that a safe row gives.
 - How much gets decided within the work limit, how long that takes, and that `--all` lists every run.
 
 The tests compare whole surveys with a model that lists every value of small formats. test/oracle.py
 spot-checks reports on full-size formats against Python's exact fractions. test/references.py compares
-single inputs with other people's rounding: Python's `decimal` in every mode but `odd`, and its
-doubles, floats and halves in the default mode. test/pace.py checks that the work limit bounds a run's
-time in either radix, at any magnitude.
+single inputs with other people's rounding and overflow: Python's `decimal` in every mode but `odd`,
+and its doubles, floats and halves in the default mode. test/pace.py checks that the work limit bounds
+a run's time in either radix, at any magnitude.
