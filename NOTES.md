@@ -4,6 +4,8 @@
 There are none.
 
 ## Rules that must always hold
+An input "differs" if it's more than `--within` ulp off, which is 0 unless I say otherwise.
+
 1. Every example really differs: it's an input in my range, and the numbers printed for it are
    exactly what the chain and rounding once give.
 2. If a chain or a stretch of the range is called safe, no input in it differs.
@@ -17,11 +19,21 @@ There are none.
 8. Unless the report says that shorter examples were left unchecked, no input in my range that
    differs is shorter than Example 1.
 9. No example is longer than one listed after it.
+10. Unless the report says that worse cases were left unchecked, no input in my range is further off
+    than the worst case. No example in the same report ever is.
+11. The worst case is an input in my range, and every `off by` is exact.
 
 ## Other rules that a user would notice
 - Floats have subnormals. The two zeros are equal, and infinities and NaNs are never inputs.
 - Every format overflows as IEEE 754 says, even a full field: to infinity, or to its largest value in
   a mode that never rounds up. If the chain and rounding once overflow alike, they agree.
+- A distance counts steps along the last format's values, and the two zeros are one value. Equal
+  infinities are 0 apart. If just one result is infinite, so is the distance, and no `--within` accepts it.
+- `--within` takes only decimal digits, as many as I like, and the report drops its leading zeros.
+  Above 0, safe rows give no reasons. It doesn't change the `Too large` block.
+- `--worst` changes no verdict, row, example or exit code. It has one work limit of its own, which goes
+  first to finding the greatest distance, and then to finding a shortest input that's that far off.
+  Only the first of those is warned of if the work runs out, and never after a distance of infinity.
 - An input is too large if rounding it once, as if the last format had no top, gives a magnitude above
   that format's largest value. That's so in every mode, and earlier stages don't count. The block that
   lists such inputs changes no verdict, row or exit code, and takes none of the work limit.
