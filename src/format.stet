@@ -198,6 +198,49 @@ pub fn Format.first_after(self, cut: Cut) -> Number? {
   value
 }
 
+// How many values are above zero and not above this magnitude. So neighbors' ranks are 1 apart.
+pub spec fn Format.rank(self, size: Int) -> Int {
+  decreases size
+  claim 0 <= result <= max(size, 0)
+
+  if size <= 0 { return 0 }
+  @rank(size - 1) + if @has(size) { 1 } else { 0 }
+}
+
+// The least count that has all of the format's digits, and how many such counts there are. Each
+// exponent above the lowest adds that many values.
+fn Format.full_counts(self) -> (Integer, Integer) {
+  least = @radix.power(@precision - 1).count_of(@radix.power(0))
+  (least, least.mul_int(if @radix is :decimal { 9 } else { 1 }))
+}
+
+pub fn Format.rank_of(self, value: Number) -> Integer {
+  proved require value.atoms() >= 0, @has(value.atoms())
+  claim result.value() == @rank(value.atoms())
+
+  exponent = @last_digit_at(value) else panic("a value isn't above the largest")
+  (_, per_exponent) = @full_counts()
+  value.round_index(@radix.power(exponent), :down).add(per_exponent.mul_int(exponent - @min_unit))
+}
+
+// The value that has this rank, or none if the largest has a lower one.
+pub fn Format.value_at(self, rank: Integer) -> Number? {
+  require not rank.negative
+  claim if result is some(value) {
+    value.atoms() >= 0 and @has(value.atoms()) and @rank(value.atoms()) == rank.value()
+  } else {
+    @rank(@limit()) < rank.value()
+  }
+
+  (least, per_exponent) = @full_counts()
+  if rank.compare(least) < 0 { return @radix.power(@min_unit).times(rank) }
+
+  above = grid.divide(rank.sub(least), per_exponent)
+  exponents = try above.quotient.to_int()
+  if exponents > @max_unit - @min_unit { return none }
+  @radix.power(@min_unit + exponents).times(least.add(above.remainder))
+}
+
 // A stretch in which a format's values are evenly spaced, `unit` apart.
 pub data Band { unit: Unit, end: Cut }
 

@@ -4,6 +4,7 @@ import big { Integer }
 import random { Rng }
 import ./chain { Chain }
 import ./cut { Cut, Span }
+import ./distance { Distance }
 import ./format { Format, Mode, Stage, Value }
 import ./ledger { Stretch }
 import ./number { Number, Radix, Unit }
@@ -99,6 +100,21 @@ pub fn Listed.round(self, x: Int, mode: Mode) -> Int {
   }
 
   x.sign() * if goes_out { outer } else { inner }
+}
+
+// How many steps along the list it is from one result to another.
+pub fn Listed.distance(self, a: Int, b: Int) -> Int {
+  if a == b { return 0 }
+  if a.abs() == infinity or b.abs() == infinity { return infinity }
+  (@place(a) - @place(b)).abs()
+}
+
+fn Listed.place(self, x: Int) -> Int {
+  x.sign() * @values.partition_point(((value, _)) => value < x.abs())
+}
+
+pub fn distance_count(distance: Distance) -> Int {
+  if distance is :ulps(n) { n.to_int() else panic("it's small") } else { infinity }
 }
 
 // Whether `x` would be rounded to above the largest value, if the values went on.
