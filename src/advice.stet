@@ -23,13 +23,16 @@ pub data Choice { chain: Chain, change: Change }
 // `is_cut_short` is true if the work limit left some guess undecided.
 pub data Advice { choices: List<Choice> = [], is_cut_short: Bool = false }
 
-// `choice` has the chain's inputs and last stage, and no input in the range differs in it.
+// `choice` has the chain's inputs, tolerance and last stage, and no input in the range differs in
+// it.
 pub spec fn is_safer(choice: Chain, chain: Chain, range: Span) -> Bool {
   is_variation(choice, chain) and choice.is_safe_between(range.start.atoms(), range.end.atoms())
 }
 
 spec fn is_variation(choice: Chain, chain: Chain) -> Bool {
-  choice.source == chain.source and choice.stages.last() == chain.stages.last()
+  choice.source == chain.source
+    and choice.tolerance == chain.tolerance
+    and choice.stages.last() == chain.stages.last()
 }
 
 // `known` has inputs that broke the original chain, which rule out most guesses at once.
@@ -129,7 +132,7 @@ fn Adviser.is_safe(edit self, chain: Chain) -> Bool {
   }
 
   if not chain.stages.all(stage => notation.can_be_typed(stage.format)) { return false }
-  if @known.any(input => chain.trace(input).differs()) { return false }
+  if @known.any(input => chain.differs_in(chain.trace(input))) { return false }
 
   verdict = @work.with_half(
     (edit half) => survey.verdict(survey.survey(chain, @range, :first_mismatch, edit half))

@@ -7,7 +7,7 @@ test "every safer chain keeps the inputs and the last stage, and no input differ
   seed: u32,
 ) {
   var rng = random.new(seed)
-  chain = plain.small_chain(edit rng)
+  chain = plain.each_chain(edit rng)
   (low, high) = plain.small_range(edit rng)
   limit = each(10, 2000)
   advice = find(chain, plain.closed(low, high), [], limit)
@@ -17,7 +17,8 @@ test "every safer chain keeps the inputs and the last stage, and no input differ
   inputs = plain.outcomes(chain, low, high).map(((x, _)) => plain.number(x))
   for choice in advice.choices {
     expect choice.chain.source == chain.source and choice.chain.last() == chain.last()
-    expect inputs.all(x => not choice.chain.trace(x).differs())
+    expect choice.chain.tolerance == chain.tolerance
+    expect inputs.all(x => not choice.chain.differs_in(choice.chain.trace(x)))
   }
 }
 
@@ -35,7 +36,7 @@ fn any_end(edit rng: random.Rng) -> Number {
 
 test "whatever the range, two spare digits rounded to odd are offered" (seed: u32) {
   var rng = random.new(seed)
-  chain = plain.small_chain(edit rng)
+  chain = plain.each_chain(edit rng)
   choices = find(chain, any_range(edit rng), [], 2000).choices
   expect choices.any(
     choice => choice.chain.stages is [spare, last]
@@ -65,7 +66,7 @@ fn is_described(choice: Choice, chain: Chain) -> Bool {
 
 test "the words beside a safer chain say what was changed" (seed: u32) {
   var rng = random.new(seed), work = Work(2000)
-  chain = plain.small_chain(edit rng)
+  chain = plain.each_chain(edit rng)
   range = any_range(edit rng)
   if survey.verdict(survey.survey(chain, range, :first_mismatch, edit work)) is :differs {
     expect find(chain, range, [], 2000).choices.all(choice => is_described(choice, chain))

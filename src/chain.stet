@@ -2,12 +2,16 @@
 // magnitudes.
 part proofs/chain
 
+import big { Integer }
 import ./cut { Cut, atoms_of }
+import ./distance { Ulps, are_apart, is_result, lower_reach, steps_between, upper_reach }
 import ./format { Format, Stage, Value }
 import ./number { Number, infinity }
 
-// The inputs are the values of `source`, or all real numbers if there's none.
-pub data Chain { source: Format?, stages: List<Stage> } where stages.size >= 1
+// The inputs are the values of `source`, or all real numbers if there's none. One of them
+// differs if it ends more than `tolerance` from where rounding once takes it.
+pub data Chain { source: Format?, stages: List<Stage>, tolerance: Ulps = Integer.from_int(0) }
+  where stages.size >= 1
 
 // Rounding once is rounding straight into this stage.
 pub fn Chain.last(self) -> Stage { @stages[@stages.size - 1] }
@@ -21,11 +25,19 @@ pub spec fn through(stages: [Stage], x: Int) -> Int {
   }
 }
 
+// How many ulp off a number is.
+pub spec fn Chain.distance_at(self, x: Int) -> Int {
+  opaque
+
+  last = @stages[@stages.size - 1]
+  steps_between(last.format, through(@stages, x), last.rounded(x))
+}
+
 // The question that the program answers, for one number.
 pub spec fn Chain.differs_at(self, x: Int) -> Bool {
   opaque
 
-  through(@stages, x) != @stages[@stages.size - 1].rounded(x)
+  @distance_at(x) > @tolerance.value()
 }
 
 pub spec fn Chain.has_input(self, x: Int) -> Bool { @source is not some(source) or source.has(x) }
@@ -41,10 +53,7 @@ pub spec fn Chain.is_safe_between(self, low: Int, high: Int) -> Bool {
 pub fn Chain.mirrored(self) -> Chain {
   claim is_mirror(self, result)
 
-  Chain {
-    source: @source,
-    stages: @stages.map(stage => Stage { ..stage, mode: stage.mode.mirrored() }),
-  }
+  Chain { ..self, stages: @stages.map(stage => Stage { ..stage, mode: stage.mode.mirrored() }) }
 }
 
 // Whether `x`, or its magnitude, is one of the chain's inputs.
@@ -57,16 +66,6 @@ pub fn Chain.takes(self, x: Number) -> Bool {
 // What happens to one input. The values are magnitudes, with the input's sign.
 pub data Trace { input: Number, values: List<Value>, once: Value }
 
-pub spec fn Trace.has_two_results(self) -> Bool {
-  @values.last() is some(chained) and chained.atoms() != @once.atoms()
-}
-
-pub fn Trace.differs(self) -> Bool {
-  claim result == @has_two_results()
-
-  @values[@values.size - 1].compare(@once) != 0
-}
-
 // The number that a trace's magnitude stands for.
 pub spec fn Trace.signed(self, magnitude: Value) -> Int {
   if @input.atoms() < 0 { -magnitude.atoms() } else { magnitude.atoms() }
@@ -76,14 +75,23 @@ pub spec fn Trace.signed(self, magnitude: Value) -> Int {
 pub spec fn Chain.has_trace(self, trace: Trace) -> Bool {
   x = trace.input.atoms()
   trace.values.size == @stages.size
+    and trace.once.atoms() >= 0
     and trace.signed(trace.once) == @stages[@stages.size - 1].rounded(x)
-    and every at, value in trace.values { trace.signed(value) == through(@stages[..at + 1], x) }
+    and every at, value in trace.values {
+      value.atoms() >= 0 and trace.signed(value) == through(@stages[..at + 1], x)
+    }
+}
+
+pub fn Chain.differs_in(self, trace: Trace) -> Bool {
+  proved require @has_trace(trace)
+  claim result == @differs_at(trace.input.atoms())
+
+  are_apart(@last().format, trace.values[trace.values.size - 1], trace.once, @tolerance)
 }
 
 // Runs an input of either sign forward through the chain.
 pub fn Chain.trace(self, input: Number) -> Trace {
   claim result.input == input and @has_trace(result)
-  claim result.has_two_results() == @differs_at(input.atoms())
 
   chain = if input.is_negative() { @mirrored() } else { self }
   magnitude = Value.finite(input.abs())
@@ -116,7 +124,8 @@ pub data Run { end: Cut?, differs: Bool }
 
 // Decides the numbers right after `start`, and works backward from a final value to find how far
 // that answer has to hold. Both roundings keep numbers in order, so if they agree, that lasts until
-// either leaves the value. If they differ, that lasts until the lower one reaches the higher.
+// either leaves the other's reach. If they differ, that lasts until the lower one comes within
+// reach of the higher.
 pub fn Chain.run_from(self, start: Cut) -> Run {
   require not start.value.is_negative()
   claim start.atoms() < atoms_of(result.end)
@@ -124,7 +133,8 @@ pub fn Chain.run_from(self, start: Cut) -> Run {
     chain_keeps_order(self, start.atoms(), x)
   }
 
-  once = @last().round_after(start)
+  last = @last()
+  once = last.round_after(start)
   var chained = @stages[0].round_after(start)
   for done, stage in @stages[1..] {
     invariant chained.atoms() == through(@stages[..done + 1], start.atoms())
@@ -133,19 +143,22 @@ pub fn Chain.run_from(self, start: Cut) -> Run {
   }
 
   prove chained.atoms() == through(@stages, start.atoms())
-  order = chained.compare(once)
-  if order < 0 {
-    return Run { end: @pull_back(cut_before(once)), differs: true }
+  if are_apart(last.format, chained, once, @tolerance) {
+    end = if chained.compare(once) < 0 {
+      @pull_back(lower_reach(last.format, once, @tolerance))
+    } else {
+      last.pull_back(lower_reach(last.format, chained, @tolerance))
+    }
+
+    return Run { end, differs: true }
   }
 
-  if order > 0 {
-    return Run { end: @last().pull_back(cut_before(chained)), differs: true }
-  }
-
-  :finite(value) = once else return Run { end: none, differs: false }
-  above = Cut.after(value)
-  once_end = @last().pull_back(above) else return Run { end: @pull_back(above), differs: false }
-  Run { end: once_end.lower(@pull_back(above)), differs: false }
+  :finite(chained_value) = take chained else return Run { end: none, differs: false }
+  :finite(once_value) = take once else return Run { end: none, differs: false }
+  chained_end = @pull_back(upper_reach(last.format, once_value, @tolerance))
+  once_end = last.pull_back(upper_reach(last.format, chained_value, @tolerance))
+    else return Run { end: chained_end, differs: false }
+  Run { end: once_end.lower(chained_end), differs: false }
 }
 
 fn Chain.pull_back(self, cut: Cut?) -> Cut? {
@@ -169,10 +182,6 @@ fn Chain.pull_back(self, cut: Cut?) -> Cut? {
   }
 
   pulled
-}
-
-fn cut_before(value: Value) -> Cut? {
-  if value is :finite(x) { Cut.before(x) } else { none }
 }
 
 // Roughly what it costs to check a run near `x`, where a short chain of everyday numbers costs 1.

@@ -16,6 +16,7 @@ pub spec fn has_same_results(input_step: Int, these: [Grid], those: [Grid]) -> B
 pub fn simplify(edit grids: Grids) -> List<Reason> {
   // Every input comes out of the stages that are left just as it came out of them all.
   claim grids.input_step == old grids.input_step and grids.once == old grids.once
+  claim grids.slack == old grids.slack
   claim has_same_results(grids.input_step.value(), old grids.stages, grids.stages)
 
   var reasons = List<Reason>()

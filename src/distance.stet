@@ -1,7 +1,8 @@
 // How far apart two results are, in steps along their format's values.
 import big { Integer }
+import ./cut { Cut, atoms_of }
 import ./format { Format, Value }
-import ./number { infinity }
+import ./number { Number, infinity }
 
 pub type Ulps = Integer where not it.negative
 
@@ -34,4 +35,57 @@ pub fn Distance.between(format: Format, a: Value, b: Value) -> Distance {
     (:infinity, :infinity) => :ulps(Integer.from_int(0))
     (:finite(_), :infinity) | (:infinity, :finite(_)) => :infinity
   }
+}
+
+pub fn Distance.is_above(self, limit: Ulps) -> Bool {
+  claim result == (@steps() > limit.value())
+
+  self is not :ulps(count) or count.compare(limit) > 0
+}
+
+// Whether two results are more than `tolerance` apart. Like the two functions below, it counts no
+// steps if that's 0, as it usually is.
+pub fn are_apart(format: Format, a: Value, b: Value, tolerance: Ulps) -> Bool {
+  proved require is_result(format, a.atoms()), is_result(format, b.atoms())
+  claim result == (steps_between(format, a.atoms(), b.atoms()) > tolerance.value())
+
+  if tolerance.is_zero() { return a.compare(b) != 0 }
+  Distance.between(format, a, b).is_above(tolerance)
+}
+
+// The results above this cut are just those that are too far above `value`.
+pub fn upper_reach(format: Format, take value: Number, tolerance: Ulps) -> Cut {
+  spec size = (old value).atoms()
+
+  proved require value.atoms() >= 0, format.has(value.atoms())
+  claim result.atoms() > size
+  claim every other in size..=infinity() {
+    if is_result(format, other) {
+      (other >= result.atoms()) == (steps_between(format, size, other) > tolerance.value())
+    }
+  }
+
+  if tolerance.is_zero() { return Cut.after(value) }
+  Cut.after(format.value_at(format.rank_of(value).add(tolerance)) else format.largest())
+}
+
+// The results below this cut are just those that are too far below `value`. None is the cut between
+// the finite numbers and infinity.
+pub fn lower_reach(format: Format, take value: Value, tolerance: Ulps) -> Cut? {
+  spec size = (old value).atoms()
+
+  proved require is_result(format, value.atoms())
+  claim 0 <= atoms_of(result) <= size
+  claim every other in 0..=size {
+    if is_result(format, other) {
+      (other < atoms_of(result)) == (steps_between(format, size, other) > tolerance.value())
+    }
+  }
+
+  :finite(x) = take value else return none
+  if tolerance.is_zero() { return Cut.before(x) }
+
+  rank = format.rank_of(x).sub(tolerance)
+  if rank.negative { return Cut.before(Number.of(0)) }
+  Cut.before(format.value_at(rank) else panic("a lower rank than a value's has a value too"))
 }

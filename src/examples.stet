@@ -49,7 +49,6 @@ pub spec fn is_example(trace: Trace, chain: Chain, range: Span) -> Bool {
   range.has(trace.input.atoms())
     and chain.is_mismatch(trace.input.atoms())
     and chain.has_trace(trace)
-    and trace.has_two_results()
 }
 
 spec fn is_shorter(chain: Chain, x: Number, y: Number) -> Bool {
@@ -151,7 +150,8 @@ fn first_traces(account: Account, candidates: [Candidate], count: Size) -> List<
 
     // The search worked backward, so running the input forward checks it.
     trace = chain.trace(candidate.input)
-    is_sound = trace.differs() and chain.takes(trace.input) and account.range.holds(trace.input)
+    is_sound =
+      chain.differs_in(trace) and chain.takes(trace.input) and account.range.holds(trace.input)
 
     // The claims above would hold if this always panicked, so it's also proved that it never does.
     prove is_sound
@@ -226,7 +226,7 @@ fn candidates_with(
 
   var narrowed = chain, found = List<Candidate>(), is_clear = true
   for done, span in spans {
-    invariant are_in_spans(found, chain, spans) and narrowed.stages == chain.stages
+    invariant are_in_spans(found, chain, spans) and is_narrowed(narrowed, chain)
     invariant not is_clear
       or every earlier in spans[..done] { has_none_with(chain, earlier, digits) }
     invariant not is_clear or found.is_empty()

@@ -8,7 +8,7 @@ test "every example is a different input in the range, and the model rounds it t
   seed: u32,
 ) {
   var rng = random.new(seed), work = Work(1_000_000)
-  chain = Chain { ..plain.small_chain(edit rng), source: plain.small_format(edit rng) }
+  chain = Chain { ..plain.each_chain(edit rng), source: plain.small_format(edit rng) }
   (low, high) = plain.small_range(edit rng)
   mismatches = plain.outcomes(chain, low, high).filter(((_, differs)) => differs).map(((x, _)) => x)
   account = survey.survey(chain, plain.closed(low, high), :runs_per_region(2), edit work)
@@ -34,7 +34,7 @@ fn digits_in(x: Int, format: Format) -> Int {
 
 test "a real input is found inside the range, even with no work allowed" (seed: u32) {
   var rng = random.new(seed), work = Work(1_000_000)
-  chain = Chain { ..plain.small_chain(edit rng), source: none }
+  chain = Chain { ..plain.each_chain(edit rng), source: none }
   (low, high) = plain.small_range(edit rng)
   account = survey.survey(chain, plain.closed(low, high), :runs_per_region(0), edit work)
   traces = find(account, 2, each(0, 1000)).traces
@@ -56,7 +56,7 @@ fn written_digits(x: Number, chain: Chain) -> Int {
 
 test "no example is longer than one after it, wherever the work runs out" (seed: u32) {
   var rng = random.new(seed), work = Work(1_000_000)
-  chain = plain.small_chain(edit rng)
+  chain = plain.each_chain(edit rng)
   (low, high) = plain.small_range(edit rng)
   account = survey.survey(chain, plain.closed(low, high), :runs_per_region(4), edit work)
   for limit in [0, 1, 2, 3, 5, 8, 13, 21, 34, 1000] {
@@ -108,7 +108,7 @@ test "wherever either search runs out, the first example is a shortest one or sa
 ) {
   var rng = random.new(seed)
   source = plain.small_format(edit rng)
-  chain = Chain { ..plain.small_chain(edit rng), source }
+  chain = Chain { ..plain.each_chain(edit rng), source }
   (low, high) = plain.small_range(edit rng)
   outcomes = plain.outcomes(chain, low, high)
   fewest = outcomes.filter(((_, differs)) => differs).map(((x, _)) => digits_in(x, source)).min()
@@ -131,7 +131,7 @@ test "wherever either search runs out, the first example is a shortest one or sa
 
 test "with work to spare, no shorter real input is left unchecked" (seed: u32) {
   var rng = random.new(seed), work = Work(1_000_000)
-  chain = Chain { ..plain.small_chain(edit rng), source: none }
+  chain = Chain { ..plain.each_chain(edit rng), source: none }
   (low, high) = plain.small_range(edit rng)
   account = survey.survey(chain, plain.closed(low, high), :runs_per_region(4), edit work)
   expect not find(account, 1, 1_000_000).is_cut_short

@@ -45,11 +45,18 @@ pub spec fn through(grids: [Grid], x: Int) -> Int {
   }
 }
 
-// A chain in whole numbers. Its inputs are the multiples of `input_step`.
-pub data Grids { input_step: Step, stages: List<Grid>, once: Grid }
+// A chain in whole numbers. Its inputs are the multiples of `input_step`, and its results may be
+// up to `slack` apart.
+pub data Grids {
+  input_step: Step,
+  stages: List<Grid>,
+  once: Grid,
+  slack: Integer = Integer.from_int(0),
+} where not slack.negative
 
 pub spec fn Grids.differs_at(self, x: Int) -> Bool {
-  x.floor_mod(@input_step.value()) == 0 and through(@stages, x) != @once.rounded(x)
+  x.floor_mod(@input_step.value()) == 0
+    and (through(@stages, x) - @once.rounded(x)).abs() > @slack.value()
 }
 
 pub spec fn is_multiple(x: Int, step: Int) -> Bool { step > 0 and x.floor_mod(step) == 0 }

@@ -119,7 +119,7 @@ fn trace_input(chain: Chain, input: Number, text: Str) -> (Verdict, Text) {
 
   trace = chain.trace(input)
   details = report.trace(chain, trace) + report.too_large(chain, Span.closed(input, input))
-  if trace.differs() {
+  if chain.differs_in(trace) {
     (:differs, "DIFFERS from rounding once.\n" + details)
   } else {
     (:safe, "The same as rounding once.\n" + details)

@@ -151,6 +151,21 @@ pub fn small_chain(edit rng: Rng) -> Chain {
   Chain { source, stages: stages + [last] }
 }
 
+// A test that calls this runs twice: on such a chain, and on one with a tolerance, which often has
+// a finer last stage as well.
+pub fn each_chain(edit rng: Rng) -> Chain {
+  var chain = small_chain(edit rng)
+  if each(true, false) { return chain }
+
+  chain.tolerance = Integer.from_int(1 + rng.below(1 << rng.below(7)))
+  if rng.chance(0.6) {
+    edit last = chain.stages[chain.stages.size - 1]
+    last.format = wider(last.format, rng.below(4), small_format(edit rng).radix)
+  }
+
+  chain
+}
+
 fn wider(format: Format, extra: Int, radix: Radix) -> Format {
   if radix is :decimal {
     return Format { radix, precision: 2 + extra / 2, min_unit: -3, max_unit: 2 }
@@ -184,6 +199,12 @@ pub fn closed(low: Int, high: Int) -> Span { Span.closed(number(low), number(hig
 // Inputs from `low` to `high` in order, each with whether it differs. They're all of the source's
 // values, or for real inputs, at least one from each run of numbers that every format treats alike.
 pub fn outcomes(chain: Chain, low: Int, high: Int) -> List<(Int, Bool)> {
+  tolerance = distance_count(:ulps(chain.tolerance))
+  distances(chain, low, high).map(((x, distance)) => (x, distance > tolerance))
+}
+
+// The same inputs, each with how far off it is.
+pub fn distances(chain: Chain, low: Int, high: Int) -> List<(Int, Int)> {
   lists = chain.stages.map(stage => Listed.of(stage.format))
   sizes = if chain.source is some(source) {
     Listed.of(source).values.map(((value, _)) => value)
@@ -196,7 +217,8 @@ pub fn outcomes(chain: Chain, low: Int, high: Int) -> List<(Int, Bool)> {
   inputs.map(x => {
     var chained = x
     for at, list in lists { chained = list.round(chained, chain.stages[at].mode) }
-    (x, chained != lists[lists.size - 1].round(x, chain.stages[lists.size - 1].mode))
+    last = lists[lists.size - 1]
+    (x, last.distance(chained, last.round(x, chain.stages[lists.size - 1].mode)))
   })
 }
 

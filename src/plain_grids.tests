@@ -28,6 +28,14 @@ pub fn small_grids(edit rng: Rng) -> Grids {
   Grids { input_step, stages, once }
 }
 
+// Such grids, with some slack and often a first stage that's coarse enough to need it.
+pub fn slack_grids(edit rng: Rng) -> Grids {
+  var grids = small_grids(edit rng)
+  grids.slack = grids.once.step.mul_int(1 + rng.below(1 << rng.below(6)))
+  if rng.chance(0.7) { grids.stages[0] = small_grid(edit rng, steps.size) }
+  grids
+}
+
 fn small_grid(edit rng: Rng, choices: Int) -> Grid {
   Grid {
     step: Integer.from_int(steps[rng.below(choices)]),
@@ -72,4 +80,6 @@ pub fn inputs(grids: Grids) -> List<Int> {
   List.filled_by(period / step, at => at * step)
 }
 
-pub fn differs(grids: Grids, x: Int) -> Bool { chained(grids, x) != rounded(grids.once, x) }
+pub fn differs(grids: Grids, x: Int) -> Bool {
+  (chained(grids, x) - rounded(grids.once, x)).abs() > small(grids.slack)
+}

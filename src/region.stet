@@ -24,6 +24,9 @@ pub spec fn Region.stands_for(self, chain: Chain, start: Int) -> Bool {
 }
 
 // The region that begins at `start`, or none if a format has run out of values there.
+//
+// A tolerance counts steps, so it also takes the same step for both results. Where they're in bands
+// of their own, the chain has only a few results, and runs pass over those quickly.
 pub fn Region.starting_at(chain: Chain, start: Cut) -> Region? {
   claim if result is some(region) { region.stands_for(chain, start.atoms()) }
 
@@ -52,6 +55,8 @@ pub fn Region.starting_at(chain: Chain, start: Cut) -> Region? {
   }
 
   once = try chain.last().format.band_after(start)
+  if not chain.tolerance.is_zero() and once.unit != bands[bands.size - 1].unit { return none }
+
   source = if chain.source is some(format) { some(try format.band_after(start)) } else { none }
   spec (once_band, source_band) = (once, source)
   end = end.lower(once.end).lower(source?.end)
@@ -66,6 +71,7 @@ pub fn Region.starting_at(chain: Chain, start: Cut) -> Region? {
   }
 
   position = common.shifted(-2)
+  once_step = once.unit.count_of(position)
   grids = Grids {
     input_step: if source is some(band) {
       band.unit.count_of(position)
@@ -76,7 +82,8 @@ pub fn Region.starting_at(chain: Chain, start: Cut) -> Region? {
       step: bands[at].unit.count_of(position),
       rule: chain.stages[at].mode.rule,
     }),
-    once: Grid { step: once.unit.count_of(position), rule: chain.last().mode.rule },
+    slack: once_step.mul(chain.tolerance),
+    once: Grid { step: once_step, rule: chain.last().mode.rule },
   }
 
   region = Region { end, unit: common.shifted(-1), grids }

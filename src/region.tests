@@ -4,7 +4,7 @@ import ./plain_grids
 
 test "a region's grids give the model's answer for each of its inputs" (seed: u32) {
   var rng = random.new(seed)
-  chain = plain.small_chain(edit rng)
+  chain = plain.each_chain(edit rng)
   var region: Region? = none
   for (x, differs) in plain.outcomes(chain, 0, 1 << 50) {
     at = Cut.before(plain.number(x))

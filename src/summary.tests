@@ -6,7 +6,7 @@ import ./work { Work }
 
 test "a condensed account is still true, and has the same verdict" (seed: u32, limit: u8) {
   var rng = random.new(seed), work = Work(limit)
-  chain = plain.small_chain(edit rng)
+  chain = plain.each_chain(edit rng)
   (low, high) = plain.small_range(edit rng)
   outcomes = plain.outcomes(chain, low, high)
   account = survey.survey(chain, plain.closed(low, high), :runs_per_region(2), edit work)

@@ -38,7 +38,10 @@ fn margins_around(grids: Grids, point: Integer) -> List<Margin> {
 
   above = point.add_int(1)
   (first, end) = (grids.once.threshold(point), grids.once.threshold(above))
-  (all_reach, none_pass) = (pull_back(grids, point, :highest), pull_back(grids, above, :lowest))
+  (all_reach, none_pass) = (
+    pull_back(grids, point.sub(grids.slack), :highest),
+    pull_back(grids, above.add(grids.slack), :lowest),
+  )
   proof all_in_margins(
     grids,
     point.value(),
@@ -48,7 +51,8 @@ fn margins_around(grids: Grids, point: Integer) -> List<Margin> {
     end.value(),
   )
 
-  // The chain may leave the lowest of these inputs below the point, or carry the highest above it.
+  // The chain may leave the lowest of these inputs too far below the point, or carry the highest
+  // too far above it.
   var found = List<Margin>()
   if first.compare(all_reach) < 0 {
     found.push(Margin { start: first, width: all_reach.sub(first) })

@@ -14,8 +14,14 @@ fn all_suspects(grids: Grids) -> List<Int> {
 
 test "every input that differs is a suspect" (seed: u32) {
   var rng = random.new(seed)
+  has_slack = each(false, true)
   for _ in 0..4 {
-    grids = plain_grids.small_grids(edit rng)
+    grids = if has_slack {
+      plain_grids.slack_grids(edit rng)
+    } else {
+      plain_grids.small_grids(edit rng)
+    }
+
     suspects = Set.of(all_suspects(grids))
     for x in plain_grids.inputs(grids) {
       if plain_grids.differs(grids, x) { expect suspects.has(x) }

@@ -2,6 +2,7 @@ part of chain
 
 pub spec fn is_mirror(chain: Chain, mirror: Chain) -> Bool {
   mirror.source == chain.source
+    and mirror.tolerance == chain.tolerance
     and mirror.stages.size == chain.stages.size
     and every at, stage in chain.stages {
       mirror.stages[at].format == stage.format and mirror.stages[at].mode == stage.mode.mirrored()

@@ -42,8 +42,13 @@ spec fn is_known_to_differ(stretch: Stretch, chain: Chain) -> Bool {
   stretch.status.differs() and stretch.is_tight(chain) and stretch.is_true(chain)
 }
 
+// Only the inputs aren't the same.
+spec fn is_narrowed(narrowed: Chain, chain: Chain) -> Bool {
+  narrowed.stages == chain.stages and narrowed.tolerance == chain.tolerance
+}
+
 proof fn same_stages(chain: Chain, other: Chain, x: Int) {
-  require chain.stages == other.stages
+  require is_narrowed(chain, other)
   claim chain.differs_at(x) == other.differs_at(x)
 }
 
@@ -108,7 +113,7 @@ spec fn is_normal_throughout(format: Format, span: Span) -> Bool {
 
 // The search's format leaves out no short input of the span.
 proof fn clearing(chain: Chain, narrowed: Chain, inputs: Format, span: Span) {
-  require narrowed.stages == chain.stages, narrowed.source == inputs, is_cut_from(inputs, chain)
+  require is_narrowed(narrowed, chain), narrowed.source == inputs, is_cut_from(inputs, chain)
   require chain.source is not none or is_normal_throughout(inputs, span)
   require narrowed.is_safe_between(span.start.atoms(), span.end.atoms())
   claim has_none_with(chain, span, inputs.precision)
