@@ -4,7 +4,7 @@ part proofs/chain
 
 import big { Integer }
 import ./cut { Cut, atoms_of }
-import ./distance { Ulps, are_apart, is_result, lower_reach, steps_between, upper_reach }
+import ./distance { Distance, Ulps, are_apart, is_result, lower_reach, steps_between, upper_reach }
 import ./format { Format, Stage, Value }
 import ./number { Number, infinity }
 
@@ -80,6 +80,13 @@ pub spec fn Chain.has_trace(self, trace: Trace) -> Bool {
     and every at, value in trace.values {
       value.atoms() >= 0 and trace.signed(value) == through(@stages[..at + 1], x)
     }
+}
+
+pub fn Chain.distance_in(self, trace: Trace) -> Distance {
+  proved require @has_trace(trace)
+  claim result.steps() == @distance_at(trace.input.atoms())
+
+  Distance.between(@last().format, trace.values[trace.values.size - 1], trace.once)
 }
 
 pub fn Chain.differs_in(self, trace: Trace) -> Bool {

@@ -1,4 +1,5 @@
 // The command line: reads a chain, and prints how it compares with rounding once.
+import big { Nat }
 import cli
 import io
 import system
@@ -32,6 +33,8 @@ import ./work { Work }
 //   zero, away, up, down                       always in that direction
 //   odd                                        to the neighbor whose last digit is odd
 //
+// An input is D ulp off if the chain and rounding once end D steps apart in the last format.
+//
 // Exit codes: 0 safe, 1 differs, 2 bad command line, 3 undecided, 4 output was lost.
 //
 data Options {
@@ -39,6 +42,7 @@ data Options {
   range: Text?,  // the inputs to decide, including both ends
   input: Text?,  // in place of a range, show what happens to this one number
   from: Text?,  // the format that the inputs start in, if they aren't just any real numbers
+  within: Text = "0",  // accept the inputs that are at most this many ulp off
   examples: Size = 3,  // the most examples to show
   all: Bool,  // list every run of inputs that differ, however many there are
   work: Size = 2_000_000,  // the most steps for each search, where long numbers count for more
@@ -49,6 +53,7 @@ Options is cli.Cli {
   range as "-r --range LOW..HIGH"
   input as "-i --input NUMBER"
   from as "-f --from FORMAT"
+  within as "--within N"
   examples as "-n --examples N"
   all as "-a --all"
   work as "-w --work STEPS"
@@ -80,7 +85,11 @@ fn read_chain(options: Options) -> Chain {
     })
   }
 
-  Chain { source, stages }
+  tolerance = Nat.parse_radix(options.within, 10, system.no_limit) else fail Refusal {
+    message: "--within {options.within}: expected a whole number, such as 0 or 3",
+  }
+
+  Chain { source, stages, tolerance: tolerance.to_integer() }
 }
 
 fn read_number(text: Str) -> Number {
@@ -103,6 +112,9 @@ fn read_range(text: Str) -> Span {
   range
 }
 
+// Whether each trace ends with how far off its input is.
+fn shows_distance(chain: Chain) -> Bool { not chain.tolerance.is_zero() }
+
 fn trace_input(chain: Chain, input: Number, text: Str) -> (Verdict, Text) {
   claim succeeds == chain.has_input(input.atoms())
   claim if succeeds {
@@ -118,12 +130,13 @@ fn trace_input(chain: Chain, input: Number, text: Str) -> (Verdict, Text) {
   }
 
   trace = chain.trace(input)
-  details = report.trace(chain, trace) + report.too_large(chain, Span.closed(input, input))
-  if chain.differs_in(trace) {
-    (:differs, "DIFFERS from rounding once.\n" + details)
-  } else {
-    (:safe, "The same as rounding once.\n" + details)
-  }
+  differs = chain.differs_in(trace)
+  details = report.trace(chain, trace, shows_distance(chain))
+    + report.too_large(chain, Span.closed(input, input))
+  (
+    if differs { :differs } else { :safe },
+    report.input_headline(differs, chain.tolerance) + details,
+  )
 }
 
 fn decide_range(chain: Chain, range: Span, options: Options) -> (Verdict, Text) {
@@ -141,7 +154,7 @@ fn decide_range(chain: Chain, range: Span, options: Options) -> (Verdict, Text) 
   claim before report.stretches(about) { about.chain == chain and about.range == range }
   claim before report.too_large(about, inputs) { about == chain and inputs == range }
   claim if succeeds { report.too_large returned _ }
-  claim before report.examples(about, shown) {
+  claim before report.examples(about, shown, _) {
     about.chain == chain
       and about.range == range
       and (options.examples == 0
@@ -168,11 +181,11 @@ fn decide_range(chain: Chain, range: Span, options: Options) -> (Verdict, Text) 
 
   text += report.too_large(chain, range)
   found = examples.find(account, options.examples, options.work)
-  text += report.examples(account, found)
+  text += report.examples(account, found, shows_distance(chain))
   if verdict is :differs {
     inputs = Span { start: stretches[0].span.start, end: stretches[stretches.size - 1].span.end }
     text += report.advice(
-      proof_only(account),
+      account,
       advice.find(chain, inputs, found.traces.map(trace => trace.input), options.work),
     )
   }

@@ -3,6 +3,7 @@ import unicode
 import ./advice { Advice, is_safer }
 import ./chain { Chain, Trace }
 import ./cut { Span }
+import ./distance { Distance, Ulps }
 import ./examples { Examples, are_in_order, is_example, is_shortest }
 import ./format { Value }
 import ./ledger { Account, Reason, Status, Stretch }
@@ -15,11 +16,34 @@ import ./survey { Verdict }
 // Enough to tell any two binary64 values apart.
 const hint_digits = 17
 
-table headline(verdict: Verdict) -> Str {
+table exact_headline(verdict: Verdict) -> Str {
   :safe      => "SAFE: every input is rounded as it would be in one step."
   :differs   => "DIFFERS: some inputs aren't rounded as they would be in one step."
   :undecided => "UNDECIDED: no mismatch was found, but the work limit left some inputs unchecked."
 }
+
+fn headline(verdict: Verdict, tolerance: Ulps) -> Text {
+  if tolerance.is_zero() { return exact_headline(verdict) }
+
+  limit = ulps(tolerance)
+  match verdict {
+    :safe => "SAFE: every input is within {limit} of rounding once."
+    :differs => "DIFFERS: some inputs are more than {limit} from rounding once."
+    :undecided => "UNDECIDED: no input was found more than {limit} off, but the work limit left some inputs unchecked."
+  }
+}
+
+// The verdict on one input.
+pub fn input_headline(differs: Bool, tolerance: Ulps) -> Text {
+  match (differs, tolerance.is_zero()) {
+    (false, true) => "The same as rounding once.\n"
+    (true, true) => "DIFFERS from rounding once.\n"
+    (false, false) => "Within {ulps(tolerance)} of rounding once.\n"
+    (true, false) => "DIFFERS from rounding once by more than {ulps(tolerance)}.\n"
+  }
+}
+
+fn ulps(count: Ulps) -> Text { "{count.decimal()} ulp" }
 
 table label(status: Status) -> Str {
   :safe        => "safe"
@@ -37,7 +61,7 @@ pub fn heading(account: Account) -> Text {
     "real numbers"
   }
 
-  "{headline(survey.verdict(account))}\n"
+  "{headline(survey.verdict(account), chain.tolerance)}\n"
     + indented_table([["chain", chain_name(chain)], ["inputs", "{inputs} in {interval(range)}"]])
 }
 
@@ -52,9 +76,8 @@ pub fn stretches(account: Account) -> Text {
   var text = "\nWhere:\n", width = 0
   for stretch in stretches { width = max(width, label(stretch.status).size) }
   for stretch in stretches {
-    text.add(
-      "  {label(stretch.status).pad_end(width)}  {interval(stretch.span)}{grounds(stretch)}\n"
-    )
+    why = if account.chain.tolerance.is_zero() { grounds(stretch) } else { "" }
+    text.add("  {label(stretch.status).pad_end(width)}  {interval(stretch.span)}{why}\n")
   }
 
   if stretches.any(stretch => stretch.status is :undecided) {
@@ -88,7 +111,7 @@ pub fn too_large(chain: Chain, range: Span) -> Text {
     + spans.map(span => "  {interval(span)}\n").join("")
 }
 
-pub fn examples(account: Account, shown: Examples) -> Text {
+pub fn examples(account: Account, shown: Examples, shows_distance: Bool) -> Text {
   proved require are_in_order(shown.traces, account.chain)
   proved require shown.is_cut_short
     or shown.traces.first() is not some(first)
@@ -97,7 +120,7 @@ pub fn examples(account: Account, shown: Examples) -> Text {
 
   var text = ""
   for at, example in shown.traces {
-    text.add("\nExample {at + 1}:\n{trace(account.chain, example)}")
+    text.add("\nExample {at + 1}:\n{trace(account.chain, example, shows_distance)}")
   }
 
   if shown.is_cut_short {
@@ -107,7 +130,7 @@ pub fn examples(account: Account, shown: Examples) -> Text {
   text
 }
 
-pub fn advice(account: ProofOnly<Account>, advice: Advice) -> Text {
+pub fn advice(account: Account, advice: Advice) -> Text {
   proved require every choice in advice.choices {
     is_safer(choice.chain, account.chain, account.range)
   }
@@ -115,14 +138,16 @@ pub fn advice(account: ProofOnly<Account>, advice: Advice) -> Text {
   var rows = List<List<Text>>()
   for choice in advice.choices { rows.push([chain_name(choice.chain), choice.change.words]) }
 
-  var text = "\nSafer chains, each one safe over the whole range:\n"
+  tolerance = account.chain.tolerance
+  promise = if tolerance.is_zero() { "safe" } else { "within {ulps(tolerance)}" }
+  var text = "\nSafer chains, each one {promise} over the whole range:\n"
   text += if rows.is_empty() { "  None was found.\n" } else { indented_table(rows) }
   if advice.is_cut_short { text += "  The work limit left some others undecided.\n" }
   text
 }
 
 // Shows what each stage makes of an input, and what rounding once makes of it.
-pub fn trace(chain: Chain, trace: Trace) -> Text {
+pub fn trace(chain: Chain, trace: Trace, shows_distance: Bool) -> Text {
   proved require chain.has_trace(trace)
 
   var rows: List<List<Text>> = [["input", with_hint(trace.input)]]
@@ -131,7 +156,18 @@ pub fn trace(chain: Chain, trace: Trace) -> Text {
   }
 
   rows.push(["rounded once", signed(trace.once, trace.input)])
+  if shows_distance {
+    rows.push(["off by", distance_text(chain.distance_in(trace))])
+  }
+
   indented_table(rows)
+}
+
+fn distance_text(distance: Distance) -> Text {
+  match distance {
+    :ulps(count) => ulps(count)
+    :infinity => "infinity"
+  }
 }
 
 fn signed(magnitude: Value, input: Number) -> Text {
