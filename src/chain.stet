@@ -16,6 +16,8 @@ pub data Chain { source: Format?, stages: List<Stage>, tolerance: Ulps = Integer
 // Rounding once is rounding straight into this stage.
 pub fn Chain.last(self) -> Stage { @stages[@stages.size - 1] }
 
+pub fn Chain.within(self, take tolerance: Ulps) -> Chain { Chain { ..copy self, tolerance } }
+
 // What a number of either sign becomes after each stage in turn.
 pub spec fn through(stages: [Stage], x: Int) -> Int {
   if stages.size == 0 {

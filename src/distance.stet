@@ -37,10 +37,15 @@ pub fn Distance.between(format: Format, a: Value, b: Value) -> Distance {
   }
 }
 
-pub fn Distance.is_above(self, limit: Ulps) -> Bool {
-  claim result == (@steps() > limit.value())
+pub fn Distance.compare(self, other: Distance) -> Int {
+  claim result == (@steps() - other.steps()).sign()
 
-  self is not :ulps(count) or count.compare(limit) > 0
+  match (self, other) {
+    (:ulps(a), :ulps(b)) => a.compare(b)
+    (:ulps(_), :infinity) => -1
+    (:infinity, :ulps(_)) => 1
+    (:infinity, :infinity) => 0
+  }
 }
 
 // Whether two results are more than `tolerance` apart. Like the two functions below, it counts no
@@ -50,7 +55,7 @@ pub fn are_apart(format: Format, a: Value, b: Value, tolerance: Ulps) -> Bool {
   claim result == (steps_between(format, a.atoms(), b.atoms()) > tolerance.value())
 
   if tolerance.is_zero() { return a.compare(b) != 0 }
-  Distance.between(format, a, b).is_above(tolerance)
+  Distance.between(format, a, b) is not :ulps(count) or count.compare(tolerance) > 0
 }
 
 // The results above this cut are just those that are too far above `value`.

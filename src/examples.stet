@@ -27,7 +27,11 @@ data Candidate { digits: Int, allowed: Int, input: Number }
 fn Candidate.new(chain: Chain, allowed: Int, take input: Number) -> Candidate {
   claim result.input == old input and is_counted(result, chain)
 
-  Candidate { digits: numeral.significant_digits(input, input_radix(chain)), allowed, input }
+  Candidate { digits: digits_in(chain, input), allowed, input }
+}
+
+pub fn digits_in(chain: Chain, input: Number) -> Int {
+  numeral.significant_digits(input, input_radix(chain))
 }
 
 // Real numbers are written in decimal.
@@ -320,7 +324,7 @@ fn known_inputs(chain: Chain, stretch: Stretch) -> List<Number> {
 }
 
 // A stretch that differs does so at its end that's nearer to zero.
-fn first_mismatch(chain: Chain, stretch: Stretch) -> Number {
+pub fn first_mismatch(chain: Chain, stretch: Stretch) -> Number {
   proved require is_known_to_differ(stretch, chain)
   claim is_mismatch_in(result, chain, stretch.span)
 

@@ -18,18 +18,10 @@ test "every example is a different input in the range, and the model rounds it t
     expect inputs.size <= 3 and Set.of(inputs).size == inputs.size
     expect inputs.all(x => mismatches.has(x))
     if limit == 1_000_000 and chain.source is some(source) {
-      expect inputs.first().map(x => digits_in(x, source))
-        == mismatches.map(x => digits_in(x, source)).min()
+      expect inputs.first().map(x => plain.digits_in(x, source))
+        == mismatches.map(x => plain.digits_in(x, source)).min()
     }
   }
-}
-
-// The number of significant digits in a value of the format.
-fn digits_in(x: Int, format: Format) -> Int {
-  radix = if format.radix is :binary { 2 } else { 10 }
-  var n = x.abs() / plain.Listed.of(format).values[1].0
-  while n % radix == 0 { n /= radix }
-  n.to_radix(radix, 1).size
 }
 
 test "a real input is found inside the range, even with no work allowed" (seed: u32) {
@@ -47,7 +39,7 @@ test "a real input is found inside the range, even with no work allowed" (seed: 
 
 // An input's significant digits, counted by writing it out.
 fn written_digits(x: Number, chain: Chain) -> Int {
-  if chain.source is some(source) { return digits_in(plain.count(x), source) }
+  if chain.source is some(source) { return plain.digits_in(plain.count(x), source) }
 
   last = min(x.unit.twos, x.unit.fives)
   scale = Integer.from_int(5).pow(x.unit.fives - last).shl(x.unit.twos - last)
@@ -111,7 +103,8 @@ test "wherever either search runs out, the first example is a shortest one or sa
   chain = Chain { ..plain.each_chain(edit rng), source }
   (low, high) = plain.small_range(edit rng)
   outcomes = plain.outcomes(chain, low, high)
-  fewest = outcomes.filter(((_, differs)) => differs).map(((x, _)) => digits_in(x, source)).min()
+  fewest =
+    outcomes.filter(((_, differs)) => differs).map(((x, _)) => plain.digits_in(x, source)).min()
   limits = [0, 1, 2, 3, 5, 8, 13, 1_000_000]
   for range_limit in limits {
     var work = Work(range_limit)

@@ -16,6 +16,7 @@ import ./report
 import ./summary
 import ./survey { Verdict }
 import ./work { Work }
+import ./worst
 
 // Finds the inputs that a chain of formats rounds differently from its last format alone.
 //
@@ -43,6 +44,7 @@ data Options {
   input: Text?,  // in place of a range, show what happens to this one number
   from: Text?,  // the format that the inputs start in, if they aren't just any real numbers
   within: Text = "0",  // accept the inputs that are at most this many ulp off
+  worst: Bool,  // show an input that's furthest off, and how far
   examples: Size = 3,  // the most examples to show
   all: Bool,  // list every run of inputs that differ, however many there are
   work: Size = 2_000_000,  // the most steps for each search, where long numbers count for more
@@ -54,6 +56,7 @@ Options is cli.Cli {
   input as "-i --input NUMBER"
   from as "-f --from FORMAT"
   within as "--within N"
+  worst as "--worst"
   examples as "-n --examples N"
   all as "-a --all"
   work as "-w --work STEPS"
@@ -113,9 +116,11 @@ fn read_range(text: Str) -> Span {
 }
 
 // Whether each trace ends with how far off its input is.
-fn shows_distance(chain: Chain) -> Bool { not chain.tolerance.is_zero() }
+fn shows_distance(chain: Chain, options: Options) -> Bool {
+  options.worst or not chain.tolerance.is_zero()
+}
 
-fn trace_input(chain: Chain, input: Number, text: Str) -> (Verdict, Text) {
+fn trace_input(chain: Chain, input: Number, text: Str, options: Options) -> (Verdict, Text) {
   claim succeeds == chain.has_input(input.atoms())
   claim if succeeds {
     result.0 == if chain.differs_at(input.atoms()) { Verdict.differs } else { :safe }
@@ -131,7 +136,7 @@ fn trace_input(chain: Chain, input: Number, text: Str) -> (Verdict, Text) {
 
   trace = chain.trace(input)
   differs = chain.differs_in(trace)
-  details = report.trace(chain, trace, shows_distance(chain))
+  details = report.trace(chain, trace, shows_distance(chain, options))
     + report.too_large(chain, Span.closed(input, input))
   (
     if differs { :differs } else { :safe },
@@ -154,6 +159,7 @@ fn decide_range(chain: Chain, range: Span, options: Options) -> (Verdict, Text) 
   claim before report.stretches(about) { about.chain == chain and about.range == range }
   claim before report.too_large(about, inputs) { about == chain and inputs == range }
   claim if succeeds { report.too_large returned _ }
+  claim before report.worst_case(about, inputs, _) { about == chain and inputs == range }
   claim before report.examples(about, shown, _) {
     about.chain == chain
       and about.range == range
@@ -181,7 +187,15 @@ fn decide_range(chain: Chain, range: Span, options: Options) -> (Verdict, Text) 
 
   text += report.too_large(chain, range)
   found = examples.find(account, options.examples, options.work)
-  text += report.examples(account, found, shows_distance(chain))
+  if options.worst {
+    text += report.worst_case(
+      chain,
+      proof_only(range),
+      worst.find(chain, range, found.traces, options.work),
+    )
+  }
+
+  text += report.examples(account, found, shows_distance(chain, options))
   if verdict is :differs {
     inputs = Span { start: stretches[0].span.start, end: stretches[stretches.size - 1].span.end }
     text += report.advice(
@@ -197,7 +211,7 @@ fn run(options: Options) -> (Verdict, Text) {
   chain = read_chain(options)
   match (options.range, options.input) {
     (some(range), none) => decide_range(chain, read_range(range), options)
-    (none, some(input)) => trace_input(chain, read_number(input), input)
+    (none, some(input)) => trace_input(chain, read_number(input), input, options)
     else => fail Refusal { message: "give either --range or --input" }
   }
 }

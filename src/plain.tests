@@ -123,6 +123,14 @@ pub fn Listed.is_too_large(self, x: Int, mode: Mode) -> Bool {
   Listed { values: [(0, gap), (largest, gap), (largest + gap, gap)] }.round(x, mode).abs() > largest
 }
 
+// The number of significant digits in a value of the format.
+pub fn digits_in(x: Int, format: Format) -> Int {
+  radix = if format.radix is :binary { 2 } else { 10 }
+  var n = x.abs() / Listed.of(format).values[1].0
+  while n % radix == 0 { n /= radix }
+  n.to_radix(radix, 1).size
+}
+
 // Unrelated formats nearly always differ, so most stages here are an earlier format or a wider one.
 pub fn small_chain(edit rng: Rng) -> Chain {
   last = small_stage(edit rng)

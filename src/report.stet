@@ -12,6 +12,7 @@ import ./number { Number }
 import ./numeral
 import ./overflow
 import ./survey { Verdict }
+import ./worst { Worst, is_worst }
 
 // Enough to tell any two binary64 values apart.
 const hint_digits = 17
@@ -109,6 +110,20 @@ pub fn too_large(chain: Chain, range: Span) -> Text {
 
   "\nToo large for {notation.stage_name(chain.last())}, even when rounded once:\n"
     + spans.map(span => "  {interval(span)}\n").join("")
+}
+
+pub fn worst_case(chain: Chain, range: ProofOnly<Span>, worst: Worst) -> Text {
+  proved require is_worst(worst, chain, range)
+
+  var text = "\nWorst case:\n"
+  if worst.trace is some(furthest) { text.add(trace(chain, furthest, shows_distance: true)) }
+  if worst.is_cut_short {
+    text.add("  The work limit left worse cases unchecked.\n")
+  } else if worst.trace is none {
+    text.add("  No input is off.\n")
+  }
+
+  text
 }
 
 pub fn examples(account: Account, shown: Examples, shows_distance: Bool) -> Text {

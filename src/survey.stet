@@ -5,6 +5,7 @@ import big { Integer }
 import ./chain { Chain, Run, is_mirror, mirroring, zero_is_safe }
 import ./conditions
 import ./cut { Cut, Span, atoms_of }
+import ./distance { Ulps }
 import ./grid { Grids, Whole }
 import ./ledger { Account, Ledger, Stretch, accounts_for, covers, end_of, is_account, is_gap }
 import ./number { Number }
@@ -43,13 +44,18 @@ pub type Detail =
   | every_run
   | runs_per_region(Int)  // If a region has more, the rest of it is marked `some_differ`.
   | first_mismatch        // What comes after it may be left undecided.
+  | first_per_region      // Once there's one, the hard regions may be left undecided.
 
 fn Detail.lists_another(self, runs_found: Int) -> Bool {
   match self {
     :every_run => true
     :runs_per_region(most) => runs_found < most
-    :first_mismatch => false
+    :first_mismatch | :first_per_region => false
   }
+}
+
+fn Detail.is_met_by(self, stretches: [Stretch]) -> Bool {
+  self is :first_mismatch | :first_per_region and stretches.any(stretch => stretch.status.differs())
 }
 
 // Each region gets at most `allowance` checks in a pass.
@@ -62,28 +68,65 @@ const first_allowance = 64
 const checks_before_period = 8
 
 // Divides the range's inputs into stretches, in order. There are none if it holds no input.
-//
-// A hard region mustn't use up the work before the easy ones behind it are reached. So each pass
-// goes over what's still undecided, and gives a region more checks than the last pass did.
 pub fn survey(chain: Chain, range: Span, detail: Detail, edit work: Work) -> Account {
   require not range.is_empty()
   claim result.chain == chain and result.range == range
 
-  // It doesn't give up while there's work left, unless one mismatch was all that was asked for.
+  // It doesn't give up while there's work left, unless a mismatch was all that was asked for.
   claim work.left == 0
     or result.stretches.all(stretch => stretch.status is not :undecided)
-    or (detail is :first_mismatch and result.stretches.any(stretch => stretch.status.differs()))
+    or detail.is_met_by(result.stretches)
 
-  var stretches: List<Stretch> = [Stretch { span: range, status: :undecided }]
-  var pass = Pass { detail, allowance: first_allowance }
+  settle(chain, range, [Stretch { span: range, status: :undecided }], detail, edit work)
+}
+
+// Surveys an account's range again with a wider tolerance, apart from what's already safe.
+pub fn loosen(account: Account, tolerance: Ulps, edit work: Work) -> Account {
+  require tolerance.compare(account.chain.tolerance) >= 0
+  claim result.chain == account.chain.within(tolerance) and result.range == account.range
+
+  stretches = account.stretches.map(stretch => Stretch {
+    span: stretch.span,
+    status: if stretch.status is :safe { :safe } else { :undecided },
+  })
+
+  settle(account.chain.within(tolerance), account.range, stretches, :first_per_region, edit work)
+}
+
+// Looks for one mismatch, and leaves a hard region undecided however much work is left.
+pub fn glance(chain: Chain, range: Span, edit work: Work) -> Account {
+  require not range.is_empty()
+  claim result.chain == chain and result.range == range
+
+  whole: List<Stretch> = [Stretch { span: range, status: :undecided }]
+  pass = Pass { detail: :first_mismatch, allowance: first_allowance }
+  Account(chain, range, revisit(chain, proof_only(range), whole, pass, edit work))
+}
+
+// A hard region mustn't use up the work before the easy ones behind it are reached. So each pass
+// goes over what's still undecided, and gives a region more checks than the last pass did.
+fn settle(
+  chain: Chain,
+  range: Span,
+  take draft: List<Stretch>,
+  detail: Detail,
+  edit work: Work,
+) -> Account {
+  proved require is_draft(chain, draft, range)
+  claim result.chain == chain and result.range == range
+  claim work.left == 0
+    or result.stretches.all(stretch => stretch.status is not :undecided)
+    or detail.is_met_by(result.stretches)
+
+  var stretches = draft, pass = Pass { detail, allowance: first_allowance }
   loop {
     stretches = revisit(chain, proof_only(range), stretches, pass, edit work)
     if work.left == 0 or stretches.all(stretch => stretch.status is not :undecided) { break }
-    if detail is :first_mismatch and stretches.any(stretch => stretch.status.differs()) { break }
+    if detail.is_met_by(stretches) { break }
     pass.allowance *= 8
   }
 
-  Account(chain, range, stretches)
+  Account(chain, copy range, stretches)
 }
 
 fn revisit(
