@@ -780,6 +780,9 @@ test "the worst case of an everyday range is settled with work to spare" with sc
     (command, distance) = each(
       ("--range 0..1e9 --from field=12,2 double float field=12,2", 3200),
       ("--range -1000..1000 field=9,3:half-away double half", 4121),
+      ("--range 0.001..1000 --from field=18,6 float double", 268_418_276),
+      ("--range 1..1000 --from digits=15 double quad", 576_460_752_208_976_158),
+      ("--range 1..2 digits=17 double quad", 836_075_595_226_386_976),
     )
     expect worst_block(run_command("{command} --worst -n 0 --work 20000").stdout)
       .ends_with(" {distance} ulp")

@@ -68,6 +68,7 @@ const first_allowance = 64
 const checks_before_period = 8
 
 // Divides the range's inputs into stretches, in order. There are none if it holds no input.
+// allow(slow-guard): comparing the range's ends costs less than one step of the survey.
 pub fn survey(chain: Chain, range: Span, detail: Detail, edit work: Work) -> Account {
   require not range.is_empty()
   claim result.chain == chain and result.range == range
@@ -82,7 +83,7 @@ pub fn survey(chain: Chain, range: Span, detail: Detail, edit work: Work) -> Acc
 
 // Surveys an account's range again with a wider tolerance, apart from what's already safe.
 pub fn loosen(account: Account, tolerance: Ulps, edit work: Work) -> Account {
-  require tolerance.compare(account.chain.tolerance) >= 0
+  proved require tolerance.value() >= account.chain.tolerance.value()
   claim result.chain == account.chain.within(tolerance) and result.range == account.range
 
   stretches = account.stretches.map(stretch => Stretch {
@@ -94,6 +95,7 @@ pub fn loosen(account: Account, tolerance: Ulps, edit work: Work) -> Account {
 }
 
 // Looks for one mismatch, and leaves a hard region undecided however much work is left.
+// allow(slow-guard): as in `survey`.
 pub fn glance(chain: Chain, range: Span, edit work: Work) -> Account {
   require not range.is_empty()
   claim result.chain == chain and result.range == range
@@ -241,7 +243,7 @@ fn scan(chain: Chain, take region: Region, pass: Pass, edit book: Ledger, edit w
   }
 
   var suspects = Suspects(region.grids, end.position(region.unit)), runs_found = 0
-  cost = chain.cost_near(book.at.value)
+  cost = chain.cost_near(book.at.value) * suspects.cost()
   var period_end: Integer? = none
   spec var period = 0
   for checks in 0..pass.allowance {

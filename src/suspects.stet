@@ -4,6 +4,7 @@
 part proofs/suspects
 
 import big { Integer }
+import ./drift { Drift, Side }
 import ./grid { Grid, Grids, Step, Whole, divide, is_multiple, through }
 import ./residue
 
@@ -155,6 +156,7 @@ pub type Suspects {
   input_step: Step,
   cycle: Step,
   leads: List<Lead>,
+  drifts: List<Drift>?,  // one for each side that can differ, if there's slack
 }
   claim @input_step == @grids.input_step and @cycle.value() == 2 * @grids.once.step.value()
   claim every x in @from.value()..=@last.value() {
@@ -182,7 +184,18 @@ pub fn Suspects.new(grids: Grids, take last: Integer) -> Suspects {
     input_step: grids.input_step,
     cycle: grids.once.cycle(),
     leads,
+    drifts: if grids.slack.is_zero() {
+      none
+    } else {
+      Side.all.filter_map(side => Drift.of(grids, side))
+    },
   }
+}
+
+// Roughly how many times as much a call of `next` costs as it does with no slack.
+pub fn Suspects.cost(self) -> Size {
+  drifts = @drifts else return 1
+  1 + drifts.sum(drift => drift.searches()) / 4
 }
 
 // Returns the first suspect at or after the input `from`, which mustn't be below an earlier call's.
@@ -191,6 +204,26 @@ pub fn Suspects.next(edit self, from: Integer) -> Integer? {
   claim @grids == old @grids and @last == old @last and @from == from
 
   // No mismatch is passed over.
+  claim every x in from.value()..=@last.value() {
+    if @grids.differs_at(x) { result is some(first) and first.value() <= x }
+  }
+
+  in_margin = try @next_in_margin(from)
+  drifts = @drifts else return in_margin
+  var first: Integer? = none
+  for drift in drifts {
+    if drift.next(in_margin, @last) is some(at)
+        and (first is not some(least) or at.compare(least) < 0) {
+      first = at
+    }
+  }
+
+  first
+}
+
+fn Suspects.next_in_margin(edit self, from: Integer) -> Integer? {
+  proved require is_multiple(from.value(), @grids.input_step.value()), from.value() >= @from.value()
+  claim @grids == old @grids and @last == old @last and @from == from
   claim every x in from.value()..=@last.value() {
     if @grids.differs_at(x) { result is some(first) and first.value() <= x }
   }

@@ -4,9 +4,10 @@ import ./plain_grids { small }
 fn all_suspects(grids: Grids) -> List<Int> {
   var suspects = Suspects(grids, Integer.from_int(plain_grids.period - 1))
   var found = List<Int>(), from = Integer.from_int(0)
-  while suspects.next(from) is some(input) {
-    found.push(small(input))
-    from = input.add(grids.input_step)
+  while suspects.next(from) is some(at) {
+    input = small(at).round_up(small(grids.input_step))
+    found.push(input)
+    from = grids.input_step.add_int(input)
   }
 
   found
