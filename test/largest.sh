@@ -46,6 +46,26 @@ expect_exit 1 --range 0..1e4932 quad x87
 [ "$(awk '$1 == "input" { printf "%s ", $2 }' out)" = "1.82259976594124e-4951 1.822599765941238e-4951 " ]
 expect_count 1 '^The work limit left shorter examples unchecked.$'
 
+# The ticket's everyday ranges, and whole formats, are settled at the default work.
+expect_settled() {
+  expect_exit "$@"
+  expect_count 0 'undecided\|unchecked'
+}
+
+expect_settled 0 --range 0..1e6 --from field=10,2 --within 3 double float field=10,2
+expect_settled 1 --range 0..1e9 --from field=12,2 --worst double float field=12,2
+expect_settled 0 --range 0..1e300 --within 1 --worst x87 double
+expect_settled 1 --range -1000..1000 --worst field=9,3:half-away double half
+expect_settled 0 --range -1e308..1e308 --from double --within 45 --worst digits=15 double
+expect_count 1 '^  off by  *45 ulp$'
+
+# A tolerance that's nearly as long as an argument can be, and the worst case of the widest formats.
+expect_exit 0 --range 1e-9000..1e9000 --within "$(printf '%0100000d' 0 | tr 0 9)" \
+  bits=3,-40000,40000 "digits=$widest"
+expect_exit 3 --range -1e200000..1e200000 --from "digits=$widest" --within 1 --worst \
+  "bits=$widest" digits=1200,-40000,40000 bits=2000,-40000,40000
+expect_count 1 '^Worst case:$'
+
 # A report that can't be written isn't mistaken for a verdict.
 code=0
 "$PROGRAM" --range 1..2 double:odd float > /dev/full 2> err || code=$?

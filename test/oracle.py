@@ -10,6 +10,7 @@ import subprocess
 import sys
 from decimal import Context, Inexact
 from fractions import Fraction
+from functools import cache
 from math import floor, inf, log
 
 sys.set_int_max_str_digits(0)
@@ -24,6 +25,7 @@ STANDARD = {  # radix, precision, highest exponent
 }
 
 
+@cache
 def read_format(name):
     """Returns the radix, the precision, and the lowest and highest exponents of a normal number."""
     if name in STANDARD:
@@ -86,9 +88,22 @@ def trace(x, stages):
     return values + [rounded(x, stages[-1])]
 
 
-def differs(x, stages):
+def place(x, name):
+    """Counts the format's values from zero to x."""
+    radix, precision, lowest, _ = read_format(name)
+    exponents = max(exponent_of(abs(x), radix) - lowest, 0) if x else 0
+    count = abs(x) / step_at(x, name) + exponents * (radix ** precision - radix ** (precision - 1))
+    return count if x > 0 else -count
+
+
+def distance(x, stages):
     *_, chained, once = trace(x, stages)
-    return chained != once
+    if chained == once:
+        return 0
+    if inf in (abs(chained), abs(once)):
+        return inf
+    name = stages[-1].split(":")[0]
+    return abs(place(chained, name) - place(once, name))
 
 
 def is_too_large(x, stage):
@@ -107,11 +122,11 @@ def holds(interval, x):
 
 
 def probes(low, high, source, stages):
-    """Inputs at and near the ends, and beside some final boundaries, where a mismatch would be."""
+    """Inputs at and near the ends, and beside some boundaries, mostly final, where a mismatch would be."""
     found = [low, high]
-    for _ in range(8):
+    for stage in [stages[-1]] * 8 + stages[:-1]:
         near = random.choice([low, high, low + (high - low) * Fraction(random.getrandbits(150), 1 << 150)])
-        step = step_at(near, stages[-1].split(":")[0]) / 2
+        step = step_at(near, stage.split(":")[0]) / 2
         boundary = (near // step + random.randint(-2, 3)) * step
         found += [boundary + side * step / 2 ** random.randint(1, 200) for side in (-1, 0, 1)]
     if source:
@@ -119,8 +134,22 @@ def probes(low, high, source, stages):
     return [x for x in found if low <= x <= high]
 
 
-def check(low, high, source, stages):
+def read_trace(text, low, high, source, stages, has_distance):
+    """Checks each row of a trace, and returns its input."""
+    cells = [line.split("  ")[-1].split()[0] for line in text.splitlines()]
+    x = read_number(cells[0])
+    assert low <= x <= high and (not source or rounded(x, source) == x)
+    assert list(map(read_number, cells)) == trace(x, stages) + [distance(x, stages)] * has_distance, text
+    return x
+
+
+def check(low, high, source, stages, within=0, wants_worst=False):
+    """Returns how far off the worst case is, if the report has one."""
+    def differs(x, chain):
+        return distance(x, chain) > within
+
     arguments = ["--work=20000", f"--range={low}..{high}"] + ([f"--from={source}"] if source else []) + stages
+    arguments += [f"--within={within}"] * (within > 0) + ["--worst"] * wants_worst
     print(*arguments)
     run = subprocess.run([os.environ["PROGRAM"], *arguments], capture_output=True, text=True)
     low, high = read_number(low), read_number(high)
@@ -151,11 +180,10 @@ def check(low, high, source, stages):
     assert bool(examples) == (run.returncode == 1)
     radix, lengths = read_format(source)[0] if source else 10, []
     for example in examples:
-        values = [read_number(line.split("  ")[-1].split()[0]) for line in example.splitlines()]
-        assert low <= values[0] <= high and (not source or rounded(values[0], source) == values[0])
-        assert values == trace(values[0], stages) and values[-1] != values[-2], example
-        inputs.append(values[0])
-        lengths.append(digits_in(values[0], radix))
+        x = read_trace(example, low, high, source, stages, wants_worst or within > 0)
+        assert differs(x, stages), example
+        inputs.append(x)
+        lengths.append(digits_in(x, radix))
     assert lengths == sorted(lengths), lengths
 
     # The inputs that are next to each probe, and a digit shorter than Example 1, mustn't differ.
@@ -168,6 +196,18 @@ def check(low, high, source, stages):
 
     for safer in re.findall(r"^  (\S.*?)  ", run.stdout.partition("Safer chains")[2], re.M):
         assert not any(differs(x, safer.split()) for x in random.sample(inputs, min(len(inputs), 50))), safer
+
+    block = re.search(r"^Worst case:\n((?:  [^NT].*\n)*)(  No input is off.\n)?(  The work.*\n)?", run.stdout, re.M)
+    assert bool(block) == wants_worst
+    if block:
+        rows, is_exact, is_cut_short = block.groups()
+        worst = distance(read_trace(rows, low, high, source, stages, True), stages) if rows else 0
+        assert bool(rows) == (worst > 0) and bool(is_exact) == (not rows and not is_cut_short)
+        assert not (is_cut_short and worst == inf)
+        rivals = inputs[len(inputs) - len(examples):] if is_cut_short else inputs
+        assert all(distance(x, stages) <= worst for x in rivals)
+        assert is_cut_short or run.returncode == 3 or (run.returncode == 1) == (worst > within)
+        return worst
 
 
 def any_format():
@@ -188,7 +228,16 @@ def check_any_chain():
     ]
     exponent = random.choice([random.randint(-6, 6), random.randint(-50, 40)])
     ends = [random.choice(["0", f"{random.randint(-999, 3000)}e{exponent}"]), f"{random.randint(-999, 3000)}e{exponent}"]
-    check(*sorted(ends, key=Fraction), source, stages + [f"{last}:{mode}"])
+    question = *sorted(ends, key=Fraction), source, stages + [f"{last}:{mode}"]
+    check(*question)
+    if random.random() < 0.5:
+        return
+
+    # The tolerances that matter most are the worst distance and those just below it.
+    worst = check(*question, wants_worst=True)
+    if worst:
+        near = [1, 10 ** 40] if worst == inf else [worst, worst - 1, worst // 2]
+        check(*question, within=max(random.choice(near), 1), wants_worst=random.choice([False, True]))
 
 
 random.seed(int(sys.argv[1]) if len(sys.argv) > 1 else 1)

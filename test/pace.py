@@ -40,6 +40,10 @@ def commands():
             ):
                 yield [listing, f"--range={span}", *inputs, stage, last]
 
+        # A tolerance and the worst case have the most to do if the last stage is the finer one.
+        for span, inputs in itertools.product(ranges_near(-farthest) + ranges_near(farthest), [[], [f"--from={source}"]]):
+            yield ["--all", "--within=1000", "--worst", f"--range={span}", *inputs, last, stage]
+
 
 def everyday():
     return seconds(["--all", "--range=1..2", "digits=20", "double"])

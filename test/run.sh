@@ -27,3 +27,5 @@ expect_text err 'no such format'
 
 expect_exit 0 "$PROGRAM" --help
 expect_text out 'field=P,S'
+expect_text out '--within N'
+expect_text out '--worst'
