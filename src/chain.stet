@@ -88,6 +88,7 @@ pub fn Chain.distance_in(self, trace: Trace) -> Distance {
   proved require @has_trace(trace)
   claim result.steps() == @distance_at(trace.input.atoms())
 
+  proof traced_distance(self, trace)
   Distance.between(@last().format, trace.values[trace.values.size - 1], trace.once)
 }
 
@@ -95,6 +96,7 @@ pub fn Chain.differs_in(self, trace: Trace) -> Bool {
   proved require @has_trace(trace)
   claim result == @differs_at(trace.input.atoms())
 
+  proof traced_distance(self, trace)
   are_apart(@last().format, trace.values[trace.values.size - 1], trace.once, @tolerance)
 }
 
@@ -139,7 +141,7 @@ pub fn Chain.run_from(self, start: Cut) -> Run {
   require not start.value.is_negative()
   claim start.atoms() < atoms_of(result.end)
   claim every x in start.atoms()..atoms_of(result.end) { @differs_at(x) == result.differs } by {
-    chain_keeps_order(self, start.atoms(), x)
+    same_answer(self, start.atoms(), x)
   }
 
   last = @last()
@@ -152,6 +154,7 @@ pub fn Chain.run_from(self, start: Cut) -> Run {
   }
 
   prove chained.atoms() == through(@stages, start.atoms())
+  proof chain_keeps_order(self, start.atoms(), start.atoms())
   if are_apart(last.format, chained, once, @tolerance) {
     end = if chained.compare(once) < 0 {
       @pull_back(lower_reach(last.format, once, @tolerance))

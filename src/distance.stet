@@ -1,7 +1,9 @@
 // How far apart two results are, in steps along their format's values.
+part proofs/distance
+
 import big { Integer }
 import ./cut { Cut, atoms_of }
-import ./format { Format, Value }
+import ./format { Format, Value, ranks_rise }
 import ./number { Number, infinity }
 
 pub type Ulps = Integer where not it.negative
@@ -11,6 +13,8 @@ pub type Distance = ulps(Ulps) | infinity
 // The distance between two results of either sign. `infinity()` is above every count of steps.
 pub spec fn steps_between(format: Format, a: Int, b: Int) -> Int {
   opaque
+
+  claim result >= 0
 
   if a == b { return 0 }
   if a.abs() >= infinity() or b.abs() >= infinity() { return infinity() }
@@ -40,6 +44,8 @@ pub fn Distance.between(format: Format, a: Value, b: Value) -> Distance {
 pub fn Distance.compare(self, other: Distance) -> Int {
   claim result == (@steps() - other.steps()).sign()
 
+  proof if self is :ulps(count) { count_is_finite(count) }
+  proof if other is :ulps(count) { count_is_finite(count) }
   match (self, other) {
     (:ulps(a), :ulps(b)) => a.compare(b)
     (:ulps(_), :infinity) => -1
@@ -54,6 +60,8 @@ pub fn are_apart(format: Format, a: Value, b: Value, tolerance: Ulps) -> Bool {
   proved require is_result(format, a.atoms()), is_result(format, b.atoms())
   claim result == (steps_between(format, a.atoms(), b.atoms()) > tolerance.value())
 
+  proof count_is_finite(tolerance)
+  proof steps_up(format, min(a.atoms(), b.atoms()), max(a.atoms(), b.atoms()))
   if tolerance.is_zero() { return a.compare(b) != 0 }
   Distance.between(format, a, b) is not :ulps(count) or count.compare(tolerance) > 0
 }
@@ -68,8 +76,14 @@ pub fn upper_reach(format: Format, take value: Number, tolerance: Ulps) -> Cut {
     if is_result(format, other) {
       (other >= result.atoms()) == (steps_between(format, size, other) > tolerance.value())
     }
+  } by {
+    if is_result(format, other) {
+      steps_up(format, size, other)
+      steps_up(format, min(other, result.value.atoms()), max(other, result.value.atoms()))
+    }
   }
 
+  proof count_is_finite(tolerance)
   if tolerance.is_zero() { return Cut.after(value) }
   Cut.after(format.value_at(format.rank_of(value).add(tolerance)) else format.largest())
 }
@@ -85,8 +99,14 @@ pub fn lower_reach(format: Format, take value: Value, tolerance: Ulps) -> Cut? {
     if is_result(format, other) {
       (other < atoms_of(result)) == (steps_between(format, size, other) > tolerance.value())
     }
+  } by {
+    if is_result(format, other) {
+      steps_up(format, other, size)
+      ranks_rise(format, min(other, atoms_of(result)), max(other, atoms_of(result)))
+    }
   }
 
+  proof count_is_finite(tolerance)
   :finite(x) = take value else return none
   if tolerance.is_zero() { return Cut.before(x) }
 

@@ -31,6 +31,8 @@ fn Candidate.new(chain: Chain, allowed: Int, take input: Number) -> Candidate {
 }
 
 pub fn digits_in(chain: Chain, input: Number) -> Int {
+  claim result >= 1 and input_radix(chain).has_digits(input.atoms(), result)
+
   numeral.significant_digits(input, input_radix(chain))
 }
 
@@ -335,6 +337,7 @@ pub fn first_mismatch(chain: Chain, stretch: Stretch) -> Number {
   magnitudes = span.negated()
   proof mirroring(chain, mirror, magnitudes.start.atoms())
   magnitude = first_inside(mirror, magnitudes)
+  proof mirroring(chain, mirror, magnitude.atoms())
   magnitude.negated()
 }
 

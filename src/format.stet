@@ -210,6 +210,9 @@ pub spec fn Format.rank(self, size: Int) -> Int {
 // The least count that has all of the format's digits, and how many such counts there are. Each
 // exponent above the lowest adds that many values.
 fn Format.full_counts(self) -> (Integer, Integer) {
+  claim result.0.value() == @least_count() and result.1.value() == @counts_per_exponent()
+
+  proof number.more_digits(@radix, 0, @precision - 1)
   least = @radix.power(@precision - 1).count_of(@radix.power(0))
   (least, least.mul_int(if @radix is :decimal { 9 } else { 1 }))
 }
@@ -219,6 +222,8 @@ pub fn Format.rank_of(self, value: Number) -> Integer {
   claim result.value() == @rank(value.atoms())
 
   exponent = @last_digit_at(value) else panic("a value isn't above the largest")
+  proof step_at_exponent(self, value.atoms(), exponent)
+  proof rank_below(self, value.atoms())
   (_, per_exponent) = @full_counts()
   value.round_index(@radix.power(exponent), :down).add(per_exponent.mul_int(exponent - @min_unit))
 }
@@ -233,12 +238,21 @@ pub fn Format.value_at(self, rank: Integer) -> Number? {
   }
 
   (least, per_exponent) = @full_counts()
-  if rank.compare(least) < 0 { return @radix.power(@min_unit).times(rank) }
+  if rank.compare(least) < 0 {
+    proof count_bounds(self, rank.value(), @min_unit)
+    proof rank_of_count(self, rank.value(), @min_unit)
+    return @radix.power(@min_unit).times(rank)
+  }
 
+  proof largest_rank(self)
   above = grid.divide(rank.sub(least), per_exponent)
-  exponents = try above.quotient.to_int()
-  if exponents > @max_unit - @min_unit { return none }
-  @radix.power(@min_unit + exponents).times(least.add(above.remainder))
+  if above.quotient.compare(Integer.from_int(@max_unit - @min_unit)) > 0 { return none }
+  exponents = above.quotient.to_int() else panic("it's no more than the format has")
+
+  count = least.add(above.remainder)
+  proof count_bounds(self, count.value(), @min_unit + exponents)
+  proof rank_of_count(self, count.value(), @min_unit + exponents)
+  @radix.power(@min_unit + exponents).times(count)
 }
 
 // A stretch in which a format's values are evenly spaced, `unit` apart.
@@ -498,6 +512,29 @@ pub proof fn rounding_keeps_order(stage: Stage, x: Int, y: Int) {
 
   signed_rounding(stage, x, 0)
   unlimited_keeps_order(stage.format, x, y, stage.mode.rule_for(false))
+}
+
+// The value after this one has the next rank, also across a change of exponent.
+pub proof fn neighbors_are_one_apart(format: Format, value: Int) {
+  spec next = value + format.step_at(value)
+
+  require 0 <= value < format.limit(), format.has(value)
+
+  claim format.has(next) and format.rank(next) == format.rank(value) + 1
+
+  limit_is_last(format)
+  next_point(format, value, format.limit())
+  rank_in_step(format, value, next - 1)
+}
+
+// No two values have the same rank.
+pub proof fn ranks_rise(format: Format, low: Int, high: Int) {
+  require 0 <= low <= high
+  decreases high - low
+  claim format.rank(low) <= format.rank(high)
+  claim if low < high and format.has(high) { format.rank(low) < format.rank(high) }
+
+  if low < high { ranks_rise(format, low, high - 1) }
 }
 
 // Rounding a negative number's magnitude in the mirrored mode, as the code does, is right.

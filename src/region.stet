@@ -3,8 +3,9 @@
 part proofs/region
 
 import big { Integer }
-import ./chain { Chain, stages_keep_order, through }
+import ./chain { Chain, chain_keeps_order, stages_keep_order, through }
 import ./cut { Cut, position_decides, position_of }
+import ./distance
 import ./format { Band, Format, Stage }
 import ./grid { Grid, Grids, is_multiple, rounded_index }
 import ./number { Unit, infinity }
@@ -89,8 +90,10 @@ pub fn Region.starting_at(chain: Chain, start: Cut) -> Region? {
   region = Region { end, unit: common.shifted(-1), grids }
   prove every x in start.atoms()..region.end.atoms() {
     chain.differs_at(x)
-      == (grid.through(region.grids.stages, region.position(x))
-        != region.grids.once.rounded(region.position(x)))
+      == ((
+        grid.through(region.grids.stages, region.position(x))
+          - region.grids.once.rounded(region.position(x))
+      ).abs() > region.grids.slack.value())
   } by {
     same_mismatches(chain, start.atoms(), bands, once_band, region.grids, common, x)
   }

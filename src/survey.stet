@@ -91,7 +91,9 @@ pub fn loosen(account: Account, tolerance: Ulps, edit work: Work) -> Account {
     status: if stretch.status is :safe { :safe } else { :undecided },
   })
 
-  settle(account.chain.within(tolerance), account.range, stretches, :first_per_region, edit work)
+  wider = account.chain.within(tolerance)
+  proof loosening(account, wider, stretches)
+  settle(wider, account.range, stretches, :first_per_region, edit work)
 }
 
 // Looks for one mismatch, and leaves a hard region undecided however much work is left.

@@ -4,7 +4,7 @@
 part proofs/suspects
 
 import big { Integer }
-import ./drift { Drift, Side }
+import ./drift { Drift }
 import ./grid { Grid, Grids, Step, Whole, divide, is_multiple, through }
 import ./residue
 
@@ -164,6 +164,11 @@ pub type Suspects {
       any lead in @leads { lead.is_open_to(x, @grids.once) }
     }
   }
+  claim @drifts is not some(sides) or every x: Whole {
+    if @grids.differs_at(x.n) {
+      any side in sides { side.has(x.n) }
+    }
+  }
 
 // A margin, and the next input that's in it, once that's been looked for.
 data Lead { margin: Margin, next: Integer? }
@@ -184,18 +189,14 @@ pub fn Suspects.new(grids: Grids, take last: Integer) -> Suspects {
     input_step: grids.input_step,
     cycle: grids.once.cycle(),
     leads,
-    drifts: if grids.slack.is_zero() {
-      none
-    } else {
-      Side.all.filter_map(side => Drift.of(grids, side))
-    },
+    drifts: if grids.slack.is_zero() { none } else { drift.drifts(grids) },
   }
 }
 
 // Roughly how many times as much a call of `next` costs as it does with no slack.
 pub fn Suspects.cost(self) -> Size {
   drifts = @drifts else return 1
-  1 + drifts.sum(drift => drift.searches()) / 4
+  1 + drifts.sum(side => side.searches()) / 4
 }
 
 // Returns the first suspect at or after the input `from`, which mustn't be below an earlier call's.
@@ -210,15 +211,7 @@ pub fn Suspects.next(edit self, from: Integer) -> Integer? {
 
   in_margin = try @next_in_margin(from)
   drifts = @drifts else return in_margin
-  var first: Integer? = none
-  for drift in drifts {
-    if drift.next(in_margin, @last) is some(at)
-        and (first is not some(least) or at.compare(least) < 0) {
-      first = at
-    }
-  }
-
-  first
+  drift.next(drifts, in_margin, @last)
 }
 
 fn Suspects.next_in_margin(edit self, from: Integer) -> Integer? {

@@ -1,7 +1,7 @@
 // Finds the input that's furthest off. A survey with a tolerance says whether any input is further
 // off than that, so the tolerance is raised to each new record until the whole range is safe.
 import big { Integer }
-import ./chain { Chain, Trace }
+import ./chain { Chain, Trace, at_most_infinite }
 import ./cut { Span }
 import ./distance { Distance, Ulps }
 import ./examples
@@ -36,6 +36,10 @@ spec fn is_input(x: Number, chain: Chain, range: Span) -> Bool {
   range.has(x.atoms()) and chain.has_input(x.atoms())
 }
 
+spec fn is_inside(span: Span, range: Span) -> Bool {
+  range.start.atoms() <= span.start.atoms() and span.end.atoms() <= range.end.atoms()
+}
+
 spec fn is_limit(distance: Int, chain: Chain, range: Span) -> Bool {
   every x in range.start.atoms()..range.end.atoms() {
     not chain.has_input(x) or chain.distance_at(x) <= distance
@@ -54,9 +58,13 @@ type Record {
   } else {
     @distance.steps() == 0
   }
-  claim every method {
-    @chain == old @chain and @range == old @range and @distance.steps() >= (old @distance).steps()
-  }
+  claim every method { @is_raised(old self) }
+
+spec fn Record.is_raised(self, earlier: Record) -> Bool {
+  @chain == earlier.chain
+    and @range == earlier.range
+    and @distance.steps() >= earlier.distance.steps()
+}
 
 // The chain's own tolerance makes no difference, and nor do the `shown` examples unless the work
 // runs out.
@@ -70,9 +78,27 @@ pub fn find(chain: Chain, range: Span, shown: [Trace], work_limit: Size) -> Wors
   var record = Record { chain, range }, work = Work(work_limit)
   is_settled = record.find_distance(edit work)
   shortest = record.find_shortest(edit work)
-  for example in shown { record.offer(example.input, prefers_short: true) }
+  spec found = record
+  for done, example in shown {
+    invariant record.is_raised(found)
+    invariant every earlier in shown[..done] {
+      chain.distance_at(earlier.input.atoms()) <= record.distance.steps()
+    }
+
+    record.offer(example.input, prefers_short: true)
+  }
+
   if shortest is some(input) { record.offer(input, prefers_short: true) }
 
+  prove is_limit(infinity(), chain, range) by {
+    prove every x in range.start.atoms()..range.end.atoms() {
+      chain.distance_at(x) <= infinity()
+    } by {
+      at_most_infinite(chain, x)
+    }
+  }
+
+  proof if record.distance is :ulps(count) { distance.count_is_finite(count) }
   Worst {
     trace: record.input.map(input => chain.trace(input)),
     is_cut_short: not is_settled and record.distance is not :infinity,
@@ -84,28 +110,45 @@ fn Record.offer(edit self, input: Number, prefers_short: Bool = false) {
   proved require is_input(input, @chain, @range)
   claim @distance.steps() >= @chain.distance_at(input.atoms())
 
-  distance = @chain.distance_in(@chain.trace(input))
-  order = distance.compare(@distance)
+  off_by = @chain.distance_in(@chain.trace(input))
+  order = off_by.compare(@distance)
   is_neater = order == 0
     and prefers_short
     and @input is some(held)
     and examples.digits_in(@chain, input) <= examples.digits_in(@chain, held)
   if order > 0 or is_neater {
     @input = input
-    @distance = distance
+    @distance = off_by
   }
 }
 
 // Offers the known mismatch of each stretch that differs, and returns those stretches.
 fn Record.offer_all(edit self, account: Account) -> List<Stretch> {
-  proved require account.chain.source == @chain.source
+  proved require account.chain.source == @chain.source, account.chain.stages == @chain.stages
+  proved require is_inside(account.range, @range)
+  claim result.is_empty() or @distance.steps() > account.chain.tolerance.value()
+  claim result.is_empty() == not account.stretches.any(stretch => stretch.status.differs())
+  claim every stretch in result { is_inside(stretch.span, @range) }
 
+  proof ledger.in_order(
+    account.chain,
+    account.stretches,
+    account.range.start.atoms(),
+    account.range.end.atoms(),
+  )
   differing = account.stretches.filter(stretch => stretch.status.differs())
-  for stretch in differing { @offer(examples.first_mismatch(account.chain, stretch)) }
+  for done, stretch in differing {
+    invariant @is_raised(old self)
+    invariant done == 0 or @distance.steps() > account.chain.tolerance.value()
+
+    @offer(examples.first_mismatch(account.chain, stretch))
+  }
+
   differing
 }
 
-// Raises the record as far as it goes, and returns false if the work ran out first.
+// Raises the record as far as it goes, and returns true if it has ruled out any input that's
+// further off.
 fn Record.find_distance(edit self, edit work: Work) -> Bool {
   claim if result { is_limit(@distance.steps(), @chain, @range) }
 
@@ -116,11 +159,15 @@ fn Record.find_distance(edit self, edit work: Work) -> Bool {
   if survey.verdict(account) is :differs { _ = @probe(copy @range, @most_ulps(), edit work) }
 
   while survey.verdict(account) is :differs {
+    invariant @is_raised(old self) and account.range == @range
+    invariant account.chain.source == @chain.source and account.chain.stages == @chain.stages
+    invariant account.chain.tolerance.value() <= @distance.steps()
+
     // Distances tend to rise or fall along a range, so the middle stretch's greatest should settle
     // half of the others.
     differing = @offer_all(account)
     @climb(differing[differing.size / 2].span, edit work)
-    :ulps(reached) = @distance else return true
+    :ulps(reached) = @distance else break
     account = survey.loosen(account, reached, edit work)
   }
 
@@ -129,10 +176,12 @@ fn Record.find_distance(edit self, edit work: Work) -> Bool {
 
 // Raises the record toward the greatest distance in a span, by doubling and then by bisection.
 fn Record.climb(edit self, span: Span, edit work: Work) {
-  proved require @range.start.atoms() <= span.start.atoms(), span.end.atoms() <= @range.end.atoms()
+  proved require is_inside(span, @range)
 
   var ceiling: Ulps? = none
   while work.left > 0 and @distance is :ulps(reached) {
+    invariant @is_raised(old self)
+
     if ceiling is some(top) and top.compare(reached) <= 0 { return }
     goal = if ceiling is some(top) { top.add(reached).shr(1) } else { reached.shl(1) }
     if not @probe(span, goal, edit work) { ceiling = goal }
@@ -141,7 +190,7 @@ fn Record.climb(edit self, span: Span, edit work: Work) {
 
 // Takes a quick look for an input that's more than `goal` off, and returns whether it found one.
 fn Record.probe(edit self, span: Span, goal: Ulps, edit work: Work) -> Bool {
-  proved require @range.start.atoms() <= span.start.atoms(), span.end.atoms() <= @range.end.atoms()
+  proved require is_inside(span, @range)
 
   not @offer_all(survey.glance(@chain.within(goal), span, edit work)).is_empty()
 }

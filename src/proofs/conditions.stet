@@ -20,7 +20,7 @@ spec fn most_rise(stages: [Grid]) -> Int {
 
 spec fn most_fall(stages: [Grid]) -> Int { stages.sum(stage => stage.latest_turn() - 1) }
 
-proof fn one_drift(stage: Grid, x: Int) {
+pub proof fn one_drift(stage: Grid, x: Int) {
   claim x - (stage.latest_turn() - 1)
     <= stage.rounded(x)
     <= x + stage.step.value() - stage.earliest_turn()

@@ -1,6 +1,6 @@
 part of examples
 
-spec fn is_mismatch_in(input: Number, chain: Chain, span: Span) -> Bool {
+pub spec fn is_mismatch_in(input: Number, chain: Chain, span: Span) -> Bool {
   span.has(input.atoms()) and chain.is_mismatch(input.atoms())
 }
 
@@ -38,7 +38,7 @@ spec fn are_in_spans(candidates: [Candidate], chain: Chain, spans: [Span]) -> Bo
   }
 }
 
-spec fn is_known_to_differ(stretch: Stretch, chain: Chain) -> Bool {
+pub spec fn is_known_to_differ(stretch: Stretch, chain: Chain) -> Bool {
   stretch.status.differs() and stretch.is_tight(chain) and stretch.is_true(chain)
 }
 

@@ -382,3 +382,138 @@ proof fn too_large_magnitude(stage: Stage, size: Int) {
   prove count.floor_mod(2) == 1
   prove format.limit() == count * format.radix.atoms(format.max_unit)
 }
+
+spec fn Format.least_count(self) -> Int { big.power(@radix.base(), @precision - 1) }
+
+spec fn Format.counts_per_exponent(self) -> Int { (@radix.base() - 1) * @least_count() }
+
+// A value is written in just one such way: with all of its digits, or at the lowest exponent.
+spec fn Format.is_count(self, count: Int, exponent: Int) -> Bool {
+  @min_unit <= exponent <= @max_unit
+    and 0 <= count < @radix.base() * @least_count()
+    and (exponent == @min_unit or count >= @least_count())
+}
+
+proof fn count_bounds(format: Format, count: Int, exponent: Int) {
+  spec step = format.radix.atoms(exponent)
+  spec size = count * step
+
+  require format.min_unit <= exponent <= format.max_unit
+
+  claim format.is_count(count, exponent)
+    == (0 <= size < format.radix.atoms(exponent + format.precision)
+      and format.is_exponent_at(size, exponent))
+  claim if format.is_count(count, exponent) { format.has(size) and format.step_at(size) == step }
+
+  number.more_digits(format.radix, exponent, format.precision - 1)
+  number.more_digits(format.radix, exponent, format.precision)
+  prove (count >= format.least_count()) == (size >= format.least_count() * step)
+  prove (count < format.radix.base() * format.least_count())
+    == (size < format.radix.atoms(exponent + format.precision))
+  if format.is_count(count, exponent) {
+    short_number_is_value(format, count, exponent)
+    step_at_exponent(format, size, exponent)
+  }
+}
+
+proof fn rank_in_step(format: Format, point: Int, size: Int) {
+  require format.is_point(point), point <= size < point + format.step_at(point)
+  decreases size - point
+  claim format.rank(size) == format.rank(point)
+
+  next_point(format, point, size)
+  if size > point { rank_in_step(format, point, size - 1) }
+}
+
+proof fn rank_of_count(format: Format, count: Int, exponent: Int) {
+  spec step = format.radix.atoms(exponent)
+
+  require format.is_count(count, exponent)
+  decreases count + (exponent - format.min_unit) * format.counts_per_exponent()
+
+  claim format.rank(count * step)
+    == count + (exponent - format.min_unit) * format.counts_per_exponent()
+
+  if exponent > format.min_unit and count == format.least_count() {
+    spec (last, finer) = (format.radix.base() * count - 1, format.radix.atoms(exponent - 1))
+    rank_of_count(format, last, exponent - 1)
+    count_bounds(format, last, exponent - 1)
+    count_bounds(format, count, exponent)
+    number.next_digit(format.radix, exponent - 1)
+    prove last * finer + finer == count * step
+    neighbors_are_one_apart(format, last * finer)
+  } else if count > 0 {
+    rank_of_count(format, count - 1, exponent)
+    count_bounds(format, count - 1, exponent)
+    count_bounds(format, count, exponent)
+    neighbors_are_one_apart(format, (count - 1) * step)
+  }
+}
+
+// The rank of the value that's at or just below a magnitude.
+proof fn rank_below(format: Format, size: Int) {
+  spec exponent = format.exponent_at(size)
+  spec count = size.floor_div(format.step_at(size))
+
+  require 0 <= size <= format.limit()
+
+  claim format.is_count(count, exponent)
+  claim format.rank(format.point_below(size))
+    == count + (exponent - format.min_unit) * format.counts_per_exponent()
+
+  neighbors(format, size)
+  limit_is_last(format)
+  same_step(format, size, format.point_below(size))
+  count_bounds(format, count, exponent)
+  rank_of_count(format, count, exponent)
+}
+
+proof fn same_step(format: Format, x: Int, y: Int) {
+  require format.step_at(x) == format.step_at(y)
+  claim format.exponent_at(x) == format.exponent_at(y)
+
+  powers_rise(format.radix, format.exponent_at(x), format.exponent_at(y))
+  powers_rise(format.radix, format.exponent_at(y), format.exponent_at(x))
+}
+
+proof fn rank_of_rounded(stage: Stage, size: Int) {
+  spec format = stage.format
+  spec index = rounded_index(size, format.step_at(size), stage.mode.rule)
+
+  require 0 <= size <= format.limit()
+
+  claim 0 <= stage.rounded(size) < infinity()
+    and stage.rounded(size) == index * format.step_at(size)
+  claim format.rank(stage.rounded(size))
+    == index + (format.exponent_at(size) - format.min_unit) * format.counts_per_exponent()
+
+  limit_is_last(format)
+  rounding_a_magnitude(stage, size)
+  neighbors(format, size)
+  rank_below(format, size)
+  if size > format.point_below(size) { neighbors_are_one_apart(format, format.point_below(size)) }
+}
+
+// Where two magnitudes have the same step, their results' ranks count that step.
+pub proof fn ranks_count_steps(stage: Stage, x: Int, y: Int) {
+  spec format = stage.format
+
+  require 0 <= x <= format.limit(), 0 <= y <= format.limit(), format.step_at(x) == format.step_at(y)
+
+  claim 0 <= stage.rounded(x) < infinity() and 0 <= stage.rounded(y) < infinity()
+  claim (format.rank(stage.rounded(x)) - format.rank(stage.rounded(y))) * format.step_at(x)
+    == stage.rounded(x) - stage.rounded(y)
+
+  same_step(format, x, y)
+  rank_of_rounded(stage, x)
+  rank_of_rounded(stage, y)
+}
+
+proof fn largest_rank(format: Format) {
+  claim format.rank(format.limit())
+    < format.least_count() + (format.max_unit - format.min_unit + 1) * format.counts_per_exponent()
+
+  limit_is_last(format)
+  rank_below(format, format.limit())
+  step_at_exponent(format, format.limit(), format.max_unit)
+}

@@ -135,11 +135,40 @@ proof fn same_mismatches(
   require are_bands(chain.stages, start, bands), is_below_ends(chain.stages, bands, 0, x)
   require chain.last().format.has_band(start, once), start <= x < once.end.atoms()
 
+  require grids.slack.value() == grids.once.step.value() * chain.tolerance.value()
+  require chain.tolerance.value() == 0 or once.unit == bands[bands.size - 1].unit
+
   claim chain.differs_at(x)
-    == (grid.through(grids.stages, position) != grids.once.rounded(position))
+    == ((grid.through(grids.stages, position) - grids.once.rounded(position)).abs()
+      > grids.slack.value())
 
   same_stages(chain.stages, start, bands, grids.stages, common, chain.stages.size, x)
   same_rounding(chain.last(), start, once, grids.once, common, x)
+  chain_keeps_order(chain, x, x)
+
+  spec last = chain.stages.size - 1
+  spec (chained, direct) = (through(chain.stages, x), chain.last().rounded(x))
+  distance.steps_up(chain.last().format, min(chained, direct), max(chained, direct))
+  if chain.tolerance.value() > 0 {
+    spec reaching = through(chain.stages[..last], x)
+    stages_keep_order(chain.stages[..last], start, x)
+    format.ranks_count_steps(chain.last(), x, reaching)
+    step_in_halves(grids.once.step.value(), once, common)
+    counting_steps(
+      chain.last().format.rank(direct) - chain.last().format.rank(chained),
+      grids.once.step.value(),
+      half_of(common),
+      grids.once.rounded(position) - grid.through(grids.stages, position),
+      chain.tolerance.value(),
+    )
+  }
+}
+
+proof fn counting_steps(steps: Int, step: Int, unit: Int, gap: Int, tolerance: Int) {
+  require step > 0, unit > 0, steps * step * unit == gap * unit
+  claim (steps.abs() > tolerance) == (gap.abs() > step * tolerance)
+
+  prove steps * step == gap
 }
 
 proof fn same_inputs(source: Format, start: Int, band: Band, step: Int, common: Unit, x: Int) {

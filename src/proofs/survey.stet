@@ -31,6 +31,8 @@ proof fn reflecting_stretch(chain: Chain, mirror: Chain, magnitudes: Stretch, st
   mirroring(chain, mirror, magnitudes.span.start.atoms())
   prove every x in stretch.span.start.atoms()..stretch.span.end.atoms() {
     chain.has_input(x) == mirror.has_input(-x) and chain.differs_at(x) == mirror.differs_at(-x)
+  } by {
+    mirroring(chain, mirror, -x)
   }
 }
 
@@ -67,6 +69,7 @@ proof fn reflecting(
 proof fn still_stands_for(region: Region, whole: Region, chain: Chain, start: Int) {
   require whole.stands_for(chain, start), region.end == whole.end, region.unit == whole.unit
   require region.grids.input_step == whole.grids.input_step, region.grids.once == whole.grids.once
+  require region.grids.slack == whole.grids.slack
   require conditions.has_same_results(
     whole.grids.input_step.value(),
     whole.grids.stages,
@@ -120,5 +123,26 @@ proof fn all_safe(account: Account) {
 
   prove every x in low..high { not account.chain.is_mismatch(x) } by {
     if account.chain.has_input(x) { ledger.each_input_once(account, x) }
+  }
+}
+
+// What's safe stays safe with a wider tolerance.
+proof fn loosening(account: Account, wider: Chain, stretches: [Stretch]) {
+  spec chain = account.chain
+
+  require wider.source == chain.source, wider.stages == chain.stages
+  require wider.tolerance.value() >= chain.tolerance.value(),
+    stretches.size == account.stretches.size
+  require every at, stretch in stretches {
+    stretch.span == account.stretches[at].span
+      and (stretch.status is :undecided
+        or (stretch.status is :safe and account.stretches[at].status is :safe))
+  }
+
+  claim is_draft(wider, stretches, account.range)
+
+  prove every x: Whole {
+    wider.has_input(x.n) == chain.has_input(x.n)
+      and (chain.differs_at(x.n) or not wider.differs_at(x.n))
   }
 }

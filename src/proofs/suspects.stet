@@ -178,8 +178,8 @@ proof fn in_margin(
   spec (once, base, cycle) = (grids.once, cycle_start(grids.once, x), 2 * grids.once.step.value())
 
   require once.rounded(first - 1) < point, once.rounded(end) >= point + 1
-  require is_bound(grids, 0, point, all_reach, :highest, x),
-    is_bound(grids, 0, point + 1, none_pass, :lowest, x)
+  require is_bound(grids, 0, point - grids.slack.value(), all_reach, :highest, x),
+    is_bound(grids, 0, point + 1 + grids.slack.value(), none_pass, :lowest, x)
 
   claim if grids.differs_at(x) and once.rounded(x) == base + point {
     is_between(x, first, all_reach, cycle) or is_between(x, none_pass, end, cycle)
@@ -202,8 +202,13 @@ proof fn all_in_margins(
   spec (once, cycle) = (grids.once, 2 * grids.once.step.value())
 
   require once.rounded(first - 1) < point, once.rounded(end) >= point + 1
-  require every x: Whole { is_bound(grids, 0, point, all_reach, :highest, x.n) }
-  require every x: Whole { is_bound(grids, 0, point + 1, none_pass, :lowest, x.n) }
+  require every x: Whole {
+    is_bound(grids, 0, point - grids.slack.value(), all_reach, :highest, x.n)
+  }
+
+  require every x: Whole {
+    is_bound(grids, 0, point + 1 + grids.slack.value(), none_pass, :lowest, x.n)
+  }
 
   claim every x: Whole {
     if grids.differs_at(x.n) and once.rounded(x.n) == cycle_start(once, x.n) + point {
