@@ -51,6 +51,23 @@ pub spec fn Chain.is_safe_between(self, low: Int, high: Int) -> Bool {
   every x in low..high { not @is_mismatch(x) }
 }
 
+// With no tolerance, any two results differ unless they're equal. And no tolerance accepts an
+// infinity in place of a number, or a number in place of an infinity.
+pub proof fn what_is_accepted(chain: Chain, x: Int) {
+  spec (chained, once) = (through(chain.stages, x), chain.last().rounded(x))
+
+  claim if chain.tolerance.value() == 0 { chain.differs_at(x) == (chained != once) }
+  claim if (chained.abs() == infinity()) != (once.abs() == infinity()) { chain.differs_at(x) }
+
+  spec last = chain.last()
+  distance.count_is_finite(chain.tolerance)
+  format.rounding_gives_a_neighbor(last, x, 0)
+  format.rounding_gives_a_neighbor(last, through(chain.stages[..chain.stages.size - 1], x), 0)
+  format.ranks_rise(last.format, min(chained.abs(), once.abs()), max(chained.abs(), once.abs()))
+  format.ranks_rise(last.format, 0, chained.abs())
+  format.ranks_rise(last.format, 0, once.abs())
+}
+
 // The chain that treats a positive number as this one treats its negative.
 pub fn Chain.mirrored(self) -> Chain {
   claim is_mirror(self, result)

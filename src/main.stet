@@ -159,13 +159,18 @@ fn decide_range(chain: Chain, range: Span, options: Options) -> (Verdict, Text) 
   claim before report.stretches(about) { about.chain == chain and about.range == range }
   claim before report.too_large(about, inputs) { about == chain and inputs == range }
   claim if succeeds { report.too_large returned _ }
-  claim before report.worst_case(about, inputs, _) { about == chain and inputs == range }
   claim before report.examples(about, shown, _) {
     about.chain == chain
       and about.range == range
       and (options.examples == 0
         or not shown.traces.is_empty()
         or survey.verdict(about) is not :differs)
+  }
+
+  // The worst case is about the whole range too, and is compared with the examples that are shown.
+  claim before report.worst_case(about, inputs, _) { about == chain and inputs == range }
+  claim before report.examples(_, listed, _) {
+    not options.worst or worst.find(shown: listed.traces) returned _
   }
 
   var work = Work(options.work)
