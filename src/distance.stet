@@ -45,7 +45,6 @@ pub fn Distance.compare(self, other: Distance) -> Int {
   claim result == (@steps() - other.steps()).sign()
 
   proof if self is :ulps(count) { count_is_finite(count) }
-  proof if other is :ulps(count) { count_is_finite(count) }
   match (self, other) {
     (:ulps(a), :ulps(b)) => a.compare(b)
     (:ulps(_), :infinity) => -1

@@ -143,11 +143,7 @@ fn Drift.of(grids: Grids, side: Side) -> Drift? {
   // A grid that's finer than the room meets any other, wherever that has a point.
   var meetings = List<Meeting>()
   for later in 1..all.size {
-    invariant are_met(meetings, grids, side, room.value())
-
     for earlier in 0..later {
-      invariant are_met(meetings, grids, side, room.value())
-
       if all[earlier].step.compare(room) <= 0 or all[later].step.compare(room) <= 0 { continue }
       meeting = Meeting.of(all[earlier], all[later], side)
       prove every x: Whole {
@@ -178,13 +174,7 @@ pub fn next(drifts: [Drift], from: Integer, last: Integer) -> Integer? {
   }
 
   var first: Integer? = none
-  for done, drift in drifts {
-    invariant every x in from.value()..=last.value() {
-      every earlier in drifts[..done] {
-        if earlier.has(x) { first is some(least) and least.value() <= x }
-      }
-    }
-
+  for drift in drifts {
     reached = drift.next(from, last) else continue
     if first is not some(least) or reached.compare(least) < 0 { first = reached }
   }

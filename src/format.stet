@@ -249,6 +249,7 @@ pub fn Format.value_at(self, rank: Integer) -> Number? {
   if above.quotient.compare(Integer.from_int(@max_unit - @min_unit)) > 0 { return none }
   exponents = above.quotient.to_int() else panic("it's no more than the format has")
 
+  // This count has all of the digits, so its rank is itself plus what the exponents below it add.
   count = least.add(above.remainder)
   proof count_bounds(self, count.value(), @min_unit + exponents)
   proof rank_of_count(self, count.value(), @min_unit + exponents)

@@ -138,7 +138,6 @@ fn Record.offer_all(edit self, account: Account) -> List<Stretch> {
   )
   differing = account.stretches.filter(stretch => stretch.status.differs())
   for done, stretch in differing {
-    invariant @is_raised(old self)
     invariant done == 0 or @distance.steps() > account.chain.tolerance.value()
 
     @offer(examples.first_mismatch(account.chain, stretch))
@@ -180,8 +179,6 @@ fn Record.climb(edit self, span: Span, edit work: Work) {
 
   var ceiling: Ulps? = none
   while work.left > 0 and @distance is :ulps(reached) {
-    invariant @is_raised(old self)
-
     if ceiling is some(top) and top.compare(reached) <= 0 { return }
     goal = if ceiling is some(top) { top.add(reached).shr(1) } else { reached.shl(1) }
     if not @probe(span, goal, edit work) { ceiling = goal }

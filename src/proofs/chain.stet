@@ -97,8 +97,6 @@ proof fn same_answer(chain: Chain, start: Int, x: Int) {
 
   if later_once <= later_chained {
     distance.wider_apart(last, once, later_once, later_chained, later_chained)
-  } else {
-    distance.wider_apart(last, chained, later_chained, later_once, later_once)
   }
 }
 
@@ -136,7 +134,6 @@ pub proof fn at_most_infinite(chain: Chain, x: Int) {
   claim chain.distance_at(x) <= infinity()
 
   keeps_sign(chain.stages, x)
-  keeps_sign([chain.last()], x)
 }
 
 proof fn keeps_sign(stages: [Stage], x: Int) {
@@ -145,7 +142,6 @@ proof fn keeps_sign(stages: [Stage], x: Int) {
   if stages.size > 0 {
     spec (front, last) = (stages[..stages.size - 1], stages[stages.size - 1])
     keeps_sign(front, x)
-    format.values_are_short_numbers(last.format, 0, 0, last.format.min_unit)
     format.rounding_gives_a_neighbor(last, through(front, x), 0)
   }
 }

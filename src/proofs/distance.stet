@@ -17,8 +17,6 @@ pub proof fn steps_up(format: Format, low: Int, high: Int) {
   claim if low < high {
     steps == if high == infinity() { infinity() } else { format.rank(high) - format.rank(low) }
   }
-
-  ranks_rise(format, low, high)
 }
 
 pub proof fn same_when_negated(format: Format, a: Int, b: Int) {
@@ -34,7 +32,4 @@ pub proof fn wider_apart(format: Format, lowest: Int, low: Int, high: Int, highe
   claim steps_between(format, lowest, highest) == steps_between(format, highest, lowest)
 
   steps_up(format, low, high)
-  steps_up(format, lowest, highest)
-  ranks_rise(format, lowest, low)
-  ranks_rise(format, high, highest)
 }

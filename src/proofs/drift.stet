@@ -7,22 +7,6 @@ spec fn is_furthest(incoming: Step, stage: Grid, side: Side, move: Int) -> Bool 
   }
 }
 
-// A multiple of `common` that's at most `most` is at most the last such multiple.
-proof fn last_multiple(x: Int, common: Int, most: Int) {
-  require is_multiple(x, common)
-  claim (x <= most) == (x <= most - most.floor_mod(common))
-  claim (x > most) == (x >= most - most.floor_mod(common) + common)
-}
-
-proof fn difference_is_multiple(a: Int, a_step: Int, b: Int, b_step: Int, common: Int) {
-  require is_multiple(a, a_step), is_multiple(a_step, common)
-  require is_multiple(b, b_step), is_multiple(b_step, common)
-  claim is_multiple(a - b, common) and is_multiple(b - a, common)
-
-  grid.multiple_of_multiple(a, a_step, common)
-  grid.multiple_of_multiple(b, b_step, common)
-}
-
 proof fn one_move(incoming: Int, stage: Grid, side: Side, common: Int, most: Int, x: Int) {
   require is_multiple(x, incoming),
     is_multiple(incoming, common),
@@ -35,10 +19,6 @@ proof fn one_move(incoming: Int, stage: Grid, side: Side, common: Int, most: Int
     }
 
   claim side.toward(stage.rounded(x) - x) <= most - most.floor_mod(common)
-
-  conditions.one_drift(stage, x)
-  difference_is_multiple(stage.rounded(x), stage.step.value(), x, incoming, common)
-  last_multiple(side.toward(stage.rounded(x) - x), common, most)
 }
 
 // These are the stops as far as some stage.
@@ -72,7 +52,6 @@ proof fn is_on_grid(stops: [Stop], grids: Grids, side: Side, at: Int, x: Int) {
     is_multiple(x, grids.input_step.value())
   claim is_multiple(number_at(grids, at, x), stops[at].step.value())
 
-  conditions.one_drift(grids.once, x)
   if at >= 2 {
     conditions.one_drift(grids.stages[at - 2], number_at(grids, at - 1, x))
   }
@@ -87,14 +66,10 @@ proof fn falls_short(stops: [Stop], grids: Grids, side: Side, first: Int, last: 
     <= side.toward(stops[last].offset.value() - stops[first].offset.value())
 
   if first < last {
-    spec before = Whole { n: number_at(grids, max(last - 1, 1), x) }
     falls_short(stops, grids, side, first, last - 1, x)
     is_on_grid(stops, grids, side, last - 1, x)
     if last > 1 {
       prove is_next_stop(stops[last - 1], stops[last], grids.stages[last - 2], side)
-      prove number_at(grids, last, x) == grids.stages[last - 2].rounded(before.n)
-    } else {
-      prove before.n == x
     }
   }
 }
@@ -117,17 +92,8 @@ proof fn needs_whole_steps(stops: [Stop], grids: Grids, side: Side, common: Int,
   claim gap >= grids.slack.value() - grids.slack.value().floor_mod(common) + common
   claim gap <= side.toward(stops[last].offset.value() - stops[0].offset.value())
 
-  is_on_grid(stops, grids, side, 0, x)
   is_on_grid(stops, grids, side, last, x)
   falls_short(stops, grids, side, 0, last, x)
-  difference_is_multiple(
-    through(grids.stages, x),
-    stops[last].step.value(),
-    grids.once.rounded(x),
-    stops[0].step.value(),
-    common,
-  )
-  last_multiple(gap, common, grids.slack.value())
 }
 
 proof fn near_miss(meeting: Meeting, room: Int, high: Int, low: Int, x: Int) {
@@ -137,10 +103,6 @@ proof fn near_miss(meeting: Meeting, room: Int, high: Int, low: Int, x: Int) {
   require 0 <= apart <= room, (high - meeting.high.offset.value() - x).abs() <= room
 
   claim meeting.has(room, x)
-
-  prove (apart + low).floor_mod(meeting.low.step.value()) <= apart
-  spec point = Whole { n: high }
-  prove meeting.is_at(room, point.n, x)
 }
 
 proof fn stops_meet(
@@ -160,13 +122,11 @@ proof fn stops_meet(
   spec last = stops.size - 1
   spec (a, b) = (number_at(grids, earlier, x), number_at(grids, later, x))
   is_on_grid(stops, grids, side, earlier, x)
-  is_on_grid(stops, grids, side, later, x)
   falls_short(stops, grids, side, 0, earlier, x)
   falls_short(stops, grids, side, earlier, later, x)
   falls_short(stops, grids, side, later, last, x)
   falls_short(stops, grids, side, 0, 1, x)
   falls_short(stops, grids, side, 1, last, x)
-  prove number_at(grids, 1, x) == x and number_at(grids, last, x) == through(grids.stages, x)
   if side is :above {
     near_miss(Meeting.of(stops[earlier], stops[later], side), room, a, b, x)
   } else {
@@ -179,12 +139,4 @@ proof fn steps_after(first: Int, point: Int, step: Int) {
   require is_multiple(first, step), is_multiple(point, step), point > first - step
   claim point == first + (point - first).floor_div(step) * step
     and (point - first).floor_div(step) >= 0
-}
-
-spec fn are_met(meetings: [Meeting], grids: Grids, side: Side, room: Int) -> Bool {
-  every meeting in meetings {
-    every x: Whole {
-      if side.has(grids, x.n) { meeting.has(room, x.n) }
-    }
-  }
 }

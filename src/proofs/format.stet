@@ -407,9 +407,6 @@ proof fn count_bounds(format: Format, count: Int, exponent: Int) {
 
   number.more_digits(format.radix, exponent, format.precision - 1)
   number.more_digits(format.radix, exponent, format.precision)
-  prove (count >= format.least_count()) == (size >= format.least_count() * step)
-  prove (count < format.radix.base() * format.least_count())
-    == (size < format.radix.atoms(exponent + format.precision))
   if format.is_count(count, exponent) {
     short_number_is_value(format, count, exponent)
     step_at_exponent(format, size, exponent)
@@ -440,13 +437,11 @@ proof fn rank_of_count(format: Format, count: Int, exponent: Int) {
     count_bounds(format, last, exponent - 1)
     count_bounds(format, count, exponent)
     number.next_digit(format.radix, exponent - 1)
-    prove last * finer + finer == count * step
     neighbors_are_one_apart(format, last * finer)
   } else if count > 0 {
     rank_of_count(format, count - 1, exponent)
     count_bounds(format, count - 1, exponent)
     count_bounds(format, count, exponent)
-    neighbors_are_one_apart(format, (count - 1) * step)
   }
 }
 
@@ -462,7 +457,6 @@ proof fn rank_below(format: Format, size: Int) {
     == count + (exponent - format.min_unit) * format.counts_per_exponent()
 
   neighbors(format, size)
-  limit_is_last(format)
   same_step(format, size, format.point_below(size))
   count_bounds(format, count, exponent)
   rank_of_count(format, count, exponent)
@@ -515,5 +509,4 @@ proof fn largest_rank(format: Format) {
 
   limit_is_last(format)
   rank_below(format, format.limit())
-  step_at_exponent(format, format.limit(), format.max_unit)
 }

@@ -167,8 +167,6 @@ proof fn same_mismatches(
 proof fn counting_steps(steps: Int, step: Int, unit: Int, gap: Int, tolerance: Int) {
   require step > 0, unit > 0, steps * step * unit == gap * unit
   claim (steps.abs() > tolerance) == (gap.abs() > step * tolerance)
-
-  prove steps * step == gap
 }
 
 proof fn same_inputs(source: Format, start: Int, band: Band, step: Int, common: Unit, x: Int) {

@@ -28,7 +28,6 @@ proof fn reflecting_stretch(chain: Chain, mirror: Chain, magnitudes: Stretch, st
   claim stretch.is_tight(chain) and stretch.is_true(chain)
 
   zero_is_safe(mirror)
-  mirroring(chain, mirror, magnitudes.span.start.atoms())
   prove every x in stretch.span.start.atoms()..stretch.span.end.atoms() {
     chain.has_input(x) == mirror.has_input(-x) and chain.differs_at(x) == mirror.differs_at(-x)
   } by {
