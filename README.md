@@ -38,6 +38,8 @@ Some more to try:
     tmp/reround --range 0..1e6 --from field=10,2 double float field=10,2   # cents are lost above 131072
     tmp/reround --range -1000..1000 field=9,3:half-away double half        # any real measurement
     tmp/reround --range 0..1e39 double:odd float                           # safe
+    tmp/reround --range 0..1e9 --from field=12,2 --worst double float field=12,2   # up to 3200 cents off
+    tmp/reround --range 0..1e300 --within 1 x87 double                     # never more than 1 ulp off
     tmp/reround --input 7.038531e-26 double float                          # replays one example
 
 ## The command line
@@ -60,9 +62,11 @@ The modes to nearest are `even` (the default), `half-away` and `half-zero`. The 
 | `--range LOW..HIGH` | the inputs to decide, including both ends |
 | `--from FORMAT` | only this format's values are inputs. Without it, every real number is |
 | `--input NUMBER` | follows one number through the chain, in place of a range |
+| `--within N` | accepts the inputs that are at most N ulp off (0). N is a whole number of any size |
+| `--worst` | traces an input that's furthest off |
 | `--examples N` | the most examples to show (3) |
 | `--all` | lists every run of mismatches. A crowded range then fills the work limit, at about 1 KB of memory a step |
-| `--work STEPS` | the limit for each of three searches: the range, the examples and the safer chains (2,000,000, or 5 to 10 seconds) |
+| `--work STEPS` | the limit for each search: the range, the worst case, the examples and the safer chains (2,000,000, or 5 to 10 seconds) |
 
 It exits with 0 for safe, 1 for differs, 2 for a bad command line, 3 for undecided and 4 if the
 output was lost. A `some differ` row holds mismatches that aren't listed, among inputs that may be
@@ -75,6 +79,16 @@ Examples are listed by their significant digits, fewest first. Example 1 is a sh
 range, unless they're followed by `The work limit left shorter examples unchecked.` More `--work` may
 then find a shorter one.
 
+An input is D ulp off if the chain and rounding once end D steps apart along the last format's values.
+If just one of them is infinite, it's off by `infinity`. An input *differs* if it's more than `--within`
+off, and the verdict, the rows, the examples and the safer chains all follow that. With a tolerance,
+safe rows give no reasons. With a tolerance or `--worst`, each trace ends with an `off by` row.
+
+`--worst` adds a `Worst case:` block, and changes nothing else about the answer. The block traces a
+shortest input that's furthest off, or says `No input is off.` If it ends with `The work limit left
+worse cases unchecked.`, it has only the worst that was found. The work limit can also leave it with an
+input that isn't the shortest, and there's no warning of that.
+
 ## How it decides
 
 The range is cut into regions in which no format changes its spacing, so that the chain is a chain
@@ -83,13 +97,17 @@ covers it (src/conditions.stet). Otherwise the final boundaries are pulled back 
 which leaves narrow margins that hold any mismatch (src/suspects.stet). A continued fraction finds
 the next input in a margin (src/residue.stet), and that one is checked exactly (src/chain.stet).
 
+A tolerance moves those boundaries apart. To pass one, an input may need every rounding to go nearly as
+far as it can, and more continued fractions skip to where that can happen (src/drift.stet). The worst
+case comes from raising the tolerance to each new record until the range is safe (src/worst.stet).
+
 The first example above takes 0.01 s. All 17-digit decimals through x87 to double take 0.7 s, and so
 does showing that every binary128 survives 36 digits. All positive 18-digit decimals through
 binary128 to x87, which differ almost everywhere in a range of 10,000 decades, take 20 s.
 
 ## What's proved, and what's tested
 
-**Proved,** for every chain, range and work limit, with both signs, subnormals and overflow:
+**Proved,** for every chain, range, tolerance and work limit, with both signs, subnormals and overflow:
 - If the verdict is SAFE, no input in the range differs. If it's DIFFERS, one does. A range is refused
   as empty just when it holds no input (`decide_range` in src/main.stet).
 - Every input in the range is in exactly one row, and no row reaches outside the range. No input in a
@@ -107,13 +125,21 @@ binary128 to x87, which differ almost everywhere in a range of 10,000 decades, t
   ends with such an input (`find` in src/overflow.stet).
 - Each safer chain keeps the inputs and the last stage, and no input in the range differs in it
   (`is_safer` in src/advice.stet).
+- The worst case is an input in the range that's off, its values are exact, and no example in the report
+  is further off. Unless worse cases are said to be unchecked, no input in the range is further off
+  either, and if there's no worst case, no input is off. They're never said to be unchecked after a
+  distance of infinity (`is_worst` and `find` in src/worst.stet).
+- The distance that's worked out for an `off by` row is exact (`Chain.distance_in` in src/chain.stet).
 
 "Differs" there rests on a short definition of rounding, `Stage.rounded` in src/format.stet with
 `rounded_index` in src/grid.stet. The code is proved to follow it. The definition is proved in turn to
 give a value of the format or an infinity, never to skip over a value, to go the way that a directed
 mode is named, and to pick a nearest value in the modes to nearest. "Too large" is
 `Stage.is_too_large` beside it, which is proved to take in whatever is rounded to infinity, and nothing
-up to the largest value. "Shorter" is `Radix.is_shorter` in src/number.stet.
+up to the largest value. "Shorter" is `Radix.is_shorter` in src/number.stet. A distance is
+`steps_between` in src/distance.stet, which counts the format's values one by one. It's proved that
+neighbors are 1 apart, that a tolerance of 0 accepts only equal results, and that no tolerance accepts
+just one result being infinite (`what_is_accepted` in src/chain.stet).
 
 **Where the proofs stop:**
 - They begin once the command line has been read, and end with the values that are handed to
@@ -135,6 +161,8 @@ must be an input in the range that differs.
 - That the definition of rounding is IEEE 754's, including which neighbor is the even or the odd one.
 - That shorter examples are only said to be unchecked if a search reached the work limit and Example 1
   has more than one digit.
+- That the worst case is a shortest such input, and that worse cases are only said to be unchecked if
+  its search reached the work limit.
 - That the examples are distinct, that any safer chain is found, the words beside it, and the reasons
   that a safe row gives.
 - How much gets decided within the work limit, how long that takes, and that `--all` lists every run.
