@@ -172,6 +172,11 @@ pub fn Chain.run_from(self, start: Cut) -> Run {
 
   prove chained.atoms() == through(@stages, start.atoms())
   proof chain_keeps_order(self, start.atoms(), start.atoms())
+  proof distance.steps_up(
+    last.format,
+    min(chained.atoms(), once.atoms()),
+    max(chained.atoms(), once.atoms()),
+  )
   if are_apart(last.format, chained, once, @tolerance) {
     end = if chained.compare(once) < 0 {
       @pull_back(lower_reach(last.format, once, @tolerance))
