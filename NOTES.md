@@ -1,7 +1,13 @@
 # Notes
 
 ## Open questions about the spec
-There are none.
+- The ticket on fractions doesn't say how to show one whose digits have no end, such as 1/3. It isn't
+  among the bad command lines, and rule 6 rules out rounding it. So it's taken exactly, and shown as
+  `1/3`. Is that the form you want?
+- Its two "must hold" rules clash where today's report already depends on how a number is typed. The
+  one case that I know of takes over 4,096 digits: with `--range 1..1.00…01 double float:away`, zeros
+  after that last 1 add examples. I kept today's reports, so rule 12 gives way there: a fraction gets
+  the report of its number as that's printed. Should those spellings be made to agree?
 
 ## Rules that must always hold
 An input "differs" if it's more than `--within` ulp off, which is 0 unless I say otherwise.
@@ -22,6 +28,8 @@ An input "differs" if it's more than `--within` ulp off, which is 0 unless I say
 10. Unless the report says that worse cases were left unchecked, no input in my range is further off
     than the worst case. No example in the same report ever is.
 11. The worst case is an input in my range, and every `off by` is exact.
+12. Unless the work limit is reached, a fraction gives the same report and exit code as the same number
+    typed in any other way.
 
 ## Other rules that a user would notice
 - Floats have subnormals. The two zeros are equal, and infinities and NaNs are never inputs.
@@ -38,10 +46,17 @@ An input "differs" if it's more than `--within` ulp off, which is 0 unless I say
   that format's largest value. That's so in every mode, and earlier stages don't count. The block that
   lists such inputs changes no verdict, row or exit code, and takes none of the work limit.
 - An example is short in significant digits: bits if `--from` is binary, and otherwise decimal digits.
+  A number whose digits have no end is longer than any other, so it's only an example or the worst case
+  if it's the whole range, as in `1/3..1/3`.
+- Of equally short inputs that are furthest off, any one may be the worst case.
 - The report says that shorter examples were left unchecked if an input that's shorter than Example 1
   is in an undecided row, or in a row that differs and whose search ran out of work. So it never says
   that without an example, beside one of a single digit, or if no search reached the limit.
 - A number with over 36 decimal digits is printed as a hexadecimal float, if that's exact and shorter.
+- A number whose decimal digits have no end is printed as a fraction in lowest terms, and a trace adds
+  "about" and 17 digits. No format has such a value, so `--from` refuses it as an `--input`.
+- In a fraction, only the top may have a sign, `+` or `-`, and either part may have leading zeros.
+  `--within`, `--examples`, `--work` and the sizes in a format take no fractions.
 - Without `--all`, a region lists at most four runs of mismatches, and nearby rows are joined until
   there are about 20, or only undecided rows keep the rest apart. A joined row can include safe
   inputs, but a safe row never grows. Undecided rows are never joined with rows that differ, even if
@@ -50,7 +65,8 @@ An input "differs" if it's more than `--within` ulp off, which is 0 unless I say
   "More digits" gives a low number that's safe, which isn't always the least. The stage with two
   spare digits needn't hold the whole range, as what overflows it overflows the last stage too.
 - A step on long numbers counts as several steps of the work limit, and so does one beside a huge or
-  tiny end of the range that's typed in the other radix. The limit never depends on time.
+  tiny end of the range that's typed in the other radix, or beside one that's a long fraction. The limit
+  never depends on time.
 - A precision is at most 4,096, a format's exponents are within 40,000 of 0, and a typed number's
-  exponent is within 200,000. These bound the size of the fractions.
+  exponent is within 200,000. These bound the size of the fractions. A typed fraction's parts have no limit.
 - A range that holds no value of the `--from` format is refused, and not called safe.
