@@ -1,10 +1,11 @@
 // Exact numbers. Every value of a binary or decimal format, and every boundary between two of them,
 // is a whole number times a power of 2 and a power of 5. Keeping those powers as exponents means
-// that a long fraction is only multiplied out when two radixes meet.
+// that a long fraction is only multiplied out when two radixes meet. A number that's typed, such as
+// 1/3, may need a divisor as well.
 part proofs/number
 
 import big { Integer }
-import ./grid { Grid, Rule, Whole, is_multiple, rounded_index }
+import ./grid { Grid, Rule, Step, Whole, is_multiple, rounded_index }
 import ./powers { Bounds, power_of_5, product, ticks_per_bit }
 
 pub type Radix = binary | decimal
@@ -73,8 +74,9 @@ pub fn Unit.count_of(self, part: Unit) -> Integer {
   power_of_5(@fives - part.fives).shl(@twos - part.twos)
 }
 
-// `count` times `unit`. A value has many such forms, so use `compare` or `equals`, and never `==`.
-pub data Number { count: Integer, unit: Unit }
+// `count` times `unit`, over any `divisor`. A value has many such forms, so use `compare` or
+// `equals`, and never `==`. Only a number whose digits have no end is given a divisor.
+pub data Number { count: Integer, unit: Unit, divisor: Frozen<Step>? = none }
 
 pub spec fn Number.atoms(self) -> Int {
   opaque
@@ -106,6 +108,9 @@ pub fn Unit.number(self) -> Number { @times(Integer.from_int(1)) }
 
 pub fn Number.is_zero(self) -> Bool { @count.is_zero() }
 
+// Whether its decimal digits go on for ever, as those of 1/3 do.
+pub fn Number.is_endless(self) -> Bool { @divisor is not none }
+
 pub fn Number.is_negative(self) -> Bool {
   claim result == (@atoms() < 0) by { @count.magnitude.equals_by_value(big.Nat { limbs: [] }) }
 
@@ -115,16 +120,20 @@ pub fn Number.is_negative(self) -> Bool {
 pub fn Number.negated(self) -> Number {
   claim result.atoms() == -@atoms()
 
-  @unit.times(@count.neg())
+  Number { count: @count.neg(), unit: @unit, divisor: @divisor }
 }
 
 pub fn Number.abs(self) -> Number {
   claim result.atoms() == @atoms().abs()
 
-  @unit.times(@count.abs())
+  Number { count: @count.abs(), unit: @unit, divisor: @divisor }
 }
 
-// How many of `part` make this number. `part` has to divide the number's own unit.
+fn Number.times_divisor(self, take n: Integer) -> Integer {
+  if @divisor is some(divisor) { n.mul(divisor) } else { n }
+}
+
+// How many of `part` make this number times its divisor. `part` has to divide its own unit.
 fn Number.count_of(self, part: Unit) -> Integer {
   proved require part.twos <= @unit.twos, part.fives <= @unit.fives
   claim result.value() * part.atoms() == @atoms()
@@ -139,7 +148,7 @@ pub fn Number.round_index(self, unit: Unit, rule: Rule) -> Integer {
   claim result.value() == rounded_index(@atoms(), unit.atoms(), rule)
 
   common = @unit.gcd(unit)
-  (count, step) = (@count_of(common), unit.count_of(common))
+  (count, step) = (@count_of(common), @times_divisor(unit.count_of(common)))
   proof grid.rounding_scales(count.value(), step.value(), rule, common.atoms())
   Grid { step, rule }.round_index(count)
 }
@@ -153,28 +162,43 @@ pub fn Radix.bits_per_digit(self) -> F64 {
 // Estimates the base-2 logarithm of the magnitude. It's minus infinity for zero. No verdict depends
 // on how good the estimate is.
 pub fn Number.log2(self) -> F64 {
-  limbs = @count.magnitude.limbs
+  undivided = shifted_log2(@count, @unit.twos) + F64(@unit.fives) * log2_of_5
+  if @divisor is some(divisor) { undivided - shifted_log2(divisor, 0) } else { undivided }
+}
+
+fn shifted_log2(n: Integer, twos: Int) -> F64 {
+  limbs = n.magnitude.limbs
   dropped = max(limbs.size - 2, 0)
   var top = 0.0
   for limb in reverse limbs[dropped..] { top = top * 18_446_744_073_709_551_616.0 + F64(limb) }
-  top.log2() + F64(64 * dropped + @unit.twos) + F64(@unit.fives) * log2_of_5
+  top.log2() + F64(64 * dropped + twos)
 }
 
 // Returns -1, 0 or 1, as this number is less than, equal to or greater than `other`.
 pub fn Number.compare(self, other: Number) -> Int {
   claim result == (@atoms() - other.atoms()).sign()
 
-  if @unit == other.unit { return @count.compare(other.count) }
+  if @unit == other.unit and not @is_endless() and not other.is_endless() {
+    return @count.compare(other.count)
+  }
 
   sign = @count.sign()
   if sign != other.count.sign() or sign == 0 { return (sign - other.count.sign()).sign() }
 
-  (mine, theirs) = (powers.log_bounds(@count.magnitude), powers.log_bounds(other.count.magnitude))
+  // Each count is multiplied by the other number's divisor.
+  (mine, theirs) = (other.log_bounds_times_divisor(@count), @log_bounds_times_divisor(other.count))
   if @is_far_below(mine, other, theirs) { return -sign }
   if other.is_far_below(theirs, self, mine) { return sign }
 
   common = @unit.gcd(other.unit)
-  @count_of(common).compare(other.count_of(common))
+  other.times_divisor(@count_of(common)).compare(@times_divisor(other.count_of(common)))
+}
+
+fn Number.log_bounds_times_divisor(self, n: Integer) -> Bounds {
+  bounds = powers.log_bounds(n.magnitude)
+  divisor = @divisor else return bounds
+  more = powers.log_bounds(divisor.magnitude)
+  Bounds { low: bounds.low + more.low, high: bounds.high + more.high }
 }
 
 // Roughly what `compare` costs in steps of the work limit. It has to multiply out numbers that are
@@ -219,7 +243,7 @@ pub fn Number.exponent(self, radix: Radix) -> Int {
   require @count.sign() > 0
   claim radix.atoms(result) <= @atoms() < radix.atoms(result + 1)
 
-  if radix is :binary and @unit.fives == 0 {
+  if radix is :binary and @unit.fives == 0 and not @is_endless() {
     bits = @count.magnitude.bit_length()
     proof shifting(@unit.twos, 0, bits - 1)
     proof shifting(@unit.twos, 0, bits)
