@@ -1,4 +1,4 @@
-// Reading and writing exact numbers, in decimal and as C's hexadecimal floats.
+// Reading and writing exact numbers, in decimal, as C's hexadecimal floats and as fractions.
 part proofs/numeral
 
 import big { Integer, Nat }
@@ -43,6 +43,7 @@ fn parse_unsigned(text: Str) -> Number? {
 pub fn exact(x: Number) -> Text {
   if x.is_zero() { return "0" }
   if x.is_negative() { return "-" + exact(x.negated()) }
+  if x.divisor is some(divisor) { return over(x, divisor) }
 
   // A number that's short in one radix can have thousands of digits in the other. So the two are
   // measured first, and one that's far longer is never written out.
@@ -146,6 +147,13 @@ fn hexadecimal(x: Number) -> Text {
   unit = Radix.binary.power(exponent - 4 * places)
   count = x.round_index(unit, :down)
   "0x{with_point(without_trailing_zeros(count.to_radix(16)), 1)}p{exponent}"
+}
+
+fn over(x: Number, divisor: Step) -> Text {
+  one = Radix.decimal.power(0)
+  common = x.unit.gcd(one)
+  (top, bottom) = (x.count.mul(x.unit.count_of(common)), divisor.mul(one.count_of(common)))
+  "{top.decimal()}/{bottom.decimal()}"
 }
 
 fn with_point(digits: Str, at: Int) -> Text {

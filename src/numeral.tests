@@ -70,6 +70,13 @@ test "rounding for display" {
   expect rounded(Number.of(-99_996), 4) == "-100000"
 }
 
+test "a number whose digits have no end is written as a fraction, and can be rounded for display" {
+  third = Number { ..Number.of(1), divisor: Frozen.of<Step>(Integer.from_int(3)) }
+  expect exact(third) == "1/3" and exact(third.negated()) == "-1/3"
+  expect exact(Number { ..third, unit: Unit { twos: 3, fives: -2 } }) == "8/75"
+  expect rounded(third.negated(), 5) == "-0.33333"
+}
+
 // Writes the number out in full in both radixes, and then chooses.
 fn plainly_exact(x: Number) -> Text {
   digits = Digits.of(x)

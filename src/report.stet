@@ -194,7 +194,11 @@ fn signed(magnitude: Value, input: Number) -> Text {
 
 fn with_hint(x: Number) -> Text {
   text = numeral.exact(x)
-  if text.contains("0x") { "{text} (about {numeral.rounded(x, hint_digits)})" } else { text }
+  if x.is_endless() or text.contains("0x") {
+    "{text} (about {numeral.rounded(x, hint_digits)})"
+  } else {
+    text
+  }
 }
 
 fn indented_table(rows: [List<Text>]) -> Text {
