@@ -4,11 +4,11 @@ part proofs/examples
 
 import big
 import ./chain { Chain, Trace, mirroring }
-import ./cut { Cut, Span, position_of }
+import ./cut { Cut, Span }
 import ./format { Format, fewer_digits, values_are_even }
 import ./ledger { Account, Stretch }
 import ./notation
-import ./number { Number, Radix, Unit, infinity }
+import ./number { Number, Radix, infinity }
 import ./numeral
 import ./search
 import ./summary
@@ -93,7 +93,14 @@ pub fn find(account: Account, count: Size, work_limit: Size) -> Examples {
   first = account.stretches.first_where(stretch => stretch.status.differs()) else return Examples {}
 
   chain = account.chain
-  most = most_digits(chain, first_mismatch(chain, first))
+  known = first_mismatch(chain, first)
+
+  // A range such as 1/3..1/3 has no other input, and its digits can't be counted.
+  if known.is_endless() and account.range.start.value.equals(account.range.end.value) {
+    return Examples { traces: [checked_trace(account, known)] }
+  }
+
+  most = most_digits(chain, known)
   rows = summary.condense(account, spans_to_search).stretches
   spans = rows.filter(row => row.status.differs()).map(row => row.span)
   proof ledger.in_order(chain, rows, account.range.start.atoms(), account.range.end.atoms())
@@ -138,7 +145,7 @@ fn first_traces(account: Account, candidates: [Candidate], count: Size) -> List<
   claim 0 < result.size <= count and result[0].input == candidates[0].input
   claim are_in_order(result, account.chain)
 
-  chain = account.chain
+  spec chain = account.chain
   var traces = List<Trace>(), seen = Set<Text>()
   for done, candidate in candidates {
     invariant if done == 0 {
@@ -152,21 +159,28 @@ fn first_traces(account: Account, candidates: [Candidate], count: Size) -> List<
     }
 
     if traces.size == count { break }
-    if not seen.add(numeral.exact(candidate.input)) { continue }
-
-    // The search worked backward, so running the input forward checks it.
-    trace = chain.trace(candidate.input)
-    is_sound =
-      chain.differs_in(trace) and chain.takes(trace.input) and account.range.holds(trace.input)
-
-    // The claims above would hold if this always panicked, so it's also proved that it never does.
-    prove is_sound
-    if not is_sound { panic("an example doesn't reproduce") }
-
-    traces.push(trace)
+    if seen.add(numeral.exact(candidate.input)) {
+      traces.push(checked_trace(account, candidate.input))
+    }
   }
 
   traces
+}
+
+// The search worked backward, so running the input forward checks it.
+fn checked_trace(account: Account, input: Number) -> Trace {
+  proved require is_mismatch_in(input, account.chain, account.range)
+  claim result.input == input and is_example(result, account.chain, account.range)
+
+  chain = account.chain
+  trace = chain.trace(input)
+  is_sound = chain.differs_in(trace) and chain.takes(input) and account.range.holds(input)
+
+  // The claim above would hold if this always panicked, so it's also proved that it never does.
+  prove is_sound
+  if not is_sound { panic("an example doesn't reproduce") }
+
+  trace
 }
 
 // Whether an input with fewer than `digits` digits is in a row that's undecided, or in one that
@@ -325,7 +339,8 @@ fn known_inputs(chain: Chain, stretch: Stretch) -> List<Number> {
   [first_mismatch(chain, stretch)]
 }
 
-// A stretch that differs does so at its end that's nearer to zero.
+// A stretch that differs does so at its end that's nearer to zero. The result's digits have an end,
+// unless it's the stretch's only number.
 pub fn first_mismatch(chain: Chain, stretch: Stretch) -> Number {
   proved require is_known_to_differ(stretch, chain)
   claim is_mismatch_in(result, chain, stretch.span)
@@ -346,11 +361,25 @@ fn first_inside(chain: Chain, span: Span) -> Number {
   claim is_mismatch_in(result, chain, span)
 
   proof if chain.source is some(source) { values_are_even(source, span.start.atoms()) }
-  if not span.start.is_after { return span.start.value }
+  start = span.start.value
+  if not span.start.is_after and not start.is_endless() { return start }
 
-  // Both ends of the run are multiples of `unit`, so half a unit from the start is inside it.
-  end = span.end.lower(chain.run_from(span.start).end)
-  unit = span.start.value.unit.gcd(end.value.unit)
-  proof halfway_is_inside(span.start.value, end.value, unit)
-  unit.shifted(-1).times(span.start.position(unit))
+  end = span.end.lower(chain.run_from(span.start).end).value
+  if start.equals(end) { start } else { just_above(start, end) }
+}
+
+// A number between the two whose digits have an end. Unless one has a divisor, both are multiples
+// of `common`, so the first try is between them.
+fn just_above(low: Number, high: Number) -> Number {
+  proved require low.atoms() < high.atoms()
+  claim low.atoms() < result.atoms() < high.atoms()
+
+  common = low.unit.gcd(high.unit)
+  var bits = 1
+  loop {
+    unit = common.shifted(-bits)
+    next = unit.times(low.round_index(unit, :down).add_int(1))
+    if next.compare(high) < 0 { return next }
+    bits *= 2
+  }
 }

@@ -129,3 +129,20 @@ test "with work to spare, no shorter real input is left unchecked" (seed: u32) {
   account = survey.survey(chain, plain.closed(low, high), :runs_per_region(4), edit work)
   expect not find(account, 1, 1_000_000).is_cut_short
 }
+
+test "a range whose ends have endless digits gets examples that have an end, with or without work" (
+  seed: u32,
+) {
+  var rng = random.new(seed), work = Work(1_000_000)
+  chain = Chain { ..plain.each_chain(edit rng), source: none }
+  (from, to) = plain.small_range(edit rng)
+  (low, high) = (from + 1, each(from, to) + 1)
+  range = Span.closed(plain.beside(low, each(-2, -1)), plain.beside(high, 1))
+  account = survey.survey(chain, range, :runs_per_region(1), edit work)
+  is_safe = plain.outcomes(chain, low, high).all(((_, differs)) => not differs)
+  for limit in [0, 1_000_000] {
+    found = find(account, 2, limit)
+    expect found.traces.is_empty() == is_safe and (limit == 0 or not found.is_cut_short)
+    expect found.traces.all(trace => range.holds(trace.input) and not trace.input.is_endless())
+  }
+}

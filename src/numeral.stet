@@ -66,10 +66,10 @@ pub fn rounded(x: Number, digit_count: Int) -> Text {
   Digits.of(unit.times(x.round_index(unit, :half_even))).written()
 }
 
-// Counts the digits from the first that isn't 0 to the last, without writing them out. In binary,
-// they have to have an end.
+// Counts the digits from the first that isn't 0 to the last, without writing them out. They have
+// to have an end in that radix.
 pub fn significant_digits(x: Number, radix: Radix) -> Int {
-  require not x.is_zero()
+  require not x.is_zero(), not x.is_endless()
   claim result >= 1 and radix.has_digits(x.atoms(), result)
 
   // The library's count of trailing zeros isn't proved, so the reduced form is checked.

@@ -6,6 +6,7 @@ import ./chain { Chain }
 import ./cut { Cut, Span }
 import ./distance { Distance }
 import ./format { Format, Mode, Stage, Value }
+import ./grid { Step }
 import ./ledger { Stretch }
 import ./number { Number, Radix, Unit }
 
@@ -37,6 +38,8 @@ pub fn small_stage(edit rng: Rng) -> Stage {
 pub fn number(x: Int) -> Number { Unit { twos: -10, fives: -3 }.times(Integer.from_int(x)) }
 
 pub fn count(x: Number) -> Int {
+  if x.is_endless() { panic("the model can't hold this number") }
+
   var n = (x.count.to_i128() else panic("it's small")) * scale
   n = n * 2.pow(max(x.unit.twos, 0)) * 5.pow(max(x.unit.fives, 0))
   divisor = i128(2.pow(max(-x.unit.twos, 0))) * 5.pow(max(-x.unit.fives, 0))
@@ -203,6 +206,12 @@ fn range_end(edit rng: Rng) -> Int {
 }
 
 pub fn closed(low: Int, high: Int) -> Span { Span.closed(number(low), number(high)) }
+
+// A number whose digits have no end, which is `thirds` thirds of a count from `x`. If x is odd,
+// every small format treats the two alike.
+pub fn beside(x: Int, thirds: Int) -> Number {
+  Number { ..number(3 * x + thirds), divisor: Frozen.of<Step>(Integer.from_int(3)) }
+}
 
 // Inputs from `low` to `high` in order, each with whether it differs. They're all of the source's
 // values, or for real inputs, at least one from each run of numbers that every format treats alike.

@@ -115,6 +115,7 @@ fn Record.offer(edit self, input: Number, prefers_short: Bool = false) {
   is_neater = order == 0
     and prefers_short
     and @input is some(held)
+    and not input.is_endless()
     and examples.digits_in(@chain, input) <= examples.digits_in(@chain, held)
   if order > 0 or is_neater {
     @input = input

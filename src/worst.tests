@@ -53,3 +53,23 @@ test "wherever the work runs out, the worst case is the worst or says so, and no
     }
   }
 }
+
+test "the example and the worst case have endless digits only if that number is the whole range" (
+  seed: u32,
+) {
+  var rng = random.new(seed), work = Work(1_000_000)
+  chain = Chain { ..plain.each_chain(edit rng), source: none }
+  (from, to) = plain.small_range(edit rng)
+  (low, high, thirds) = each((from + 1, from + 1, -1), (from + 1, to + 1, 1))
+  range = Span.closed(plain.beside(low, -1), plain.beside(high, thirds))
+  is_one_number = thirds == -1
+  greatest = plain.distances(chain, low, high).map(((_, distance)) => distance).max() else 0
+  shown = examples.find(survey.survey(chain, range, :every_run, edit work), 3, 1_000_000)
+  worst = find(chain, range, shown.traces, 1_000_000)
+  expect not shown.is_cut_short and not worst.is_cut_short
+  expect traced_distance(chain, worst.trace) == greatest
+  expect worst.trace is not some(trace) or trace.input.is_endless() == is_one_number
+  if is_one_number {
+    expect shown.traces.size == Int(plain.outcomes(chain, low, high)[0].1)
+  }
+}

@@ -52,35 +52,6 @@ proof fn same_stages(chain: Chain, other: Chain, x: Int) {
   claim chain.differs_at(x) == other.differs_at(x)
 }
 
-proof fn halfway_is_inside(low: Number, high: Number, unit: Unit) {
-  spec halfway =
-    position_of(low.atoms() + 1, unit.atoms()) * number.atoms_in(unit.twos - 1, unit.fives)
-
-  require low.atoms() < high.atoms()
-  require unit.twos <= min(low.unit.twos, high.unit.twos),
-    unit.fives <= min(low.unit.fives, high.unit.fives)
-
-  claim low.atoms() < halfway < high.atoms()
-
-  spec (below, above) = (units_in(low, unit), units_in(high, unit))
-  number.halving(unit)
-  whole_units(low, unit)
-  whole_units(high, unit)
-  prove below < above and (low.atoms() + 1).floor_div(unit.atoms()) == below
-}
-
-spec fn units_in(x: Number, unit: Unit) -> Int {
-  x.count.value()
-    * (big.power(5, x.unit.fives - unit.fives) * big.power(2, x.unit.twos - unit.twos))
-}
-
-proof fn whole_units(x: Number, unit: Unit) {
-  require unit.twos <= x.unit.twos, unit.fives <= x.unit.fives
-  claim x.atoms() == units_in(x, unit) * unit.atoms()
-
-  number.counted_in(x.unit, unit)
-}
-
 // No input in the span differs, if it has this many digits or fewer.
 spec fn has_none_with(chain: Chain, span: Span, most: Int) -> Bool {
   every x in span.start.atoms()..span.end.atoms() {
