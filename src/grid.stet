@@ -76,7 +76,8 @@ pub fn divides(part: Step, whole: Step) -> Bool {
   divide(whole, part).remainder.is_zero()
 }
 
-// Steps are powers of 2 times powers of 5, so with the 2s taken out, one division settles this.
+// A grid's step is a power of 2 times a power of 5, so with the 2s taken out, one division settles
+// this for two of those.
 pub fn gcd(a: Step, b: Step) -> Step {
   claim is_multiple(a.value(), result.value()) and is_multiple(b.value(), result.value())
 

@@ -34,6 +34,10 @@ import ./worst
 //   zero, away, up, down                       always in that direction
 //   odd                                        to the neighbor whose last digit is odd
 //
+// Numbers, for --input and the ends of --range:
+//   0.25, -1e-9, 0x1.8p3   in decimal or hexadecimal
+//   32767/32768, -1/3      a fraction A/B of whole decimal numbers, where only A may have a sign
+//
 // An input is D ulp off if the chain and rounding once end D steps apart in the last format.
 //
 // Exit codes: 0 safe, 1 differs, 2 bad command line, 3 undecided, 4 output was lost.
@@ -95,9 +99,11 @@ fn read_chain(options: Options) -> Chain {
   Chain { source, stages, tolerance: tolerance.to_integer() }
 }
 
-fn read_number(text: Str) -> Number {
-  numeral.parse(text) else fail Refusal {
-    message: "'{text}' isn't a number such as 0.25, -1e-9 or 0x1.8p3, with an exponent within {numeral.max_exponent} of 0",
+fn read_number(text: Str) -> Number { numeral.parse(text) else fail not_a_number(text) }
+
+fn not_a_number(text: Str) -> Refusal {
+  Refusal {
+    message: "'{text}' isn't a number such as 0.25, -1e-9 or 0x1.8p3, with an exponent within {numeral.max_exponent} of 0, or a fraction such as -1/3, of whole decimal numbers whose second is above 0 and has no sign",
   }
 }
 
@@ -105,9 +111,10 @@ fn read_range(text: Str) -> Span {
   (low, some(high)) = text.cut_text("..")
     else fail Refusal { message: "a range is written LOW..HIGH" }
 
-  // "1...5" could end at 5 or at .5.
+  // "1...5" could end at 5 or at .5. The third dot may also be a fraction's, and those are quoted.
   if high.starts_with(".") {
-    fail Refusal { message: "a range has just two dots, as in 0..0.5" }
+    quote = if text.contains("/") { "'{text}': " } else { "" }
+    fail Refusal { message: "{quote}a range has just two dots, as in 0..0.5" }
   }
 
   range = Span.closed(read_number(low), read_number(high))
@@ -221,12 +228,24 @@ fn run(options: Options) -> (Verdict, Text) {
   }
 }
 
-fn main() -> u8 {
-  options = cli.read<Options>("reround") catch e { return cli.report(e) }
-  (verdict, text) = run(options) catch e {
-    return io.report(2, "reround: {system.unquoted_line(e.message)}")
+fn refuse(refusal: Refusal) -> u8 {
+  io.report(2, "reround: {system.unquoted_line(refusal.message)}")
+}
+
+// A fraction with no top, such as -/2, looks like an option, and cli's message wouldn't quote it.
+fn refuse_options(error: cli.Error) -> u8 {
+  if error.reason is :value_starts_with_dash {
+    for argument in Env.args() {
+      if argument.starts_with("-/") { return refuse(not_a_number(argument.cut_text("..").0)) }
+    }
   }
 
+  cli.report(error)
+}
+
+fn main() -> u8 {
+  options = cli.read<Options>("reround") catch e { return refuse_options(e) }
+  (verdict, text) = run(options) catch e { return refuse(e) }
   io.with_stdout(add => add(text)) catch e { return io.report(4, "reround: output was lost: {e}") }
   exit_code(verdict)
 }

@@ -788,3 +788,208 @@ test "the worst case of an everyday range is settled with work to spare" with sc
       .ends_with(" {distance} ulp")
   })
 }
+
+test "a range can end at fractions" with scenarios {
+  with_tool(() => {
+    expect run_command("--range 0..32767/32768 --from fixed=15,15 --examples 1 half fixed=15,15")
+      == CommandResult {
+        exit_code: 1,
+        stdout: """
+          DIFFERS: some inputs aren't rounded as they would be in one step.
+            chain   binary16 fixed=15,15
+            inputs  fixed=15,15 values in [0, 0.999969482421875]
+
+          Where:
+            safe         [0, 0.0625]  by exact widening, boundary checks
+            some differ  [0.062530517578125, 0.999969482421875]
+
+          Example 1:
+            input           0.999755859375
+            -> binary16     1
+            -> fixed=15,15  infinity
+            rounded once    0.999755859375
+
+          Safer chains, each one safe over the whole range:
+            binary32 fixed=15,15         a wider standard format
+            bits=15 fixed=15,15          more digits
+            fixed=17,17:odd fixed=15,15  two spare digits, rounded to odd
+
+          """,
+      }
+
+    expect run_command("--range -1/8..0.003 double:odd float") == CommandResult {
+      stdout: """
+        SAFE: every input is rounded as it would be in one step.
+          chain   binary64:odd binary32
+          inputs  real numbers in [-0.125, 0.003]
+
+        Where:
+          safe  [-0.125, 0.003]  by spare bits to odd, boundary checks
+
+        """,
+    }
+
+    expect run_command(
+      "--range 0/7..18446744073709551615/18446744073709551616 --within 1 x87 double"
+    )
+      == CommandResult {
+        stdout: """
+          SAFE: every input is within 1 ulp of rounding once.
+            chain   x87 binary64
+            inputs  real numbers in [0, 0x1.fffffffffffffffep-1]
+
+          Where:
+            safe  [0, 0x1.fffffffffffffffep-1]
+
+          """,
+      }
+  })
+}
+
+test "an input can be a fraction" with scenarios {
+  with_tool(() => {
+    expect run_command("--input 4113/4096 half bfloat16") == CommandResult {
+      exit_code: 1,
+      stdout: """
+        DIFFERS from rounding once.
+          input         1.004150390625
+          -> binary16   1.00390625
+          -> bfloat16   1
+          rounded once  1.0078125
+
+        """,
+    }
+
+    expect run_command("--input -147/60 --worst field=2,1:half-away field=1,0:half-away")
+      == CommandResult {
+        exit_code: 1,
+        stdout: """
+          DIFFERS from rounding once.
+            input                   -2.45
+            -> field=2,1:half-away  -2.5
+            -> field=1,0:half-away  -3
+            rounded once            -2
+            off by                  1 ulp
+
+          """,
+      }
+  })
+}
+
+test "a fraction that can't be read is refused, and quoted" with scenarios {
+  with_tool(() => {
+    text = each(
+      "1/0",
+      "0/0",
+      "1/000",
+      "/",
+      "1/",
+      "/2",
+      "-/2",
+      "1/2/3",
+      "1//2",
+      "1.5/2",
+      "1./2",
+      "1/2.0",
+      "1e3/2",
+      "1/2e3",
+      "0x10/2",
+      "1/0x10",
+      "1/-2",
+      "1/+2",
+      "+-1/2",
+      "1_0/2",
+    )
+    option = each("--input {text}", "--range 0..{text}", "--range {text}..9")
+    expect run_command("{option} double float") == refused(
+      "'{text}' isn't a number such as 0.25, -1e-9 or 0x1.8p3, with an exponent within 200000 of 0, or a fraction such as -1/3, of whole decimal numbers whose second is above 0 and has no sign"
+    )
+  })
+}
+
+test "a fraction has to be an input, or in order, and other options take none" with scenarios {
+  with_tool(() => {
+    expect run_command("--input 1/8 --from field=3,2 double float")
+      == refused("1/8 isn't a value of the --from format")
+    expect run_command("-i 2/6 -f decimal128 double float")
+      == refused("2/6 isn't a value of the --from format")
+    expect run_command("-r 1/3..1/3 -f double double float")
+      == refused("the range holds no value of the --from format")
+    expect run_command(
+      "-r {each("1/2..1/3", "1/3..0.33333333333333333333", "-1/7..-1/6")} double float"
+    ) == refused("the range starts above its end")
+    expect run_command("-r 0...5/2 double float")
+      == refused("'0...5/2': a range has just two dots, as in 0..0.5")
+    expect run_command("--input --worst double float").stderr.contains("--input needs a value")
+    option = each("--within 4/2", "--examples 4/2", "--work 4/2", "bits=48/2", "-f field=4,4/2")
+    result = run_command("-r 0..1 {option} double float")
+    expect result.exit_code == 2 and result.stdout == ""
+  })
+}
+
+test "a fraction gets the report of the same number in decimal or hexadecimal" with scenarios {
+  with_tool(() => {
+    rest = each(
+      "field=3,2 field=2,1",
+      "--worst --within 1 bits=4:up fixed=7,7",
+      "--all -f fixed=9,9 digits=2 bits=3",
+    )
+    report = run_command("-r -6/16..3069/3072 {rest}")
+    expect report.exit_code == 1
+    for range in [
+      "-3/8..1023/1024", "-0.375..0.9990234375", "-0x.6..0x1.ff8p-1", "-3750e-4..1023/1024",
+    ] {
+      expect run_command("-r {range} {rest}") == report
+    }
+  })
+}
+
+test "a fraction whose digits have no end is taken exactly, and shown in lowest terms"
+    with scenarios {
+  with_tool(() => {
+    expect run_command("--input -400000/6 float half") == CommandResult {
+      stdout: """
+        The same as rounding once.
+          input         -200000/3 (about -66666.666666666667)
+          -> binary32   -66666.6640625
+          -> binary16   -infinity
+          rounded once  -infinity
+
+        Too large for binary16, even when rounded once:
+          [-200000/3]
+
+        """,
+    }
+
+    expect run_command("--range 22/150..1/6 -n 1 field=3,2 field=2,1").stdout.starts_with("""
+      DIFFERS: some inputs aren't rounded as they would be in one step.
+        chain   field=3,2 field=2,1
+        inputs  real numbers in [11/75, 1/6]
+
+      Where:
+        all differ  [11/75, 0.15)
+        safe        [0.15, 1/6]  by error bounds
+
+      Example 1:
+        input         0.149
+
+      """)
+
+    expect run_command("--range 1/3..2/3 --from field=3,2 double field=3,2").stdout
+      .contains("field=3,2 values in [1/3, 2/3]\n\nWhere:\n  safe  [0.34, 0.66]")
+
+    // These are a third of 1e-30 from the tie at 0.145, on either side.
+    (nines, zeros) = ("9".repeat(27), "0".repeat(26))
+    expect run_command("-i 434{nines}/3000{zeros}0 field=3,2 field=2,1").exit_code == 0
+    expect run_command("-i 435{zeros}1/3000{zeros}0 field=3,2 field=2,1").exit_code == 1
+  })
+}
+
+test "a range that's one such fraction has it as its example and its worst case" with scenarios {
+  with_tool(() => {
+    result = run_command("--range 22/150..11/75 --worst field=3,2 field=2,1")
+    expect result.exit_code == 1 and not result.stdout.contains("unchecked")
+    expect result.stdout.contains("  all differ  [11/75]\n")
+    expect result.stdout.count("  input         11/75 (about 0.14666666666666667)\n") == 2
+  })
+}

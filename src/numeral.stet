@@ -3,7 +3,7 @@ part proofs/numeral
 
 import big { Integer, Nat }
 import system
-import ./grid { Step, Whole, divide, divides, is_multiple, twos_in }
+import ./grid { Step, Whole, divide, divides, gcd, is_multiple, twos_in }
 import ./number { Number, Radix, Unit, log2_of_5 }
 import ./powers { power_of_5, product }
 import ./search
@@ -14,13 +14,15 @@ pub const max_exponent = 200_000
 // A number with more decimal digits than this is written in hexadecimal, if that's shorter.
 const readable_digits = 36
 
-// Reads a number such as 12, -0.5, 1e-30 or 0x1.8p3.
+// Reads a number such as 12, -0.5, 1e-30, 0x1.8p3 or -1/3.
 pub fn parse(text: Str) -> Number? {
   if text.strip_prefix("-") is some(rest) { return (try parse_unsigned(rest)).negated() }
   parse_unsigned(text.trim_prefix("+"))
 }
 
 fn parse_unsigned(text: Str) -> Number? {
+  if text.cut('/') is (top, some(bottom)) { return parse_fraction(top, bottom) }
+
   lower = text.lower_ascii()
   is_hex = lower.starts_with("0x")
   (mantissa, exponent_text) = if is_hex { lower[2..].cut('p') } else { lower.cut('e') }
@@ -37,6 +39,27 @@ fn parse_unsigned(text: Str) -> Number? {
   }
 
   unit.times(count.to_integer())
+}
+
+// The result depends only on the fraction's value.
+fn parse_fraction(top_digits: Str, bottom_digits: Str) -> Number? {
+  top = (try Nat.parse_radix(top_digits, 10, system.no_limit)).to_integer()
+  bottom = (try Nat.parse_radix(bottom_digits, 10, system.no_limit)).to_integer()
+  if bottom.is_zero() { return none }
+  if top.is_zero() { return Number.of(0) }
+
+  (one, common) = (Radix.decimal.power(0), gcd(top, bottom))
+  count = divide(top, common).quotient
+  divisor: Step = divide(bottom, common).quotient
+  factors = Reduced.of(one.times(divisor)).number
+  if factors.count.to_int() != 1 {
+    return Number { count, unit: one, divisor: Frozen.of(divisor) }
+  }
+
+  // A number's unit can steer a search, so this one gets the unit that it would have if it were
+  // typed as the report shows it. That can't be typed if its exponent is past the limit.
+  x = Unit { twos: -factors.unit.twos, fives: -factors.unit.fives }.times(count)
+  parse(exact(x)) else x
 }
 
 // Writes the number exactly, in a form that `parse` reads back.

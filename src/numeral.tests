@@ -21,6 +21,38 @@ test rewritten {
   "1e-200000"     => "1e-200000"
 }
 
+test "a fraction is shown by its value, in lowest terms if its digits have no end" {
+  (typed, shown) = each(
+    ("1/8", "0.125"),
+    ("2/16", "0.125"),
+    ("+003/024", "0.125"),
+    ("-147/60", "-2.45"),
+    ("-0/7", "0"),
+    ("3600/3", "1200"),
+    ("1/30000000000000000000000", "1/30000000000000000000000"),
+    ("3/30000000000000000000000", "1e-22"),
+    ("-14/6", "-7/3"),
+    ("50/60", "5/6"),
+  )
+  expect rewritten(typed) == shown
+}
+
+test "a fraction is read just as what's shown for it is, whatever its terms" (
+  top: i32,
+  bottom: u8,
+  twos: u8,
+  fives: u8,
+  factor: u32,
+) {
+  a = Integer.from_int(top)
+  b = Integer.from_int(each(1, Int(bottom) + 1)).mul(power_of_5(each(0, fives))).shl(twos)
+  times = Int(factor) + 1
+  x = parse("{a.mul_int(times).decimal()}/{b.mul_int(times).decimal()}")
+    else panic("it's a fraction")
+  expect parse(exact(x)) == x and parse("{a.decimal()}/{b.decimal()}") == x
+  expect x.equals(Number { ..Number.of(top), divisor: Frozen.of<Step>(b) })
+}
+
 test "what isn't a number is refused" {
   text = each(
     "",

@@ -29,3 +29,4 @@ expect_exit 0 "$PROGRAM" --help
 expect_text out 'field=P,S'
 expect_text out '--within N'
 expect_text out '--worst'
+expect_text out 'a fraction A/B'
