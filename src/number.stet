@@ -6,7 +6,7 @@ part proofs/number
 
 import big { Integer }
 import ./grid { Grid, Rule, Step, Whole, is_multiple, rounded_index }
-import ./powers { Bounds, power_of_5, product, ticks_per_bit }
+import ./powers { Bounds, fives_per_word, power_of_5, product, ticks_per_bit }
 
 pub type Radix = binary | decimal
 
@@ -201,11 +201,22 @@ fn Number.log_bounds_times_divisor(self, n: Integer) -> Bounds {
   Bounds { low: bounds.low + more.low, high: bounds.high + more.high }
 }
 
+// A step's comparisons take as long as the rest of it if each multiplies this many pairs of limbs.
+const products_per_step = 5000
+
 // Roughly what `compare` costs in steps of the work limit. It has to multiply out numbers that are
-// within a few ticks of each other.
+// within a few ticks of each other, and a few more if there's a divisor.
 pub fn Number.cost_to_compare(self, other: Number) -> Size {
-  cost = powers.cost_of_power((@unit.fives - other.unit.fives).abs())
-  if cost > 0 and (@log2() - other.log2()).abs() < 8.0 / F64(ticks_per_bit) { cost } else { 0 }
+  fives = (@unit.fives - other.unit.fives).abs()
+  var cost = powers.cost_of_power(fives), ticks = 8.0
+  if other.divisor is some(divisor) {
+    limbs = other.count.magnitude.limbs.size + divisor.magnitude.limbs.size
+    scale_limbs = 2 + fives / fives_per_word + max(@unit.twos - other.unit.twos, 0) / 64
+    cost += limbs * (@count.magnitude.limbs.size + scale_limbs) / products_per_step
+    ticks = 11.0
+  }
+
+  if cost > 0 and (@log2() - other.log2()).abs() < ticks / F64(ticks_per_bit) { cost } else { 0 }
 }
 
 // Whether the bounds on the two counts' logarithms show that this magnitude is the smaller.

@@ -14,7 +14,7 @@ pub spec fn product(twos: Int, fives: Int) -> Int {
 }
 
 // 5^27 is the highest power that fits in an Int. The table reaches past binary128's exponents.
-const fives_per_word = 27
+pub const fives_per_word = 27
 
 type Powers { list: List<Integer> }
   claim every at, power in @list { power.value() == big.power(5, at * fives_per_word) }

@@ -260,7 +260,7 @@ fn scan(chain: Chain, take region: Region, pass: Pass, edit book: Ledger, edit w
       repeats(region.grids, period) and last.value() >= region.position(start) + period
     }
 
-    // Each check is compared with the range's end, which may have been typed in the other radix.
+    // Each check is compared with the range's end, which may be a fraction or in the other radix.
     steps = cost + book.at.value.cost_to_compare(book.end.value)
     if not book.at.is_below(end) or not work.spend(steps) { break }
 

@@ -8,6 +8,9 @@ import itertools
 import os
 import resource
 import subprocess
+import sys
+
+sys.set_int_max_str_digits(0)
 
 WORK = 20000
 SLOWER_AT_MOST = 15
@@ -44,6 +47,11 @@ def commands():
         for span, inputs in itertools.product(ranges_near(-farthest) + ranges_near(farthest), [[], [f"--from={source}"]]):
             yield ["--all", "--within=1000", "--worst", f"--range={span}", *inputs, last, stage]
 
+        # A narrow range that ends at a long fraction, whose digits have no end.
+        for exponent in [-4900, 0, 4900]:
+            top, bottom = 1001 * 10 ** max(exponent, 0) * 3 ** 120000 + 1, 1000 * 10 ** max(-exponent, 0) * 3 ** 120000
+            yield ["--all", f"--range=1e{exponent}..{top}/{bottom}", stage, last]
+
 
 def everyday():
     return seconds(["--all", "--range=1..2", "digits=20", "double"])
@@ -54,4 +62,4 @@ for command in commands():
     taken = seconds(command)
     if taken > allowed:  # The machine's load may have changed, so both are timed again, back to back.
         allowed, taken = SLOWER_AT_MOST * everyday(), seconds(command)
-    assert taken <= allowed, f"{' '.join(command)} took {taken:.1f} s, and {allowed:.1f} s is allowed"
+    assert taken <= allowed, f"{' '.join(word[:50] for word in command)} took {taken:.1f} s, and {allowed:.1f} s is allowed"
