@@ -66,6 +66,16 @@ expect_exit 3 --range -1e200000..1e200000 --from "digits=$widest" --within 1 --w
   "bits=$widest" digits=1200,-40000,40000 bits=2000,-40000,40000
 expect_count 1 '^Worst case:$'
 
+# Fractions that are nearly as long as an argument can be, with digits that end and that don't.
+threes=$(printf '%032000d' 0 | tr 0 3)
+expect_exit 0 --input "${threes}${threes}/${threes}${threes}0" --from digits=1 quad double
+expect_count 1 '^  input  *0.1$'
+expect_exit 0 --input "-1/${threes}${threes}${threes}${threes}" double float
+expect_count 1 '^  input  *-1/3*3 (about -3e-128000)$'
+expect_settled 1 --range "${threes}4/${threes}3..${threes}5/${threes}3" --worst double float:away
+expect_count 1 '^  all differ  \[3*4/3*, 3*5/3*\]$'
+expect_settled 1 --range "0..${threes}${threes}/${threes}${threes}1" --from digits=17 x87 double
+
 # A report that can't be written isn't mistaken for a verdict.
 code=0
 "$PROGRAM" --range 1..2 double:odd float > /dev/full 2> err || code=$?

@@ -110,6 +110,10 @@ def is_too_large(x, stage):
     return rounded(x, stage, has_top=False) != rounded(x, stage)
 
 
+def is_endless(x):
+    return 10 ** x.denominator.bit_length() % x.denominator != 0
+
+
 def digits_in(x, radix):
     if radix == 2:
         return len(f"{abs(x.numerator):b}".strip("0"))
@@ -139,6 +143,7 @@ def read_trace(text, low, high, source, stages, has_distance):
     cells = [line.split("  ")[-1].split()[0] for line in text.splitlines()]
     x = read_number(cells[0])
     assert low <= x <= high and (not source or rounded(x, source) == x)
+    assert low == high or not is_endless(x)
     assert list(map(read_number, cells)) == trace(x, stages) + [distance(x, stages)] * has_distance, text
     return x
 
@@ -157,6 +162,9 @@ def check(low, high, source, stages, within=0, wants_worst=False):
     if "holds no value" in run.stderr:
         assert run.returncode == 2 and not inputs
         return
+
+    assert all(str(Fraction(text)) == text and is_endless(Fraction(text)) for text in re.findall(r"\d+/\d+", run.stdout))
+    assert list(map(read_number, re.search(r" in \[(.*)\]", run.stdout)[1].split(", "))) == sorted({low, high})
 
     rows = re.findall(r"^  (safe|all differ|some differ|undecided) +([\[(])([^,\]]+)(?:, (\S+))?([\])])", run.stdout, re.M)
     statuses = {row[0] for row in rows}
@@ -183,13 +191,13 @@ def check(low, high, source, stages, within=0, wants_worst=False):
         x = read_trace(example, low, high, source, stages, wants_worst or within > 0)
         assert differs(x, stages), example
         inputs.append(x)
-        lengths.append(digits_in(x, radix))
+        lengths.append(inf if is_endless(x) else digits_in(x, radix))
     assert lengths == sorted(lengths), lengths
 
     # The inputs that are next to each probe, and a digit shorter than Example 1, mustn't differ.
     if "\nThe work limit left shorter examples unchecked.\n" in run.stdout:
         assert lengths[0] > 1
-    elif examples and lengths[0] > 1:
+    elif examples and 1 < lengths[0] < inf:
         shorter = f"{'bits' if radix == 2 else 'digits'}={lengths[0] - 1}"
         for x in [rounded(x, f"{shorter}:{mode}") for x in inputs for mode in ("up", "down")]:
             assert not (low <= x <= high and (not source or rounded(x, source) == x) and differs(x, stages)), x
@@ -218,7 +226,7 @@ def any_format():
     ])
 
 
-def check_any_chain():
+def any_chain():
     last, mode = any_format(), random.choice(MODES + ["even"] * 4)
     source = random.choice([None, last, any_format(), any_format()])
     stages = [
@@ -226,9 +234,14 @@ def check_any_chain():
         + ":" + random.choice([mode, "odd", "even", random.choice(MODES)])
         for _ in range(random.randint(1, 3))
     ]
+    return source, stages + [f"{last}:{mode}"]
+
+
+def check_any_chain():
+    source, stages = any_chain()
     exponent = random.choice([random.randint(-6, 6), random.randint(-50, 40)])
     ends = [random.choice(["0", f"{random.randint(-999, 3000)}e{exponent}"]), f"{random.randint(-999, 3000)}e{exponent}"]
-    question = *sorted(ends, key=Fraction), source, stages + [f"{last}:{mode}"]
+    question = *sorted(ends, key=Fraction), source, stages
     check(*question)
     if random.random() < 0.5:
         return
@@ -240,6 +253,44 @@ def check_any_chain():
         check(*question, within=max(random.choice(near), 1), wants_worst=random.choice([False, True]))
 
 
+def as_fraction(x):
+    factor = random.choice([1, 6, random.getrandbits(100) + 1])
+    return f"{x.numerator * factor}/{x.denominator * factor}"
+
+
+def check_any_fractions():
+    """The ends may be far apart, the same, or just beside a final boundary."""
+    source, stages = any_chain()
+    x, y = (Fraction(random.randint(-999, 3000), random.randint(1, 3000)) for _ in range(2))
+    half = step_at(x, stages[-1].split(":")[0]) / 2
+    below, above = (x // half * half + side * half / 3 ** random.randint(1, 90) for side in (-1, 1))
+    ends = random.choice([[x, y], [x, y], [below, above], [x, above], [below, below], [above, above]])
+    check(*map(as_fraction, sorted(ends)), source, stages, random.choice([0, 0, 1]), random.choice([False, True]))
+
+
+def check_spellings():
+    """A fraction gets the report of its decimal and hexadecimal forms. Ends this short take no work."""
+    source, stages = any_chain()
+    places = random.choice([3, 15, 64])
+    counts = sorted(random.randint(-1 << places, 3 << places) for _ in range(2))
+    options = ["--work=20000", *stages] + [f"--from={source}"] * bool(source) + random.choice([[], ["--worst"]])
+    reports = set()
+    for write in [
+        lambda n: as_fraction(Fraction(n, 1 << places)),
+        lambda n: f"{n * 5 ** places}e-{places}",
+        lambda n: f"{n:#x}p-{places}",
+    ]:
+        arguments = [f"--range={write(counts[0])}..{write(counts[1])}", *options]
+        print(*arguments)
+        run = subprocess.run([os.environ["PROGRAM"], *arguments], capture_output=True, text=True)
+        reports.add((run.returncode, run.stdout, run.stderr))
+    assert len(reports) == 1, reports
+
+
 random.seed(int(sys.argv[1]) if len(sys.argv) > 1 else 1)
-for _ in range(int(sys.argv[2]) if len(sys.argv) > 2 else 100):
+chains = int(sys.argv[2]) if len(sys.argv) > 2 else 100
+for _ in range(chains):
     check_any_chain()
+for _ in range(chains // 2):
+    check_any_fractions()
+    check_spellings()
