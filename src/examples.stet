@@ -92,15 +92,13 @@ pub fn find(account: Account, count: Size, work_limit: Size) -> Examples {
   if count == 0 { return Examples {} }
   first = account.stretches.first_where(stretch => stretch.status.differs()) else return Examples {}
 
-  chain = account.chain
-  known = first_mismatch(chain, first)
-
-  // A range such as 1/3..1/3 has no other input, and its digits can't be counted.
-  if known.is_endless() and account.range.start.value.equals(account.range.end.value) {
-    return Examples { traces: [checked_trace(account, known)] }
+  low = account.range.start.value
+  if low.is_endless() and low.equals(account.range.end.value) {
+    return Examples { traces: [only_example(account, first)] }
   }
 
-  most = most_digits(chain, known)
+  chain = account.chain
+  most = most_digits(chain, first_mismatch(chain, first))
   rows = summary.condense(account, spans_to_search).stretches
   spans = rows.filter(row => row.status.differs()).map(row => row.span)
   proof ledger.in_order(chain, rows, account.range.start.atoms(), account.range.end.atoms())
@@ -134,6 +132,19 @@ pub fn find(account: Account, count: Size, work_limit: Size) -> Examples {
   is_cut_short = may_have_shorter(chain, rows, candidates[0].digits, findings.ruled_out)
   proof if not is_cut_short { none_is_shorter(chain, rows, account.range, candidates[0]) }
   Examples { traces, is_cut_short }
+}
+
+// A range such as 1/3..1/3 has one input, whose digits can't be counted, and needn't be.
+fn only_example(account: Account, stretch: Stretch) -> Trace {
+  spec chain = account.chain
+  spec range = account.range
+
+  proved require account.stretches.has(stretch), stretch.status.differs()
+  proved require range.start.value.atoms() == range.end.value.atoms()
+  claim is_example(result, chain, range) and is_shortest(result.input, chain, range)
+
+  proof ledger.in_order(chain, account.stretches, range.start.atoms(), range.end.atoms())
+  checked_trace(account, first_mismatch(account.chain, stretch))
 }
 
 // Traces up to `count` of the candidates, and skips any that's a repeat.
@@ -362,7 +373,7 @@ fn first_inside(chain: Chain, span: Span) -> Number {
 
   proof if chain.source is some(source) { values_are_even(source, span.start.atoms()) }
   start = span.start.value
-  if not span.start.is_after and not start.is_endless() { return start }
+  if chain.source is not none or not (span.start.is_after or start.is_endless()) { return start }
 
   end = span.end.lower(chain.run_from(span.start).end).value
   if start.equals(end) { start } else { just_above(start, end) }

@@ -100,6 +100,7 @@ pub fn Value.compare(self, other: Value) -> Int {
 
 pub fn Format.largest(self) -> Number {
   claim result.atoms() == @limit() and result.unit.atoms() == @step_at(@limit())
+  claim result.divisor is none
 
   proof limit_is_last(self)
   proof number.more_digits(@radix, 0, @precision)
@@ -127,6 +128,7 @@ fn Format.last_digit_at(self, x: Number) -> Int? {
 pub spec fn Format.is_last_below(self, bound: Int, value: Number) -> Bool {
   (size, step) = (value.atoms(), value.unit.atoms())
   0 <= size < bound
+    and value.divisor is none
     and @has(size)
     and step == @step_at(size)
     and (size == @limit() or bound <= size + step)

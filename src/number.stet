@@ -13,9 +13,31 @@ pub type Radix = binary | decimal
 // 2^twos * 5^fives.
 pub data Unit { twos: Int, fives: Int }
 
-// Claims measure numbers in atoms. An atom is 10^-(2^64), so every Number is a whole, even count of
-// them, whatever its exponents. An odd count stands for the real numbers between two even ones.
-pub spec fn atoms_in(twos: Int, fives: Int) -> Int { product(twos + (1 << 64), fives + (1 << 64)) }
+// Claims measure numbers in atoms. An atom is 10^-(2^64) over `all_divisors`, so every Number is a
+// whole, even count of them, whatever its exponents and its divisor. An odd count stands for the
+// real numbers between two even ones.
+pub spec fn atoms_in(twos: Int, fives: Int) -> Int {
+  opaque
+
+  claim result > 0
+
+  product(twos + (1 << 64), fives + (1 << 64)) * all_divisors()
+}
+
+// The product of the numbers from 1 to 2^(2^62). No Integer is larger than those.
+pub spec fn all_divisors() -> Int {
+  opaque
+
+  claim result > 0
+
+  factorial(product(1 << 62, 0))
+}
+
+spec fn factorial(n: Int) -> Int {
+  claim result > 0
+
+  if n <= 1 { 1 } else { n * factorial(n - 1) }
+}
 
 pub spec fn Unit.atoms(self) -> Int { atoms_in(@twos, @fives) }
 
@@ -81,10 +103,16 @@ pub data Number { count: Integer, unit: Unit, divisor: Frozen<Step>? = none }
 pub spec fn Number.atoms(self) -> Int {
   opaque
 
-  claim result.sign() == @count.value().sign()
+  claim result.sign() == @count.value().sign() by { dividing(@unit, @divisor) }
   claim result.floor_mod(2) == 0 and result.abs() + 1 < infinity() by { number_is_finite(self) }
 
-  @count.value() * @unit.atoms()
+  @count.value() * if @divisor is none { @unit.atoms() } else { @unit.atoms() / bottom(@divisor) }
+}
+
+spec fn bottom(divisor: Frozen<Step>?) -> Int {
+  claim result > 0
+
+  if divisor is some(n) { n.value() } else { 1 }
 }
 
 // A count of atoms that's above every Number, and every format's values.
@@ -130,15 +158,18 @@ pub fn Number.abs(self) -> Number {
 }
 
 fn Number.times_divisor(self, take n: Integer) -> Integer {
+  claim result.value() == (old n).value() * bottom(@divisor)
+
   if @divisor is some(divisor) { n.mul(divisor) } else { n }
 }
 
 // How many of `part` make this number times its divisor. `part` has to divide its own unit.
 fn Number.count_of(self, part: Unit) -> Integer {
   proved require part.twos <= @unit.twos, part.fives <= @unit.fives
-  claim result.value() * part.atoms() == @atoms()
+  claim result.value() * part.atoms() == @atoms() * bottom(@divisor)
 
   proof counted_in(@unit, part)
+  proof undividing(self)
   if @unit.fives == part.fives { return @count.shl(@unit.twos - part.twos) }
   @count.mul(power_of_5(@unit.fives - part.fives)).shl(@unit.twos - part.twos)
 }
@@ -150,6 +181,7 @@ pub fn Number.round_index(self, unit: Unit, rule: Rule) -> Integer {
   common = @unit.gcd(unit)
   (count, step) = (@count_of(common), @times_divisor(unit.count_of(common)))
   proof grid.rounding_scales(count.value(), step.value(), rule, common.atoms())
+  proof grid.rounding_scales(@atoms(), unit.atoms(), rule, bottom(@divisor))
   Grid { step, rule }.round_index(count)
 }
 
@@ -187,17 +219,24 @@ pub fn Number.compare(self, other: Number) -> Int {
 
   // Each count is multiplied by the other number's divisor.
   (mine, theirs) = (other.log_bounds_times_divisor(@count), @log_bounds_times_divisor(other.count))
+  proof cross_multiplying(self, other)
   if @is_far_below(mine, other, theirs) { return -sign }
   if other.is_far_below(theirs, self, mine) { return sign }
 
   common = @unit.gcd(other.unit)
-  other.times_divisor(@count_of(common)).compare(@times_divisor(other.count_of(common)))
+  (count, other_count) = (@count_of(common), other.count_of(common))
+  proof in_common_unit(self, count.value(), other, other_count.value(), common.atoms())
+  other.times_divisor(count).compare(@times_divisor(other_count))
 }
 
 fn Number.log_bounds_times_divisor(self, n: Integer) -> Bounds {
+  proved require n.value() != 0
+  claim result.hold_for(n.magnitude.value() * bottom(@divisor))
+
   bounds = powers.log_bounds(n.magnitude)
   divisor = @divisor else return bounds
   more = powers.log_bounds(divisor.magnitude)
+  proof powers.bounds_add(bounds, n.magnitude.value(), more, divisor.magnitude.value())
   Bounds { low: bounds.low + more.low, high: bounds.high + more.high }
 }
 
@@ -221,8 +260,8 @@ pub fn Number.cost_to_compare(self, other: Number) -> Size {
 
 // Whether the bounds on the two counts' logarithms show that this magnitude is the smaller.
 fn Number.is_far_below(self, mine: Bounds, other: Number, theirs: Bounds) -> Bool {
-  spec size = @count.magnitude.value()
-  spec other_size = other.count.magnitude.value()
+  spec size = @count.magnitude.value() * bottom(other.divisor)
+  spec other_size = other.count.magnitude.value() * bottom(@divisor)
 
   proved require mine.hold_for(size), theirs.hold_for(other_size)
   claim if result { size * @unit.atoms() < other_size * other.unit.atoms() }
@@ -242,6 +281,8 @@ fn Number.is_far_below(self, mine: Bounds, other: Number, theirs: Bounds) -> Boo
       ticks_per_bit,
       cover,
     )
+    unfold atoms_in(@unit.twos, @unit.fives)
+    unfold atoms_in(other.unit.twos, other.unit.fives)
   }
 
   is_below

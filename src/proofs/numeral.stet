@@ -45,10 +45,22 @@ proof fn dividing_powers(count: Int, twos: Int, fives: Int, part_twos: Int, part
   }
 }
 
+// What divides a number doesn't depend on how small an atom is.
+proof fn same_in_atoms(count: Int, unit: Unit, twos: Int, fives: Int) {
+  spec whole = count * product(unit.twos + (1 << 64), unit.fives + (1 << 64))
+  spec part = product(twos + (1 << 64), fives + (1 << 64))
+
+  claim is_multiple(count * unit.atoms(), number.atoms_in(twos, fives)) == is_multiple(whole, part)
+
+  spec scale = number.all_divisors()
+  prove count * unit.atoms() == whole * scale and number.atoms_in(twos, fives) == part * scale
+  prove (whole * scale).floor_mod(part * scale) == whole.floor_mod(part) * scale
+}
+
 proof fn counting_digits(reduced: Number, radix: Radix, first: Int, last: Int, x: Int) {
   spec (size, unit) = (reduced.atoms(), reduced.unit)
 
-  require size == x.abs(), is_coprime_to_ten(reduced.count.value())
+  require size == x.abs(), reduced.divisor is none, is_coprime_to_ten(reduced.count.value())
   require first >= -(1 << 64), radix.atoms(first) <= size < radix.atoms(first + 1)
   require if radix is :decimal {
     last == min(unit.twos, unit.fives)
@@ -66,6 +78,7 @@ proof fn counting_digits(reduced: Number, radix: Radix, first: Int, last: Int, x
       e + (1 << 64),
       (if radix is :decimal { e } else { 0 }) + (1 << 64),
     )
+    same_in_atoms(reduced.count.value(), unit, e, if radix is :decimal { e } else { 0 })
   }
 
   prove every e: Whole {

@@ -64,6 +64,18 @@ proof fn leading_bits_bound(n: Int, top: Int, dropped: Int, ticks: Int) {
   big.exponents_add(2, high, dropped * ticks)
 }
 
+pub proof fn bounds_add(first: Bounds, a: Int, second: Bounds, b: Int) {
+  spec raised = big.power(a * b, ticks_per_bit)
+
+  require a >= 0, b >= 0, first.hold_for(a), second.hold_for(b)
+
+  claim big.power(2, first.low + second.low) <= raised < big.power(2, first.high + second.high)
+
+  power_laws(a, b, 0, ticks_per_bit)
+  big.exponents_add(2, first.low, second.low)
+  big.exponents_add(2, first.high, second.high)
+}
+
 // Raising the exponents multiplies the product.
 pub proof fn product_scales(twos: Int, fives: Int, more_twos: Int, more_fives: Int) {
   require twos >= 0, fives >= 0, more_twos >= 0, more_fives >= 0
