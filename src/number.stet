@@ -93,7 +93,8 @@ pub fn Unit.count_of(self, part: Unit) -> Integer {
   claim result.value() > 0 and result.value() * part.atoms() == @atoms()
 
   proof counted_in(self, part)
-  power_of_5(@fives - part.fives).shl(@twos - part.twos)
+  power = power_of_5(@fives - part.fives)
+  if @twos == part.twos { power } else { power.shl(@twos - part.twos) }
 }
 
 // `count` times `unit`, over any `divisor`. A value has many such forms, so use `compare` or
@@ -171,7 +172,8 @@ fn Number.count_of(self, part: Unit) -> Integer {
   proof counted_in(@unit, part)
   proof undividing(self)
   if @unit.fives == part.fives { return @count.shl(@unit.twos - part.twos) }
-  @count.mul(power_of_5(@unit.fives - part.fives)).shl(@unit.twos - part.twos)
+  count = @count.mul(power_of_5(@unit.fives - part.fives))
+  if @unit.twos == part.twos { count } else { count.shl(@unit.twos - part.twos) }
 }
 
 // Returns how many of `unit` this number is rounded to.
