@@ -257,6 +257,7 @@ fn candidates_with(
 
   var narrowed = chain, found = List<Candidate>(), is_clear = true
   for done, span in spans {
+    // What's found is in the spans, and only the chain's inputs are narrowed.
     invariant are_in_spans(found, chain, spans) and is_narrowed(narrowed, chain)
     invariant not is_clear
       or every earlier in spans[..done] { has_none_with(chain, earlier, digits) }

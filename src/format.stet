@@ -242,7 +242,6 @@ pub fn Format.value_at(self, rank: Integer) -> Number? {
   (least, per_exponent) = @full_counts()
   if rank.compare(least) < 0 {
     proof count_bounds(self, rank.value(), @min_unit)
-    proof rank_of_count(self, rank.value(), @min_unit)
     return @radix.power(@min_unit).times(rank)
   }
 
@@ -600,5 +599,4 @@ pub proof fn values_are_even(format: Format, x: Int) {
   claim x.floor_mod(2) == 0
 
   power_is_even(format.radix, format.exponent_at(x.abs()))
-  grid.multiple_of_multiple(x.abs(), format.step_at(x.abs()), 2)
 }

@@ -230,6 +230,7 @@ pub fn Ledger.finish(take self) -> List<Stretch> {
   var trimmed = stretches
   spec untrimmed = trimmed
   for at, edit stretch in trimmed {
+    // Each stretch so far has lost only what came after its last input.
     invariant every i in 0..at { is_trimmed(chain, untrimmed[i], trimmed[i]) }
 
     last = format.last_before(stretch.span.end) else panic("a stretch starts at an input")

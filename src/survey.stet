@@ -249,6 +249,7 @@ fn scan(chain: Chain, take region: Region, pass: Pass, edit book: Ledger, edit w
   var period_end: Integer? = none
   spec var period = 0
   for checks in 0..pass.allowance {
+    // The ledger only moves forward.
     invariant book.is_same_task(old book) and book.at.atoms() >= start and runs_found >= 0
     invariant suspects.grids == region.grids
       and suspects.last.value() == region.position(end.atoms())

@@ -30,6 +30,4 @@ pub proof fn wider_apart(format: Format, lowest: Int, low: Int, high: Int, highe
   claim steps_between(format, low, high) <= steps_between(format, lowest, highest)
   claim steps_between(format, low, high) == steps_between(format, high, low)
   claim steps_between(format, lowest, highest) == steps_between(format, highest, lowest)
-
-  steps_up(format, low, high)
 }

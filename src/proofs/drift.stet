@@ -51,10 +51,6 @@ proof fn is_on_grid(stops: [Stop], grids: Grids, side: Side, at: Int, x: Int) {
     0 <= at < stops.size,
     is_multiple(x, grids.input_step.value())
   claim is_multiple(number_at(grids, at, x), stops[at].step.value())
-
-  if at >= 2 {
-    conditions.one_drift(grids.stages[at - 2], number_at(grids, at - 1, x))
-  }
 }
 
 // Between two stops, a number moves no further than their offsets are apart.

@@ -405,7 +405,6 @@ proof fn count_bounds(format: Format, count: Int, exponent: Int) {
       and format.is_exponent_at(size, exponent))
   claim if format.is_count(count, exponent) { format.has(size) and format.step_at(size) == step }
 
-  number.more_digits(format.radix, exponent, format.precision - 1)
   number.more_digits(format.radix, exponent, format.precision)
   if format.is_count(count, exponent) {
     short_number_is_value(format, count, exponent)

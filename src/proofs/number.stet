@@ -6,8 +6,6 @@ proof fn atoms_scale(twos: Int, fives: Int, more_twos: Int, more_fives: Int) {
     == big.power(5, more_fives) * big.power(2, more_twos) * atoms_in(twos, fives)
 
   powers.product_scales(twos + (1 << 64), fives + (1 << 64), more_twos, more_fives)
-  unfold atoms_in(twos, fives)
-  unfold atoms_in(twos + more_twos, fives + more_fives)
 }
 
 pub proof fn counted_in(unit: Unit, part: Unit) {
@@ -31,7 +29,6 @@ pub proof fn halving(unit: Unit) {
   claim unit.atoms() == 4 * atoms_in(unit.twos - 2, unit.fives)
   claim unit.atoms() == 16 * atoms_in(unit.twos - 4, unit.fives)
 
-  atoms_scale(unit.twos - 1, unit.fives, 1, 0)
   atoms_scale(unit.twos - 2, unit.fives, 2, 0)
   atoms_scale(unit.twos - 4, unit.fives, 4, 0)
 }
@@ -48,10 +45,7 @@ proof fn factor_of_factorial(factor: Int, n: Int) {
   require 1 <= factor <= n
   claim is_multiple(factorial(n), factor)
 
-  if factor < n {
-    factor_of_factorial(factor, n - 1)
-    grid.multiple_of_multiple(factorial(n), factorial(n - 1), factor)
-  }
+  if factor < n { factor_of_factorial(factor, n - 1) }
 }
 
 proof fn is_among_all_divisors(divisor: Step) {
@@ -61,7 +55,6 @@ proof fn is_among_all_divisors(divisor: Step) {
   big.value_upper_bound(limbs)
   big.limb_place_value(limbs.size)
   powers.product_scales(64 * limbs.size, 0, (1 << 62) - 64 * limbs.size, 0)
-  prove product(64 * limbs.size, 0) == big.power(2, 64 * limbs.size)
   factor_of_factorial(divisor.value(), product(1 << 62, 0))
 }
 
@@ -76,7 +69,6 @@ proof fn dividing(unit: Unit, divisor: Frozen<Step>?) {
   halving(unit)
   if divisor is some(n) {
     is_among_all_divisors(n)
-    unfold atoms_in(unit.twos - 1, unit.fives)
     grid.multiple_of_multiple(half, all_divisors(), n.value())
     prove part == 2 * (half / n.value())
   }
@@ -96,7 +88,7 @@ proof fn cross_multiplying(x: Number, y: Number) {
   claim (left - right).sign() == (x.atoms() - y.atoms()).sign()
 
   undividing(x)
-  undividing(y)
+  undividing(y)  // The two sides are alike.
   prove left - right == (x.atoms() - y.atoms()) * (bottom(x.divisor) * bottom(y.divisor))
 }
 
@@ -107,8 +99,6 @@ proof fn in_common_unit(x: Number, count: Int, y: Number, other_count: Int, unit
   require other_count * unit == y.atoms() * bottom(y.divisor)
 
   claim gap.sign() == (x.atoms() - y.atoms()).sign()
-
-  prove gap * unit == (x.atoms() - y.atoms()) * (bottom(x.divisor) * bottom(y.divisor))
 }
 
 proof fn number_is_finite(x: Number) {
@@ -116,9 +106,7 @@ proof fn number_is_finite(x: Number) {
   claim atoms.floor_mod(2) == 0 and atoms.abs() + 1 < infinity()
 
   spec limbs = x.count.magnitude.limbs
-  halving(x.unit)
   dividing(x.unit, x.divisor)
-  prove atoms.abs() <= x.count.magnitude.value() * x.unit.atoms()
   big.value_upper_bound(limbs)
   big.limb_place_value(limbs.size)
   shifting(x.unit.twos, x.unit.fives, 64 * limbs.size)
@@ -141,6 +129,4 @@ pub proof fn more_digits(radix: Radix, exponent: Int, digits: Int) {
 pub proof fn next_digit(radix: Radix, exponent: Int) {
   require exponent >= -(1 << 64)
   claim radix.atoms(exponent + 1) == radix.base() * radix.atoms(exponent)
-
-  atoms_scale(exponent, if radix is :decimal { exponent } else { 0 }, 1, Int(radix is :decimal))
 }

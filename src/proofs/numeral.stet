@@ -54,7 +54,6 @@ proof fn same_in_atoms(count: Int, unit: Unit, twos: Int, fives: Int) {
 
   spec scale = number.all_divisors()
   prove count * unit.atoms() == whole * scale and number.atoms_in(twos, fives) == part * scale
-  prove (whole * scale).floor_mod(part * scale) == whole.floor_mod(part) * scale
 }
 
 proof fn counting_digits(reduced: Number, radix: Radix, first: Int, last: Int, x: Int) {
