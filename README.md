@@ -40,6 +40,7 @@ Some more to try:
     tmp/reround --range 0..1e39 double:odd float                           # safe
     tmp/reround --range 0..1e9 --from field=12,2 --worst double float field=12,2   # up to 3200 cents off
     tmp/reround --range 0..1e300 --within 1 x87 double                     # never more than 1 ulp off
+    tmp/reround --range 0..32767/32768 --from fixed=15,15 half fixed=15,15  # 16-bit samples
     tmp/reround --input 7.038531e-26 double float                          # replays one example
 
 ## The command line
@@ -56,6 +57,11 @@ Each stage is `FORMAT` or `FORMAT:MODE`. The chain is compared with rounding str
 
 The modes to nearest are `even` (the default), `half-away` and `half-zero`. The others are `zero`,
 `away`, `up`, `down` and `odd`. Numbers are written as `0.25`, `-1e-9` or `0x1.8p3`.
+
+`--input` and either end of `--range` can also be a fraction, such as `32767/32768` or `-1/3`. Both
+parts are whole numbers in decimal digits, of any length. Only the first may have a sign, and the
+second can't be 0. The report goes by the value, so `1/8` and `2/16` are both shown as 0.125. One whose
+digits have no end is still taken exactly, and is shown in lowest terms, so `2/6` is shown as `1/3`.
 
 | Option | |
 |-|-|
@@ -107,7 +113,8 @@ binary128 to x87, which differ almost everywhere in a range of 10,000 decades, t
 
 ## What's proved, and what's tested
 
-**Proved,** for every chain, range, tolerance and work limit, with both signs, subnormals and overflow:
+**Proved,** for every chain, range, tolerance and work limit, with both signs, subnormals, overflow and
+numbers such as 1/3:
 - If the verdict is SAFE, no input in the range differs. If it's DIFFERS, one does. A range is refused
   as empty just when it holds no input (`decide_range` in src/main.stet).
 - Every input in the range is in exactly one row, and no row reaches outside the range. No input in a
@@ -146,9 +153,9 @@ just one result being infinite (`what_is_accepted` in src/chain.stet).
   src/report.stet. Nothing is proved about text.
 - They cover runs that finish. It isn't proved that the program never panics or that it ends, though
   the check of an example, below, is proved to pass.
-- They count numbers in steps of 10^-(2^64). Every number that can be typed, and every value and
-  midpoint of a format, is an even count. The odd count between two of those stands for all the real
-  numbers there (src/number.stet).
+- They count numbers in one very small step. Every number or fraction that can be typed, and every
+  value and midpoint of a format, is an even count. The odd count between two of those stands for all
+  the real numbers there (src/number.stet).
 - They take the claims of Stet's `big` library as given.
 
 **Checked on every run:** each greatest common divisor is checked to divide both numbers, as the
@@ -157,7 +164,10 @@ its value and lost all its trailing zeros. Each example is run forward again bef
 must be an input in the range that differs.
 
 **Only tested:**
-- Reading numbers, formats and modes, the sizes of the standard formats, printing, and exit codes.
+- Reading numbers, fractions, formats and modes, the sizes of the standard formats, printing, and exit
+  codes.
+- That a fraction gets the same report as the same number typed in another way (NOTES.md has one
+  exception), and that a number such as 1/3 is only an example or the worst case if it's the whole range.
 - That the definition of rounding is IEEE 754's, including which neighbor is the even or the odd one.
 - That shorter examples are only said to be unchecked if a search reached the work limit and Example 1
   has more than one digit.
