@@ -81,9 +81,9 @@ fine. An `undecided` row is what the work limit left, and it can appear beside m
 The `Too large` block lists the inputs that overflow the last stage even when they're rounded once,
 whether that gives infinity or the largest value. It's a warning, and a chain can be safe beside it.
 
-Examples are listed by their significant digits, fewest first. Example 1 is a shortest mismatch in the
-range, unless they're followed by `The work limit left shorter examples unchecked.` More `--work` may
-then find a shorter one.
+Examples are listed by their significant digits, fewest first. Those are bits if `--from` is binary, and
+otherwise decimal digits. Example 1 is a shortest mismatch in the range, unless they're followed by
+`The work limit left shorter examples unchecked.` More `--work` may then find a shorter one.
 
 An input is D ulp off if the chain and rounding once end D steps apart along the last format's values.
 If just one of them is infinite, it's off by `infinity`. An input *differs* if it's more than `--within`
@@ -116,12 +116,14 @@ binary128 to x87, which differ almost everywhere in a range of 10,000 decades, t
 **Proved,** for every chain, range, tolerance and work limit, with both signs, subnormals, overflow and
 numbers such as 1/3:
 - If the verdict is SAFE, no input in the range differs. If it's DIFFERS, one does. A range is refused
-  as empty just when it holds no input (`decide_range` in src/main.stet).
+  as empty if it holds no input, and only then (`decide_range` in src/main.stet).
 - Every input in the range is in exactly one row, and no row reaches outside the range. No input in a
   `safe` row differs, every input in an `all differ` row does, and a row that's said to differ holds
   an input that does (`Account` in src/ledger.stet).
-- Nothing in the range is left undecided unless the work limit has run out. Joining rows makes no new
-  safe row, and what was undecided is still called undecided.
+- A search of the whole range leaves nothing undecided while it has steps left (`survey` in
+  src/survey.stet). That the command asks for such a search, and gives it all of `--work`, is only tested.
+- Joining rows to shorten the report makes no new safe row, and what was undecided is still called
+  undecided (`condense` in src/summary.stet).
 - DIFFERS comes with an example, unless you asked for none. Each example is an input in the range
   that differs, and its values are exactly what each stage and rounding once give. `--input` gives
   those exact values too, and the right verdict (`is_example` in src/examples.stet).
@@ -133,29 +135,34 @@ numbers such as 1/3:
 - Each safer chain keeps the inputs and the last stage, and no input in the range differs in it
   (`is_safer` in src/advice.stet).
 - The worst case is an input in the range that's off, its values are exact, and no example in the report
-  is further off. Unless worse cases are said to be unchecked, no input in the range is further off
-  either, and if there's no worst case, no input is off. They're never said to be unchecked after a
-  distance of infinity (`is_worst` and `find` in src/worst.stet).
+  is further off (`is_worst` and `find` in src/worst.stet).
+- Unless worse cases are said to be unchecked, no input in the range is further off than the worst case,
+  and if there's no worst case, no input is off. They're never said to be unchecked after a distance of
+  infinity.
 - The distance that's worked out for an `off by` row is exact (`Chain.distance_in` in src/chain.stet).
 
-"Differs" there rests on a short definition of rounding, `Stage.rounded` in src/format.stet with
-`rounded_index` in src/grid.stet. The code is proved to follow it. The definition is proved in turn to
-give a value of the format or an infinity, never to skip over a value, to go the way that a directed
-mode is named, and to pick a nearest value in the modes to nearest. "Too large" is
-`Stage.is_too_large` beside it, which is proved to take in whatever is rounded to infinity, and nothing
-up to the largest value. "Shorter" is `Radix.is_shorter` in src/number.stet. A distance is
-`steps_between` in src/distance.stet, which counts the format's values one by one. It's proved that
-neighbors are 1 apart, that a tolerance of 0 accepts only equal results, and that no tolerance accepts
-just one result being infinite (`what_is_accepted` in src/chain.stet).
+The code is proved to follow short definitions of rounding, "too large", distance and "shorter". To catch
+a slip in a definition, these are proved too:
+- Rounding gives a value of the format or an infinity, and never skips over a value. A directed mode goes
+  the way that it's named, and a mode to nearest picks a nearest value (`Stage.rounded` in src/format.stet,
+  with `rounded_index` in src/grid.stet).
+- "Too large" takes in whatever is rounded to infinity, and nothing up to the largest value
+  (`Stage.is_too_large` in src/format.stet).
+- A distance counts the format's values one by one, so neighbors are 1 apart (`steps_between` in
+  src/distance.stet). A tolerance of 0 accepts only equal results, and no tolerance accepts just one result
+  being infinite (`what_is_accepted` in src/chain.stet).
+
+"Shorter" means fewer significant digits (`Radix.is_shorter` in src/number.stet). That those are bits if
+`--from` is binary, and otherwise decimal digits, is only tested.
 
 **Where the proofs stop:**
 - They begin once the command line has been read, and end with the values that are handed to
   src/report.stet. Nothing is proved about text.
 - They cover runs that finish. It isn't proved that the program never panics or that it ends, though
   the check of an example, below, is proved to pass.
-- They count numbers in one very small step. Every number or fraction that can be typed, and every
-  value and midpoint of a format, is an even count. The odd count between two of those stands for all
-  the real numbers there (src/number.stet).
+- They model the real numbers by a very fine grid, which holds every number or fraction that can be typed,
+  and every value and midpoint of a format. The numbers between two neighboring points are all rounded
+  alike, so the proofs treat them as one (src/number.stet).
 - They take the claims of Stet's `big` library as given.
 
 **Checked on every run:** each greatest common divisor is checked to divide both numbers, as the
@@ -166,8 +173,9 @@ must be an input in the range that differs.
 **Only tested:**
 - Reading numbers, fractions, formats and modes, the sizes of the standard formats, printing, and exit
   codes.
-- That a fraction gets the same report as the same number typed in another way (NOTES.md has one
-  exception), and that a number such as 1/3 is only an example or the worst case if it's the whole range.
+- That a fraction gets the same report as the same number typed in another way. It doesn't always:
+  `1/20` and `0.050` can get different rows and examples, though both reports are true (REVIEWS.md).
+- That a number such as 1/3 is only an example or the worst case if it's the whole range.
 - That the definition of rounding is IEEE 754's, including which neighbor is the even or the odd one.
 - That shorter examples are only said to be unchecked if a search reached the work limit and Example 1
   has more than one digit.
