@@ -64,3 +64,47 @@ ticket's other "must hold" rule forbids. The owner may want to say which gives w
   undecided row, and none had the verdict UNDECIDED. test/oracle.py also passed with a new seed.
 - About 70 odd or malformed numbers and ranges, fractions of 130,000 digits, chains of 100 stages, the
   largest `--work` and `--examples`, and a closed or full output.
+
+## 2027-01-09, of 12f021f, where the first review didn't look
+
+The code is the same as above, and the bug above is still there. I found two slight bugs, both in how a
+failure is reported. I saw no wrong verdict, row, example, distance or safer chain, and no panic.
+
+### Slight bugs
+
+| Input | The right answer | What it did |
+|-|-|-|
+| `reround --help > /dev/full` | Exit code 4. README.md gives that "if the output was lost", and a lost report gets it. | It exits with 101, which README.md doesn't list. |
+| `reround --input -./2 double float`, or `--range -./2..1e9` | A message that quotes `-./2`, as the ticket asks for a point in either part. `-/2` and `-.5/2` are quoted. | It exits with 2, but says that the option "needs a value after it", and quotes nothing. The likelier `--range -inf..inf` gets that message too. |
+
+### Known gaps, for the owner to decide
+
+- **The worst case can be long at the default work, with no warning.** The first review saw this only with
+  a low `--work`. `--range -1e-6..1e9 --worst digits=1:up x87` has no word of the work limit anywhere, and
+  shows -0x1.ad7f29abcaf48577p-23, which has 81 decimal digits. With `--work 20000000` it shows
+  -1.9999999999999999999e-9, which has 20 and is as far off. `--range -1..1e5 --worst quad digits=5 bits=20`
+  shows 318 digits where 6 will do. I saw it in 4 of 3,556 commands. Should it be warned of?
+- **A second `--range` or `--from` replaces the first, with no warning.** `--range 0..1 --range 1..1e39
+  --from digits=7 double float` says SAFE and exits with 0, though 7.038531e-26 differs. The report names
+  the range that it checked, but a script that reads only the exit code is misled. Should it be refused?
+- **The work can all go on negative and tiny numbers, and leave everyday ones undecided.** `--range
+  -1e6..1e6 x87 digits=15` leaves all from 0x1.5316d7447c530e23p-10604 to 1000000 undecided, though
+  `1..1e6` alone takes under 0.1 s. Of 2,448 plain two-stage commands, 47 had an undecided row.
+- **An everyday report can be thousands of lines long,** as NOTES.md allows. `--range -1e6..1e6 --from
+  digits=17 quad decimal128` stops after 4 s with 3,215 lines, and 807 of them are undecided rows. With
+  `--work 20000000` it takes 9 s and has 33 lines. Should undecided rows be summed up?
+
+### What I tried
+
+- 27,500 commands with full-size formats, up to six stages and a `--work` of 1 to 20,000. A new exact model
+  checked the printed traces and their "about" values, and checked the rows, the worst case and the
+  `Too large` block at sampled inputs. Each Example 1 was replayed by `--input`. All 19,060 safer chains
+  were typed back in, were SAFE, and fit the words beside them. `--worst` changed no other answer.
+- The ticket's second "must hold" rule, against a build of 041e3a9. The half of those commands that were
+  drawn without fractions gave the same bytes. Nine heavy commands took 0.82 to 1.09 times as long.
+- 2,351 examples against gcc's conversions among half, float, double, x87 and quad, in four modes, near 1,
+  the subnormals and overflow. All agreed.
+- 3,556 worst cases at the default work. Each distance D held: `--within D` was SAFE where D is finite,
+  and one less differed.
+- 104,000 commands with extreme precisions and exponents at `--work 20000`, and 7,400 everyday ones at the
+  default work. The slowest took 33 s. Also 50 repeated round trips, a million examples, and 90 odd numbers.
