@@ -993,3 +993,18 @@ test "a range that's one such fraction has it as its example and its worst case"
     expect result.stdout.count("  input         11/75 (about 0.14666666666666667)\n") == 2
   })
 }
+
+test "an option that's given twice is refused by name, even with the same value" with scenarios {
+  with_tool(() => {
+    (arguments, name) = each(
+      ("-r 0..1 --range 1..1e39 --from digits=7", "--range"),
+      ("--range=0..1 -r0..1", "--range"),
+      ("-i 1 --input 1", "--input"),
+      ("-r 0..1 --from half -f float", "--from"),
+      ("-r 0..1 --within 0 --within=0", "--within"),
+      ("-r 0..1 -n 3 --examples 3", "--examples"),
+      ("-r 0..1 -w 9 -w 9", "--work"),
+    )
+    expect run_command("{arguments} double float") == refused("{name} was given twice (see --help)")
+  })
+}
