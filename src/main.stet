@@ -244,7 +244,7 @@ fn refuse_options(error: cli.Error) -> u8 {
 }
 
 fn main() -> u8 {
-  options = cli.read<Options>("reround") catch e { return refuse_options(e) }
+  options = cli.read<Options>("reround", reject_repeats: true) catch e { return refuse_options(e) }
   (verdict, text) = run(options) catch e { return refuse(e) }
   io.with_stdout(add => add(text)) catch e { return io.report(4, "reround: output was lost: {e}") }
   exit_code(verdict)
