@@ -1008,3 +1008,16 @@ test "an option that's given twice is refused by name, even with the same value"
     expect run_command("{arguments} double float") == refused("{name} was given twice (see --help)")
   })
 }
+
+test "a bad number that starts with a dash is quoted, and isn't said to be missing" with scenarios {
+  with_tool(() => {
+    (arguments, quote) = each(
+      ("--range -inf..inf", "'-inf'"),
+      ("--input -./2", "'-./2'"),
+      ("--input --1/2", "'--1/2'"),
+    )
+    result = run_command("{arguments} double float")
+    expect result.exit_code == 2 and result.stdout == ""
+    expect result.stderr.starts_with("reround: {quote} isn't a number")
+  })
+}
