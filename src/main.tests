@@ -1,4 +1,5 @@
 // These tests run the real main on a simulated machine.
+import shlex
 import server/scenarios { CommandResult, run_command }
 
 fn with_tool(scene: fn()) { scenarios.run(main, autostart: false, scene) }
@@ -1019,5 +1020,55 @@ test "a bad number that starts with a dash is quoted, and isn't said to be missi
     result = run_command("{arguments} double float")
     expect result.exit_code == 2 and result.stdout == ""
     expect result.stderr.starts_with("reround: {quote} isn't a number")
+  })
+}
+
+// Every option's names, as --help lists them.
+fn listed_names() -> List<Text> {
+  run_command("--help").stdout
+    .lines()
+    .filter(line => line.starts_with("  -"))
+    .flat_map(line => line.words().map(word => Text(word.trim_suffix(","))))
+    .filter(word => word.starts_with("-"))
+}
+
+// Each way to name --range or --input, and its long name.
+fn each_number_option() -> (Str, Str) {
+  each(
+    ("--range", "--range"),
+    ("-r", "--range"),
+    ("-ar", "--range"),
+    ("--input", "--input"),
+    ("-i", "--input"),
+  )
+}
+
+const word_parts: List<Text> = ["-", ".", "..", "/", "=", "1", "a", "h", "w", "inf", "work", " "]
+
+test "a word after --range or --input is read as it is after =, if it's no option's name" (
+  parts: List<u8>,
+) with scenarios {
+  with_tool(() => {
+    word = "-" + parts.first_items(5).map(n => word_parts[Int(n) % word_parts.size]).join("")
+    if listed_names().has(word) { return }
+
+    (name, long_name) = each_number_option()
+    rest = each("--work 0 double float", "--work 0 float")
+    expect run_command("{shlex.join([name, word])} {rest}")
+      == run_command("{shlex.join(["{long_name}={word}"])} {rest}")
+  })
+}
+
+test "a value is said to be missing before any option's name, and at the end" with scenarios {
+  with_tool(() => {
+    (name, long_name) = each_number_option()
+    names = listed_names()
+    expect names.has("-h") and names.has("--within")
+    for next in names + [""] {
+      result = run_command("double float {name} {next}")
+      expect result.exit_code == 2 and result.stdout == ""
+      expect result.stderr.starts_with("reround: {long_name} needs a value after it")
+      expect not run_command("double float {long_name}={next}").stderr.contains("needs a value")
+    }
   })
 }
