@@ -74,7 +74,8 @@ digits have no end is still taken exactly, and is shown in lowest terms, so `2/6
 | `--all` | lists every run of mismatches. A crowded range then fills the work limit, at about 1 KB of memory a step |
 | `--work STEPS` | the limit for each search: the range, the worst case, the examples and the safer chains (2,000,000, or 5 to 10 seconds) |
 
-No option may be given twice, by either of its names, even with the same value.
+No option may be given twice, by either of its names, even with the same value. The word after
+`--range` or `--input` is its value even if it starts with a dash, unless it's exactly an option's name.
 
 It exits with 0 for safe, 1 for differs, 2 for a bad command line, 3 for undecided and 4 if the
 output was lost. A `some differ` row holds mismatches that aren't listed, among inputs that may be

@@ -44,8 +44,8 @@ import ./worst
 //
 data Options {
   stages: List<Text>,
-  range: Text?,  // the inputs to decide, including both ends
-  input: Text?,  // in place of a range, show what happens to this one number
+  range: cli.AnyText?,  // the inputs to decide, including both ends
+  input: cli.AnyText?,  // in place of a range, show what happens to this one number
   from: Text?,  // the format that the inputs start in, if they aren't just any real numbers
   within: Text = "0",  // accept the inputs that are at most this many ulp off
   worst: Bool,  // show an input that's furthest off, and how far
@@ -65,6 +65,9 @@ Options is cli.Cli {
   all as "-a --all"
   work as "-w --work STEPS"
 }
+
+const option_names =
+  "-r --range -i --input -f --from --within --worst -n --examples -a --all -w --work -h --help"
 
 table exit_code(verdict: Verdict) -> u8 {
   :safe      => 0
@@ -99,10 +102,8 @@ fn read_chain(options: Options) -> Chain {
   Chain { source, stages, tolerance: tolerance.to_integer() }
 }
 
-fn read_number(text: Str) -> Number { numeral.parse(text) else fail not_a_number(text) }
-
-fn not_a_number(text: Str) -> Refusal {
-  Refusal {
+fn read_number(text: Str) -> Number {
+  numeral.parse(text) else fail Refusal {
     message: "'{text}' isn't a number such as 0.25, -1e-9 or 0x1.8p3, with an exponent within {numeral.max_exponent} of 0, or a fraction such as -1/3, of whole decimal numbers whose second is above 0 and has no sign",
   }
 }
@@ -222,30 +223,32 @@ fn decide_range(chain: Chain, range: Span, options: Options) -> (Verdict, Text) 
 fn run(options: Options) -> (Verdict, Text) {
   chain = read_chain(options)
   match (options.range, options.input) {
-    (some(range), none) => decide_range(chain, read_range(range), options)
-    (none, some(input)) => trace_input(chain, read_number(input), input, options)
+    (some(range), none) => decide_range(chain, read_range(range.text()), options)
+    (none, some(input)) => trace_input(chain, read_number(input.text()), input.text(), options)
     else => fail Refusal { message: "give either --range or --input" }
   }
 }
 
-fn refuse(refusal: Refusal) -> u8 {
-  io.report(2, "reround: {system.unquoted_line(refusal.message)}")
-}
-
-// A fraction with no top, such as -/2, looks like an option, and cli's message wouldn't quote it.
-fn refuse_options(error: cli.Error) -> u8 {
-  if error.reason is :value_starts_with_dash {
-    for argument in Env.args() {
-      if argument.starts_with("-/") { return refuse(not_a_number(argument.cut_text("..").0)) }
+// --range and --input take the next word even if it starts with a dash, so that a bad number such
+// as -inf is quoted. If that word is an option's name, they're refused as if the line ended there.
+fn read_options() -> Options {
+  words = Env.args()
+  for at, word in words {
+    if not option_names.words().has(word) { continue }
+    _ = cli.parse<Options>("reround", words[..at].map(earlier => earlier[..])) catch e {
+      if e.reason is :missing_value and "{e.name}" is "--range" | "--input" { fail e }
     }
   }
 
-  cli.report(error)
+  cli.read<Options>("reround", reject_repeats: true)
 }
 
 fn main() -> u8 {
-  options = cli.read<Options>("reround", reject_repeats: true) catch e { return refuse_options(e) }
-  (verdict, text) = run(options) catch e { return refuse(e) }
+  options = read_options() catch e { return cli.report(e) }
+  (verdict, text) = run(options) catch e {
+    return io.report(2, "reround: {system.unquoted_line(e.message)}")
+  }
+
   io.with_stdout(add => add(text)) catch e { return io.report(4, "reround: output was lost: {e}") }
   exit_code(verdict)
 }
