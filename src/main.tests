@@ -1072,3 +1072,72 @@ test "a value is said to be missing before any option's name, and at the end" wi
     }
   })
 }
+
+test "trailing zeros don't change a report" with scenarios {
+  with_tool(() => {
+    expect run_command("--range 0.050..1 field=6,1:down field=10,2:away") == CommandResult {
+      exit_code: 1,
+      stdout: """
+        DIFFERS: some inputs aren't rounded as they would be in one step.
+          chain   field=6,1:down field=10,2:away
+          inputs  real numbers in [0.05, 1]
+
+        Where:
+          some differ  [0.05, 1]
+
+        Example 1:
+          input               0.09
+          -> field=6,1:down   0
+          -> field=10,2:away  0
+          rounded once        0.09
+
+        Example 2:
+          input               0.05
+          -> field=6,1:down   0
+          -> field=10,2:away  0
+          rounded once        0.05
+
+        Example 3:
+          input               0.41
+          -> field=6,1:down   0.4
+          -> field=10,2:away  0.4
+          rounded once        0.41
+
+        Safer chains, each one safe over the whole range:
+          field=12,4:odd field=10,2:away  two spare digits, rounded to odd
+
+        """,
+    }
+
+    expect run_command("--range 0x1.8000000000000p-5..1 --examples 1 field=6,1 fixed=7,7:down")
+      == CommandResult {
+        exit_code: 1,
+        stdout: """
+          DIFFERS: some inputs aren't rounded as they would be in one step.
+            chain   field=6,1 fixed=7,7:down
+            inputs  real numbers in [0.046875, 1]
+
+          Where:
+            some differ  [0.046875, 0.9921875)
+            safe         [0.9921875, 1]  by boundary checks
+
+          Too large for fixed=7,7:down, even when rounded once:
+            [1]
+
+          Example 1:
+            input              0.09
+            -> field=6,1       0.1
+            -> fixed=7,7:down  0.09375
+            rounded once       0.0859375
+
+          Safer chains, each one safe over the whole range:
+            fixed=9,9:odd fixed=7,7:down  two spare digits, rounded to odd
+
+          """,
+      }
+
+    long = "1.{"0".repeat(4200)}1"
+    expect run_command("-r 1..{long}000 double float:away")
+      == run_command("-r 1..{long} double float:away")
+  })
+}
