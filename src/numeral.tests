@@ -79,6 +79,41 @@ test "what isn't a number is refused" {
 
 type Power = Int where -400 <= it <= 400
 
+// The fraction for count * radix^exponent.
+fn as_fraction(count: Integer, radix: Radix, exponent: Int) -> Text {
+  scale = radix.power(exponent.abs()).count_of(radix.power(0))
+  if exponent < 0 { return "{count.decimal()}/{scale.decimal()}" }
+  "{count.mul(scale).decimal()}/1"
+}
+
+// The rest of the program sees only what `parse` returns, so `==` means that the reports are equal.
+test "every spelling of a number is read into the same form as its fraction" (
+  n: i128,
+  exponent: Power,
+  zero_count: u8,
+) {
+  (count, zeros) = (Integer.from_i128(n), "0".repeat(zero_count))
+  sign = if n < 0 { "-" } else { "+" }
+  (digits, hex) = (count.abs().decimal(), count.abs().to_radix(16))
+  (radix, spelling) = each(
+    (Radix.decimal, "{sign}{zeros}{digits}.{zeros}e{exponent}"),
+    (Radix.decimal, "{sign}.{digits}{zeros}E{exponent + digits.size}"),
+    (Radix.binary, "{sign}0x{hex}{zeros}p{exponent - 4 * zeros.size}"),
+  )
+  expect parse(spelling) is some(x) and parse(as_fraction(count, radix, exponent)) == x
+}
+
+test "so is a number that's shown with an exponent past the limit" {
+  (spelling, radix, exponent) = each(
+    ("0x30p200000", Radix.binary, 200_004),
+    ("0x.300p-200000", Radix.binary, -200_004),
+    ("30e200000", Radix.decimal, 200_001),
+    ("0.300e-200000", Radix.decimal, -200_001),
+  )
+  expect parse(spelling) is some(x)
+    and parse(as_fraction(Integer.from_int(3), radix, exponent)) == x
+}
+
 test "what's written reads back as the same number" (count: i128, twos: Power, fives: Power) {
   x = Unit { twos, fives: each(0, fives) }.times(Integer.from_i128(count))
   expect parse(exact(x)) is some(back) and back.equals(x)
