@@ -1,13 +1,7 @@
 # Notes
 
 ## Open questions about the spec
-- The ticket on fractions doesn't say how to show one whose digits have no end, such as 1/3. It isn't
-  among the bad command lines, and rule 6 rules out rounding it. So it's taken exactly, and shown as
-  `1/3`. Is that the form you want?
-- Its two "must hold" rules clash where today's report already depends on how a number is typed. The
-  one case that I know of takes over 4,096 digits: with `--range 1..1.00…01 double float:away`, zeros
-  after that last 1 add examples. I kept today's reports, so rule 12 gives way there: a fraction gets
-  the report of its number as that's printed. Should those spellings be made to agree?
+None.
 
 ## Rules that must always hold
 An input "differs" if it's more than `--within` ulp off, which is 0 unless I say otherwise.
@@ -28,8 +22,7 @@ An input "differs" if it's more than `--within` ulp off, which is 0 unless I say
 10. Unless the report says that worse cases were left unchecked, no input in my range is further off
     than the worst case. No example in the same report ever is.
 11. The worst case is an input in my range, and every `off by` is exact.
-12. Unless the work limit is reached, a fraction gives the same report and exit code as the same number
-    typed in any other way.
+12. Unless the work limit is reached, all spellings of a number give the same report and exit code.
 
 ## Other rules that a user would notice
 - Floats have subnormals. The two zeros are equal, and infinities and NaNs are never inputs.
@@ -65,7 +58,7 @@ An input "differs" if it's more than `--within` ulp off, which is 0 unless I say
   "More digits" gives a low number that's safe, which isn't always the least. The stage with two
   spare digits needn't hold the whole range, as what overflows it overflows the last stage too.
 - A step on long numbers counts as several steps of the work limit, and so does one beside a huge or
-  tiny end of the range that's typed in the other radix, or beside one that's a long fraction. The limit
+  tiny end of the range that's shown in the other radix, or beside one that's a long fraction. The limit
   never depends on time.
 - A precision is at most 4,096, a format's exponents are within 40,000 of 0, and a typed number's
   exponent is within 200,000. These bound the size of the fractions. A typed fraction's parts have no limit.

@@ -60,8 +60,9 @@ The modes to nearest are `even` (the default), `half-away` and `half-zero`. The 
 
 `--input` and either end of `--range` can also be a fraction, such as `32767/32768` or `-1/3`. Both
 parts are whole numbers in decimal digits, of any length. Only the first may have a sign, and the
-second can't be 0. The report goes by the value, so `1/8` and `2/16` are both shown as 0.125. One whose
-digits have no end is still taken exactly, and is shown in lowest terms, so `2/6` is shown as `1/3`.
+second can't be 0. One whose digits have no end is still taken exactly, and is shown in lowest terms, so
+`2/6` is shown as `1/3`. The report goes by a number's value, so `1/8`, `2/16`, `0.1250` and `0x1p-3` all
+get the same one.
 
 | Option | |
 |-|-|
@@ -176,8 +177,7 @@ must be an input in the range that differs.
 **Only tested:**
 - Reading numbers, fractions, formats and modes, the sizes of the standard formats, printing, and exit
   codes.
-- That a fraction gets the same report as the same number typed in another way. It doesn't always:
-  `1/20` and `0.050` can get different rows and examples, though both reports are true (REVIEWS.md).
+- That all spellings of a number get the same report.
 - That a number such as 1/3 is only an example or the worst case if it's the whole range.
 - That the definition of rounding is IEEE 754's, including which neighbor is the even or the odd one.
 - That shorter examples are only said to be unchecked if a search reached the work limit and Example 1

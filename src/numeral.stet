@@ -14,7 +14,7 @@ pub const max_exponent = 200_000
 // A number with more decimal digits than this is written in hexadecimal, if that's shorter.
 const readable_digits = 36
 
-// Reads a number such as 12, -0.5, 1e-30, 0x1.8p3 or -1/3.
+// Reads a number such as 12, -0.5, 1e-30, 0x1.8p3 or -1/3. The result depends only on its value.
 pub fn parse(text: Str) -> Number? {
   if text.strip_prefix("-") is some(rest) { return (try parse_unsigned(rest)).negated() }
   parse_unsigned(text.trim_prefix("+"))
@@ -22,7 +22,10 @@ pub fn parse(text: Str) -> Number? {
 
 fn parse_unsigned(text: Str) -> Number? {
   if text.cut('/') is (top, some(bottom)) { return parse_fraction(top, bottom) }
+  in_standard_form(try parse_digits(text))
+}
 
+fn parse_digits(text: Str) -> Number? {
   lower = text.lower_ascii()
   is_hex = lower.starts_with("0x")
   (mantissa, exponent_text) = if is_hex { lower[2..].cut('p') } else { lower.cut('e') }
@@ -41,7 +44,6 @@ fn parse_unsigned(text: Str) -> Number? {
   unit.times(count.to_integer())
 }
 
-// The result depends only on the fraction's value.
 fn parse_fraction(top_digits: Str, bottom_digits: Str) -> Number? {
   top = (try Nat.parse_radix(top_digits, 10, system.no_limit)).to_integer()
   bottom = (try Nat.parse_radix(bottom_digits, 10, system.no_limit)).to_integer()
@@ -56,10 +58,16 @@ fn parse_fraction(top_digits: Str, bottom_digits: Str) -> Number? {
     return Number { count, unit: one, divisor: Frozen.of(divisor) }
   }
 
-  // A number's unit can steer a search, so this one gets the unit that it would have if it were
-  // typed as the report shows it. That can't be typed if its exponent is past the limit.
-  x = Unit { twos: -factors.unit.twos, fives: -factors.unit.fives }.times(count)
-  parse(exact(x)) else x
+  in_standard_form(Unit { twos: -factors.unit.twos, fives: -factors.unit.fives }.times(count))
+}
+
+// A number's unit can steer a search, so each gets the unit that it would have if it were typed as
+// the report shows it. If that exponent is past the limit, it's a fraction in lowest terms.
+fn in_standard_form(x: Number) -> Number {
+  if parse_digits(exact(x)) is some(shown) { return shown }
+
+  unit = Reduced.of(x).number.unit.gcd(Radix.decimal.power(0))
+  unit.times(x.round_index(unit, :down))
 }
 
 // Writes the number exactly, in a form that `parse` reads back.
