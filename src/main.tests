@@ -1141,3 +1141,68 @@ test "trailing zeros don't change a report" with scenarios {
       == run_command("-r 1..{long} double float:away")
   })
 }
+
+test "a worst case that's past the tolerance makes the verdict DIFFERS, whatever the rows say"
+    with scenarios {
+  with_tool(() => {
+    expect run_command("--range 1..1e38 --within 1 --worst --work 5 double fixed=63,32")
+      == CommandResult {
+        exit_code: 1,
+        stdout: """
+          DIFFERS: some inputs are more than 1 ulp from rounding once.
+            chain   binary64 fixed=63,32
+            inputs  real numbers in [1, 1e38]
+
+          Where:
+            safe       [1, 0x1.000000005ffff8p2)
+            undecided  [0x1.000000005ffff8p2, 1e38]
+            To decide more, raise --work or narrow the range.
+
+          Too large for fixed=63,32, even when rounded once:
+            [0x1.fffffffffffffffep30, 1e38]
+
+          Worst case:
+            input           2147483647.99999988079071044921875
+            -> binary64     2147483648
+            -> fixed=63,32  infinity
+            rounded once    2147483647.99999988079071044921875
+            off by          infinity
+
+          """,
+      }
+
+    result = run_command("--range 0..1e38 --within 1 --worst --work 30 double fixed=63,32")
+    expect result.exit_code == 1 and result.stdout.starts_with("DIFFERS: some inputs are more than")
+  })
+}
+
+test "a worst case that's within the tolerance changes no verdict" with scenarios {
+  with_tool(() => {
+    expect run_command("--range 1..1e38 --within 1 --worst --work 2 double fixed=63,32")
+      == CommandResult {
+        exit_code: 3,
+        stdout: """
+          UNDECIDED: no input was found more than 1 ulp off, but the work limit left some inputs unchecked.
+            chain   binary64 fixed=63,32
+            inputs  real numbers in [1, 1e38]
+
+          Where:
+            safe       [1, 2)
+            undecided  [2, 1e38]
+            To decide more, raise --work or narrow the range.
+
+          Too large for fixed=63,32, even when rounded once:
+            [0x1.fffffffffffffffep30, 1e38]
+
+          Worst case:
+            input           0x1.00000000800004p0 (about 1.0000000001164154)
+            -> binary64     1.000000000116415321826934814453125
+            -> fixed=63,32  1
+            rounded once    1.00000000023283064365386962890625
+            off by          1 ulp
+            The work limit left worse cases unchecked.
+
+          """,
+      }
+  })
+}
