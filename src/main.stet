@@ -162,7 +162,12 @@ fn decide_range(chain: Chain, range: Span, options: Options) -> (Verdict, Text) 
     (result.0 is :safe) == chain.is_safe_between(low, high)
   }
 
-  // So is each part of the report, and a mismatch isn't reported without an example.
+  // It never denies a mismatch that the report traces, whichever search found it.
+  claim if succeeds and result.0 is not :differs {
+    every report.trace(_, shown, _) returned _ { not chain.differs_at(shown.input.atoms()) }
+  }
+
+  // Each part of the report is about the whole range, and a row that differs comes with an example.
   claim before report.heading(about) { about.chain == chain and about.range == range }
   claim before report.stretches(about) { about.chain == chain and about.range == range }
   claim before report.too_large(about, inputs) { about == chain and inputs == range }
