@@ -23,6 +23,8 @@ An input "differs" if it's more than `--within` ulp off, which is 0 unless I say
     than the worst case. No example in the same report ever is.
 11. The worst case is an input in my range, and every `off by` is exact.
 12. Unless the work limit is reached, all spellings of a number give the same report and exit code.
+13. If a report traces an input that differs, it says DIFFERS and exits with 1. It says DIFFERS only if
+    some input of mine differs.
 
 ## Other rules that a user would notice
 - Floats have subnormals. The two zeros are equal, and infinities and NaNs are never inputs.
@@ -32,9 +34,10 @@ An input "differs" if it's more than `--within` ulp off, which is 0 unless I say
   infinities are 0 apart. If just one result is infinite, so is the distance, and no `--within` accepts it.
 - `--within` takes only decimal digits, as many as I like, and the report drops its leading zeros.
   Above 0, safe rows give no reasons. It doesn't change the `Too large` block.
-- `--worst` changes no verdict, row, example or exit code. It has one work limit of its own, which goes
-  first to finding the greatest distance, and then to finding a shortest input that's that far off.
-  Only the first of those is warned of if the work runs out, and never after a distance of infinity.
+- `--worst` changes no row, example or safer chain, even where it makes the verdict DIFFERS. It has one
+  work limit of its own, which goes first to finding the greatest distance, and then to finding a shortest
+  input that's that far off. Only the first of those is warned of if the work runs out, and never after a
+  distance of infinity.
 - An input is too large if rounding it once, as if the last format had no top, gives a magnitude above
   that format's largest value. That's so in every mode, and earlier stages don't count. The block that
   lists such inputs changes no verdict, row or exit code, and takes none of the work limit.
@@ -54,7 +57,7 @@ An input "differs" if it's more than `--within` ulp off, which is 0 unless I say
   there are about 20, or only undecided rows keep the rest apart. A joined row can include safe
   inputs, but a safe row never grows. Undecided rows are never joined with rows that differ, even if
   the report gets long.
-- Safer chains are offered only if a mismatch was found. They never change the inputs or the last stage.
+- Safer chains are offered only if a row differs. They never change the inputs or the last stage.
   "More digits" gives a low number that's safe, which isn't always the least. The stage with two
   spare digits needn't hold the whole range, as what overflows it overflows the last stage too.
 - A step on long numbers counts as several steps of the work limit, and so does one beside a huge or

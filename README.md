@@ -94,10 +94,11 @@ If just one of them is infinite, it's off by `infinity`. An input *differs* if i
 off, and the verdict, the rows, the examples and the safer chains all follow that. With a tolerance,
 safe rows give no reasons. With a tolerance or `--worst`, each trace ends with an `off by` row.
 
-`--worst` adds a `Worst case:` block, and changes nothing else about the answer. The block traces a
-shortest input that's furthest off, or says `No input is off.` If it ends with `The work limit left
-worse cases unchecked.`, it has only the worst that was found. The work limit can also leave it with an
-input that isn't the shortest, and there's no warning of that.
+`--worst` adds a `Worst case:` block, which traces a shortest input that's furthest off, or says `No input
+is off.` If it ends with `The work limit left worse cases unchecked.`, it has only the worst that was
+found. The work limit can also leave it with an input that isn't the shortest, and there's no warning of
+that. It changes nothing else about the answer, with one exception. If the worst case differs, the verdict
+is DIFFERS and the exit code is 1, even if the rows are only safe or undecided. It's then the only example.
 
 ## How it decides
 
@@ -121,6 +122,7 @@ binary128 to x87, which differ almost everywhere in a range of 10,000 decades, t
 numbers such as 1/3:
 - If the verdict is SAFE, no input in the range differs. If it's DIFFERS, one does. A range is refused
   as empty if it holds no input, and only then (`decide_range` in src/main.stet).
+- If a report traces an input that differs, its verdict is DIFFERS (`decide_range` and `trace_input` there).
 - Every input in the range is in exactly one row, and no row reaches outside the range. No input in a
   `safe` row differs, every input in an `all differ` row does, and a row that's said to differ holds
   an input that does (`Account` in src/ledger.stet).
@@ -128,7 +130,7 @@ numbers such as 1/3:
   src/survey.stet). That the command asks for such a search, and gives it all of `--work`, is only tested.
 - Joining rows to shorten the report makes no new safe row, and what was undecided is still called
   undecided (`condense` in src/summary.stet).
-- DIFFERS comes with an example, unless you asked for none. Each example is an input in the range
+- A row that differs comes with an example, unless you asked for none. Each example is an input in the range
   that differs, and its values are exactly what each stage and rounding once give. `--input` gives
   those exact values too, and the right verdict (`is_example` in src/examples.stet).
 - No example is longer than one listed after it. Unless shorter examples are said to be unchecked, no

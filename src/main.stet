@@ -167,8 +167,12 @@ fn decide_range(chain: Chain, range: Span, options: Options) -> (Verdict, Text) 
     every report.trace(_, shown, _) returned _ { not chain.differs_at(shown.input.atoms()) }
   }
 
+  claim if succeeds {
+    every report.heading(_, stated) returned _ { stated == result.0 }
+  }
+
   // Each part of the report is about the whole range, and a row that differs comes with an example.
-  claim before report.heading(about) { about.chain == chain and about.range == range }
+  claim before report.heading(about, _) { about.chain == chain and about.range == range }
   claim before report.stretches(about) { about.chain == chain and about.range == range }
   claim before report.too_large(about, inputs) { about == chain and inputs == range }
   claim if succeeds { report.too_large returned _ }
@@ -195,8 +199,17 @@ fn decide_range(chain: Chain, range: Span, options: Options) -> (Verdict, Text) 
     fail Refusal { message: "the range holds no value of the --from format" }
   }
 
-  verdict = survey.verdict(account)
-  var text = report.heading(account)
+  found = examples.find(account, options.examples, options.work)
+  furthest = if options.worst {
+    some(worst.find(chain, range, found.traces, options.work))
+  } else {
+    none
+  }
+
+  // The worst case has its own work, so it can find a mismatch in a row that's undecided.
+  worst_differs = furthest?.trace is some(trace) and chain.differs_in(trace)
+  verdict = if worst_differs { Verdict.differs } else { survey.verdict(account) }
+  var text = report.heading(account, verdict)
   if options.all {
     text += report.stretches(account)
   } else {
@@ -204,17 +217,9 @@ fn decide_range(chain: Chain, range: Span, options: Options) -> (Verdict, Text) 
   }
 
   text += report.too_large(chain, range)
-  found = examples.find(account, options.examples, options.work)
-  if options.worst {
-    text += report.worst_case(
-      chain,
-      proof_only(range),
-      worst.find(chain, range, found.traces, options.work),
-    )
-  }
-
+  if furthest is some(shown) { text += report.worst_case(chain, proof_only(range), shown) }
   text += report.examples(account, found, shows_distance(chain, options))
-  if verdict is :differs {
+  if survey.verdict(account) is :differs {
     inputs = Span { start: stretches[0].span.start, end: stretches[stretches.size - 1].span.end }
     text += report.advice(
       account,

@@ -54,7 +54,7 @@ table label(status: Status) -> Str {
 }
 
 // The verdict, and the question that it answers.
-pub fn heading(account: Account) -> Text {
+pub fn heading(account: Account, verdict: Verdict) -> Text {
   (chain, range) = (account.chain, account.range)
   inputs = if chain.source is some(source) {
     "{notation.format_name(source)} values"
@@ -62,7 +62,7 @@ pub fn heading(account: Account) -> Text {
     "real numbers"
   }
 
-  "{headline(survey.verdict(account), chain.tolerance)}\n"
+  "{headline(verdict, chain.tolerance)}\n"
     + indented_table([["chain", chain_name(chain)], ["inputs", "{inputs} in {interval(range)}"]])
 }
 

@@ -168,7 +168,10 @@ def check(low, high, source, stages, within=0, wants_worst=False):
 
     rows = re.findall(r"^  (safe|all differ|some differ|undecided) +([\[(])([^,\]]+)(?:, (\S+))?([\])])", run.stdout, re.M)
     statuses = {row[0] for row in rows}
-    assert run.returncode == (1 if statuses - {"safe", "undecided"} else 3 if "undecided" in statuses else 0), run
+    a_row_differs = bool(statuses - {"safe", "undecided"})
+    a_trace_differs = any(differs(read_number(text), stages) for text in re.findall(r"^  input +(\S+)", run.stdout, re.M))
+    assert run.returncode == (1 if a_row_differs or a_trace_differs else 3 if "undecided" in statuses else 0), run
+    assert run.stdout.startswith({0: "SAFE", 1: "DIFFERS", 3: "UNDECIDED"}[run.returncode])
     rows = [(status, opening, read_number(start), read_number(end or start), closing)
             for status, opening, start, end, closing in rows]
     for _, _, start, end, _ in rows:
@@ -185,7 +188,7 @@ def check(low, high, source, stages, within=0, wants_worst=False):
         assert sum(holds(interval, x) for interval in too_large) == is_too_large(x, stages[-1]), x
 
     examples = re.findall(r"^Example \d+:\n((?:  .*\n)+)", run.stdout, re.M)
-    assert bool(examples) == (run.returncode == 1)
+    assert bool(examples) == a_row_differs
     radix, lengths = read_format(source)[0] if source else 10, []
     for example in examples:
         x = read_trace(example, low, high, source, stages, wants_worst or within > 0)
