@@ -1206,3 +1206,47 @@ test "a worst case that's within the tolerance changes no verdict" with scenario
       }
   })
 }
+
+test "tiny and negative inputs don't take the work that everyday ones need" with scenarios {
+  with_tool(() => {
+    expect run_command("--range -1e6..1e6 --work 4000 x87 digits=15").stdout.contains("""
+        undecided    [0, 1e-40)
+        safe         [1e-40, 0x1.16c26277757b4dddp-133]  by boundary checks
+        some differ  (0x1.16c26277757b4dddp-133, 0x1.e847ffffffffffffp19)
+        safe         [0x1.e847ffffffffffffp19, 1000000]  by boundary checks
+
+      """)
+  })
+}
+
+test "a report that the work limit doesn't cut short has no seam at 1e-40" with scenarios {
+  with_tool(() => {
+    expect run_command("--range -1e6..1e6 --examples 0 quad decimal64") == CommandResult {
+      exit_code: 1,
+      stdout: """
+        DIFFERS: some inputs aren't rounded as they would be in one step.
+          chain   binary128 decimal64
+          inputs  real numbers in [-1000000, 1000000]
+
+        Where:
+          safe         [-1000000, -0x1.e847ffffffffffffffffffffffff8p19]  by boundary checks
+          some differ  (-0x1.e847ffffffffffffffffffffffff8p19, -2.5e-398)
+          safe         [-2.5e-398, -1.5e-398]  by boundary checks
+          all differ   (-1.5e-398, -0x1.5f8c77623f609c3a760c87fd8abc8p-1322)
+          safe         [-0x1.5f8c77623f609c3a760c87fd8abc8p-1322, -5e-399)  by boundary checks
+          all differ   [-5e-399, -0x1.d4bb49d85480d04df2bb5ffcb8fb8p-1324]
+          safe         (-0x1.d4bb49d85480d04df2bb5ffcb8fb8p-1324, 0x1.d4bb49d85480d04df2bb5ffcb8fb8p-1324)  by boundary checks
+          all differ   [0x1.d4bb49d85480d04df2bb5ffcb8fb8p-1324, 5e-399]
+          safe         (5e-399, 0x1.5f8c77623f609c3a760c87fd8abc8p-1322]  by boundary checks
+          all differ   (0x1.5f8c77623f609c3a760c87fd8abc8p-1322, 1.5e-398)
+          safe         [1.5e-398, 2.5e-398]  by boundary checks
+          some differ  (2.5e-398, 0x1.e847ffffffffffffffffffffffff8p19)
+          safe         [0x1.e847ffffffffffffffffffffffff8p19, 1000000]  by boundary checks
+
+        Safer chains, each one safe over the whole range:
+          digits=18:odd decimal64  two spare digits, rounded to odd
+
+        """,
+    }
+  })
+}

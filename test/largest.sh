@@ -59,6 +59,13 @@ expect_settled 1 --range -1000..1000 --worst field=9,3:half-away double half
 expect_settled 0 --range -1e308..1e308 --from double --within 45 --worst digits=15 double
 expect_count 1 '^  off by  *45 ulp$'
 
+# The work runs out among tiny numbers, and the everyday ones of both signs are still decided.
+for stage in x87 quad; do
+  expect_exit 1 --range -1e6..1e6 --examples 0 "$stage" digits=15
+  expect_count 1 '^  undecided'
+  expect_count 1 '^  undecided  *[[(]0x[^ ]*, 1e-40)$'
+done
+
 # A tolerance that's nearly as long as an argument can be, and the worst case of the widest formats.
 expect_exit 0 --range 1e-9000..1e9000 --within "$(printf '%0100000d' 0 | tr 0 9)" \
   bits=3,-40000,40000 "digits=$widest"
