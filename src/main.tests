@@ -1,6 +1,8 @@
 // These tests run the real main on a simulated machine.
+import random { Rng }
 import shlex
 import server/scenarios { CommandResult, run_command }
+import ./cut { Cut }
 
 fn with_tool(scene: fn()) { scenarios.run(main, autostart: false, scene) }
 
@@ -1247,6 +1249,48 @@ test "a report that the work limit doesn't cut short has no seam at 1e-40" with 
           digits=18:odd decimal64  two spare digits, rounded to odd
 
         """,
+    }
+  })
+}
+
+// Whether any of the report's undecided rows reaches into the range.
+fn leaves_undecided(report: Str, range: Span) -> Bool {
+  for line in report.lines() {
+    row = line.strip_prefix("  undecided")?.trim() else continue
+    (low, high) = row[1..row.size - 1].cut_text(", ")
+    start = Cut { value: read_number(low), is_after: row.starts_with("(") }
+    end = Cut { value: read_number(high else low), is_after: row.ends_with("]") }
+    if start.is_below(range.end) and range.start.is_below(end) { return true }
+  }
+
+  false
+}
+
+fn one_of(words: Str, edit rng: Rng) -> Text {
+  choices = words.words().list()
+  choices[rng.below(choices.size)]
+}
+
+test "everyday inputs that are decided alone with half the work are decided in any range" (
+  seed: u32,
+) with scenarios {
+  var rng = random.new(seed)
+  formats = "float double x87 quad decimal64 decimal128 digits=15 digits=17 bits=30 field=20,9"
+  modes = "even even odd zero up"
+  var rest = "--examples 0 {one_of("--within=0 --within=0 --within=1 --all", edit rng)}"
+  if rng.chance(0.5) { rest += " --from {one_of(formats, edit rng)}" }
+  for _ in 0..rng.between(2, 3) {
+    rest += " {one_of(formats, edit rng)}:{one_of(modes, edit rng)}"
+  }
+
+  (low, high) = (rng.between(-45, 60), rng.between(-45, 60))
+  half = 1 << rng.below(12)
+  with_tool(() => {
+    report = run_command("-r -1e{low}..1e{high} --work {2 * half} {rest}").stdout
+    for part in ["-1e{min(low, 40)}..-1e-40", "1e-40..1e{min(high, 40)}"] {
+      alone = run_command("-r {part} --work {half} {rest}")
+      if alone.exit_code == 2 or alone.stdout.contains("\n  undecided") { continue }
+      expect not leaves_undecided(report, read_range(part))
     }
   })
 }
