@@ -88,5 +88,16 @@ pub fn Span.holds(self, x: Number) -> Bool {
   not Cut.before(x).is_below(@start) and Cut.before(x).is_below(@end)
 }
 
+// The numbers that are in both spans.
+pub fn Span.common(self, other: Span) -> Span {
+  claim result.start.atoms() == max(@start.atoms(), other.start.atoms())
+  claim result.end.atoms() == min(@end.atoms(), other.end.atoms())
+
+  Span {
+    start: if @start.is_below(other.start) { other.start } else { @start },
+    end: @end.lower(other.end),
+  }
+}
+
 pub fn Span.is_empty(self) -> Bool { not @start.is_below(@end) }
 pub fn Span.negated(self) -> Span { Span { start: @end.negated(), end: @start.negated() } }

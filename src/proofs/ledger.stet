@@ -29,7 +29,8 @@ pub proof fn counting_holders(chain: Chain, stretches: [Stretch], low: Int, high
   }
 }
 
-// `after` ends with a stretch that takes in `span`, either alone or with the last one of `before`.
+// `after` ends with a stretch that takes in `span`, along with the last one of `before` if that
+// has the same status.
 pub spec fn is_appended(before: [Stretch], span: Span, status: Status, after: [Stretch]) -> Bool {
   last = after.last() else return false
   at = after.size - 1
@@ -38,7 +39,7 @@ pub spec fn is_appended(before: [Stretch], span: Span, status: Status, after: [S
     and last.status == status
     and last.span.end == span.end
     and if at == before.size {
-      last.span.start == span.start
+      last.span.start == span.start and (at == 0 or before[at - 1].status != status)
     } else {
       last.span.start == before[at].span.start and before[at].status == status
     }
