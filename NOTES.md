@@ -57,6 +57,9 @@ An input "differs" if it's more than `--within` ulp off, which is 0 unless I say
   there are about 20, or only undecided rows keep the rest apart. A joined row can include safe
   inputs, but a safe row never grows. Undecided rows are never joined with rows that differ, even if
   the report gets long.
+- Zero isn't an everyday input. Whether a range has only everyday inputs goes by the values of `--from`,
+  and not by its ends. The everyday inputs' own work goes to the rows alone, and not to the worst case,
+  the examples or the safer chains. It never makes a decided input undecided.
 - Safer chains are offered only if a row differs. They never change the inputs or the last stage.
   "More digits" gives a low number that's safe, which isn't always the least. The stage with two
   spare digits needn't hold the whole range, as what overflows it overflows the last stage too.

@@ -73,7 +73,7 @@ get the same one.
 | `--worst` | traces an input that's furthest off |
 | `--examples N` | the most examples to show (3) |
 | `--all` | lists every run of mismatches. A crowded range then fills the work limit, at about 1 KB of memory a step |
-| `--work STEPS` | the limit for each search: the range, the worst case, the examples and the safer chains (2,000,000, or 5 to 10 seconds) |
+| `--work STEPS` | the limit for each search: the range, its everyday inputs, the worst case, the examples and the safer chains (2,000,000, or 5 to 10 seconds) |
 
 No option may be given twice, by either of its names, even with the same value. The word after
 `--range` or `--input` is its value even if it starts with a dash, unless it's exactly an option's name.
@@ -81,6 +81,11 @@ No option may be given twice, by either of its names, even with the same value. 
 It exits with 0 for safe, 1 for differs, 2 for a bad command line, 3 for undecided and 4 if the
 output was lost. A `some differ` row holds mismatches that aren't listed, among inputs that may be
 fine. An `undecided` row is what the work limit left, and it can appear beside mismatches too.
+
+Tiny and huge inputs don't starve the *everyday* ones, whose magnitudes are from 1e-40 to 1e40. If the
+work runs out, and the range holds other inputs too, the everyday ones get one more work limit, half of it
+for each sign. So your positive everyday inputs are in no undecided row if, asked about alone with half of
+`--work` (1,000,000 by default), they get no such row. The same goes for the negative ones.
 
 The `Too large` block lists the inputs that overflow the last stage even when they're rounded once,
 whether that gives infinity or the largest value. It's a warning, and a chain can be safe beside it.

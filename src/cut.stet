@@ -99,5 +99,6 @@ pub fn Span.common(self, other: Span) -> Span {
   }
 }
 
+pub fn Span.overlaps(self, other: Span) -> Bool { not @common(other).is_empty() }
 pub fn Span.is_empty(self) -> Bool { not @start.is_below(@end) }
 pub fn Span.negated(self) -> Span { Span { start: @end.negated(), end: @start.negated() } }

@@ -92,8 +92,12 @@ pub fn Account.new(take chain: Chain, take range: Span, take stretches: List<Str
   Account { chain, range, stretches }
 }
 
-// What that means to a reader: an input is in just one stretch if it's in the range, or else in
-// none. If it differs, that stretch isn't called safe.
+pub fn Account.is_undecided_in(self, span: Span) -> Bool {
+  @stretches.any(stretch => stretch.status is :undecided and stretch.span.overlaps(span))
+}
+
+// What an account means to a reader: an input is in just one stretch if it's in the range, or else
+// in none. If it differs, that stretch isn't called safe.
 pub proof fn each_input_once(account: Account, x: Int) {
   spec holders = account.stretches.count(stretch => stretch.span.has(x))
 

@@ -6,6 +6,7 @@ import system
 import ./advice
 import ./chain { Chain }
 import ./cut { Span }
+import ./everyday
 import ./examples
 import ./format { Format, Stage }
 import ./ledger
@@ -192,7 +193,7 @@ fn decide_range(chain: Chain, range: Span, options: Options) -> (Verdict, Text) 
 
   var work = Work(options.work)
   detail: survey.Detail = if options.all { :every_run } else { :runs_per_region(runs_to_list) }
-  account = survey.survey(chain, range, detail, edit work)
+  account = everyday.catch_up(survey.survey(chain, range, detail, edit work), detail, options.work)
   stretches = account.stretches
   proof ledger.in_order(chain, stretches, low, high)
   if stretches.is_empty() {

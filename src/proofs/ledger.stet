@@ -73,6 +73,18 @@ pub proof fn extending(chain: Chain, before: [Stretch], next: Stretch, after: [S
   appending(chain, before, next.span, next.status, after, low)
 }
 
+pub proof fn concatenating(
+  chain: Chain,
+  lower: [Stretch],
+  upper: [Stretch],
+  low: Int,
+  middle: Int,
+  high: Int,
+) {
+  require accounts_for(chain, lower, low, middle), accounts_for(chain, upper, middle, high)
+  claim accounts_for(chain, lower + upper, low, high)
+}
+
 spec fn is_trimmed(chain: Chain, stretch: Stretch, trimmed: Stretch) -> Bool {
   trimmed.status == stretch.status
     and trimmed.span.start == stretch.span.start

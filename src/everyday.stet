@@ -1,0 +1,74 @@
+// A survey goes outward from zero, so tiny inputs can take all of its work. This gives the everyday
+// ones, whose magnitudes are from 1e-40 to 1e40, a survey of their own.
+import ./chain { Chain }
+import ./cut { Span }
+import ./ledger { Account, Stretch, is_account }
+import ./number { Radix }
+import ./overlay { loses_nothing }
+import ./survey { Detail }
+import ./work { Work }
+
+const max_exponent = 40
+
+// The everyday numbers of each sign.
+pub fn spans() -> List<Span> {
+  least = Radix.decimal.power(-max_exponent).number()
+  positive = Span.closed(least, Radix.decimal.power(max_exponent).number())
+  [positive.negated(), positive]
+}
+
+// Decides each sign's everyday inputs at least as far as half of the work limit does when they're
+// asked about alone. That survey starts afresh, since what a region costs depends on where its scan
+// begins, so resuming in the undecided stretches could take far longer.
+pub fn catch_up(take account: Account, detail: Detail, work_limit: Size) -> Account {
+  spec original = old account
+
+  claim result.chain == original.chain and result.range == original.range
+  claim loses_nothing(original.chain, original.stretches, result.stretches)
+
+  var best = account
+  for span in spans() {
+    invariant best.chain == original.chain and best.range == original.range
+    invariant loses_nothing(original.chain, original.stretches, best.stretches)
+
+    if may_be_starved(best, span) {
+      best =
+        overlay.combine(best, survey_only(span, best.chain, best.range, detail, work_limit / 2))
+    }
+  }
+
+  best
+}
+
+// Some of the span is undecided, and there are inputs outside it that could have taken the work.
+fn may_be_starved(account: Account, span: Span) -> Bool {
+  stretches = account.stretches
+  account.is_undecided_in(span)
+    and (stretches[0].span.start.is_below(span.start)
+      or span.end.is_below(stretches[stretches.size - 1].span.end))
+}
+
+// An account of the range, in which the inputs outside `span` are undecided.
+fn survey_only(span: Span, chain: Chain, range: Span, detail: Detail, work_limit: Size) -> Account {
+  proved require range.overlaps(span)
+  claim result.chain == chain and result.range == range
+
+  inside = range.common(span)
+  spec (low, high) = (range.start.atoms(), range.end.atoms())
+  spec (start, end) = (inside.start.atoms(), inside.end.atoms())
+  below = stretches_of(chain, Span { start: range.start, end: inside.start }, detail, 0)
+  within = stretches_of(chain, inside, detail, work_limit)
+  above = stretches_of(chain, Span { start: inside.end, end: range.end }, detail, 0)
+  proof ledger.concatenating(chain, below, within, low, start, end)
+  proof ledger.concatenating(chain, below + within, above, low, end, high)
+  Account(copy chain, copy range, below + within + above)
+}
+
+fn stretches_of(chain: Chain, span: Span, detail: Detail, work_limit: Size) -> List<Stretch> {
+  proved require span.start.atoms() <= span.end.atoms()
+  claim is_account(chain, result, span)
+
+  if span.is_empty() { return [] }
+  var work = Work(work_limit)
+  survey.survey(chain, span, detail, edit work).stretches
+}

@@ -1,0 +1,31 @@
+import ./notation
+import ./numeral
+
+// Whether any input is decided, if the first survey had no work at all.
+fn is_given_work(source: Str, low: Str, high: Str) -> Bool {
+  chain = Chain {
+    source: notation.parse_format(source),
+    stages: [notation.parse_stage("quad:odd"), notation.parse_stage("double")],
+  }
+
+  range = Span.closed(
+    numeral.parse(low) else panic("a number"),
+    numeral.parse(high) else panic("a number"),
+  )
+  var no_work = Work(0)
+  account = catch_up(survey.survey(chain, range, :every_run, edit no_work), :every_run, 10_000)
+  account.stretches.any(stretch => stretch.status is :safe)
+}
+
+test is_given_work {
+  "digits=3", "1e-40", "1e40"         => false
+  "digits=3", "-1e40", "-1e-40"       => false
+  "digits=3", "9.99e-41", "1"         => true
+  "digits=3", "1", "1.01e40"          => true
+  "digits=3", "-1.01e40", "-1e40"     => true
+  "digits=3", "0", "1e-40"            => true
+  "digits=3", "0", "9.99e-41"         => false
+  "digits=3", "9.991e-41", "1.009e40" => false
+  "float", "1", "1e50"                => false
+  "field=9,3", "0", "1"               => true
+}
