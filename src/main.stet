@@ -185,6 +185,15 @@ fn decide_range(chain: Chain, range: Span, options: Options) -> (Verdict, Text) 
         or survey.verdict(about) is not :differs)
   }
 
+  // If a sign's everyday inputs were all decided, the report doesn't call any of them undecided.
+  claim before report.stretches(rows) {
+    any everyday.catch_up(_, _, _) returned decided {
+      every span in everyday.spans() {
+        decided.is_undecided_in(span) or not rows.is_undecided_in(span)
+      }
+    }
+  }
+
   // The worst case is about the whole range too, and is compared with the examples that are shown.
   claim before report.worst_case(about, inputs, _) { about == chain and inputs == range }
   claim before report.examples(_, listed, _) {
