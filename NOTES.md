@@ -56,7 +56,7 @@ An input "differs" if it's more than `--within` ulp off, which is 0 unless I say
 - Without `--all`, a region lists at most four runs of mismatches, and nearby rows are joined until
   there are about 20, or only undecided rows keep the rest apart. A joined row can include safe
   inputs, but a safe row never grows. Undecided rows are never joined with rows that differ, even if
-  the report gets long.
+  the report gets long, and joining never stretches one into the everyday inputs.
 - Zero isn't an everyday input. Whether a range has only everyday inputs goes by the values of `--from`,
   and not by its ends. The everyday inputs' own work goes to the rows alone, and not to the worst case,
   the examples or the safer chains. It never makes a decided input undecided.

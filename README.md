@@ -133,8 +133,11 @@ numbers such as 1/3:
   an input that does (`Account` in src/ledger.stet).
 - A search of the whole range leaves nothing undecided while it has steps left (`survey` in
   src/survey.stet). That the command asks for such a search, and gives it all of `--work`, is only tested.
+- The everyday inputs' second survey leaves no input undecided that the first decided (`catch_up` in
+  src/everyday.stet).
 - Joining rows to shorten the report makes no new safe row, and what was undecided is still called
-  undecided (`condense` in src/summary.stet).
+  undecided. If a sign's everyday inputs were all decided, it puts none of them in an undecided row
+  (`condense` in src/summary.stet).
 - A row that differs comes with an example, unless you asked for none. Each example is an input in the range
   that differs, and its values are exactly what each stage and rounding once give. `--input` gives
   those exact values too, and the right verdict (`is_example` in src/examples.stet).
@@ -193,6 +196,7 @@ must be an input in the range that differs.
   its search reached the work limit.
 - That the examples are distinct, that any safer chain is found, the words beside it, and the reasons
   that a safe row gives.
+- That everyday inputs are those from 1e-40 to 1e40, and get as far in any range as they do alone.
 - How much gets decided within the work limit, how long that takes, and that `--all` lists every run.
 
 The tests compare whole surveys with a model that lists every value of small formats. test/oracle.py

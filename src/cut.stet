@@ -99,6 +99,15 @@ pub fn Span.common(self, other: Span) -> Span {
   }
 }
 
-pub fn Span.overlaps(self, other: Span) -> Bool { not @common(other).is_empty() }
+pub spec fn Span.meets(self, other: Span) -> Bool {
+  max(@start.atoms(), other.start.atoms()) < min(@end.atoms(), other.end.atoms())
+}
+
+pub fn Span.overlaps(self, other: Span) -> Bool {
+  claim result == @meets(other)
+
+  not @common(other).is_empty()
+}
+
 pub fn Span.is_empty(self) -> Bool { not @start.is_below(@end) }
 pub fn Span.negated(self) -> Span { Span { start: @end.negated(), end: @start.negated() } }

@@ -32,6 +32,12 @@ pub fn catch_up(take account: Account, detail: Detail, work_limit: Size) -> Acco
     invariant loses_nothing(original.chain, original.stretches, best.stretches)
 
     if may_be_starved(best, span) {
+      proof ledger.in_order(
+        best.chain,
+        best.stretches,
+        best.range.start.atoms(),
+        best.range.end.atoms(),
+      )
       best =
         overlay.combine(best, survey_only(span, best.chain, best.range, detail, work_limit / 2))
     }
@@ -50,7 +56,7 @@ fn may_be_starved(account: Account, span: Span) -> Bool {
 
 // An account of the range, in which the inputs outside `span` are undecided.
 fn survey_only(span: Span, chain: Chain, range: Span, detail: Detail, work_limit: Size) -> Account {
-  proved require range.overlaps(span)
+  proved require range.meets(span)
   claim result.chain == chain and result.range == range
 
   inside = range.common(span)

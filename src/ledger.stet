@@ -77,6 +77,13 @@ pub spec fn is_account(chain: Chain, stretches: [Stretch], range: Span) -> Bool 
   accounts_for(chain, stretches, range.start.atoms(), range.end.atoms())
 }
 
+// No undecided stretch reaches into the span.
+pub spec fn is_decided_in(stretches: [Stretch], span: Span) -> Bool {
+  every stretch in stretches {
+    stretch.status is not :undecided or not stretch.span.meets(span)
+  }
+}
+
 // Stretches that hold all of a range's inputs, and say only what's true of them. A verdict or a
 // report takes one of these, so neither can be given a list that's short or has gaps.
 pub type Account {
@@ -93,6 +100,8 @@ pub fn Account.new(take chain: Chain, take range: Span, take stretches: List<Str
 }
 
 pub fn Account.is_undecided_in(self, span: Span) -> Bool {
+  claim result == not is_decided_in(@stretches, span)
+
   @stretches.any(stretch => stretch.status is :undecided and stretch.span.overlaps(span))
 }
 

@@ -188,9 +188,7 @@ fn decide_range(chain: Chain, range: Span, options: Options) -> (Verdict, Text) 
   // If a sign's everyday inputs were all decided, the report doesn't call any of them undecided.
   claim before report.stretches(rows) {
     any everyday.catch_up(_, _, _) returned decided {
-      every span in everyday.spans() {
-        decided.is_undecided_in(span) or not rows.is_undecided_in(span)
-      }
+      summary.spares(decided.stretches, rows.stretches, everyday.spans())
     }
   }
 
@@ -223,7 +221,7 @@ fn decide_range(chain: Chain, range: Span, options: Options) -> (Verdict, Text) 
   if options.all {
     text += report.stretches(account)
   } else {
-    text += report.stretches(summary.condense(account, rows_to_show))
+    text += report.stretches(summary.condense(account, rows_to_show, everyday.spans()))
   }
 
   text += report.too_large(chain, range)

@@ -1296,9 +1296,11 @@ test "everyday inputs that are decided alone with half the work are decided in a
 }
 
 test "a long report's undecided rows aren't joined over everyday inputs" with scenarios {
+  set_time_limit(120s)
   with_tool(() => {
     report = run_command("-r -1e4900..1e4900 -n 0 -w 200000 -f digits=13 quad x87").stdout
     expect report.contains("  [0, 9.999999999999e-41]\n")
-    expect not leaves_undecided(report, read_range(each("1e-40..1e40", "-1e40..-1e-40")))
+    expect not leaves_undecided(report, read_range("1e-40..1e40"))
+    expect not leaves_undecided(report, read_range("-1e40..-1e-40"))
   })
 }

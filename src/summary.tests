@@ -35,4 +35,10 @@ test "undecided stretches are joined with each other, and never with a mismatch"
   condensed = condense(account, 1).stretches
   expect condensed.map(row => row.status) == [:undecided, :all_differ, :safe, :undecided]
   expect condensed[0].span == Span.closed(Number.of(100), Number.of(102))
+
+  // They stay apart if a spared span is between them or holds just one, and not if it holds both.
+  (low, high, row_count) =
+    each((101, 101, 6), (100, 101, 6), (102, 109, 6), (100, 102, 4), (103, 109, 4))
+  spared = Span.closed(Number.of(low), Number.of(high))
+  expect condense(account, 1, [spared]).stretches.size == row_count
 }
