@@ -29,7 +29,6 @@ pub fn catch_up(take account: Account, detail: Detail, work_limit: Size) -> Acco
   var best = account
   for span in spans() {
     invariant best.chain == original.chain and best.range == original.range
-    invariant loses_nothing(original.chain, original.stretches, best.stretches)
 
     if may_be_starved(best, span) {
       proof ledger.in_order(

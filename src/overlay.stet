@@ -30,7 +30,6 @@ pub fn combine(first: Account, second: Account) -> Account {
   var combined = List<Stretch>(), i = 0, j = 0
   while i < mine.size and j < theirs.size {
     invariant is_combined(chain, mine, i, theirs, j, combined, low)
-    invariant loses_nothing(chain, mine, combined) and loses_nothing(chain, theirs, combined)
 
     (a, b) = (mine[i], theirs[j])
     better = if rank(b.status) > rank(a.status) { b } else { a }

@@ -61,6 +61,7 @@ fn join_within(account: Account, reach: F64, spared: [Span], keeps_runs: Bool) -
 
   var joined = List<Stretch>()
   for done, stretch in account.stretches {
+    // The rows so far are a true account of the stretches that are done.
     invariant accounts_for(chain, joined, low, end_of(account.stretches, done, low))
     invariant keeps_statuses(account.stretches[..done], joined)
     invariant spares(account.stretches, joined, spared)
@@ -69,6 +70,8 @@ fn join_within(account: Account, reach: F64, spared: [Span], keeps_runs: Bool) -
     while joined.find_last_where(earlier => earlier.status is not :safe) is some(at)
         and joint_status(joined[at], next, reach, spared, keeps_runs) is some(status) {
       invariant accounts_for(chain, joined + [next], low, stretch.span.end.atoms())
+
+      // With `next`, they stand for this stretch too.
       invariant keeps_statuses(account.stretches[..done + 1], joined + [next])
       invariant spares(account.stretches, joined + [next], spared)
 

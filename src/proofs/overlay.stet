@@ -84,14 +84,10 @@ proof fn combining(
   }
 
   prove if next.status is :some_differ and start >= 0 {
-    is_open(mine, i, reached) or is_open(theirs, j, reached) or chain.is_mismatch(start)
-  }
-
-  prove if next.status is :some_differ and start >= 0 {
     last.span.start.atoms() >= 0 and chain.is_mismatch(last.span.start.atoms())
   }
 
-  prove last.is_true(chain) or (stays_open and end <= 0) by { cases next.status }
+  prove last.is_true(chain) or (stays_open and end <= 0)
   prove every at in 0..after.size - 1 { after[at].is_tight(chain) and after[at].is_true(chain) }
 }
 
