@@ -69,9 +69,11 @@ done
 # A tolerance that's nearly as long as an argument can be, and the worst case of the widest formats.
 expect_exit 0 --range 1e-9000..1e9000 --within "$(printf '%0100000d' 0 | tr 0 9)" \
   bits=3,-40000,40000 "digits=$widest"
-expect_exit 3 --range -1e200000..1e200000 --from "digits=$widest" --within 1 --worst \
+expect_exit 1 --range -1e200000..1e200000 --from "digits=$widest" --within 1 --worst \
   "bits=$widest" digits=1200,-40000,40000 bits=2000,-40000,40000
 expect_count 1 '^Worst case:$'
+expect_count 1 '^  off by  *infinity$'
+expect_count 0 '^  all differ\|^  some differ\|^Example'
 
 # Fractions that are nearly as long as an argument can be, with digits that end and that don't.
 threes=$(printf '%032000d' 0 | tr 0 3)
