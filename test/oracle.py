@@ -49,16 +49,21 @@ def read_number(text):
     return int(sign + "1" + digits, 16) * Fraction(2) ** (int(exponent) - 4 * len(digits))
 
 
+@cache
+def power(radix, exponent):
+    return Fraction(radix) ** exponent
+
+
 def exponent_of(x, radix):
     exponent = floor(log(x.numerator, radix) - log(x.denominator, radix)) + 1
-    while Fraction(radix) ** exponent > x:
+    while power(radix, exponent) > x:
         exponent -= 1
     return exponent
 
 
 def step_at(x, name):
     radix, precision, lowest, _ = read_format(name)
-    return Fraction(radix) ** (max(exponent_of(abs(x), radix) if x else lowest, lowest) + 1 - precision)
+    return power(radix, max(exponent_of(abs(x), radix) if x else lowest, lowest) + 1 - precision)
 
 
 def rounded(x, stage, has_top=True):
@@ -68,10 +73,11 @@ def rounded(x, stage, has_top=True):
     radix, precision, _, highest = read_format(name)
     mode = {"": "even", "up": "away" if x > 0 else "zero", "down": "zero" if x > 0 else "away"}.get(mode, mode)
     step = step_at(x, name)
-    count, rest = divmod(abs(x), step)
+    whole = x.denominator * step.numerator  # Reducing a long remainder to lowest terms would be slow.
+    count, rest = divmod(abs(x.numerator) * step.denominator, whole)
     count += rest > 0 and {
-        "even": 2 * rest > step or (2 * rest == step and count % 2 == 1),
-        "half-away": 2 * rest >= step, "half-zero": 2 * rest > step,
+        "even": 2 * rest > whole or (2 * rest == whole and count % 2 == 1),
+        "half-away": 2 * rest >= whole, "half-zero": 2 * rest > whole,
         "zero": False, "away": True, "odd": count % 2 == 0,
     }[mode]
     size = count * step
