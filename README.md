@@ -103,7 +103,7 @@ safe rows give no reasons. With a tolerance or `--worst`, each trace ends with a
 is off.` If it ends with `The work limit left worse cases unchecked.`, it has only the worst that was
 found. The work limit can also leave it with an input that isn't the shortest, and there's no warning of
 that. It changes nothing else about the answer, with one exception. If the worst case differs, the verdict
-is DIFFERS and the exit code is 1, even if the rows are only safe or undecided. It's then the only example.
+is DIFFERS and the exit code is 1. If every row is safe or undecided, the worst case serves as the example.
 
 ## How it decides
 
@@ -116,6 +116,9 @@ the next input in a margin (src/residue.stet), and that one is checked exactly (
 A tolerance moves those boundaries apart. To pass one, an input may need every rounding to go nearly as
 far as it can, and more continued fractions skip to where that can happen (src/drift.stet). The worst
 case comes from raising the tolerance to each new record until the range is safe (src/worst.stet).
+
+If everyday inputs are left undecided, they're surveyed again by themselves (src/everyday.stet), and what
+the two surveys found is put together (src/overlay.stet).
 
 The first example above takes 0.01 s. All 17-digit decimals through x87 to double take 0.7 s, and so
 does showing that every binary128 survives 36 digits. All positive 18-digit decimals through
