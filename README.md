@@ -129,7 +129,7 @@ binary128 to x87, which differ almost everywhere in a range of 10,000 decades, t
 **Proved,** for every chain, range, tolerance and work limit, with both signs, subnormals, overflow and
 numbers such as 1/3:
 - If the verdict is SAFE, no input in the range differs. If it's DIFFERS, one does. A range is refused
-  as empty if it holds no input, and only then (`decide_range` in src/main.stet).
+  as empty if it holds no input, and only then (`decide_range` in src/answer.stet).
 - If a report traces an input that differs, its verdict is DIFFERS (`decide_range` and `trace_input` there).
 - Every input in the range is in exactly one row, and no row reaches outside the range. No input in a
   `safe` row differs, every input in an `all differ` row does, and a row that's said to differ holds

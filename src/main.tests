@@ -2,7 +2,7 @@
 import random { Rng }
 import shlex
 import server/scenarios { CommandResult, run_command }
-import ./cut { Cut }
+import ./cut { Cut, Span }
 
 fn with_tool(scene: fn()) { scenarios.run(main, autostart: false, scene) }
 
@@ -1258,8 +1258,8 @@ fn leaves_undecided(report: Str, range: Span) -> Bool {
   for line in report.lines() {
     row = line.strip_prefix("  undecided")?.trim() else continue
     (low, high) = row[1..row.size - 1].cut_text(", ")
-    start = Cut { value: read_number(low), is_after: row.starts_with("(") }
-    end = Cut { value: read_number(high else low), is_after: row.ends_with("]") }
+    start = Cut { value: command_line.read_number(low), is_after: row.starts_with("(") }
+    end = Cut { value: command_line.read_number(high else low), is_after: row.ends_with("]") }
     if start.is_below(range.end) and range.start.is_below(end) { return true }
   }
 
@@ -1290,7 +1290,7 @@ test "everyday inputs that are decided alone with half the work are decided in a
     for part in ["-1e{min(low, 40)}..-1e-40", "1e-40..1e{min(high, 40)}"] {
       alone = run_command("-r {part} --work {half} {rest}")
       if alone.exit_code == 2 or alone.stdout.contains("\n  undecided") { continue }
-      expect not leaves_undecided(report, read_range(part))
+      expect not leaves_undecided(report, command_line.read_range(part))
     }
   })
 }
@@ -1300,7 +1300,7 @@ test "a long report's undecided rows aren't joined over everyday inputs" with sc
   with_tool(() => {
     report = run_command("-r -1e4900..1e4900 -n 0 -w 200000 -f digits=13 quad x87").stdout
     expect report.contains("  [0, 9.999999999999e-41]\n")
-    expect not leaves_undecided(report, read_range("1e-40..1e40"))
-    expect not leaves_undecided(report, read_range("-1e40..-1e-40"))
+    expect not leaves_undecided(report, command_line.read_range("1e-40..1e40"))
+    expect not leaves_undecided(report, command_line.read_range("-1e40..-1e-40"))
   })
 }

@@ -1,0 +1,132 @@
+// Answers a question about one input or a range, with a verdict and the report that explains it.
+import ./advice
+import ./chain { Chain }
+import ./command_line { Options, Refusal }
+import ./cut { Span }
+import ./everyday
+import ./examples
+import ./ledger
+import ./number { Number }
+import ./report
+import ./summary
+import ./survey { Verdict }
+import ./work { Work }
+import ./worst
+
+// A region with no more runs of mismatches than this has them all listed.
+const runs_to_list = 4
+const rows_to_show = 21
+
+// Whether each trace ends with how far off its input is.
+fn shows_distance(chain: Chain, options: Options) -> Bool {
+  options.worst or not chain.tolerance.is_zero()
+}
+
+pub fn trace_input(chain: Chain, input: Number, text: Str, options: Options) -> (Verdict, Text) {
+  claim succeeds == chain.has_input(input.atoms())
+  claim if succeeds {
+    result.0 == if chain.differs_at(input.atoms()) { Verdict.differs } else { :safe }
+  }
+
+  claim before report.too_large(about, inputs) {
+    about == chain and inputs.start.atoms() == input.atoms() == inputs.end.atoms() - 1
+  }
+
+  if not chain.takes(input) {
+    fail Refusal { message: "{text} isn't a value of the --from format" }
+  }
+
+  trace = chain.trace(input)
+  differs = chain.differs_in(trace)
+  details = report.trace(chain, trace, shows_distance(chain, options))
+    + report.too_large(chain, Span.closed(input, input))
+  (
+    if differs { :differs } else { :safe },
+    report.input_headline(differs, chain.tolerance) + details,
+  )
+}
+
+pub fn decide_range(chain: Chain, range: Span, options: Options) -> (Verdict, Text) {
+  spec low = range.start.atoms()
+  spec high = range.end.atoms()
+
+  // A range is refused just when it holds no input, and the verdict is about the whole of it.
+  claim fails == ledger.is_gap(chain, low, high)
+  claim if succeeds and result.0 is not :undecided {
+    (result.0 is :safe) == chain.is_safe_between(low, high)
+  }
+
+  // It never denies a mismatch that the report traces, whichever search found it.
+  claim if succeeds and result.0 is not :differs {
+    every report.trace(_, shown, _) returned _ { not chain.differs_at(shown.input.atoms()) }
+  }
+
+  claim if succeeds {
+    every report.heading(_, stated) returned _ { stated == result.0 }
+  }
+
+  // Each part of the report is about the whole range, and a row that differs comes with an example.
+  claim before report.heading(about, _) { about.chain == chain and about.range == range }
+  claim before report.stretches(about) { about.chain == chain and about.range == range }
+  claim before report.too_large(about, inputs) { about == chain and inputs == range }
+  claim if succeeds { report.too_large returned _ }
+  claim before report.examples(about, shown, _) {
+    about.chain == chain
+      and about.range == range
+      and (options.examples == 0
+        or not shown.traces.is_empty()
+        or survey.verdict(about) is not :differs)
+  }
+
+  // If a sign's everyday inputs were all decided, the report doesn't call any of them undecided.
+  claim before report.stretches(rows) {
+    any everyday.catch_up(_, _, _) returned decided {
+      summary.spares(decided.stretches, rows.stretches, everyday.spans())
+    }
+  }
+
+  // The worst case is about the whole range too, and is compared with the examples that are shown.
+  claim before report.worst_case(about, inputs, _) { about == chain and inputs == range }
+  claim before report.examples(_, listed, _) {
+    not options.worst or worst.find(shown: listed.traces) returned _
+  }
+
+  var work = Work(options.work)
+  detail: survey.Detail = if options.all { :every_run } else { :runs_per_region(runs_to_list) }
+  account = everyday.catch_up(survey.survey(chain, range, detail, edit work), detail, options.work)
+  stretches = account.stretches
+  proof ledger.in_order(chain, stretches, low, high)
+  if stretches.is_empty() {
+    fail Refusal { message: "the range holds no value of the --from format" }
+  }
+
+  found = examples.find(account, options.examples, options.work)
+  furthest = if options.worst {
+    some(worst.find(chain, range, found.traces, options.work))
+  } else {
+    none
+  }
+
+  // The worst case has its own work, so it can find a mismatch in a row that's undecided.
+  worst_differs = furthest?.trace is some(trace) and chain.differs_in(trace)
+  verdict = if worst_differs { Verdict.differs } else { survey.verdict(account) }
+  var text = report.heading(account, verdict)
+  if options.all {
+    text += report.stretches(account)
+  } else {
+    text += report.stretches(summary.condense(account, rows_to_show, everyday.spans()))
+  }
+
+  text += report.too_large(chain, range)
+  if furthest is some(shown) { text += report.worst_case(chain, proof_only(range), shown) }
+  text += report.examples(account, found, shows_distance(chain, options))
+  if survey.verdict(account) is :differs {
+    inputs = Span { start: stretches[0].span.start, end: stretches[stretches.size - 1].span.end }
+    text += report.advice(
+      account,
+      advice.find(chain, inputs, found.traces.map(trace => trace.input), options.work),
+    )
+  }
+
+  (verdict, text)
+}

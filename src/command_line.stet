@@ -1,0 +1,131 @@
+// Reads the command line into a chain and its inputs, or says why it can't.
+import big { Nat }
+import cli
+import system
+import ./chain { Chain }
+import ./cut { Span }
+import ./format { Format, Stage }
+import ./notation
+import ./number { Number }
+import ./numeral
+
+// Finds the inputs that a chain of formats rounds differently from its last format alone.
+//
+// Each STAGE is FORMAT or FORMAT:MODE, in the order that a number passes through them.
+//
+// Formats:
+//   binary16 (half), binary32 (float), binary64 (double), binary128 (quad), x87 (extended),
+//   bfloat16 (bf16), tf32, e5m2, decimal32, decimal64, decimal128
+//   bits=P, digits=P      a float with P significant bits or decimal digits
+//   bits=P,EMIN,EMAX      the same with its own exponents, and likewise digits=P,EMIN,EMAX
+//   field=P,S, fixed=P,S  P decimal digits or bits in all, S of them after the point
+//
+// Modes:
+//   even (the default), half-away, half-zero   to the nearest, with that rule for ties
+//   zero, away, up, down                       always in that direction
+//   odd                                        to the neighbor whose last digit is odd
+//
+// Numbers, for --input and the ends of --range:
+//   0.25, -1e-9, 0x1.8p3   in decimal or hexadecimal
+//   32767/32768, -1/3      a fraction A/B of whole decimal numbers, where only A may have a sign
+//
+// An input is D ulp off if the chain and rounding once end D steps apart in the last format.
+//
+// Exit codes: 0 safe, 1 differs, 2 bad command line, 3 undecided, 4 output was lost.
+//
+pub data Options {
+  stages: List<Text>,
+  range: cli.AnyText?,  // the inputs to decide, including both ends
+  input: cli.AnyText?,  // in place of a range, show what happens to this one number
+  from: Text?,  // the format that the inputs start in, if they aren't just any real numbers
+  within: Text = "0",  // accept the inputs that are at most this many ulp off
+  worst: Bool,  // show an input that's furthest off, and how far
+  examples: Size = 3,  // the most examples to show
+  all: Bool,  // list every run of inputs that differ, however many there are
+  work: Size = 2_000_000,  // the most steps for each search, where long numbers count for more
+} where stages.size >= 2, "a chain needs at least two formats"
+
+pub Options is cli.Cli {
+  stages as "STAGE"
+  range as "-r --range LOW..HIGH"
+  input as "-i --input NUMBER"
+  from as "-f --from FORMAT"
+  within as "--within N"
+  worst as "--worst"
+  examples as "-n --examples N"
+  all as "-a --all"
+  work as "-w --work STEPS"
+}
+
+const option_names =
+  "-r --range -i --input -f --from --within --worst -n --examples -a --all -w --work -h --help"
+
+// Why a command line gets exit code 2, although its options could be read.
+pub data Refusal { message: Text }
+
+// What the chain is asked about. `typed` is for messages.
+pub type Inputs = range(Span) | one(input: Number, typed: Text)
+
+// --range and --input take the next word even if it starts with a dash, so that a bad number such
+// as -inf is quoted. If that word is an option's name, they're refused as if the line ended there.
+pub fn read_options() -> Options {
+  words = Env.args()
+  for at, word in words {
+    if not option_names.words().has(word) { continue }
+    _ = cli.parse<Options>("reround", words[..at].map(earlier => earlier[..])) catch e {
+      if e.reason is :missing_value and "{e.name}" is "--range" | "--input" { fail e }
+    }
+  }
+
+  cli.read<Options>("reround", reject_repeats: true)
+}
+
+pub fn read_chain(options: Options) -> Chain {
+  var source: Format? = none, stages = List<Stage>()
+  if options.from is some(name) {
+    source = notation.parse_format(name) catch e {
+      fail Refusal { message: "--from {name}: {e.message}" }
+    }
+  }
+
+  for name in options.stages {
+    stages.push(notation.parse_stage(name) catch e {
+      fail Refusal { message: "{name}: {e.message}" }
+    })
+  }
+
+  tolerance = Nat.parse_radix(options.within, 10, system.no_limit) else fail Refusal {
+    message: "--within {options.within}: expected a whole number, such as 0 or 3",
+  }
+
+  Chain { source, stages, tolerance: tolerance.to_integer() }
+}
+
+pub fn read_inputs(options: Options) -> Inputs {
+  match (options.range, options.input) {
+    (some(range), none) => :range(read_range(range.text()))
+    (none, some(input)) => :one(read_number(input.text()), input.text())
+    else => fail Refusal { message: "give either --range or --input" }
+  }
+}
+
+pub fn read_number(text: Str) -> Number {
+  numeral.parse(text) else fail Refusal {
+    message: "'{text}' isn't a number such as 0.25, -1e-9 or 0x1.8p3, with an exponent within {numeral.max_exponent} of 0, or a fraction such as -1/3, of whole decimal numbers whose second is above 0 and has no sign",
+  }
+}
+
+pub fn read_range(text: Str) -> Span {
+  (low, some(high)) = text.cut_text("..")
+    else fail Refusal { message: "a range is written LOW..HIGH" }
+
+  // "1...5" could end at 5 or at .5. The third dot may also be a fraction's, and those are quoted.
+  if high.starts_with(".") {
+    quote = if text.contains("/") { "'{text}': " } else { "" }
+    fail Refusal { message: "{quote}a range has just two dots, as in 0..0.5" }
+  }
+
+  range = Span.closed(read_number(low), read_number(high))
+  if range.is_empty() { fail Refusal { message: "the range starts above its end" } }
+  range
+}
