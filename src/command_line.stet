@@ -57,8 +57,7 @@ pub Options is cli.Cli {
   work as "-w --work STEPS"
 }
 
-const option_names =
-  "-r --range -i --input -f --from --within --worst -n --examples -a --all -w --work -h --help"
+const option_names = names_in_help()
 
 // Why a command line gets exit code 2, although its options could be read.
 pub data Refusal { message: Text }
@@ -69,15 +68,51 @@ pub type Inputs = range(Span) | one(input: Number, typed: Text)
 // --range and --input take the next word even if it starts with a dash, so that a bad number such
 // as -inf is quoted. If that word is an option's name, they're refused as if the line ended there.
 pub fn read_options() -> Options {
-  words = Env.args()
-  for at, word in words {
-    if not option_names.words().has(word) { continue }
-    _ = cli.parse<Options>("reround", words[..at].map(earlier => earlier[..])) catch e {
-      if e.reason is :missing_value and "{e.name}" is "--range" | "--input" { fail e }
-    }
+  arguments = Env.args()
+  words = arguments.map(argument => argument[..])
+  if find_name_as_value(words) is some(at) and missing_number(words[..at]) is some(error) {
+    fail error
   }
 
   cli.read<Options>("reround", reject_repeats: true)
+}
+
+// Finds the first option's name that stands where the value of --range or --input belongs. The
+// parser is asked about each word alone, since a run of letters such as -ar can want that value
+// too.
+fn find_name_as_value(words: [Str]) -> Int? {
+  var is_value = false
+  for at, word in words {
+    if is_value and option_names.has(word) { return at }
+    is_value = not is_value and word.starts_with("-") and missing_number([word]) is not none
+  }
+
+  none
+}
+
+// The parser's complaint, if it's that the words end before the value of --range or --input.
+fn missing_number(words: [Str]) -> cli.Error? {
+  _ = cli.parse<Options>("reround", words) catch e {
+    if e.reason is :missing_value and "{e.name}" is "--range" | "--input" { return e }
+  }
+
+  none
+}
+
+// The parser lists its options only in the help.
+fn names_in_help() -> List<Text> {
+  _ = cli.parse<Options>("reround", ["--help"]) catch e {
+    return e.help.flat_map(line => names_in_line("{line}"))
+  }
+
+  panic("--help stops the parser")
+}
+
+// An option's line of the help looks like "  -w, --work STEPS  the most steps".
+fn names_in_line(line: Str) -> List<Text> {
+  if not line.starts_with("  -") { return [] }
+  (usage, _) = line.trim().cut_text("  ")
+  usage.words().filter(word => word.starts_with("-")).map(name => Text(name.trim_suffix(",")))
 }
 
 pub fn read_chain(options: Options) -> Chain {
