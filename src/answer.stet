@@ -1,12 +1,13 @@
 // Answers a question about one input or a range, with a verdict and the report that explains it.
 import ./advice
 import ./chain { Chain }
-import ./command_line { Options, Refusal }
+import ./command_line { Options }
 import ./cut { Span }
 import ./everyday
 import ./examples
 import ./ledger
 import ./number { Number }
+import ./refusal { Refusal }
 import ./report
 import ./summary
 import ./survey { Verdict }
@@ -22,7 +23,7 @@ fn shows_distance(chain: Chain, options: Options) -> Bool {
   options.worst or not chain.tolerance.is_zero()
 }
 
-pub fn trace_input(chain: Chain, input: Number, text: Str, options: Options) -> (Verdict, Text) {
+pub fn trace_input(chain: Chain, input: Number, typed: Str, options: Options) -> (Verdict, Text) {
   claim succeeds == chain.has_input(input.atoms())
   claim if succeeds {
     result.0 == if chain.differs_at(input.atoms()) { Verdict.differs } else { :safe }
@@ -32,9 +33,7 @@ pub fn trace_input(chain: Chain, input: Number, text: Str, options: Options) -> 
     about == chain and inputs.start.atoms() == input.atoms() == inputs.end.atoms() - 1
   }
 
-  if not chain.takes(input) {
-    fail Refusal { message: "{text} isn't a value of the --from format" }
-  }
+  if not chain.takes(input) { fail Refusal.not_an_input(typed) }
 
   trace = chain.trace(input)
   differs = chain.differs_in(trace)
@@ -96,9 +95,7 @@ pub fn decide_range(chain: Chain, range: Span, options: Options) -> (Verdict, Te
   account = everyday.catch_up(survey.survey(chain, range, detail, edit work), detail, options.work)
   stretches = account.stretches
   proof ledger.in_order(chain, stretches, low, high)
-  if stretches.is_empty() {
-    fail Refusal { message: "the range holds no value of the --from format" }
-  }
+  if stretches.is_empty() { fail Refusal.range_without_inputs }
 
   found = examples.find(account, options.examples, options.work)
   furthest = if options.worst {

@@ -1,4 +1,4 @@
-// Reads the command line into a chain and its inputs, or says why it can't.
+// Reads the command line into a chain and its inputs.
 import big { Nat }
 import cli
 import system
@@ -8,6 +8,7 @@ import ./format { Format, Stage }
 import ./notation
 import ./number { Number }
 import ./numeral
+import ./refusal { Refusal }
 
 // Finds the inputs that a chain of formats rounds differently from its last format alone.
 //
@@ -58,9 +59,6 @@ pub Options is cli.Cli {
 }
 
 const option_names = names_in_help()
-
-// Why a command line gets exit code 2, although its options could be read.
-pub data Refusal { message: Text }
 
 // What the chain is asked about. `typed` is for messages.
 pub type Inputs = range(Span) | one(input: Number, typed: Text)
@@ -118,20 +116,15 @@ fn names_in_line(line: Str) -> List<Text> {
 pub fn read_chain(options: Options) -> Chain {
   var source: Format? = none, stages = List<Stage>()
   if options.from is some(name) {
-    source = notation.parse_format(name) catch e {
-      fail Refusal { message: "--from {name}: {e.message}" }
-    }
+    source = notation.parse_format(name) catch e { fail Refusal.bad_source(name, e) }
   }
 
   for name in options.stages {
-    stages.push(notation.parse_stage(name) catch e {
-      fail Refusal { message: "{name}: {e.message}" }
-    })
+    stages.push(notation.parse_stage(name) catch e { fail Refusal.bad_stage(name, e) })
   }
 
-  tolerance = Nat.parse_radix(options.within, 10, system.no_limit) else fail Refusal {
-    message: "--within {options.within}: expected a whole number, such as 0 or 3",
-  }
+  tolerance = Nat.parse_radix(options.within, 10, system.no_limit)
+    else fail Refusal.bad_tolerance(options.within)
 
   Chain { source, stages, tolerance: tolerance.to_integer() }
 }
@@ -140,27 +133,23 @@ pub fn read_inputs(options: Options) -> Inputs {
   match (options.range, options.input) {
     (some(range), none) => :range(read_range(range.text()))
     (none, some(input)) => :one(read_number(input.text()), input.text())
-    else => fail Refusal { message: "give either --range or --input" }
+    else => fail Refusal.needs_range_or_input
   }
 }
 
-pub fn read_number(text: Str) -> Number {
-  numeral.parse(text) else fail Refusal {
-    message: "'{text}' isn't a number such as 0.25, -1e-9 or 0x1.8p3, with an exponent within {numeral.max_exponent} of 0, or a fraction such as -1/3, of whole decimal numbers whose second is above 0 and has no sign",
-  }
-}
+pub fn read_number(text: Str) -> Number { numeral.parse(text) else fail Refusal.not_a_number(text) }
 
 pub fn read_range(text: Str) -> Span {
-  (low, some(high)) = text.cut_text("..")
-    else fail Refusal { message: "a range is written LOW..HIGH" }
-
-  // "1...5" could end at 5 or at .5. The third dot may also be a fraction's, and those are quoted.
-  if high.starts_with(".") {
-    quote = if text.contains("/") { "'{text}': " } else { "" }
-    fail Refusal { message: "{quote}a range has just two dots, as in 0..0.5" }
-  }
+  (low, some(high)) = text.cut_text("..") else fail Refusal.no_dots
+  if high.starts_with(".") { fail third_dot(text) }
 
   range = Span.closed(read_number(low), read_number(high))
-  if range.is_empty() { fail Refusal { message: "the range starts above its end" } }
+  if range.is_empty() { fail Refusal.backward_range }
   range
+}
+
+// "1...5" could end at 5 or at .5, so it's refused. In "1...5/2" the third dot could also be a
+// point in the fraction, and a fraction that can't be read is always quoted.
+fn third_dot(range: Str) -> Refusal {
+  if range.contains("/") { :third_dot_or_bad_fraction(range) } else { :third_dot }
 }

@@ -23,7 +23,7 @@ fn run(options: Options) -> (Verdict, Text) {
 fn main() -> u8 {
   options = command_line.read_options() catch e { return cli.report(e) }
   (verdict, text) = run(options) catch e {
-    return io.report(2, "reround: {system.unquoted_line(e.message)}")
+    return io.report(2, "reround: {system.unquoted_line(e.message())}")
   }
 
   io.with_stdout(add => add(text)) catch e { return io.report(4, "reround: output was lost: {e}") }
