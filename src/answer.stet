@@ -117,11 +117,10 @@ pub fn decide_range(chain: Chain, range: Span, options: Options) -> (Verdict, Te
   text += report.too_large(chain, range)
   if furthest is some(shown) { text += report.worst_case(chain, proof_only(range), shown) }
   text += report.examples(account, found, shows_distance(chain, options))
-  if survey.verdict(account) is :differs {
-    inputs = Span { start: stretches[0].span.start, end: stretches[stretches.size - 1].span.end }
+  if account.has_mismatch() {
     text += report.advice(
       account,
-      advice.find(chain, inputs, found.traces.map(trace => trace.input), options.work),
+      advice.find(chain, account.extent(), found.traces.map(trace => trace.input), options.work),
     )
   }
 

@@ -76,8 +76,7 @@ pub fn read_options() -> Options {
 }
 
 // Finds the first option's name that stands where the value of --range or --input belongs. The
-// parser is asked about each word alone, since a run of letters such as -ar can want that value
-// too.
+// parser is asked about each word alone, as a run of letters such as -ar can also want that value.
 fn find_name_as_value(words: [Str]) -> Int? {
   var is_value = false
   for at, word in words {

@@ -109,5 +109,9 @@ pub fn Span.overlaps(self, other: Span) -> Bool {
   not @common(other).is_empty()
 }
 
+pub fn Span.is_inside(self, other: Span) -> Bool {
+  not @start.is_below(other.start) and not other.end.is_below(@end)
+}
+
 pub fn Span.is_empty(self) -> Bool { not @start.is_below(@end) }
 pub fn Span.negated(self) -> Span { Span { start: @end.negated(), end: @start.negated() } }

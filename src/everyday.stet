@@ -47,10 +47,7 @@ pub fn catch_up(take account: Account, detail: Detail, work_limit: Size) -> Acco
 
 // Some of the span is undecided, and there are inputs outside it that could have taken the work.
 fn may_be_starved(account: Account, span: Span) -> Bool {
-  stretches = account.stretches
-  account.is_undecided_in(span)
-    and (stretches[0].span.start.is_below(span.start)
-      or span.end.is_below(stretches[stretches.size - 1].span.end))
+  account.is_undecided_in(span) and not account.extent().is_inside(span)
 }
 
 // An account of the range, in which the inputs outside `span` are undecided.

@@ -6,7 +6,7 @@ import big
 import ./chain { Chain, Trace, mirroring }
 import ./cut { Cut, Span }
 import ./format { Format, fewer_digits, values_are_even }
-import ./ledger { Account, Stretch }
+import ./ledger { Account, Stretch, shows_mismatch }
 import ./notation
 import ./number { Number, Radix, infinity }
 import ./numeral
@@ -86,11 +86,10 @@ pub fn find(account: Account, count: Size, work_limit: Size) -> Examples {
     not result.is_cut_short
   }
 
-  claim result.traces.is_empty()
-    == (count == 0 or not account.stretches.any(stretch => stretch.status.differs()))
+  claim result.traces.is_empty() == (count == 0 or not shows_mismatch(account.stretches))
 
   if count == 0 { return Examples {} }
-  first = account.stretches.first_where(stretch => stretch.status.differs()) else return Examples {}
+  first = account.stretches.first_where(stretch => stretch.differs()) else return Examples {}
 
   low = account.range.start.value
   if low.is_endless() and low.equals(account.range.end.value) {
@@ -100,7 +99,7 @@ pub fn find(account: Account, count: Size, work_limit: Size) -> Examples {
   chain = account.chain
   most = most_digits(chain, first_mismatch(chain, first))
   rows = summary.condense(account, spans_to_search).stretches
-  spans = rows.filter(row => row.status.differs()).map(row => row.span)
+  spans = rows.filter(row => row.differs()).map(row => row.span)
   proof ledger.in_order(chain, rows, account.range.start.atoms(), account.range.end.atoms())
   var work = Work(work_limit)
   findings = short_candidates(chain, spans, most, count, edit work)
@@ -116,7 +115,7 @@ pub fn find(account: Account, count: Size, work_limit: Size) -> Examples {
         or every earlier in account.stretches[..done] { not earlier.status.differs() }
 
       if candidates.size >= wanted { break }
-      if not stretch.status.differs() { continue }
+      if not stretch.differs() { continue }
       candidates.push(Candidate(chain, most, first_mismatch(chain, stretch)))
     }
   }
@@ -210,8 +209,7 @@ fn may_have_shorter(chain: Chain, rows: [Stretch], digits: Int, ruled_out: Int) 
   fewer = digits - 1
   if fewer == 0 { return false }
 
-  unsettled =
-    rows.filter(row => row.status is :undecided or (row.status.differs() and ruled_out < fewer))
+  unsettled = rows.filter(row => row.is_undecided() or (row.differs() and ruled_out < fewer))
   spans = unsettled.map(row => row.span)
   var no_work = Work(0)
   candidates_with(fewer, chain, spans, :first_mismatch, edit no_work).ruled_out < fewer
@@ -271,10 +269,9 @@ fn candidates_with(
       and (chain.source is not none or is_normal_in(inputs, span))
     proof if is_clear { clearing(chain, narrowed, inputs, span) }
 
-    stretches = account.stretches
-    proof ledger.in_order(narrowed, stretches, span.start.atoms(), span.end.atoms())
-    for stretch in stretches {
-      if not stretch.status.differs() { continue }
+    proof ledger.in_order(narrowed, account.stretches, span.start.atoms(), span.end.atoms())
+    for stretch in account.stretches {
+      if not stretch.differs() { continue }
       for input in known_inputs(narrowed, stretch) {
         proof same_stages(narrowed, chain, input.atoms())
         prove span.has(input.atoms()) and chain.is_mismatch(input.atoms())

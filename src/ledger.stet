@@ -41,6 +41,9 @@ pub table Reason | words: Str {
 // With a source format, `span` runs from the stretch's first input to its last.
 pub data Stretch { span: Span, status: Status, reasons: List<Reason> = [] }
 
+pub fn Stretch.differs(self) -> Bool { @status.differs() }
+pub fn Stretch.is_undecided(self) -> Bool { @status is :undecided }
+
 pub spec fn Stretch.is_true(self, chain: Chain) -> Bool {
   @status.is_true(chain, @span.start.atoms(), @span.end.atoms())
 }
@@ -77,11 +80,31 @@ pub spec fn is_account(chain: Chain, stretches: [Stretch], range: Span) -> Bool 
   accounts_for(chain, stretches, range.start.atoms(), range.end.atoms())
 }
 
+pub spec fn shows_mismatch(stretches: [Stretch]) -> Bool {
+  any stretch in stretches { stretch.status is :all_differ | :some_differ }
+}
+
+pub spec fn is_decided(stretches: [Stretch]) -> Bool {
+  every stretch in stretches { stretch.status is not :undecided }
+}
+
 // No undecided stretch reaches into the span.
 pub spec fn is_decided_in(stretches: [Stretch], span: Span) -> Bool {
   every stretch in stretches {
     stretch.status is not :undecided or not stretch.span.meets(span)
   }
+}
+
+pub fn any_differs(stretches: [Stretch]) -> Bool {
+  claim result == shows_mismatch(stretches)
+
+  stretches.any(stretch => stretch.differs())
+}
+
+pub fn any_undecided(stretches: [Stretch]) -> Bool {
+  claim result == not is_decided(stretches)
+
+  stretches.any(stretch => stretch.is_undecided())
 }
 
 // Stretches that hold all of a range's inputs, and say only what's true of them. A verdict or a
@@ -99,10 +122,22 @@ pub fn Account.new(take chain: Chain, take range: Span, take stretches: List<Str
   Account { chain, range, stretches }
 }
 
+pub fn Account.has_mismatch(self) -> Bool { any_differs(@stretches) }
+pub fn Account.has_undecided(self) -> Bool { any_undecided(@stretches) }
+
+pub fn Account.differing(self) -> List<Stretch> { @stretches.filter(stretch => stretch.differs()) }
+
+// From the range's first input to its last.
+pub fn Account.extent(self) -> Span {
+  require not @stretches.is_empty()
+
+  Span { start: @stretches[0].span.start, end: @stretches[@stretches.size - 1].span.end }
+}
+
 pub fn Account.is_undecided_in(self, span: Span) -> Bool {
   claim result == not is_decided_in(@stretches, span)
 
-  @stretches.any(stretch => stretch.status is :undecided and stretch.span.overlaps(span))
+  @stretches.any(stretch => stretch.is_undecided() and stretch.span.overlaps(span))
 }
 
 // What an account means to a reader: an input is in just one stretch if it's in the range, or else
@@ -176,7 +211,7 @@ pub fn Ledger.new(chain: Chain, span: Span) -> Ledger {
 
 pub fn Ledger.is_done(self) -> Bool { not @at.is_below(@end) }
 
-pub fn Ledger.has_mismatch(self) -> Bool { @stretches.any(stretch => stretch.status.differs()) }
+pub fn Ledger.has_mismatch(self) -> Bool { any_differs(@stretches) }
 
 pub spec fn Ledger.may_mark(self, up_to: Cut?, status: Status) -> Bool {
   end = min(@end.atoms(), atoms_of(up_to))

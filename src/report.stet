@@ -81,7 +81,7 @@ pub fn stretches(account: Account) -> Text {
     text.add("  {label(stretch.status).pad_end(width)}  {interval(stretch.span)}{why}\n")
   }
 
-  if stretches.any(stretch => stretch.status is :undecided) {
+  if account.has_undecided() {
     text.add("  To decide more, raise --work or narrow the range.\n")
   }
 

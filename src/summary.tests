@@ -14,8 +14,7 @@ test "a condensed account is still true, and has the same verdict" (seed: u32, l
     condensed = condense(account, rows)
     expect plain.fault_in(condensed.stretches, outcomes) == none
     expect survey.verdict(condensed) == survey.verdict(account)
-    expect condensed.stretches.any(row => row.status is :undecided)
-      == account.stretches.any(row => row.status is :undecided)
+    expect condensed.has_undecided() == account.has_undecided()
   }
 }
 

@@ -7,7 +7,9 @@ import ./conditions
 import ./cut { Cut, Span, atoms_of }
 import ./distance { Ulps }
 import ./grid { Grids, Whole }
-import ./ledger { Account, Ledger, Stretch, accounts_for, covers, end_of, is_account, is_gap }
+import ./ledger {
+  Account, Ledger, Stretch, accounts_for, covers, end_of, is_account, is_decided, is_gap,
+}
 import ./number { Number }
 import ./region { Region }
 import ./suspects { Suspects }
@@ -35,8 +37,8 @@ pub fn verdict(account: Account) -> Verdict {
     )
   }
 
-  if account.stretches.any(stretch => stretch.status.differs()) { return :differs }
-  if account.stretches.any(stretch => stretch.status is :undecided) { :undecided } else { :safe }
+  if account.has_mismatch() { return :differs }
+  if account.has_undecided() { :undecided } else { :safe }
 }
 
 // How much to find out about the inputs that differ.
@@ -55,7 +57,7 @@ fn Detail.lists_another(self, runs_found: Int) -> Bool {
 }
 
 fn Detail.is_met_by(self, stretches: [Stretch]) -> Bool {
-  self is :first_mismatch | :first_per_region and stretches.any(stretch => stretch.status.differs())
+  self is :first_mismatch | :first_per_region and ledger.any_differs(stretches)
 }
 
 // Each region gets at most `allowance` checks in a pass.
@@ -74,9 +76,7 @@ pub fn survey(chain: Chain, range: Span, detail: Detail, edit work: Work) -> Acc
   claim result.chain == chain and result.range == range
 
   // It doesn't give up while there's work left, unless a mismatch was all that was asked for.
-  claim work.left == 0
-    or result.stretches.all(stretch => stretch.status is not :undecided)
-    or detail.is_met_by(result.stretches)
+  claim work.left == 0 or is_decided(result.stretches) or detail.is_met_by(result.stretches)
 
   settle(chain, range, [Stretch { span: range, status: :undecided }], detail, edit work)
 }
@@ -118,14 +118,12 @@ fn settle(
 ) -> Account {
   proved require is_draft(chain, draft, range)
   claim result.chain == chain and result.range == range
-  claim work.left == 0
-    or result.stretches.all(stretch => stretch.status is not :undecided)
-    or detail.is_met_by(result.stretches)
+  claim work.left == 0 or is_decided(result.stretches) or detail.is_met_by(result.stretches)
 
   var stretches = draft, pass = Pass { detail, allowance: first_allowance }
   loop {
     stretches = revisit(chain, proof_only(range), stretches, pass, edit work)
-    if work.left == 0 or stretches.all(stretch => stretch.status is not :undecided) { break }
+    if work.left == 0 or not ledger.any_undecided(stretches) { break }
     if detail.is_met_by(stretches) { break }
     pass.allowance *= 8
   }
@@ -149,7 +147,7 @@ fn revisit(
   for at, stretch in take stretches {
     invariant accounts_for(chain, revised, low, end_of(old stretches, at, low))
 
-    if stretch.status is not :undecided {
+    if not stretch.is_undecided() {
       spec (before, added) = (revised, stretch)
       ledger.append(edit revised, stretch)
       proof ledger.extending(chain, before, added, revised, low)

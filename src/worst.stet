@@ -5,7 +5,7 @@ import ./chain { Chain, Trace, at_most_infinite }
 import ./cut { Span }
 import ./distance { Distance, Ulps }
 import ./examples
-import ./ledger { Account, Stretch }
+import ./ledger { Account, Stretch, shows_mismatch }
 import ./number { Number, infinity }
 import ./survey
 import ./work { Work }
@@ -128,7 +128,7 @@ fn Record.offer_all(edit self, account: Account) -> List<Stretch> {
   proved require account.chain.source == @chain.source, account.chain.stages == @chain.stages
   proved require is_inside(account.range, @range)
   claim result.is_empty() or @distance.steps() > account.chain.tolerance.value()
-  claim result.is_empty() == not account.stretches.any(stretch => stretch.status.differs())
+  claim result.is_empty() == not shows_mismatch(account.stretches)
   claim every stretch in result { is_inside(stretch.span, @range) }
 
   proof ledger.in_order(
@@ -137,7 +137,7 @@ fn Record.offer_all(edit self, account: Account) -> List<Stretch> {
     account.range.start.atoms(),
     account.range.end.atoms(),
   )
-  differing = account.stretches.filter(stretch => stretch.status.differs())
+  differing = account.differing()
   for done, stretch in differing {
     invariant done == 0 or @distance.steps() > account.chain.tolerance.value()
 
@@ -156,9 +156,9 @@ fn Record.find_distance(edit self, edit work: Work) -> Bool {
     survey.survey(@chain.within(Integer.from_int(0)), @range, :first_mismatch, edit work)
 
   // An infinite distance takes only a few steps to find, and ends the search.
-  if survey.verdict(account) is :differs { _ = @probe(copy @range, @most_ulps(), edit work) }
+  if account.has_mismatch() { _ = @probe(copy @range, @most_ulps(), edit work) }
 
-  while survey.verdict(account) is :differs {
+  while account.has_mismatch() {
     invariant @is_raised(old self) and account.range == @range
     invariant account.chain.source == @chain.source and account.chain.stages == @chain.stages
     invariant account.chain.tolerance.value() <= @distance.steps()
