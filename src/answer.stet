@@ -93,9 +93,7 @@ pub fn decide_range(chain: Chain, range: Span, options: Options) -> (Verdict, Te
   var work = Work(options.work)
   detail: survey.Detail = if options.all { :every_run } else { :runs_per_region(runs_to_list) }
   account = everyday.catch_up(survey.survey(chain, range, detail, edit work), detail, options.work)
-  stretches = account.stretches
-  proof ledger.in_order(chain, stretches, low, high)
-  if stretches.is_empty() { fail Refusal.range_without_inputs }
+  if account.stretches.is_empty() { fail Refusal.range_without_inputs }
 
   found = examples.find(account, options.examples, options.work)
   furthest = if options.worst {

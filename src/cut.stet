@@ -109,7 +109,13 @@ pub fn Span.overlaps(self, other: Span) -> Bool {
   not @common(other).is_empty()
 }
 
+pub spec fn Span.is_part_of(self, other: Span) -> Bool {
+  other.start.atoms() <= @start.atoms() and @end.atoms() <= other.end.atoms()
+}
+
 pub fn Span.is_inside(self, other: Span) -> Bool {
+  claim result == @is_part_of(other)
+
   not @start.is_below(other.start) and not other.end.is_below(@end)
 }
 

@@ -31,12 +31,6 @@ pub fn catch_up(take account: Account, detail: Detail, work_limit: Size) -> Acco
     invariant best.chain == original.chain and best.range == original.range
 
     if may_be_starved(best, span) {
-      proof ledger.in_order(
-        best.chain,
-        best.stretches,
-        best.range.start.atoms(),
-        best.range.end.atoms(),
-      )
       best =
         overlay.combine(best, survey_only(span, best.chain, best.range, detail, work_limit / 2))
     }

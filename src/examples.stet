@@ -100,7 +100,6 @@ pub fn find(account: Account, count: Size, work_limit: Size) -> Examples {
   most = most_digits(chain, first_mismatch(chain, first))
   rows = summary.condense(account, spans_to_search).stretches
   spans = rows.filter(row => row.differs()).map(row => row.span)
-  proof ledger.in_order(chain, rows, account.range.start.atoms(), account.range.end.atoms())
   var work = Work(work_limit)
   findings = short_candidates(chain, spans, most, count, edit work)
   var candidates = findings.candidates
@@ -142,7 +141,6 @@ fn only_example(account: Account, stretch: Stretch) -> Trace {
   proved require range.start.value.atoms() == range.end.value.atoms()
   claim is_example(result, chain, range) and is_shortest(result.input, chain, range)
 
-  proof ledger.in_order(chain, account.stretches, range.start.atoms(), range.end.atoms())
   checked_trace(account, first_mismatch(account.chain, stretch))
 }
 
@@ -269,7 +267,6 @@ fn candidates_with(
       and (chain.source is not none or is_normal_in(inputs, span))
     proof if is_clear { clearing(chain, narrowed, inputs, span) }
 
-    proof ledger.in_order(narrowed, account.stretches, span.start.atoms(), span.end.atoms())
     for stretch in account.stretches {
       if not stretch.differs() { continue }
       for input in known_inputs(narrowed, stretch) {

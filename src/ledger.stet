@@ -115,10 +115,12 @@ pub type Account {
   pub readonly stretches: List<Stretch>,
 }
   claim is_account(@chain, @stretches, @range)
+  claim every stretch in @stretches { stretch.span.is_part_of(@range) }
 
 pub fn Account.new(take chain: Chain, take range: Span, take stretches: List<Stretch>) -> Account {
   proved require is_account(chain, stretches, range)
 
+  proof in_order(chain, stretches, range.start.atoms(), range.end.atoms())
   Account { chain, range, stretches }
 }
 

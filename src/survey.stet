@@ -28,14 +28,7 @@ pub fn verdict(account: Account) -> Verdict {
 
   // Neither answer is ever wrong about the range.
   claim if result == :safe { is_safe } by { all_safe(account) }
-  claim if result == :differs { not is_safe } by {
-    ledger.in_order(
-      account.chain,
-      account.stretches,
-      account.range.start.atoms(),
-      account.range.end.atoms(),
-    )
-  }
+  claim if result == :differs { not is_safe }
 
   if account.has_mismatch() { return :differs }
   if account.has_undecided() { :undecided } else { :safe }

@@ -36,10 +36,6 @@ spec fn is_input(x: Number, chain: Chain, range: Span) -> Bool {
   range.has(x.atoms()) and chain.has_input(x.atoms())
 }
 
-spec fn is_inside(span: Span, range: Span) -> Bool {
-  range.start.atoms() <= span.start.atoms() and span.end.atoms() <= range.end.atoms()
-}
-
 spec fn is_limit(distance: Int, chain: Chain, range: Span) -> Bool {
   every x in range.start.atoms()..range.end.atoms() {
     not chain.has_input(x) or chain.distance_at(x) <= distance
@@ -126,17 +122,11 @@ fn Record.offer(edit self, input: Number, prefers_short: Bool = false) {
 // Offers the known mismatch of each stretch that differs, and returns those stretches.
 fn Record.offer_all(edit self, account: Account) -> List<Stretch> {
   proved require account.chain.source == @chain.source, account.chain.stages == @chain.stages
-  proved require is_inside(account.range, @range)
+  proved require account.range.is_part_of(@range)
   claim result.is_empty() or @distance.steps() > account.chain.tolerance.value()
   claim result.is_empty() == not shows_mismatch(account.stretches)
-  claim every stretch in result { is_inside(stretch.span, @range) }
+  claim every stretch in result { stretch.span.is_part_of(@range) }
 
-  proof ledger.in_order(
-    account.chain,
-    account.stretches,
-    account.range.start.atoms(),
-    account.range.end.atoms(),
-  )
   differing = account.differing()
   for done, stretch in differing {
     invariant done == 0 or @distance.steps() > account.chain.tolerance.value()
@@ -176,7 +166,7 @@ fn Record.find_distance(edit self, edit work: Work) -> Bool {
 
 // Raises the record toward the greatest distance in a span, by doubling and then by bisection.
 fn Record.climb(edit self, span: Span, edit work: Work) {
-  proved require is_inside(span, @range)
+  proved require span.is_part_of(@range)
 
   var ceiling: Ulps? = none
   while work.left > 0 and @distance is :ulps(reached) {
@@ -188,7 +178,7 @@ fn Record.climb(edit self, span: Span, edit work: Work) {
 
 // Takes a quick look for an input that's more than `goal` off, and returns whether it found one.
 fn Record.probe(edit self, span: Span, goal: Ulps, edit work: Work) -> Bool {
-  proved require is_inside(span, @range)
+  proved require span.is_part_of(@range)
 
   not @offer_all(survey.glance(@chain.within(goal), span, edit work)).is_empty()
 }
