@@ -2,7 +2,7 @@
 // ones, whose magnitudes are from 1e-40 to 1e40, a survey of their own.
 import ./chain { Chain }
 import ./cut { Span }
-import ./ledger { Account, Stretch, is_account }
+import ./ledger { Account }
 import ./number { Radix }
 import ./overlay { loses_nothing }
 import ./survey { Detail }
@@ -52,19 +52,11 @@ fn survey_only(span: Span, chain: Chain, range: Span, detail: Detail, work_limit
   inside = range.common(span)
   spec (low, high) = (range.start.atoms(), range.end.atoms())
   spec (start, end) = (inside.start.atoms(), inside.end.atoms())
-  below = stretches_of(chain, Span { start: range.start, end: inside.start }, detail, 0)
-  within = stretches_of(chain, inside, detail, work_limit)
-  above = stretches_of(chain, Span { start: inside.end, end: range.end }, detail, 0)
+  var work = Work(work_limit)
+  below = survey.unchecked(chain, Span { start: range.start, end: inside.start })
+  within = survey.survey(chain, inside, detail, edit work).stretches
+  above = survey.unchecked(chain, Span { start: inside.end, end: range.end })
   proof ledger.concatenating(chain, below, within, low, start, end)
   proof ledger.concatenating(chain, below + within, above, low, end, high)
   Account(copy chain, copy range, below + within + above)
-}
-
-fn stretches_of(chain: Chain, span: Span, detail: Detail, work_limit: Size) -> List<Stretch> {
-  proved require span.start.atoms() <= span.end.atoms()
-  claim is_account(chain, result, span)
-
-  if span.is_empty() { return [] }
-  var work = Work(work_limit)
-  survey.survey(chain, span, detail, edit work).stretches
 }

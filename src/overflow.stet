@@ -51,13 +51,12 @@ fn positive_span(chain: Chain, range: Span) -> Span? {
     if is_too_large(chain, range, x) { result is some(span) and span.has(x) }
   }
 
-  threshold = chain.last().too_large_from()
-  start = if threshold.is_below(range.start) { range.start } else { threshold }
-  if not start.is_below(range.end) { return none }
-  source = chain.source else return Span { start, end: range.end }
+  too_large = Span { start: chain.last().too_large_from(), end: range.end }.common(range)
+  if too_large.is_empty() { return none }
+  source = chain.source else return too_large
 
-  last = try source.last_before(range.end)
-  proof format.none_after_last(source, range.end.atoms(), last)
-  span = Span.closed(try source.first_after(start), last)
+  last = try source.last_before(too_large.end)
+  proof format.none_after_last(source, too_large.end.atoms(), last)
+  span = Span.closed(try source.first_after(too_large.start), last)
   if span.is_empty() { none } else { span }
 }

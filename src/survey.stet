@@ -74,6 +74,17 @@ pub fn survey(chain: Chain, range: Span, detail: Detail, edit work: Work) -> Acc
   settle(chain, range, [Stretch { span: range, status: :undecided }], detail, edit work)
 }
 
+// Calls all of a span's inputs undecided. A survey with no work does just that, and still trims the
+// span to its first and last inputs.
+pub fn unchecked(chain: Chain, span: Span) -> List<Stretch> {
+  proved require span.start.atoms() <= span.end.atoms()
+  claim is_account(chain, result, span)
+
+  if span.is_empty() { return [] }
+  var no_work = Work(0)
+  survey(chain, span, :every_run, edit no_work).stretches
+}
+
 // Surveys an account's range again with a wider tolerance, apart from what's already safe.
 pub fn loosen(account: Account, tolerance: Ulps, edit work: Work) -> Account {
   proved require tolerance.value() >= account.chain.tolerance.value()

@@ -26,6 +26,15 @@ test "wherever the work runs out, what's said is true and nothing is left out" (
   }
 }
 
+test "an unchecked span has all of its inputs, and decides none" (seed: u32) {
+  var rng = random.new(seed)
+  chain = plain.each_chain(edit rng)
+  (low, high) = plain.small_range(edit rng)
+  stretches = unchecked(chain, plain.closed(low, high))
+  expect plain.fault_in(stretches, plain.outcomes(chain, low, high)) == none
+  expect stretches.all(stretch => stretch.status is :undecided)
+}
+
 // Random chains seldom get as far as a period. These do, and have mismatches in other regions.
 test "what's settled by a period gets the model's answer" {
   names = each(
