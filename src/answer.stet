@@ -1,18 +1,18 @@
 // Answers a question about one input or a range, with a verdict and the report that explains it.
-import ./advice
+import ./advice { Advice, is_safer }
 import ./chain { Chain }
 import ./command_line { Options }
 import ./cut { Span }
 import ./everyday
-import ./examples
-import ./ledger
+import ./examples { Examples, are_fit_to_show }
+import ./ledger { Account }
 import ./number { Number }
 import ./refusal { Refusal }
 import ./report
 import ./summary
-import ./survey { Verdict }
+import ./survey { Detail, Verdict }
 import ./work { Work }
-import ./worst
+import ./worst { Worst, is_worst }
 
 // A region with no more runs of mismatches than this has them all listed.
 const runs_to_list = 4
@@ -90,37 +90,73 @@ pub fn decide_range(chain: Chain, range: Span, options: Options) -> (Verdict, Te
     not options.worst or worst.find(shown: listed.traces) returned _
   }
 
-  var work = Work(options.work)
-  detail: survey.Detail = if options.all { :every_run } else { :runs_per_region(runs_to_list) }
-  account = everyday.catch_up(survey.survey(chain, range, detail, edit work), detail, options.work)
+  account = survey_range(chain, range, options)
   if account.stretches.is_empty() { fail Refusal.range_without_inputs }
 
-  found = examples.find(account, options.examples, options.work)
+  answer = Answer.of(account, options)
+  verdict = answer.verdict()
+  (verdict, answer.text(verdict, options))
+}
+
+// Surveys the range, and then any everyday inputs that were starved of work.
+fn survey_range(chain: Chain, range: Span, options: Options) -> Account {
+  var work = Work(options.work)
+  detail: Detail = if options.all { :every_run } else { :runs_per_region(runs_to_list) }
+  everyday.catch_up(survey.survey(chain, range, detail, edit work), detail, options.work)
+}
+
+// An account of a range, with what the other searches add to it. Each has its own work limit.
+type Answer { account: Account, examples: Examples, worst: Worst?, advice: Advice? }
+  claim are_fit_to_show(@examples, @account.chain, @account.range)
+  claim @worst is not some(furthest) or is_worst(furthest, @account.chain, @account.range)
+  claim if @advice is some(safer) {
+    every choice in safer.choices { is_safer(choice.chain, @account.chain, @account.range) }
+  }
+
+fn Answer.of(take account: Account, options: Options) -> Answer {
+  claim result.account == old account
+
+  (chain, range) = (account.chain, account.range)
+  shown = examples.find(account, options.examples, options.work)
   furthest = if options.worst {
-    some(worst.find(chain, range, found.traces, options.work))
+    some(worst.find(chain, range, shown.traces, options.work))
   } else {
     none
   }
 
-  // The worst case has its own work, so it can find a mismatch in a row that's undecided.
-  worst_differs = furthest?.trace is some(trace) and chain.differs_in(trace)
-  verdict = if worst_differs { Verdict.differs } else { survey.verdict(account) }
-  var text = report.heading(account, verdict)
-  if options.all {
-    text += report.stretches(account)
+  // Safer chains follow the rows, and not the verdict, which the worst case can turn to DIFFERS.
+  // Otherwise --worst would bring advice into a report that has none without it.
+  safer = if account.has_mismatch() {
+    known = shown.traces.map(trace => trace.input)
+    some(advice.find(chain, account.extent(), known, options.work))
   } else {
-    text += report.stretches(summary.condense(account, rows_to_show, everyday.spans()))
+    none
+  }
+
+  Answer { account, examples: shown, worst: furthest, advice: safer }
+}
+
+// The rows settle it, unless the worst case's search found a mismatch in one that's undecided.
+fn Answer.verdict(self) -> Verdict {
+  if @worst?.trace is some(trace) and @account.chain.differs_in(trace) { return :differs }
+  survey.verdict(@account)
+}
+
+fn Answer.text(self, verdict: Verdict, options: Options) -> Text {
+  (chain, range) = (@account.chain, @account.range)
+  var text = report.heading(@account, verdict)
+  if options.all {
+    text += report.stretches(@account)
+  } else {
+    text += report.stretches(summary.condense(@account, rows_to_show, everyday.spans()))
   }
 
   text += report.too_large(chain, range)
-  if furthest is some(shown) { text += report.worst_case(chain, proof_only(range), shown) }
-  text += report.examples(account, found, shows_distance(chain, options))
-  if account.has_mismatch() {
-    text += report.advice(
-      account,
-      advice.find(chain, account.extent(), found.traces.map(trace => trace.input), options.work),
-    )
+  if @worst is some(furthest) {
+    text += report.worst_case(chain, proof_only(range), furthest)
   }
 
-  (verdict, text)
+  text += report.examples(@account, @examples, shows_distance(chain, options))
+  if @advice is some(safer) { text += report.advice(@account, safer) }
+  text
 }

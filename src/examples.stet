@@ -75,6 +75,15 @@ pub spec fn is_shortest(input: Number, chain: Chain, range: Span) -> Bool {
   }
 }
 
+// They're all examples, in order, and the first is a shortest unless that's said to be unchecked.
+pub spec fn are_fit_to_show(shown: Examples, chain: Chain, range: Span) -> Bool {
+  (every trace in shown.traces { is_example(trace, chain, range) })
+    and are_in_order(shown.traces, chain)
+    and (shown.is_cut_short
+      or shown.traces.first() is not some(first)
+      or is_shortest(first.input, chain, range))
+}
+
 // Returns up to `count` examples from a survey's stretches, the shortest first. If any stretch
 // differs there's at least one, however little work is allowed.
 pub fn find(account: Account, count: Size, work_limit: Size) -> Examples {

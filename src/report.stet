@@ -4,7 +4,7 @@ import ./advice { Advice, is_safer }
 import ./chain { Chain, Trace }
 import ./cut { Span }
 import ./distance { Distance, Ulps }
-import ./examples { Examples, are_in_order, is_example, is_shortest }
+import ./examples { Examples, are_fit_to_show }
 import ./format { Value }
 import ./ledger { Account, Reason, Status, Stretch }
 import ./notation
@@ -127,11 +127,7 @@ pub fn worst_case(chain: Chain, range: ProofOnly<Span>, worst: Worst) -> Text {
 }
 
 pub fn examples(account: Account, shown: Examples, shows_distance: Bool) -> Text {
-  proved require are_in_order(shown.traces, account.chain)
-  proved require shown.is_cut_short
-    or shown.traces.first() is not some(first)
-    or is_shortest(first.input, account.chain, account.range)
-  proved require every example in shown.traces { is_example(example, account.chain, account.range) }
+  proved require are_fit_to_show(shown, account.chain, account.range)
 
   var text = ""
   for at, example in shown.traces {
