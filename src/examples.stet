@@ -3,9 +3,9 @@
 part proofs/examples
 
 import big
-import ./chain { Chain, Trace, mirroring }
+import ./chain { Chain, Trace }
 import ./cut { Cut, Span }
-import ./format { Format, fewer_digits, values_are_even }
+import ./format { Format, fewer_digits }
 import ./ledger { Account, Stretch, shows_mismatch }
 import ./notation
 import ./number { Number, Radix, infinity }
@@ -13,6 +13,7 @@ import ./numeral
 import ./search
 import ./summary
 import ./survey { Detail }
+import ./witness { is_mismatch_in }
 import ./work { Work }
 
 // How much longer than the shortest example it's worth looking for more.
@@ -106,7 +107,7 @@ pub fn find(account: Account, count: Size, work_limit: Size) -> Examples {
   }
 
   chain = account.chain
-  most = most_digits(chain, first_mismatch(chain, first))
+  most = most_digits(chain, witness.nearest_to_zero(chain, first))
   rows = summary.condense(account, spans_to_search).stretches
   spans = rows.filter(row => row.differs()).map(row => row.span)
   var work = Work(work_limit)
@@ -124,7 +125,7 @@ pub fn find(account: Account, count: Size, work_limit: Size) -> Examples {
 
       if candidates.size >= wanted { break }
       if not stretch.differs() { continue }
-      candidates.push(Candidate(chain, most, first_mismatch(chain, stretch)))
+      candidates.push(Candidate(chain, most, witness.nearest_to_zero(chain, stretch)))
     }
   }
 
@@ -150,7 +151,7 @@ fn only_example(account: Account, stretch: Stretch) -> Trace {
   proved require range.start.value.atoms() == range.end.value.atoms()
   claim is_example(result, chain, range) and is_shortest(result.input, chain, range)
 
-  checked_trace(account, first_mismatch(account.chain, stretch))
+  checked_trace(account, witness.nearest_to_zero(account.chain, stretch))
 }
 
 // Traces up to `count` of the candidates, and skips any that's a repeat.
@@ -278,7 +279,7 @@ fn candidates_with(
 
     for stretch in account.stretches {
       if not stretch.differs() { continue }
-      for input in known_inputs(narrowed, stretch) {
+      for input in witness.known_inputs(narrowed, stretch) {
         proof same_stages(narrowed, chain, input.atoms())
         prove span.has(input.atoms()) and chain.is_mismatch(input.atoms())
         found.push(Candidate(chain, digits, input))
@@ -336,65 +337,5 @@ fn short_inputs(chain: Chain, digits: Int, span: Span) -> Format {
     precision: digits,
     min_unit: min(-numeral.max_exponent, min((decades.max() else 0) + 1, top) - digits),
     max_unit: top - digits,
-  }
-}
-
-// Inputs that are known to differ, from a stretch of a format's values.
-fn known_inputs(chain: Chain, stretch: Stretch) -> List<Number> {
-  proved require chain.source is not none, is_known_to_differ(stretch, chain)
-  claim every input in result { is_mismatch_in(input, chain, stretch.span) }
-
-  proof if chain.source is some(source) {
-    values_are_even(source, stretch.span.start.atoms())
-    values_are_even(source, stretch.span.end.atoms() - 1)
-  }
-
-  (low, high) = (stretch.span.start.value, stretch.span.end.value)
-  if stretch.status is :all_differ and not low.equals(high) { return [low, high] }
-  [first_mismatch(chain, stretch)]
-}
-
-// A stretch that differs does so at its end that's nearer to zero. The result's digits have an end,
-// unless it's the stretch's only number.
-pub fn first_mismatch(chain: Chain, stretch: Stretch) -> Number {
-  proved require is_known_to_differ(stretch, chain)
-  claim is_mismatch_in(result, chain, stretch.span)
-
-  span = stretch.span
-  if not span.start.value.is_negative() { return first_inside(chain, span) }
-
-  mirror = chain.mirrored()
-  magnitudes = span.negated()
-  proof mirroring(chain, mirror, magnitudes.start.atoms())
-  magnitude = first_inside(mirror, magnitudes)
-  proof mirroring(chain, mirror, magnitude.atoms())
-  magnitude.negated()
-}
-
-fn first_inside(chain: Chain, span: Span) -> Number {
-  proved require span.start.atoms() < span.end.atoms(), chain.is_mismatch(span.start.atoms())
-  claim is_mismatch_in(result, chain, span)
-
-  proof if chain.source is some(source) { values_are_even(source, span.start.atoms()) }
-  start = span.start.value
-  if chain.source is not none or not (span.start.is_after or start.is_endless()) { return start }
-
-  end = span.end.lower(chain.run_from(span.start).end).value
-  if start.equals(end) { start } else { just_above(start, end) }
-}
-
-// A number between the two whose digits have an end. Unless one has a divisor, both are multiples
-// of `common`, so the first try is between them.
-fn just_above(low: Number, high: Number) -> Number {
-  proved require low.atoms() < high.atoms()
-  claim low.atoms() < result.atoms() < high.atoms()
-
-  common = low.unit.gcd(high.unit)
-  var bits = 1
-  loop {
-    unit = common.shifted(-bits)
-    next = unit.times(low.round_index(unit, :down).add_int(1))
-    if next.compare(high) < 0 { return next }
-    bits *= 2
   }
 }

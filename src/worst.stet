@@ -8,6 +8,7 @@ import ./examples
 import ./ledger { Account, Stretch, shows_mismatch }
 import ./number { Number, infinity }
 import ./survey
+import ./witness
 import ./work { Work }
 
 // There's no trace if no input was found to be off. `is_cut_short` is true if the work limit left
@@ -131,7 +132,7 @@ fn Record.offer_all(edit self, account: Account) -> List<Stretch> {
   for done, stretch in differing {
     invariant done == 0 or @distance.steps() > account.chain.tolerance.value()
 
-    @offer(examples.first_mismatch(account.chain, stretch))
+    @offer(witness.nearest_to_zero(account.chain, stretch))
   }
 
   differing

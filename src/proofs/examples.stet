@@ -1,9 +1,5 @@
 part of examples
 
-pub spec fn is_mismatch_in(input: Number, chain: Chain, span: Span) -> Bool {
-  span.has(input.atoms()) and chain.is_mismatch(input.atoms())
-}
-
 spec fn is_counted(candidate: Candidate, chain: Chain) -> Bool {
   candidate.digits >= 1 and input_radix(chain).has_digits(candidate.input.atoms(), candidate.digits)
 }
@@ -36,10 +32,6 @@ spec fn are_in_spans(candidates: [Candidate], chain: Chain, spans: [Span]) -> Bo
     is_counted(candidate, chain)
       and any span in spans { is_mismatch_in(candidate.input, chain, span) }
   }
-}
-
-pub spec fn is_known_to_differ(stretch: Stretch, chain: Chain) -> Bool {
-  stretch.status.differs() and stretch.is_tight(chain) and stretch.is_true(chain)
 }
 
 // Only the inputs aren't the same.
