@@ -100,40 +100,37 @@ pub fn find(account: Account, count: Size, work_limit: Size) -> Examples {
 
   if count == 0 { return Examples {} }
   first = account.stretches.first_where(stretch => stretch.differs()) else return Examples {}
-
-  low = account.range.start.value
-  if low.is_endless() and low.equals(account.range.end.value) {
-    return Examples { traces: [only_example(account, first)] }
+  known = witness.nearest_to_zero(account.chain, first)
+  if is_one_endless_number(account.range) {
+    return Examples { traces: [checked_trace(account, known)] }
   }
 
+  search_for_shortest(account, most_digits(account.chain, known), count, work_limit)
+}
+
+// A range such as 1/3..1/3 can't be searched by digits, and needn't be, as it has just one input.
+fn is_one_endless_number(range: Span) -> Bool {
+  range.start.value.is_endless() and range.start.value.equals(range.end.value)
+}
+
+// Searches the rows that differ for inputs of up to `most` digits, and traces the shortest.
+fn search_for_shortest(account: Account, most: Int, count: Size, work_limit: Size) -> Examples {
+  proved require count > 0, shows_mismatch(account.stretches)
+  claim 0 < result.traces.size <= count and are_fit_to_show(result, account.chain, account.range)
+
   chain = account.chain
-  most = most_digits(chain, witness.nearest_to_zero(chain, first))
   rows = summary.condense(account, spans_to_search).stretches
   spans = rows.filter(row => row.differs()).map(row => row.span)
   var work = Work(work_limit)
   findings = short_candidates(chain, spans, most, count, edit work)
+
+  // Witnesses fill any places left. A real one can be very long, so it's only a last resort.
   var candidates = findings.candidates
-
-  // The survey's own mismatches fill any places left. A real one can be very long, so it's only a
-  // last resort.
   if chain.source is not none or candidates.is_empty() {
-    wanted = candidates.size + count
-    for done, stretch in account.stretches {
-      invariant are_in_range(candidates, chain, account.range)
-      invariant candidates.size > 0
-        or every earlier in account.stretches[..done] { not earlier.status.differs() }
-
-      if candidates.size >= wanted { break }
-      if not stretch.differs() { continue }
-      candidates.push(Candidate(chain, most, witness.nearest_to_zero(chain, stretch)))
-    }
+    candidates.append(first_witnesses(account, most, count))
   }
 
-  // Equally short numbers go by their searches, and then those near 1 are the most familiar.
-  candidates.sort_by(
-    candidate => (candidate.allowed, candidate.input.log2().abs(), candidate.input.is_negative())
-  )
-  candidates.sort_by(candidate => candidate.digits)
+  sort_for_listing(edit candidates)
   proof sorted_by_count(candidates, chain)
 
   traces = first_traces(account, candidates, count)
@@ -142,16 +139,34 @@ pub fn find(account: Account, count: Size, work_limit: Size) -> Examples {
   Examples { traces, is_cut_short }
 }
 
-// A range such as 1/3..1/3 has one input, whose digits can't be counted, and needn't be.
-fn only_example(account: Account, stretch: Stretch) -> Trace {
-  spec chain = account.chain
-  spec range = account.range
+// An input from each of the first `count` stretches that differ, which takes no work to find.
+fn first_witnesses(account: Account, allowed: Int, count: Size) -> List<Candidate> {
+  proved require count > 0, shows_mismatch(account.stretches)
+  claim not result.is_empty() and are_in_range(result, account.chain, account.range)
 
-  proved require account.stretches.has(stretch), stretch.status.differs()
-  proved require range.start.value.atoms() == range.end.value.atoms()
-  claim is_example(result, chain, range) and is_shortest(result.input, chain, range)
+  chain = account.chain
+  var found = List<Candidate>()
+  for done, stretch in account.stretches {
+    invariant are_in_range(found, chain, account.range)
+    invariant found.size > 0 or not shows_mismatch(account.stretches[..done])
 
-  checked_trace(account, witness.nearest_to_zero(account.chain, stretch))
+    if found.size == count { break }
+    if stretch.differs() {
+      found.push(Candidate(chain, allowed, witness.nearest_to_zero(chain, stretch)))
+    }
+  }
+
+  found
+}
+
+// The shortest come first. Equally short numbers go by their searches, then by how near they are to
+// 1, which is the most familiar, and then by sign. Any ties stay in the order they were found in.
+fn sort_for_listing(edit candidates: List<Candidate>) {
+  candidates.sort_by(candidate => {
+    // The prover can't follow a key with a float in it, and a magnitude's bits sort as it does.
+    distance_from_one = candidate.input.log2().abs().bits()
+    (candidate.digits, candidate.allowed, distance_from_one, candidate.input.is_negative())
+  })
 }
 
 // Traces up to `count` of the candidates, and skips any that's a repeat.
@@ -319,23 +334,29 @@ fn short_inputs(chain: Chain, digits: Int, span: Span) -> Format {
     if chain.source is some(source) and result.has(x) { fewer_digits(result, source, x) }
   }
 
-  if chain.source is some(source) {
-    return Format {
-      ..source,
-      precision: digits,
-      max_unit: source.max_unit + source.precision - digits,
-    }
-  }
+  source = chain.source else return short_decimals(digits, span)
 
-  // The exponents are those that can be typed, and go further only to reach the span. Out there all
-  // numbers are rounded alike, so a span that goes further still differs at a power of ten.
+  // With fewer digits, it takes a higher last unit to reach the same top.
+  Format { ..source, precision: digits, max_unit: source.max_unit + source.precision - digits }
+}
+
+// Decimal numbers with at most this many digits. Their exponents are those that can be typed, and
+// go further only to reach the span. Out there all numbers are rounded alike, so a span that goes
+// further still differs at a power of ten.
+fn short_decimals(digits: Int, span: Span) -> Format {
   ends = [span.start.value, span.end.value].filter(end => not end.is_zero())
   decades = ends.map(end => end.abs().exponent(:decimal))
-  top = max(numeral.max_exponent, (decades.min() else 0) + 2)
+  (lowest, highest) = (decades.min() else 0, decades.max() else 0)
+
+  // The values stop below 10^top, which leaves room for the decade after the span's lowest.
+  top = max(numeral.max_exponent, lowest + 2)
+
+  // The least unit is fine enough for all the digits, in the span's highest decade below the top.
+  finest_needed = min(highest, top - 1) + 1 - digits
   Format {
     radix: :decimal,
     precision: digits,
-    min_unit: min(-numeral.max_exponent, min((decades.max() else 0) + 1, top) - digits),
+    min_unit: min(-numeral.max_exponent, finest_needed),
     max_unit: top - digits,
   }
 }
