@@ -218,9 +218,9 @@ fn Chain.pull_back(self, cut: Cut?) -> Cut? {
   pulled
 }
 
-// Roughly what it costs to check a run near `x`, where a short chain of everyday numbers costs 1.
-// The fractions grow with the precision, and also with the exponent if both radixes are in use. The
-// continued fractions grow with the precision too.
+// Roughly what it costs to check a run near `x`, where a short chain of standard formats costs 1
+// if x is near 1. The fractions grow with the precision, and also with the exponent if both radixes
+// are in use. The continued fractions grow with the precision too.
 pub fn Chain.cost_near(self, x: Number) -> Size {
   var formats = @stages.map(stage => stage.format)
   if @source is some(source) { formats.push(source) }

@@ -8,12 +8,13 @@ import ./overlay { loses_nothing }
 import ./survey { Detail }
 import ./work { Work }
 
-const max_exponent = 40
+// Everyday magnitudes reach this many powers of ten on each side of 1.
+const decades_from_one = 40
 
 // The everyday numbers of each sign.
 pub fn spans() -> List<Span> {
-  least = Radix.decimal.power(-max_exponent).number()
-  positive = Span.closed(least, Radix.decimal.power(max_exponent).number())
+  least = Radix.decimal.power(-decades_from_one).number()
+  positive = Span.closed(least, Radix.decimal.power(decades_from_one).number())
   [positive.negated(), positive]
 }
 

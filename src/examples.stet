@@ -349,14 +349,14 @@ fn short_decimals(digits: Int, span: Span) -> Format {
   (lowest, highest) = (decades.min() else 0, decades.max() else 0)
 
   // The values stop below 10^top, which leaves room for the decade after the span's lowest.
-  top = max(numeral.max_exponent, lowest + 2)
+  top = max(numeral.max_typed_exponent, lowest + 2)
 
   // The least unit is fine enough for all the digits, in the span's highest decade below the top.
   finest_needed = min(highest, top - 1) + 1 - digits
   Format {
     radix: :decimal,
     precision: digits,
-    min_unit: min(-numeral.max_exponent, finest_needed),
+    min_unit: min(-numeral.max_typed_exponent, finest_needed),
     max_unit: top - digits,
   }
 }

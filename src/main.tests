@@ -595,7 +595,7 @@ test "a tolerance leaves the inputs that are too large as they are" with scenari
   })
 }
 
-test "everyday ranges are within a small tolerance, in a few steps for each power of two"
+test "wide ranges are within a small tolerance, in a few steps for each power of two"
     with scenarios {
   with_tool(() => {
     command = each(
@@ -778,7 +778,7 @@ test "nothing is worse than an infinite distance, however little work is left" w
   })
 }
 
-test "the worst case of an everyday range is settled with work to spare" with scenarios {
+test "the worst case of a typical chain is settled with work to spare" with scenarios {
   with_tool(() => {
     (command, distance) = each(
       ("--range 0..1e9 --from field=12,2 double float field=12,2", 3200),

@@ -4,9 +4,9 @@ import ./number { Radix }
 
 // These are far beyond the formats in use, and bound the length of the fractions.
 pub const max_precision = 4096
-pub const max_exponent = 40_000
+pub const max_format_exponent = 40_000
 
-pub table Standard | alias: Str   | radix: Radix | precision: Int | max_exponent: Int {
+pub table Standard | alias: Str   | radix: Radix | precision: Int | highest_exponent: Int {
   e5m2             | "e5m2"       | :binary      | 3              | 15
   bfloat16         | "bf16"       | :binary      | 8              | 127
   binary16         | "half"       | :binary      | 11             | 15
@@ -21,7 +21,7 @@ pub table Standard | alias: Str   | radix: Radix | precision: Int | max_exponent
 }
 
 pub fn Standard.format(self) -> Format {
-  float(@radix, @precision, 1 - @max_exponent, @max_exponent)
+  float(@radix, @precision, 1 - @highest_exponent, @highest_exponent)
 }
 
 // The exponents are those of the first digit of a normal number, as in IEEE 754.
@@ -32,9 +32,9 @@ fn float(radix: Radix, precision: Int, lowest: Int, highest: Int) -> Format {
 // A float that's given only by its precision has the exponents of the widest standard one.
 pub fn wide_float(radix: Radix, precision: Int) -> Format {
   highest = if radix is :binary {
-    Standard.binary128.max_exponent
+    Standard.binary128.highest_exponent
   } else {
-    Standard.decimal128.max_exponent
+    Standard.decimal128.highest_exponent
   }
 
   float(radix, precision, 1 - highest, highest)
@@ -53,7 +53,7 @@ pub table Mistake | message: Text {
   float_shape     | "expected a precision, or a precision and the lowest and highest exponents"
   field_shape     | "expected the number of digits in all, and the number after the point"
   precision       | "the precision has to be from 1 to {max_precision}"
-  exponent        | "an exponent or a number of places has to be within {max_exponent} of 0"
+  exponent        | "an exponent or a number of places has to be within {max_format_exponent} of 0"
   exponent_order  | "the lowest exponent is above the highest"
 }
 
@@ -81,7 +81,9 @@ pub fn parse_format(text: Str) -> Format {
 
   precision = numbers[0]
   if not (1 <= precision <= max_precision) { fail Mistake.precision }
-  if not numbers[1..].all(n => -max_exponent <= n <= max_exponent) { fail Mistake.exponent }
+  if not numbers[1..].all(n => -max_format_exponent <= n <= max_format_exponent) {
+    fail Mistake.exponent
+  }
 
   radix = family.radix
   match numbers[1..] {

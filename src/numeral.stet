@@ -9,7 +9,7 @@ import ./powers { power_of_5, product }
 import ./search
 
 // This is far outside every format, and keeps a mistyped exponent from filling the memory.
-pub const max_exponent = 200_000
+pub const max_typed_exponent = 200_000
 
 // A number with more decimal digits than this is written in hexadecimal, if that's shorter.
 const readable_digits = 36
@@ -30,7 +30,7 @@ fn parse_digits(text: Str) -> Number? {
   is_hex = lower.starts_with("0x")
   (mantissa, exponent_text) = if is_hex { lower[2..].cut('p') } else { lower.cut('e') }
   exponent = try (exponent_text else "0").to_int()
-  if not (-max_exponent <= exponent <= max_exponent) { return none }
+  if not (-max_typed_exponent <= exponent <= max_typed_exponent) { return none }
 
   (whole, after_point) = mantissa.cut('.')
   fraction = after_point else ""
@@ -70,7 +70,8 @@ fn in_standard_form(x: Number) -> Number {
   unit.times(x.round_index(unit, :down))
 }
 
-// Writes the number exactly, in a form that `parse` reads back.
+// Writes the number exactly. `parse` reads that back, unless its exponent is past the limit on what
+// can be typed.
 pub fn exact(x: Number) -> Text {
   if x.is_zero() { return "0" }
   if x.is_negative() { return "-" + exact(x.negated()) }

@@ -46,7 +46,7 @@ expect_exit 1 --range 0..1e4932 quad x87
 [ "$(awk '$1 == "input" { printf "%s ", $2 }' out)" = "1.82259976594124e-4951 1.822599765941238e-4951 " ]
 expect_count 1 '^The work limit left shorter examples unchecked.$'
 
-# The ticket's everyday ranges, and whole formats, are settled at the default work.
+# With a tolerance or the worst case, typical chains and whole formats are settled at the default work.
 expect_settled() {
   expect_exit "$@"
   expect_count 0 'undecided\|unchecked'

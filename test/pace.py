@@ -1,6 +1,6 @@
 #!/usr/bin/env python3
 # Checks that the work limit bounds a whole run, with its report, wherever the numbers are. The same
-# limit mustn't take much longer in any radix, at any magnitude, than it does for everyday numbers.
+# limit mustn't take much longer in any radix, at any magnitude, than it does for numbers near 1.
 # Times are the processor's, and are compared with each other, so a slow or busy machine passes too.
 #
 # usage: pace.py, with the program's path in PROGRAM
@@ -53,13 +53,13 @@ def commands():
             yield ["--all", f"--range=1e{exponent}..{top}/{bottom}", stage, last]
 
 
-def everyday():
+def seconds_near_one():
     return seconds(["--all", "--range=1..2", "digits=20", "double"])
 
 
-allowed = SLOWER_AT_MOST * max(everyday() for _ in range(3))
+allowed = SLOWER_AT_MOST * max(seconds_near_one() for _ in range(3))
 for command in commands():
     taken = seconds(command)
     if taken > allowed:  # The machine's load may have changed, so both are timed again, back to back.
-        allowed, taken = SLOWER_AT_MOST * everyday(), seconds(command)
+        allowed, taken = SLOWER_AT_MOST * seconds_near_one(), seconds(command)
     assert taken <= allowed, f"{' '.join(word[:50] for word in command)} took {taken:.1f} s, and {allowed:.1f} s is allowed"
