@@ -61,13 +61,17 @@ fn parse_fraction(top_digits: Str, bottom_digits: Str) -> Number? {
   in_standard_form(Unit { twos: -factors.unit.twos, fives: -factors.unit.fives }.times(count))
 }
 
-// A number's unit can steer a search, so each gets the unit that it would have if it were typed as
-// the report shows it. If that exponent is past the limit, it's a fraction in lowest terms.
+// Gives a number the unit of the last digit that the report shows for it, however it was typed.
+// Otherwise 0.05 and 0.050 could get different reports, since a unit steers the searches. It sets
+// how far inside a stretch a witness lies, and what a comparison costs of the work limit. It also
+// changes the last bits of `log2`, which can decide whether two rows are near enough to join.
 fn in_standard_form(x: Number) -> Number {
-  if parse_digits(exact(x)) is some(shown) { return shown }
+  if x.is_zero() { return Number.of(0) }
 
-  unit = Reduced.of(x).number.unit.gcd(Radix.decimal.power(0))
-  unit.times(x.round_index(unit, :down))
+  // One that couldn't be typed as it's shown is taken as a fraction in lowest terms.
+  reduced = Reduced.of(x)
+  unit = reduced.last_shown_unit() else reduced.number.unit.gcd(Radix.decimal.power(0))
+  unit.times(reduced.number.round_index(unit, :down))
 }
 
 // Writes the number exactly. `parse` reads that back, unless its exponent is past the limit on what
@@ -77,16 +81,8 @@ pub fn exact(x: Number) -> Text {
   if x.is_negative() { return "-" + exact(x.negated()) }
   if x.divisor is some(divisor) { return over(x, divisor) }
 
-  // A number that's short in one radix can have thousands of digits in the other. So the two are
-  // measured first, and one that's far longer is never written out.
   reduced = Reduced.of(x)
-  if reduced.hex_places() is some(places)
-      and reduced.has_more_digits_than(max(places, readable_digits)) {
-    hex = hexadecimal(reduced.number)
-    if reduced.has_more_digits_than(hex.size) { return hex }
-  }
-
-  Digits.of(reduced.number).written()
+  reduced.shorter_hexadecimal() else Digits.of(reduced.number).written()
 }
 
 // Writes the number in decimal, rounded to this many digits.
@@ -145,6 +141,27 @@ fn Reduced.last_digit(self, radix: Radix) -> Int {
   if radix is :decimal { min(@number.unit.twos, @number.unit.fives) } else { @number.unit.twos }
 }
 
+// The number in hexadecimal, if that's how it's shown. One that's short in one radix can have
+// thousands of digits in the other. So the two are measured first, and one that's far longer is
+// never written out.
+fn Reduced.shorter_hexadecimal(self) -> Text? {
+  if not @has_more_digits_than(max(try @hex_places(), readable_digits)) { return none }
+  hex = hexadecimal(@number)
+  if @has_more_digits_than(hex.size) { hex } else { none }
+}
+
+// The unit of the last digit that `exact` writes, or none if its exponent couldn't be typed.
+fn Reduced.last_shown_unit(self) -> Unit? {
+  radix: Radix = if @shorter_hexadecimal() is none { :decimal } else { :binary }
+  (first, last) = (@number.exponent(radix), @last_digit(radix))
+  if first.abs() > max_typed_exponent { return none }
+
+  radix.power(match radix {
+    :binary => first - (first - last).round_up(4)
+    :decimal => if shows_exponent(first) { last } else { min(last, 0) }
+  })
+}
+
 // This counts significant decimal digits.
 fn Reduced.has_more_digits_than(self, digit_count: Int) -> Bool {
   @number.compare(Radix.decimal.power(@last_digit(:decimal) + digit_count).number()) >= 0
@@ -165,8 +182,11 @@ fn Digits.of(x: Number) -> Digits {
   Digits { text: without_trailing_zeros(all), exponent: last + all.size - 1 }
 }
 
+// Whether a decimal number is written as 1.2e16 is, and not out in full as 0.00001 and 1200 are.
+fn shows_exponent(exponent: Int) -> Bool { not (-5 <= exponent <= 15) }
+
 fn Digits.written(self) -> Text {
-  if not (-5 <= @exponent <= 15) { return "{with_point(@text, 1)}e{@exponent}" }
+  if shows_exponent(@exponent) { return "{with_point(@text, 1)}e{@exponent}" }
   if @exponent < 0 { return "0." + "0".repeat(-@exponent - 1) + @text }
   with_point(@text.pad_end(@exponent + 1, '0'), @exponent + 1)
 }

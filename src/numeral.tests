@@ -114,6 +114,26 @@ test "so is a number that's shown with an exponent past the limit" {
     and parse(as_fraction(Integer.from_int(3), radix, exponent)) == x
 }
 
+// Writes the number out, and reads its digits as they stand.
+fn plainly_standard(x: Number) -> Number? { parse_digits(exact(x)) }
+
+test "a number's standard unit is that of the last digit that's shown" (
+  count: u64,
+  twos: Power,
+  fives: Power,
+) {
+  unit = Unit { twos: twos / each(1, 5, 20), fives: each(0, fives, fives / 20, twos) }
+  x = unit.times(Integer.from_i128(count))
+  expect in_standard_form(x) == plainly_standard(x)
+}
+
+test "so it is up to the limit on exponents, and past that it's the unit of a fraction" {
+  (radix, sign) = (each(Radix.all), each(-1, 1))
+  (at_limit, beyond) = (radix.power(sign * 200_000), radix.power(sign * 200_001))
+  expect in_standard_form(at_limit.number()) == plainly_standard(at_limit.number())
+  expect in_standard_form(beyond.number()).unit == if sign < 0 { beyond } else { radix.power(0) }
+}
+
 test "what's written reads back as the same number" (count: i128, twos: Power, fives: Power) {
   x = Unit { twos, fives: each(0, fives) }.times(Integer.from_i128(count))
   expect parse(exact(x)) is some(back) and back.equals(x)
