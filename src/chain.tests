@@ -1,7 +1,6 @@
 import random
-import ./notation
-import ./numeral
 import ./plain
+import ./typed
 
 test "a trace differs just when the model does" (seed: u32) {
   var rng = random.new(seed)
@@ -23,10 +22,8 @@ test "every number in a run has the run's answer" (seed: u32) {
 }
 
 test "long fractions cost more of the work limit" {
-  (double, decimal) = (notation.parse_stage("double"), notation.parse_stage("decimal128"))
-  huge = numeral.parse("1e4000") else panic("it's a number")
-  expect Chain { source: none, stages: [decimal, double] }.cost_near(Number.of(each(0, 1, 1000)))
-    == 1
-  expect Chain { source: none, stages: [double, double] }.cost_near(huge) == 1
-  expect Chain { source: none, stages: [decimal, double] }.cost_near(huge) > 5
+  (mixed, huge) = (typed.chain("decimal128 double"), typed.number("1e4000"))
+  expect mixed.cost_near(Number.of(each(0, 1, 1000))) == 1
+  expect typed.chain("double double").cost_near(huge) == 1
+  expect mixed.cost_near(huge) > 5
 }

@@ -136,9 +136,9 @@ pub fn read_inputs(options: Options) -> Inputs {
   }
 }
 
-pub fn read_number(text: Str) -> Number { numeral.parse(text) else fail Refusal.not_a_number(text) }
+fn read_number(text: Str) -> Number { numeral.parse(text) else fail Refusal.not_a_number(text) }
 
-pub fn read_range(text: Str) -> Span {
+fn read_range(text: Str) -> Span {
   (low, some(high)) = text.cut_text("..") else fail Refusal.no_dots
   if high.starts_with(".") { fail third_dot(text) }
 

@@ -1,7 +1,7 @@
 import random
 import ./notation
-import ./numeral
 import ./plain
+import ./typed
 
 test "a value's rank is its place in the model's list, and no rank is above the largest's" (
   seed: u32,
@@ -23,7 +23,7 @@ fn distance_in(name: Str, a: Str, b: Str) -> Int {
 }
 
 fn value_of(text: Str) -> Value {
-  if text == "infinity" { :infinity } else { :finite(numeral.parse(text) else panic("a number")) }
+  if text == "infinity" { :infinity } else { :finite(typed.number(text)) }
 }
 
 test distance_in {

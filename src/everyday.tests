@@ -1,17 +1,8 @@
-import ./notation
-import ./numeral
+import ./typed
 
 // Whether any input is decided, if the first survey had no work at all.
 fn is_given_work(source: Str, low: Str, high: Str) -> Bool {
-  chain = Chain {
-    source: notation.parse_format(source),
-    stages: [notation.parse_stage("quad:odd"), notation.parse_stage("double")],
-  }
-
-  range = Span.closed(
-    numeral.parse(low) else panic("a number"),
-    numeral.parse(high) else panic("a number"),
-  )
+  (chain, range) = (typed.chain("quad:odd double", from: source), typed.range(low, high))
   var no_work = Work(0)
   account = catch_up(survey.survey(chain, range, :every_run, edit no_work), :every_run, 10_000)
   account.stretches.any(stretch => stretch.status is :safe)

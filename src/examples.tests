@@ -1,8 +1,7 @@
 import big { Integer }
 import random
-import ./format { Stage }
-import ./notation
 import ./plain
+import ./typed
 
 test "every example is a different input in the range, and the model rounds it the same way" (
   seed: u32,
@@ -65,18 +64,15 @@ test "with work to spare, the first real example is a shortest one, at any lengt
 ) {
   var rng = random.new(seed), work = Work(1_000_000)
   (names, exponent, whole) = match rng.below(3) {
-    0 => (["digits=9", "float:away"], rng.between(-200_010, -199_990), Integer.from_int(0))
-    1 => (["half", "float:zero"], rng.between(199_990, 200_010), Integer.from_int(0))
+    0 => ("digits=9 float:away", rng.between(-200_010, -199_990), Integer.from_int(0))
+    1 => ("half float:zero", rng.between(199_990, 200_010), Integer.from_int(0))
     else => {
       places = rng.between(4090, 4105)
-      (["double", "float:away"], -places, Integer.from_int(10).pow(places))
+      ("double float:away", -places, Integer.from_int(10).pow(places))
     }
   }
 
-  var stages = List<Stage>()
-  for name in names { stages.push(notation.parse_stage(name)) }
-
-  chain = Chain { source: none, stages }
+  chain = typed.chain(names)
   first = rng.between(1, 1100)
   inputs = List.filled_by(rng.between(1, 30), n => {
     Radix.decimal.power(exponent).times(whole.add_int(first + n))

@@ -3,6 +3,7 @@ import random { Rng }
 import shlex
 import server/scenarios { CommandResult, run_command }
 import ./cut { Cut, Span }
+import ./typed
 
 fn with_tool(scene: fn()) { scenarios.run(main, autostart: false, scene) }
 
@@ -1258,9 +1259,9 @@ fn leaves_undecided(report: Str, range: Span) -> Bool {
   for line in report.lines() {
     row = line.strip_prefix("  undecided")?.trim() else continue
     (low, high) = row[1..row.size - 1].cut_text(", ")
-    start = Cut { value: command_line.read_number(low), is_after: row.starts_with("(") }
-    end = Cut { value: command_line.read_number(high else low), is_after: row.ends_with("]") }
-    if start.is_below(range.end) and range.start.is_below(end) { return true }
+    start = Cut { value: typed.number(low), is_after: row.starts_with("(") }
+    end = Cut { value: typed.number(high else low), is_after: row.ends_with("]") }
+    if Span { start, end }.overlaps(range) { return true }
   }
 
   false
@@ -1287,10 +1288,10 @@ test "everyday inputs that are decided alone with half the work are decided in a
   half = 1 << rng.below(12)
   with_tool(() => {
     report = run_command("-r -1e{low}..1e{high} --work {2 * half} {rest}").stdout
-    for part in ["-1e{min(low, 40)}..-1e-40", "1e-40..1e{min(high, 40)}"] {
-      alone = run_command("-r {part} --work {half} {rest}")
+    for (start, end) in [("-1e{min(low, 40)}", "-1e-40"), ("1e-40", "1e{min(high, 40)}")] {
+      alone = run_command("-r {start}..{end} --work {half} {rest}")
       if alone.exit_code == 2 or alone.stdout.contains("\n  undecided") { continue }
-      expect not leaves_undecided(report, command_line.read_range(part))
+      expect not leaves_undecided(report, typed.range(start, end))
     }
   })
 }
@@ -1300,7 +1301,7 @@ test "a long report's undecided rows aren't joined over everyday inputs" with sc
   with_tool(() => {
     report = run_command("-r -1e4900..1e4900 -n 0 -w 200000 -f digits=13 quad x87").stdout
     expect report.contains("  [0, 9.999999999999e-41]\n")
-    expect not leaves_undecided(report, command_line.read_range("1e-40..1e40"))
-    expect not leaves_undecided(report, command_line.read_range("-1e40..-1e-40"))
+    expect not leaves_undecided(report, typed.range("1e-40", "1e40"))
+    expect not leaves_undecided(report, typed.range("-1e40", "-1e-40"))
   })
 }

@@ -1,7 +1,7 @@
 import random
-import ./notation
 import ./plain
 import ./survey
+import ./typed
 import ./work { Work }
 
 test "a condensed account is still true, and has the same verdict" (seed: u32, limit: u8) {
@@ -25,11 +25,7 @@ test "undecided stretches are joined with each other, and never with a mismatch"
     status: statuses[at],
   })
 
-  chain = Chain {
-    source: notation.parse_format("field=3,0"),
-    stages: [notation.parse_stage("bits=6"), notation.parse_stage("bits=4:zero")],
-  }
-
+  chain = typed.chain("bits=6 bits=4:zero", from: "field=3,0")
   account = Account(chain, Span.closed(Number.of(100), Number.of(105)), stretches)
   condensed = condense(account, 1).stretches
   expect condensed.map(row => row.status) == [:undecided, :all_differ, :safe, :undecided]

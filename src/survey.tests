@@ -1,7 +1,6 @@
 import random
-import ./format { Stage }
-import ./notation
 import ./plain
+import ./typed
 
 test "with enough work, every input gets the model's answer" (seed: u32) {
   var rng = random.new(seed), work = Work(1_000_000)
@@ -37,17 +36,15 @@ test "an unchecked span has all of its inputs, and decides none" (seed: u32) {
 
 // Random chains seldom get as far as a period. These do, and have mismatches in other regions.
 test "what's settled by a period gets the model's answer" {
-  names = each(
-    "digits=4,0,5 bits=11,2,13:odd bits=9,0,11:half-away digits=4,0,5:odd bits=11,2,13:odd",
-    "bits=5,-4,7 digits=3,-1,4:odd bits=5,-4,7:odd digits=3,-1,4",
-    "bits=7,-2,9 digits=4,0,5:half-away bits=7,-2,9:odd digits=3,-1,4:down",
-    "digits=2,-2,3 bits=8,-1,10:down digits=2,-2,3:odd bits=8,-1,10:half-away",
-    "bits=8,-1,10 digits=3,-1,4 bits=8,-1,10:odd digits=3,-1,4:odd",
+  (from, names) = each(
+    ("digits=4,0,5", "bits=11,2,13:odd bits=9,0,11:half-away digits=4,0,5:odd bits=11,2,13:odd"),
+    ("bits=5,-4,7", "digits=3,-1,4:odd bits=5,-4,7:odd digits=3,-1,4"),
+    ("bits=7,-2,9", "digits=4,0,5:half-away bits=7,-2,9:odd digits=3,-1,4:down"),
+    ("digits=2,-2,3", "bits=8,-1,10:down digits=2,-2,3:odd bits=8,-1,10:half-away"),
+    ("bits=8,-1,10", "digits=3,-1,4 bits=8,-1,10:odd digits=3,-1,4:odd"),
   )
-  var stages = List<Stage>(), work = Work(1_000_000)
-  for name in names.words() { stages.push(notation.parse_stage(name)) }
-
-  chain = Chain { source: stages[0].format, stages: stages[1..] }
+  chain = typed.chain(names, from)
+  var work = Work(1_000_000)
   high = plain.count(Number.of(1000))
   stretches = survey(chain, plain.closed(0, high), :every_run, edit work).stretches
   expect stretches.any(stretch => stretch.reasons.has(:period))
