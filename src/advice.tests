@@ -2,19 +2,19 @@ import big { Integer }
 import random
 import ./number
 import ./plain
+import ./trial { Trial, survey_once }
 
 test "every safer chain keeps the inputs and the last stage, and no input differs in it" (
   seed: u32,
 ) {
-  var rng = random.new(seed)
-  chain = plain.each_chain(edit rng)
-  (low, high) = plain.small_range(edit rng)
+  trial = Trial(seed)
+  chain = trial.chain
   limit = each(10, 2000)
-  advice = find(chain, plain.closed(low, high), [], limit)
+  advice = find(chain, trial.range(), [], limit)
   expect limit == 10 or not advice.choices.is_empty()
 
   // The offered formats are too wide for the model to list, so the inputs are traced.
-  inputs = plain.outcomes(chain, low, high).map(((x, _)) => plain.number(x))
+  inputs = trial.outcomes().map(((x, _)) => plain.number(x))
   for choice in advice.choices {
     expect choice.chain.source == chain.source and choice.chain.last() == chain.last()
     expect choice.chain.tolerance == chain.tolerance
@@ -65,10 +65,10 @@ fn is_described(choice: Choice, chain: Chain) -> Bool {
 }
 
 test "the words beside a safer chain say what was changed" (seed: u32) {
-  var rng = random.new(seed), work = Work(2000)
+  var rng = random.new(seed)
   chain = plain.each_chain(edit rng)
   range = any_range(edit rng)
-  if survey.verdict(survey.survey(chain, range, :first_mismatch, edit work)) is :differs {
+  if survey_once(chain, range, :first_mismatch, 2000).has_mismatch() {
     expect find(chain, range, [], 2000).choices.all(choice => is_described(choice, chain))
   }
 }

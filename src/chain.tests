@@ -1,19 +1,16 @@
-import random
 import ./plain
+import ./trial { Trial }
 import ./typed
 
 test "a trace differs just when the model does" (seed: u32) {
-  var rng = random.new(seed)
-  chain = plain.each_chain(edit rng)
-  (low, high) = plain.small_range(edit rng)
-  for (x, differs) in plain.outcomes(chain, low, high) {
-    expect chain.differs_in(chain.trace(plain.number(x))) == differs
+  trial = Trial(seed)
+  for (x, differs) in trial.outcomes() {
+    expect trial.chain.differs_in(trial.chain.trace(plain.number(x))) == differs
   }
 }
 
 test "every number in a run has the run's answer" (seed: u32) {
-  var rng = random.new(seed)
-  chain = Chain { ..plain.each_chain(edit rng), source: none }
+  chain = Trial.with_real_inputs(seed).chain
   var run = chain.run_from(Cut.before(Number.of(0)))
   for (x, differs) in plain.outcomes(chain, 0, 1 << 50) {
     while run.end is some(end) and plain.cut_count(end) <= x { run = chain.run_from(end) }

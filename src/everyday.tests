@@ -1,10 +1,10 @@
+import ./trial { survey_once }
 import ./typed
 
 // Whether any input is decided, if the first survey had no work at all.
 fn is_given_work(source: Str, low: Str, high: Str) -> Bool {
   (chain, range) = (typed.chain("quad:odd double", from: source), typed.range(low, high))
-  var no_work = Work(0)
-  account = catch_up(survey.survey(chain, range, :every_run, edit no_work), :every_run, 10_000)
+  account = catch_up(survey_once(chain, range, :every_run, work_limit: 0), :every_run, 10_000)
   account.stretches.any(stretch => stretch.status is :safe)
 }
 

@@ -1,7 +1,6 @@
 import random
 import ./plain
-import ./survey
-import ./work { Work }
+import ./trial { Trial }
 
 fn is_undecided_at(account: Account, x: Int) -> Bool {
   account.stretches.any(
@@ -14,14 +13,12 @@ test "two accounts make a true one, which decides all that either does" (
   seed: u32,
   limits: (u8, u8),
 ) {
-  var rng = random.new(seed), work = Work(limits.0), other_work = Work(limits.1)
-  chain = plain.each_chain(edit rng)
-  (low, high) = plain.small_range(edit rng)
-  range = plain.closed(low, high)
-  first = survey.survey(chain, range, :runs_per_region(rng.below(4)), edit work)
-  second = survey.survey(chain, range, :runs_per_region(rng.below(4)), edit other_work)
+  var rng = random.new(seed)
+  trial = Trial.draw(edit rng)
+  first = trial.account(:runs_per_region(rng.below(4)), limits.0)
+  second = trial.account(:runs_per_region(rng.below(4)), limits.1)
   both = combine(first, second)
-  outcomes = plain.outcomes(chain, low, high)
+  outcomes = trial.outcomes()
   expect plain.fault_in(both.stretches, outcomes) == none
   for (x, _) in outcomes {
     expect is_undecided_at(both, x) == (is_undecided_at(first, x) and is_undecided_at(second, x))

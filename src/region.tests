@@ -1,10 +1,9 @@
-import random
 import ./plain
 import ./plain_grids
+import ./trial { Trial }
 
 test "a region's grids give the model's answer for each of its inputs" (seed: u32) {
-  var rng = random.new(seed)
-  chain = plain.each_chain(edit rng)
+  chain = Trial(seed).chain
   var region: Region? = none
   for (x, differs) in plain.outcomes(chain, 0, 1 << 50) {
     at = Cut.before(plain.number(x))

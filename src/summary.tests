@@ -1,15 +1,11 @@
-import random
 import ./plain
 import ./survey
+import ./trial { Trial }
 import ./typed
-import ./work { Work }
 
 test "a condensed account is still true, and has the same verdict" (seed: u32, limit: u8) {
-  var rng = random.new(seed), work = Work(limit)
-  chain = plain.each_chain(edit rng)
-  (low, high) = plain.small_range(edit rng)
-  outcomes = plain.outcomes(chain, low, high)
-  account = survey.survey(chain, plain.closed(low, high), :runs_per_region(2), edit work)
+  trial = Trial(seed)
+  (account, outcomes) = (trial.account(:runs_per_region(2), limit), trial.outcomes())
   for rows in [1, 5, 1000] {
     condensed = condense(account, rows)
     expect plain.fault_in(condensed.stretches, outcomes) == none

@@ -1,36 +1,27 @@
-import random
 import ./plain
+import ./trial { Trial }
 import ./typed
 
 test "with enough work, every input gets the model's answer" (seed: u32) {
-  var rng = random.new(seed), work = Work(1_000_000)
-  chain = plain.each_chain(edit rng)
-  (low, high) = plain.small_range(edit rng)
-  stretches = survey(chain, plain.closed(low, high), :every_run, edit work).stretches
-  expect plain.fault_in(stretches, plain.outcomes(chain, low, high)) == none
+  trial = Trial(seed)
+  stretches = trial.account(:every_run).stretches
+  expect plain.fault_in(stretches, trial.outcomes()) == none
   expect stretches.all(stretch => stretch.status is :safe | :all_differ)
 }
 
 test "wherever the work runs out, what's said is true and nothing is left out" (seed: u32) {
-  var rng = random.new(seed)
-  chain = plain.each_chain(edit rng)
-  (low, high) = plain.small_range(edit rng)
-  outcomes = plain.outcomes(chain, low, high)
+  trial = Trial(seed)
+  outcomes = trial.outcomes()
   for limit in 0..24 {
-    var work = Work(limit)
-    expect plain.fault_in(
-      survey(chain, plain.closed(low, high), :runs_per_region(limit % 3), edit work).stretches,
-      outcomes,
-    ) == none
+    stretches = trial.account(:runs_per_region(limit % 3), limit).stretches
+    expect plain.fault_in(stretches, outcomes) == none
   }
 }
 
 test "an unchecked span has all of its inputs, and decides none" (seed: u32) {
-  var rng = random.new(seed)
-  chain = plain.each_chain(edit rng)
-  (low, high) = plain.small_range(edit rng)
-  stretches = unchecked(chain, plain.closed(low, high))
-  expect plain.fault_in(stretches, plain.outcomes(chain, low, high)) == none
+  trial = Trial(seed)
+  stretches = unchecked(trial.chain, trial.range())
+  expect plain.fault_in(stretches, trial.outcomes()) == none
   expect stretches.all(stretch => stretch.status is :undecided)
 }
 
@@ -43,10 +34,8 @@ test "what's settled by a period gets the model's answer" {
     ("digits=2,-2,3", "bits=8,-1,10:down digits=2,-2,3:odd bits=8,-1,10:half-away"),
     ("bits=8,-1,10", "digits=3,-1,4 bits=8,-1,10:odd digits=3,-1,4:odd"),
   )
-  chain = typed.chain(names, from)
-  var work = Work(1_000_000)
-  high = plain.count(Number.of(1000))
-  stretches = survey(chain, plain.closed(0, high), :every_run, edit work).stretches
+  trial = Trial { chain: typed.chain(names, from), low: 0, high: plain.count(Number.of(1000)) }
+  stretches = trial.account(:every_run).stretches
   expect stretches.any(stretch => stretch.reasons.has(:period))
-  expect plain.fault_in(stretches, plain.outcomes(chain, 0, high)) == none
+  expect plain.fault_in(stretches, trial.outcomes()) == none
 }
