@@ -5,7 +5,15 @@ import server/scenarios { CommandResult, run_command }
 import ./cut { Cut, Span }
 import ./typed
 
-fn with_tool(scene: fn()) { scenarios.run(main, autostart: false, scene) }
+pub fn with_tool(scene: fn()) { scenarios.run(main, autostart: false, scene) }
+
+// The trace of the one 7-digit number that a double misleads on its way to a float.
+pub const misled_trace = """
+    input         7.038531e-26
+    -> binary64   0x1.5c87fbp-84 (about 7.0385310000000002e-26)
+    -> binary32   0x1.5c87fcp-84 (about 7.0385313081487913e-26)
+    rounded once  0x1.5c87fap-84 (about 7.0385306918512091e-26)
+  """
 
 fn refused(message: Str) -> CommandResult {
   CommandResult { exit_code: 2, stderr: "reround: {message}\n" }
@@ -17,10 +25,7 @@ test "one input is followed through the chain" with scenarios {
       exit_code: 1,
       stdout: """
         DIFFERS from rounding once.
-          input         7.038531e-26
-          -> binary64   0x1.5c87fbp-84 (about 7.0385310000000002e-26)
-          -> binary32   0x1.5c87fcp-84 (about 7.0385313081487913e-26)
-          rounded once  0x1.5c87fap-84 (about 7.0385306918512091e-26)
+        {misled_trace}
 
         """,
     }
@@ -187,10 +192,7 @@ test "the shortest real number that a double misleads is the first example" with
     expect run_command("--range 0..1e39 --examples 1 double float").stdout.contains("""
 
       Example 1:
-        input         7.038531e-26
-        -> binary64   0x1.5c87fbp-84 (about 7.0385310000000002e-26)
-        -> binary32   0x1.5c87fcp-84 (about 7.0385313081487913e-26)
-        rounded once  0x1.5c87fap-84 (about 7.0385306918512091e-26)
+      {misled_trace}
 
       """)
     expect not run_command("--range 1..2 --examples 0 double float").stdout.contains("Example")
@@ -385,10 +387,7 @@ test "inputs that are too large come between the rows and the examples" with sce
           [3.402824e38, 1e39]
 
         Example 1:
-          input         7.038531e-26
-          -> binary64   0x1.5c87fbp-84 (about 7.0385310000000002e-26)
-          -> binary32   0x1.5c87fcp-84 (about 7.0385313081487913e-26)
-          rounded once  0x1.5c87fap-84 (about 7.0385306918512091e-26)
+        {misled_trace}
 
         Safer chains, each one safe over the whole range:
           binary64:odd binary32  another rounding mode
@@ -449,10 +448,7 @@ test "a shorter example may lie in an undecided row, and the report says so" wit
           To decide more, raise --work or narrow the range.
 
         Example 1:
-          input         7.038531e-26
-          -> binary64   0x1.5c87fbp-84 (about 7.0385310000000002e-26)
-          -> binary32   0x1.5c87fcp-84 (about 7.0385313081487913e-26)
-          rounded once  0x1.5c87fap-84 (about 7.0385306918512091e-26)
+        {misled_trace}
 
         The work limit left shorter examples unchecked.
 
@@ -652,17 +648,11 @@ test "the worst case comes between the inputs that are too large and the example
           [3.402824e38, 1e39]
 
         Worst case:
-          input         7.038531e-26
-          -> binary64   0x1.5c87fbp-84 (about 7.0385310000000002e-26)
-          -> binary32   0x1.5c87fcp-84 (about 7.0385313081487913e-26)
-          rounded once  0x1.5c87fap-84 (about 7.0385306918512091e-26)
+        {misled_trace}
           off by        1 ulp
 
         Example 1:
-          input         7.038531e-26
-          -> binary64   0x1.5c87fbp-84 (about 7.0385310000000002e-26)
-          -> binary32   0x1.5c87fcp-84 (about 7.0385313081487913e-26)
-          rounded once  0x1.5c87fap-84 (about 7.0385306918512091e-26)
+        {misled_trace}
           off by        1 ulp
 
         Safer chains, each one safe over the whole range:
@@ -689,10 +679,7 @@ test "the worst case is a shortest one, whatever the tolerance and the examples"
             safe  [0, 1e38]
 
           Worst case:
-            input         7.038531e-26
-            -> binary64   0x1.5c87fbp-84 (about 7.0385310000000002e-26)
-            -> binary32   0x1.5c87fcp-84 (about 7.0385313081487913e-26)
-            rounded once  0x1.5c87fap-84 (about 7.0385306918512091e-26)
+          {misled_trace}
             off by        1 ulp
 
           """,
