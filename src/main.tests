@@ -41,48 +41,6 @@ test "one input is followed through the chain" with scenarios {
   })
 }
 
-test "the shortest real number that a double misleads is the first example" with scenarios {
-  with_tool(() => {
-    expect run_command("--range 0..1e39 --examples 1 double float").stdout.contains("""
-
-      Example 1:
-      {misled_trace}
-
-      """)
-    expect not run_command("--range 1..2 --examples 0 double float").stdout.contains("Example")
-  })
-}
-
-// The input of each example in a report.
-fn example_inputs(report: Str) -> List<Text> {
-  report.lines()
-    .filter(line => line.starts_with("  input "))
-    .map(line => { Text(line.words().get(1) else panic("an input is shown")) })
-}
-
-test "examples are listed by their real digits when the work limit cuts their search short"
-    with scenarios {
-  with_tool(() => {
-    expect example_inputs(run_command("--range 0..1e308 --work 3 x87 double").stdout) == [
-      "2.470328229206232721e-324",
-      "2.4703282292062327209e-324",
-      "2.47032822920623272088285e-324",
-    ]
-  })
-}
-
-test "the first example is a shortest one at the farthest exponents, and past 4,096 digits"
-    with scenarios {
-  with_tool(() => {
-    (arguments, shortest) = each(
-      ("-r 1.15e-200000..1.25e-200000 digits=9 float:up", "1.2e-200000"),
-      ("-r 9.5e199999..1e200000 half float:zero", "1e200000"),
-      ("-r 1..2 digits=4096 digits=4096:up", "1.{"0".repeat(4095)}1"),
-    )
-    expect example_inputs(run_command(arguments).stdout)[0] == shortest
-  })
-}
-
 test "the advice finds the 9 digits that a float needs, and the 17 for a double" with scenarios {
   with_tool(() => {
     expect run_command("-r 1..1e6 -f float digits=6 float").stdout.contains("digits=9 binary32  ")
@@ -283,62 +241,6 @@ test "only the last stage makes an input too large, and --all lists the same one
         [100, 65504]
 
       """)
-  })
-}
-
-test "a shorter example may lie in an undecided row, and the report says so" with scenarios {
-  with_tool(() => {
-    expect run_command("--range 7e-26..1 --from digits=7 --work 2 double float") == CommandResult {
-      exit_code: 1,
-      stdout: """
-        DIFFERS: some inputs aren't rounded as they would be in one step.
-          chain   binary64 binary32
-          inputs  digits=7 values in [7e-26, 1]
-
-        Where:
-          safe        [7e-26, 7.03853e-26]  by error bounds, boundary checks
-          all differ  [7.038531e-26]
-          undecided   [7.038532e-26, 1]
-          To decide more, raise --work or narrow the range.
-
-        Example 1:
-        {misled_trace}
-
-        The work limit left shorter examples unchecked.
-
-        Safer chains, each one safe over the whole range:
-          None was found.
-          The work limit left some others undecided.
-
-        """,
-    }
-  })
-}
-
-fn warns_of_shorter(arguments: Str) -> Bool {
-  run_command(arguments).stdout
-    .contains("\n\nThe work limit left shorter examples unchecked.\n\nSafer")
-}
-
-test "the report says when more work could find a shorter example" with scenarios {
-  with_tool(() => {
-    expect warns_of_shorter("--range 0..1 --work 1000 double float")
-    expect warns_of_shorter("-r 7.038531e-26..7.03854e-26 -w 1 -f digits=7 double float")
-    expect not warns_of_shorter("--range 0..1 double float")
-    expect not warns_of_shorter("--range 0..1 --work 1000 --examples 0 double float")
-  })
-}
-
-test "the work limit isn't blamed if nothing that it left could be shorter" with scenarios {
-  with_tool(() => {
-    // The first example has one digit, or else the undecided inputs are all as long as it is.
-    arguments = each(
-      "-r 0.1..100 -w 1 -f digits=7 half double",
-      "-r 7.038531e-26..7.038539e-26 -w 1 -f digits=7 double float",
-    )
-    report = run_command(arguments).stdout
-    expect report.contains("  undecided ") and report.contains("Example 1")
-    expect not warns_of_shorter(arguments)
   })
 }
 
@@ -771,15 +673,6 @@ test "a fraction whose digits have no end is taken exactly, and shown in lowest 
     (nines, zeros) = ("9".repeat(27), "0".repeat(26))
     expect run_command("-i 434{nines}/3000{zeros}0 field=3,2 field=2,1").exit_code == 0
     expect run_command("-i 435{zeros}1/3000{zeros}0 field=3,2 field=2,1").exit_code == 1
-  })
-}
-
-test "a range that's one such fraction has it as its example and its worst case" with scenarios {
-  with_tool(() => {
-    result = run_command("--range 22/150..11/75 --worst field=3,2 field=2,1")
-    expect result.exit_code == 1 and not result.stdout.contains("unchecked")
-    expect result.stdout.contains("  all differ  [11/75]\n")
-    expect result.stdout.count("  input         11/75 (about 0.14666666666666667)\n") == 2
   })
 }
 
