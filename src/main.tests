@@ -1,5 +1,6 @@
-// These tests run the real main on a simulated machine.
-import server/scenarios { CommandResult, run_command }
+// The tests in scenarios/ run the real main on a simulated machine, and each file there is about
+// one feature. This is what they share.
+import server/scenarios
 
 pub fn with_tool(scene: fn()) { scenarios.run(main, autostart: false, scene) }
 
@@ -10,60 +11,3 @@ pub const misled_trace = """
     -> binary32   0x1.5c87fcp-84 (about 7.0385313081487913e-26)
     rounded once  0x1.5c87fap-84 (about 7.0385306918512091e-26)
   """
-
-test "one input is followed through the chain" with scenarios {
-  with_tool(() => {
-    expect run_command("--input 7.038531e-26 double float") == CommandResult {
-      exit_code: 1,
-      stdout: """
-        DIFFERS from rounding once.
-        {misled_trace}
-
-        """,
-    }
-
-    expect run_command("--input -65520 float:down half:down") == CommandResult {
-      stdout: """
-        The same as rounding once.
-          input             -65520
-          -> binary32:down  -65520
-          -> binary16:down  -infinity
-          rounded once      -infinity
-
-        Too large for binary16:down, even when rounded once:
-          [-65520]
-
-        """,
-    }
-  })
-}
-
-test "an input can be a fraction" with scenarios {
-  with_tool(() => {
-    expect run_command("--input 4113/4096 half bfloat16") == CommandResult {
-      exit_code: 1,
-      stdout: """
-        DIFFERS from rounding once.
-          input         1.004150390625
-          -> binary16   1.00390625
-          -> bfloat16   1
-          rounded once  1.0078125
-
-        """,
-    }
-
-    expect run_command("--input -147/60 --worst field=2,1:half-away field=1,0:half-away")
-      == CommandResult {
-        exit_code: 1,
-        stdout: """
-          DIFFERS from rounding once.
-            input                   -2.45
-            -> field=2,1:half-away  -2.5
-            -> field=1,0:half-away  -3
-            rounded once            -2
-            off by                  1 ulp
-
-          """,
-      }
-  })
-}
