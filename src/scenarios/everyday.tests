@@ -35,6 +35,40 @@ test "tiny and negative inputs don't take the work that everyday ones need" with
   })
 }
 
+test "the everyday inputs of each sign are decided, and only tiny ones are left" with scenarios {
+  with_tool(() => {
+    expect run_command("--range -1e6..1e6 --work 4000 --examples 0 x87 digits=15")
+      == CommandResult {
+        exit_code: 1,
+        stdout: """
+          DIFFERS: some inputs aren't rounded as they would be in one step.
+            chain   x87 digits=15
+            inputs  real numbers in [-1000000, 1000000]
+
+          Where:
+            safe         [-1000000, -0x1.e847ffffffffffffp19]  by boundary checks
+            some differ  (-0x1.e847ffffffffffffp19, -0x1.16c26277757b4dddp-133)
+            safe         [-0x1.16c26277757b4dddp-133, -1e-40]  by boundary checks
+            undecided    (-1e-40, -1.000000000000025e-4927)
+            some differ  [-1.000000000000025e-4927, -3.645199531882475e-4951]
+            safe         (-3.645199531882475e-4951, -3.645199531882465e-4951)  by boundary checks
+            all differ   [-3.645199531882465e-4951, -5e-6158)
+            safe         [-5e-6158, 0)  by boundary checks
+            undecided    [0, 1e-40)
+            safe         [1e-40, 0x1.16c26277757b4dddp-133]  by boundary checks
+            some differ  (0x1.16c26277757b4dddp-133, 0x1.e847ffffffffffffp19)
+            safe         [0x1.e847ffffffffffffp19, 1000000]  by boundary checks
+            To decide more, raise --work or narrow the range.
+
+          Safer chains, each one safe over the whole range:
+            None was found.
+            The work limit left some others undecided.
+
+          """,
+      }
+  })
+}
+
 test "a report that the work limit doesn't cut short has no seam at 1e-40" with scenarios {
   with_tool(() => {
     expect run_command("--range -1e6..1e6 --examples 0 quad decimal64") == CommandResult {

@@ -49,12 +49,84 @@ test "the first example is a shortest one at the farthest exponents, and past 4,
   })
 }
 
-test "a range that's one such fraction has it as its example and its worst case" with scenarios {
+test "a range that's one endless fraction has it as its example and its worst case" with scenarios {
   with_tool(() => {
-    result = run_command("--range 22/150..11/75 --worst field=3,2 field=2,1")
-    expect result.exit_code == 1 and not result.stdout.contains("unchecked")
-    expect result.stdout.contains("  all differ  [11/75]\n")
-    expect result.stdout.count("  input         11/75 (about 0.14666666666666667)\n") == 2
+    expect run_command("--range 22/150..11/75 --worst field=3,2 field=2,1") == CommandResult {
+      exit_code: 1,
+      stdout: """
+        DIFFERS: some inputs aren't rounded as they would be in one step.
+          chain   field=3,2 field=2,1
+          inputs  real numbers in [11/75]
+
+        Where:
+          all differ  [11/75]
+
+        Worst case:
+          input         11/75 (about 0.14666666666666667)
+          -> field=3,2  0.15
+          -> field=2,1  0.2
+          rounded once  0.1
+          off by        1 ulp
+
+        Example 1:
+          input         11/75 (about 0.14666666666666667)
+          -> field=3,2  0.15
+          -> field=2,1  0.2
+          rounded once  0.1
+          off by        1 ulp
+
+        Safer chains, each one safe over the whole range:
+          field=3,2:zero field=2,1  another rounding mode
+          decimal32 field=2,1       a wider standard format
+          field=4,3 field=2,1       more digits
+          field=4,3:odd field=2,1   two spare digits, rounded to odd
+
+        """,
+    }
+  })
+}
+
+test "of two equally short examples, the one that's nearer to 1 in size is first" with scenarios {
+  with_tool(() => {
+    expect run_command(
+      "--range -2.6..-2.3 --from field=4,3 --examples 2 field=3,2:down field=2,1:up field=1,0"
+    )
+      == CommandResult {
+        exit_code: 1,
+        stdout: """
+          DIFFERS: some inputs aren't rounded as they would be in one step.
+            chain   field=3,2:down field=2,1:up field=1,0
+            inputs  field=4,3 values in [-2.6, -2.3]
+
+          Where:
+            safe        [-2.6, -2.591]  by error bounds
+            all differ  [-2.59, -2.501]
+            safe        [-2.5, -2.3]  by boundary checks
+
+          Example 1:
+            input              -2.51
+            -> field=3,2:down  -2.51
+            -> field=2,1:up    -2.5
+            -> field=1,0       -2
+            rounded once       -3
+
+          Example 2:
+            input              -2.59
+            -> field=3,2:down  -2.59
+            -> field=2,1:up    -2.5
+            -> field=1,0       -2
+            rounded once       -3
+
+          Safer chains, each one safe over the whole range:
+            field=3,2:down field=2,1:away field=1,0  another rounding mode
+            field=3,2:away field=2,1:away field=1,0  another rounding mode
+            field=3,2:down field=1,0                 one stage fewer
+            field=3,2:down decimal32:up field=1,0    a wider standard format
+            field=3,2:down field=3,2:up field=1,0    more digits
+            field=3,2:odd field=1,0                  two spare digits, rounded to odd
+
+          """,
+      }
   })
 }
 

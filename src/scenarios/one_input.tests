@@ -58,3 +58,20 @@ test "an input can be a fraction" with scenarios {
       }
   })
 }
+
+test "a fraction whose digits have no end gets a hint and a distance" with scenarios {
+  with_tool(() => {
+    expect run_command("--input -2/6 --within 1 field=3,2 float") == CommandResult {
+      exit_code: 1,
+      stdout: """
+        DIFFERS from rounding once by more than 1 ulp.
+          input         -1/3 (about -0.33333333333333333)
+          -> field=3,2  -0.33
+          -> binary32   -0.3300000131130218505859375
+          rounded once  -0.3333333432674407958984375
+          off by        111848 ulp
+
+        """,
+    }
+  })
+}

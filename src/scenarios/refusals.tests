@@ -156,6 +156,7 @@ test "a value is said to be missing before any option's name, and at the end" wi
     (name, long_name) = each_number_option()
     names = listed_names()
     expect names.has("-h") and names.has("--within")
+    expect run_command("{name} --worst double float").stderr.contains("needs a value")
     for next in names + [""] {
       result = run_command("double float {name} {next}")
       expect result.exit_code == 2 and result.stdout == ""

@@ -102,6 +102,35 @@ test "only --all lists every run of a crowded region" with scenarios {
   })
 }
 
+test "with --all, each run has its own row, and so does each gap" with scenarios {
+  with_tool(() => {
+    expect run_command("--range 1..1.03 --all --examples 0 half bf16") == CommandResult {
+      exit_code: 1,
+      stdout: """
+        DIFFERS: some inputs aren't rounded as they would be in one step.
+          chain   binary16 bfloat16
+          inputs  real numbers in [1, 1.03]
+
+        Where:
+          safe        [1, 1.00390625]  by boundary checks
+          all differ  (1.00390625, 1.00439453125]
+          safe        (1.00439453125, 1.01123046875)  by error bounds
+          all differ  [1.01123046875, 1.01171875)
+          safe        [1.01171875, 1.01953125]  by error bounds
+          all differ  (1.01953125, 1.02001953125]
+          safe        (1.02001953125, 1.02685546875)  by error bounds
+          all differ  [1.02685546875, 1.02734375)
+          safe        [1.02734375, 1.03]  by error bounds
+
+        Safer chains, each one safe over the whole range:
+          binary16:odd bfloat16  another rounding mode
+          bits=10:odd bfloat16   two spare digits, rounded to odd
+
+        """,
+    }
+  })
+}
+
 test "a region whose suspects are all innocent is settled after one period" with scenarios {
   with_tool(() => {
     result =
