@@ -1,22 +1,7 @@
 #!/bin/sh
 # Runs the built program, $PROGRAM, on whole formats and at each limit on what can be typed.
 set -eu
-
-# Runs the program, saves its report in the file out, and checks its exit code.
-expect_exit() {
-  expected_code=$1
-  shift
-  code=0
-  "$PROGRAM" "$@" > out || code=$?
-  if [ "$code" != "$expected_code" ]; then
-    echo "$*: expected exit code $expected_code, but got $code: $(head -c 2000 out)"
-    exit 1
-  fi
-}
-
-expect_count() {
-  [ "$(grep -c -- "$2" out)" = "$1" ] || { echo "expected '$2' $1 times: $(head -c 2000 out)"; exit 1; }
-}
+. "$(dirname "$0")/expect.sh"
 
 # Every binary128 survives 36 decimal digits, and some don't survive 35.
 expect_exit 0 --range -2e4932..2e4932 --from quad digits=36 quad

@@ -1,31 +1,16 @@
 #!/bin/sh
 # Tests the output and exit codes of the built program, $PROGRAM. It runs in an empty folder.
 set -eu
+. "$(dirname "$0")/expect.sh"
 
-# Runs a command, saves what it prints in the files out and err, and checks its exit code.
-expect_exit() {
-  expected_code=$1
-  shift
-  code=0
-  "$@" > out 2> err || code=$?
-  if [ "$code" != "$expected_code" ]; then
-    echo "$*: expected exit code $expected_code, but got $code: $(cat err)"
-    exit 1
-  fi
-}
-
-expect_text() {
-  grep -qF -- "$2" "$1" || { echo "expected '$2' in $1, but got: $(cat "$1")"; exit 1; }
-}
-
-expect_exit 1 "$PROGRAM" --input 7.038531e-26 double float
+expect_exit 1 --input 7.038531e-26 double float
 expect_text out 'rounded once  0x1.5c87fap-84'
-expect_exit 0 "$PROGRAM" --input 0.1 double float
+expect_exit 0 --input 0.1 double float
 
-expect_exit 2 "$PROGRAM" --input 1 double flaot
+expect_exit 2 --input 1 double flaot
 expect_text err 'no such format'
 
-expect_exit 0 "$PROGRAM" --help
+expect_exit 0 --help
 expect_text out 'field=P,S'
 expect_text out '--within N'
 expect_text out '--worst'
