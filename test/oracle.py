@@ -8,6 +8,7 @@ import random
 import re
 import subprocess
 import sys
+from dataclasses import dataclass
 from decimal import Context, Inexact
 from fractions import Fraction
 from functools import cache
@@ -16,6 +17,7 @@ from math import floor, inf, log
 sys.set_int_max_str_digits(0)
 
 EXACT = Context(prec=50000, traps=[Inexact])
+INTERVAL = r"([\[(])([^,\]]+)(?:, (\S+))?([\])])"
 MODES = "even half-away half-zero zero away up down odd".split()
 STANDARD = {  # radix, precision, highest exponent
     "e5m2": (2, 3, 15), "bfloat16": (2, 8, 127), "binary16": (2, 11, 15), "tf32": (2, 11, 127),
@@ -144,87 +146,159 @@ def probes(low, high, source, stages):
     return [x for x in found if low <= x <= high]
 
 
-def read_trace(text, low, high, source, stages, has_distance):
+@dataclass
+class Question:
+    low: Fraction
+    high: Fraction
+    source: str  # or None for real numbers
+    stages: list
+    within: int
+    wants_worst: bool
+
+    def has_input(self, x):
+        return self.low <= x <= self.high and (not self.source or rounded(x, self.source) == x)
+
+    def differs(self, x, stages=None):
+        return distance(x, stages or self.stages) > self.within
+
+    def probes(self, low, high):
+        return probes(low, high, self.source, self.stages)
+
+
+def run_program(arguments):
+    print(*arguments)
+    return subprocess.run([os.environ["PROGRAM"], *arguments], capture_output=True, text=True)
+
+
+def read_interval(opening, start, end, closing):
+    return opening, read_number(start), read_number(end or start), closing
+
+
+class Report:
+    """The blocks of a report, as they're printed. Each trace is left as text."""
+
+    def __init__(self, run):
+        self.text, self.exit_code = run.stdout, run.returncode
+        self.ends = list(map(read_number, re.search(r" in \[(.*)\]", self.text)[1].split(", ")))
+        self.rows = [(status, read_interval(*interval)) for status, *interval
+                     in self.find(rf"^  (safe|all differ|some differ|undecided) +{INTERVAL}")]
+        self.too_large = [read_interval(*interval) for interval in self.find(rf"^  {INTERVAL}$")]
+        self.worst = re.search(r"^Worst case:\n((?:  [^NT].*\n)*)(  No input is off.\n)?(  The work.*\n)?", self.text, re.M)
+        self.examples = self.find(r"^Example \d+:\n((?:  .*\n)+)")
+        self.may_have_shorter = "\nThe work limit left shorter examples unchecked.\n" in self.text
+        self.traced_inputs = list(map(read_number, self.find(r"^  input +(\S+)")))
+        self.safer_chains = [line.split() for line in re.findall(r"^  (\S.*?)  ", self.text.partition("Safer chains")[2], re.M)]
+
+    def find(self, pattern):
+        return re.findall(pattern, self.text, re.M)
+
+    def has_row(self, *statuses):
+        return any(status in statuses for status, _ in self.rows)
+
+
+def check_lowest_terms(report):
+    """A fraction is printed only if its digits have no end, and then in lowest terms."""
+    assert all(str(Fraction(text)) == text and is_endless(Fraction(text)) for text in report.find(r"\d+/\d+"))
+
+
+def check_heading(question, report):
+    assert report.ends == sorted({question.low, question.high})
+    differs = report.has_row("all differ", "some differ") or any(map(question.differs, report.traced_inputs))
+    assert report.exit_code == (1 if differs else 3 if report.has_row("undecided") else 0), report.text
+    assert report.text.startswith({0: "SAFE", 1: "DIFFERS", 3: "UNDECIDED"}[report.exit_code])
+
+
+def check_rows(question, report, inputs):
+    for x in inputs:
+        [status] = [status for status, interval in report.rows if holds(interval, x)]
+        assert status != ("safe" if question.differs(x) else "all differ"), (x, status)
+
+
+def check_too_large(question, report, inputs):
+    edges = []
+    for _, start, end, _ in report.too_large:
+        assert question.low <= start <= end <= question.high
+        edges += question.probes(question.low, start) + question.probes(end, question.high)
+    for x in inputs + edges:
+        assert sum(holds(interval, x) for interval in report.too_large) == is_too_large(x, question.stages[-1]), x
+
+
+def check_trace(question, text):
     """Checks each row of a trace, and returns its input."""
-    cells = [line.split("  ")[-1].split()[0] for line in text.splitlines()]
-    x = read_number(cells[0])
-    assert low <= x <= high and (not source or rounded(x, source) == x)
-    assert low == high or not is_endless(x)
-    assert list(map(read_number, cells)) == trace(x, stages) + [distance(x, stages)] * has_distance, text
+    values = [read_number(line.split("  ")[-1].split()[0]) for line in text.splitlines()]
+    x = values[0]
+    assert question.has_input(x)
+    assert question.low == question.high or not is_endless(x)
+    has_distance = question.wants_worst or question.within > 0
+    assert values == trace(x, question.stages) + [distance(x, question.stages)] * has_distance, text
     return x
 
 
-def check(low, high, source, stages, within=0, wants_worst=False):
-    """Returns how far off the worst case is, if the report has one."""
-    def differs(x, chain):
-        return distance(x, chain) > within
+def check_examples(question, report):
+    """Returns their inputs."""
+    assert bool(report.examples) == report.has_row("all differ", "some differ")
+    examples = [check_trace(question, text) for text in report.examples]
+    assert all(map(question.differs, examples)), report.examples
+    return examples
 
-    arguments = ["--work=20000", f"--range={low}..{high}"] + ([f"--from={source}"] if source else []) + stages
-    arguments += [f"--within={within}"] * (within > 0) + ["--worst"] * wants_worst
-    print(*arguments)
-    run = subprocess.run([os.environ["PROGRAM"], *arguments], capture_output=True, text=True)
-    low, high = read_number(low), read_number(high)
-    inputs = probes(low, high, source, stages)
-    if "holds no value" in run.stderr:
-        assert run.returncode == 2 and not inputs
-        return
 
-    assert all(str(Fraction(text)) == text and is_endless(Fraction(text)) for text in re.findall(r"\d+/\d+", run.stdout))
-    assert list(map(read_number, re.search(r" in \[(.*)\]", run.stdout)[1].split(", "))) == sorted({low, high})
-
-    rows = re.findall(r"^  (safe|all differ|some differ|undecided) +([\[(])([^,\]]+)(?:, (\S+))?([\])])", run.stdout, re.M)
-    statuses = {row[0] for row in rows}
-    a_row_differs = bool(statuses - {"safe", "undecided"})
-    a_trace_differs = any(differs(read_number(text), stages) for text in re.findall(r"^  input +(\S+)", run.stdout, re.M))
-    assert run.returncode == (1 if a_row_differs or a_trace_differs else 3 if "undecided" in statuses else 0), run
-    assert run.stdout.startswith({0: "SAFE", 1: "DIFFERS", 3: "UNDECIDED"}[run.returncode])
-    rows = [(status, opening, read_number(start), read_number(end or start), closing)
-            for status, opening, start, end, closing in rows]
-    for _, _, start, end, _ in rows:
-        inputs += probes(start, end, source, stages)
-    for x in inputs:
-        [status] = [status for status, *interval in rows if holds(interval, x)]
-        assert status != ("safe" if differs(x, stages) else "all differ"), (x, status)
-
-    too_large = [(opening, read_number(start), read_number(end or start), closing) for opening, start, end, closing
-                 in re.findall(r"^  ([\[(])([^,\]]+)(?:, (\S+))?([\])])$", run.stdout, re.M)]
-    assert all(low <= start <= end <= high for _, start, end, _ in too_large)
-    edges = [x for _, start, end, _ in too_large for x in probes(low, start, source, stages) + probes(end, high, source, stages)]
-    for x in inputs + edges:
-        assert sum(holds(interval, x) for interval in too_large) == is_too_large(x, stages[-1]), x
-
-    examples = re.findall(r"^Example \d+:\n((?:  .*\n)+)", run.stdout, re.M)
-    assert bool(examples) == a_row_differs
-    radix, lengths = read_format(source)[0] if source else 10, []
-    for example in examples:
-        x = read_trace(example, low, high, source, stages, wants_worst or within > 0)
-        assert differs(x, stages), example
-        inputs.append(x)
-        lengths.append(inf if is_endless(x) else digits_in(x, radix))
+def check_shortest_first(question, report, examples, inputs):
+    radix = read_format(question.source)[0] if question.source else 10
+    lengths = [inf if is_endless(x) else digits_in(x, radix) for x in examples]
     assert lengths == sorted(lengths), lengths
 
     # The inputs that are next to each probe, and a digit shorter than Example 1, mustn't differ.
-    if "\nThe work limit left shorter examples unchecked.\n" in run.stdout:
+    if report.may_have_shorter:
         assert lengths[0] > 1
     elif examples and 1 < lengths[0] < inf:
         shorter = f"{'bits' if radix == 2 else 'digits'}={lengths[0] - 1}"
         for x in [rounded(x, f"{shorter}:{mode}") for x in inputs for mode in ("up", "down")]:
-            assert not (low <= x <= high and (not source or rounded(x, source) == x) and differs(x, stages)), x
+            assert not (question.has_input(x) and question.differs(x)), x
 
-    for safer in re.findall(r"^  (\S.*?)  ", run.stdout.partition("Safer chains")[2], re.M):
-        assert not any(differs(x, safer.split()) for x in random.sample(inputs, min(len(inputs), 50))), safer
 
-    block = re.search(r"^Worst case:\n((?:  [^NT].*\n)*)(  No input is off.\n)?(  The work.*\n)?", run.stdout, re.M)
-    assert bool(block) == wants_worst
-    if block:
-        rows, is_exact, is_cut_short = block.groups()
-        worst = distance(read_trace(rows, low, high, source, stages, True), stages) if rows else 0
-        assert bool(rows) == (worst > 0) and bool(is_exact) == (not rows and not is_cut_short)
-        assert not (is_cut_short and worst == inf)
-        rivals = inputs[len(inputs) - len(examples):] if is_cut_short else inputs
-        assert all(distance(x, stages) <= worst for x in rivals)
-        assert is_cut_short or run.returncode == 3 or (run.returncode == 1) == (worst > within)
-        return worst
+def check_safer_chains(question, report, inputs):
+    for stages in report.safer_chains:
+        assert not any(question.differs(x, stages) for x in random.sample(inputs, min(len(inputs), 50))), stages
+
+
+def check_worst(question, report, examples, inputs):
+    """Returns how far off the worst case is, if the report has one."""
+    assert bool(report.worst) == question.wants_worst
+    if not report.worst:
+        return None
+
+    rows, is_exact, is_cut_short = report.worst.groups()
+    worst = distance(check_trace(question, rows), question.stages) if rows else 0
+    assert bool(rows) == (worst > 0) and bool(is_exact) == (not rows and not is_cut_short)
+    assert not (is_cut_short and worst == inf)
+    assert all(distance(x, question.stages) <= worst for x in (examples if is_cut_short else inputs))
+    assert is_cut_short or report.exit_code == 3 or (report.exit_code == 1) == (worst > question.within)
+    return worst
+
+
+def check(low, high, source, stages, within=0, wants_worst=False):
+    """Checks each block of one report. Returns how far off the worst case is, if it has one."""
+    arguments = ["--work=20000", f"--range={low}..{high}"] + ([f"--from={source}"] if source else []) + stages
+    run = run_program(arguments + [f"--within={within}"] * (within > 0) + ["--worst"] * wants_worst)
+    question = Question(read_number(low), read_number(high), source, stages, within, wants_worst)
+    inputs = question.probes(question.low, question.high)
+    if "holds no value" in run.stderr:
+        assert run.returncode == 2 and not inputs
+        return None
+
+    report = Report(run)
+    for _, (_, start, end, _) in report.rows:
+        inputs += question.probes(start, end)
+
+    check_lowest_terms(report)
+    check_heading(question, report)
+    check_rows(question, report, inputs)
+    check_too_large(question, report, inputs)
+    examples = check_examples(question, report)
+    inputs += examples
+    check_shortest_first(question, report, examples, inputs)
+    check_safer_chains(question, report, inputs)
+    return check_worst(question, report, examples, inputs)
 
 
 def any_format():
@@ -289,9 +363,7 @@ def check_spellings():
         lambda n: f"{n * 5 ** places}e-{places}",
         lambda n: f"{n:#x}p-{places}",
     ]:
-        arguments = [f"--range={write(counts[0])}..{write(counts[1])}", *options]
-        print(*arguments)
-        run = subprocess.run([os.environ["PROGRAM"], *arguments], capture_output=True, text=True)
+        run = run_program([f"--range={write(counts[0])}..{write(counts[1])}", *options])
         reports.add((run.returncode, run.stdout, run.stderr))
     assert len(reports) == 1, reports
 
