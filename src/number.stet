@@ -212,9 +212,7 @@ fn shifted_log2(n: Integer, twos: Int) -> F64 {
 pub fn Number.compare(self, other: Number) -> Int {
   claim result == (@atoms() - other.atoms()).sign()
 
-  if @unit == other.unit and not @is_endless() and not other.is_endless() {
-    return @count.compare(other.count)
-  }
+  if @unit == other.unit and @divisor == other.divisor { return @count.compare(other.count) }
 
   sign = @count.sign()
   if sign != other.count.sign() or sign == 0 { return (sign - other.count.sign()).sign() }
