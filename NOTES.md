@@ -43,8 +43,7 @@ An input "differs" if it's more than `--within` ulp off, which is 0 unless I say
 - A range with three dots is refused, and the message quotes it only if it has a `/`.
 - Without `--all`, a region lists at most four runs of mismatches, and nearby rows are joined until
   there are about 20, or only undecided rows keep the rest apart. A joined row can include safe
-  inputs, but a safe row never grows. Undecided rows are never joined with rows that differ, and joining
-  never stretches one into the everyday inputs.
+  inputs, but a safe row never grows.
 - Whether a range has only everyday inputs goes by the values of `--from`, and not by its ends. Zero
   isn't an everyday input.
 - Safer chains are offered only if a row differs. "More digits" gives a low number that's safe, which
