@@ -5,7 +5,7 @@ import ./command_line { Options }
 import ./cut { Span }
 import ./everyday
 import ./examples { Examples, are_fit_to_show }
-import ./ledger { Account }
+import ./ledger { Account, shows_mismatch }
 import ./number { Number }
 import ./refusal { Refusal }
 import ./report
@@ -108,6 +108,7 @@ fn survey_range(chain: Chain, range: Span, options: Options) -> Account {
 // An account of a range, with what the other searches add to it. Each has its own work limit.
 type Answer { account: Account, examples: Examples, worst: Worst?, advice: Advice? }
   claim are_fit_to_show(@examples, @account.chain, @account.range)
+  claim @examples.traces.is_empty() or shows_mismatch(@account.stretches)
   claim @worst is not some(furthest) or is_worst(furthest, @account.chain, @account.range)
   claim if @advice is some(safer) {
     every choice in safer.choices { is_safer(choice.chain, @account.chain, @account.range) }
@@ -138,6 +139,15 @@ fn Answer.of(take account: Account, options: Options) -> Answer {
 
 // The rows settle it, unless the worst case's search found a mismatch in one that's undecided.
 fn Answer.verdict(self) -> Verdict {
+  spec low = @account.range.start.atoms()
+  spec high = @account.range.end.atoms()
+
+  claim result is :undecided or (result is :safe) == @account.chain.is_safe_between(low, high)
+  claim if result is not :differs {
+    @examples.traces.is_empty()
+      and (@worst?.trace is not some(trace) or not @account.chain.differs_at(trace.input.atoms()))
+  }
+
   if @worst?.trace is some(trace) and @account.chain.differs_in(trace) { return :differs }
   survey.verdict(@account)
 }

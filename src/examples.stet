@@ -146,10 +146,7 @@ fn first_witnesses(account: Account, allowed: Int, count: Size) -> List<Candidat
 
   chain = account.chain
   var found = List<Candidate>()
-  for done, stretch in account.stretches {
-    invariant are_in_range(found, chain, account.range)
-    invariant found.size > 0 or not shows_mismatch(account.stretches[..done])
-
+  for stretch in account.stretches {
     if found.size == count { break }
     if stretch.differs() {
       found.push(Candidate(chain, allowed, witness.nearest_to_zero(chain, stretch)))
